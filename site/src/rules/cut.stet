@@ -1,7 +1,7 @@
 // The outline of a level slice through a glass, and how it may be recut.
 import ./plane { Point, point, turned }
 
-// No corner is further than this from the thread.
+// No corner is further than this from the thread, apart from a fraction of a unit.
 pub const reach = 100
 
 // Corners stay this far apart, so that each can be picked up.
@@ -9,8 +9,11 @@ const least_gap = 24
 
 pub type Offset = Int where -reach <= it <= reach
 
-// The thread is at (0, 0). These are whole numbers, so the tests of a shape are exact.
+// These are whole numbers, so the tests of a shape are exact.
 pub data Corner { x: Offset, y: Offset }
+
+// This is where the thread is tied.
+const center = Corner { x: 0, y: 0 }
 
 // Face i runs from corner i to the next one. The tracer relies on the slice being convex, since a
 // ray that has left such a shape can't meet it again.
@@ -40,13 +43,18 @@ fn cut_through(places: [(Offset, Offset)]) -> Cut {
 
 // Whether these corners go clockwise round a convex shape that has the thread inside it.
 fn is_sound(corners: [Corner]) -> Bool {
-  3 <= corners.size <= 6 and every face in 0..corners.size {
-    is_behind(corners, face, Corner { x: 0, y: 0 }) and every other in 0..corners.size {
-      other == face
-        or are_apart(corners[face], corners[other])
-          and (other == (face + 1) % corners.size or is_behind(corners, face, corners[other]))
+  3 <= corners.size <= 6 and every index in 0..corners.size { is_sound_at(corners, index) }
+}
+
+// Tests one corner, and the face that starts there.
+fn is_sound_at(corners: [Corner], index: Size) -> Bool {
+  (corner, next) = (corners[index], (index + 1) % corners.size)
+  gap_squared(corner, center) < (reach + 1) * (reach + 1)
+    and is_behind(corners, index, center)
+    and every i in 0..corners.size { i == index or are_apart(corner, corners[i]) }
+    and every i in 0..corners.size {
+      i == index or i == next or is_behind(corners, index, corners[i])
     }
-  }
 }
 
 // Whether a place is strictly on the glass's side of a face.

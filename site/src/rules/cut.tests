@@ -27,6 +27,12 @@ test "a corner that's pushed in stops just short of making a dent, and slides al
   expect cut.corners[2] == Corner { x: 20, y: 35 }
 }
 
+test "a corner stops at the limit of its reach" {
+  var cut = Shape.gem.cut()
+  cut.move_corner(0, Corner { x: -99, y: -74 })
+  expect 99.0 < cut.corners[0].place().length() < 101.0
+}
+
 expect Corner.near(point(3000.0, -4000.0)) == Corner { x: 60, y: -80 }
 expect Corner.near(point(0.0, 0.0)) == Corner { x: 0, y: 0 }
 
