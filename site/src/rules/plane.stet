@@ -1,4 +1,5 @@
 // Points and directions on a flat surface.
+import math { pi, tau }
 import vectors { Vec2, vec2 }
 
 pub type Point = Vec2<F64>
@@ -14,5 +15,9 @@ pub fn bearing_of(direction: Point) -> F64 { direction.x.atan2(direction.y) }
 // Turns a point about the origin, so that its bearing grows by `angle`.
 pub fn turned(place: Point, angle: F64) -> Point { place.rotate(point(angle.cos(), -angle.sin())) }
 
+// The same turn as `angle`, taken the short way round.
+pub fn short_way(angle: F64) -> F64 { angle - tau * (angle / tau).round() }
+
+expect short_way(5.5 * pi).is_near(-0.5 * pi, 1e-9)
 expect (turned(direction_at(0.5), 0.25) - direction_at(0.75)).length() < 1e-12
 expect bearing_of(point(1.0, 1.0)).to_degrees().is_near(45.0, 1e-9)
