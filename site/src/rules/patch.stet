@@ -1,0 +1,103 @@
+// Gathers the light that leaves a glass into patches, and finds which of them are on the nose.
+import ./beam { Beam }
+import ./plane { bearing_of, short_way }
+import ./room { Place }
+import ./route { Route }
+import ./spectrum { Color }
+import ./tracer { Trace }
+
+// Less light than this makes no patch, so it's neither drawn nor felt.
+pub const least_light = 120_000
+
+// These three are in meters. A patch has left the nose once it's clear of the whiskers.
+pub const half_height = 0.13
+const nose_radius = 0.04
+const whisker_radius = 0.09
+
+// The part of a patch that's one color. `half_width` is an angle.
+pub data Band { color: Color, bearing: F64, half_width: F64, light: Int }
+
+// A patch's rays drop by `fall` for each meter that they go from `source`. Its bearings never wrap
+// round between one band and the next.
+pub data Patch { route: Route, source: Place, fall: F64, bands: List<Band> }
+
+pub type Contact = on_nose | beside | away
+
+// The patches that are cast by a glass that hangs at `source`.
+pub fn patches_of(traced: Trace, source: Place) -> List<Patch> {
+  var by_route = Map<Int, Patch>()
+  for beam in traced.outgoing {
+    route = beam.route
+    edit found = by_route.get_or_insert(route.digits, Patch {
+      route,
+      source,
+      fall: fall_of(route, source),
+      bands: [],
+    })
+
+    found.add(beam)
+  }
+
+  var patches = by_route.values().filter(it => it.light() >= least_light)
+  for edit found in patches { found.close_gaps() }
+  patches
+}
+
+pub fn Patch.light(self) -> Int { @bands.sum(band => band.light) }
+
+// The lowest and highest bearings that the patch covers.
+pub fn Patch.edges(self) -> (F64, F64) {
+  var low = F64.infinity(), high = -F64.infinity()
+  for band in @bands {
+    low = min(low, band.bearing - band.half_width)
+    high = max(high, band.bearing + band.half_width)
+  }
+
+  (low, high)
+}
+
+pub fn Patch.contact(self) -> Contact {
+  to_nose = room.nose.plan - @source.plan
+  distance = to_nose.length()
+  (low, high) = @edges()
+  aside =
+    (short_way(bearing_of(to_nose) - (low + high) / 2.0).abs() - (high - low) / 2.0) * distance
+  above = (@source.height - @fall * distance - room.nose.height).abs() - half_height
+  gap = max(aside, above)
+  if gap <= nose_radius { :on_nose } else if gap <= whisker_radius { :beside } else { :away }
+}
+
+fn Patch.add(edit self, beam: Beam) {
+  var bearing = bearing_of(beam.direction)
+  if @bands.last() is some(last) { bearing = last.bearing + short_way(bearing - last.bearing) }
+
+  // The sun isn't a point, so even the thinnest beam spreads a little.
+  half_width = 0.014 + beam.width() * 0.0002
+  @bands.push(Band { color: beam.color, bearing, half_width, light: beam.light })
+}
+
+// Each traced color stands for the hues on either side of it, so it spreads to meet its neighbors.
+fn Patch.close_gaps(edit self) {
+  for i in 1..@bands.size {
+    half_gap = (@bands[i].bearing - @bands[i - 1].bearing).abs() / 2.0
+    @bands[i].half_width = max(@bands[i].half_width, half_gap)
+    @bands[i - 1].half_width = max(@bands[i - 1].half_width, half_gap)
+  }
+}
+
+// A level slice gives each patch's bearing, but not its height. So each route is given a slope, as
+// if the faces were beveled. A slope of 1 reaches the floor as far off as the nose is, a steeper
+// one crosses the dog's back, and the rest are on the walls. Glints keep to the walls.
+const slopes = [1.0, 0.1, 1.8, -0.2, 1.0, 0.4, -0.05]
+const glint_slopes = [-0.4, 0.25, -0.12]
+
+fn fall_of(route: Route, source: Place) -> F64 {
+  choice = route.last_face() + 3 * route.bounces()
+  slope = if route.is_glint() {
+    glint_slopes[choice % glint_slopes.size]
+  } else {
+    slopes[choice % slopes.size]
+  }
+
+  slope * (source.height - room.nose.height) / (room.nose.plan - source.plan).length()
+}

@@ -1,0 +1,55 @@
+import math { tau }
+import ./cut { Shape }
+import ./plane { direction_at }
+import ./spectrum { Material }
+import ./tracer { trace_sunlight }
+
+type Degrees = Int where 0 <= it < 360
+
+// From here the nose is 2 m straight ahead, and 1 m down.
+const source = room.place(-0.8, 0.08, 1.0)
+
+fn patch_between(red: F64, violet: F64, fall: F64 = 0.5) -> Patch {
+  bands = [(Color.red, red), (Color.violet, violet)].map(((color, bearing)) => Band {
+    color,
+    bearing,
+    half_width: 0.01,
+    light: least_light,
+  })
+
+  Patch { route: Route {}, source, fall, bands }
+}
+
+test "a patch is on the nose from when its edge touches it" {
+  expect patch_between(-0.2, 0.2).contact() == :on_nose
+  expect patch_between(0.029, 0.2).contact() == :on_nose
+  expect patch_between(0.031, 0.2).contact() == :beside
+  expect patch_between(-0.054, -0.2).contact() == :beside
+  expect patch_between(-0.056, -0.2).contact() == :away
+  expect patch_between(tau - 0.1, tau + 0.1).contact() == :on_nose
+  expect patch_between(3.0, 3.3).contact() == :away
+}
+
+test "a patch that passes over the nose, or falls short, isn't on it" {
+  expect patch_between(-0.2, 0.2, fall: each(0.3, 0.7)).contact() == :away
+}
+
+test "each patch has the light of one route, in one unbroken piece" (
+  shape: Shape,
+  material: Material,
+  angle: Degrees,
+) {
+  traced = trace_sunlight(shape.cut().outline(F64(angle).to_radians()), material, direction_at(0.3))
+  patches = patches_of(traced, source)
+  expect traced.caught / 2 <= patches.sum(it => it.light()) <= traced.caught
+
+  for found in patches {
+    beams = traced.outgoing.filter(it => it.route == found.route)
+    expect found.bands.map(it => (it.color, it.light)) == beams.map(it => (it.color, Int(it.light)))
+    for i, band in found.bands {
+      expect (direction_at(band.bearing) - beams[i].direction).length() < 1e-9
+      before = found.bands[max(i - 1, 0)]
+      expect (band.bearing - before.bearing).abs() <= band.half_width + before.half_width < 1.0
+    }
+  }
+}
