@@ -1,0 +1,36 @@
+// A piece of glass on its thread, with the light that it's casting.
+import ./cut { Cut, Shape }
+import ./patch { Patch, patches_of }
+import ./plane { direction_at }
+import ./room { Place }
+import ./spectrum { Material }
+import ./thread { Thread }
+import ./tracer { Trace, trace_sunlight }
+
+// The three places in the window, and what hangs at each to begin with.
+pub table Hook | label: Str | x: F64 | height: F64 | shape: Shape | material: Material {
+  left         | "Left"     | -0.62  | 1.6         | :gem         | :crystal
+  middle       | "Middle"   | 0.0    | 1.38        | :prism       | :crystal
+  right        | "Right"    | 0.62   | 1.68        | :wedge       | :crown
+}
+
+pub data Glass { cut: Cut, material: Material }
+
+pub data Pendant {
+  hook: Hook,
+  glass: Glass,
+  thread: Thread,
+  traced: Trace = Trace {},
+  patches: List<Patch> = [],
+}
+
+// Where the middle of the glass is.
+pub fn Hook.place(self) -> Place { room.place(@x, 0.7, @height) }
+
+pub fn Hook.first_glass(self) -> Glass { Glass { cut: @shape.cut(), material: @material } }
+
+// Works out the light for when the glass is at `angle`, and the sunlight's bearing is `sun`.
+pub fn Pendant.shine(edit self, angle: F64, sun: F64) {
+  @traced = trace_sunlight(@glass.cut.outline(angle), @glass.material, direction_at(sun))
+  @patches = patches_of(@traced, @hook.place())
+}
