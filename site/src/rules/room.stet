@@ -29,6 +29,18 @@ pub fn Place.in_picture(self) -> Point {
   vanishing_point + point(@plan.x, eye_height - @height) * @scale()
 }
 
+pub fn seen(x: F64, y: F64, height: F64) -> Point { place(x, y, height).in_picture() }
+
+// The corners, in the picture, of a rectangle that stands between two points of the plan.
+pub fn upright(from: Point, to: Point, low: F64, high: F64) -> [Point; 4] {
+  [
+    seen(from.x, from.y, low),
+    seen(to.x, to.y, low),
+    seen(to.x, to.y, high),
+    seen(from.x, from.y, high),
+  ]
+}
+
 // Where a ray from here first meets a wall, the floor or the ceiling. It drops by `fall` for each
 // meter that it goes along its bearing.
 pub fn Place.landing(self, bearing: F64, fall: F64) -> Place {

@@ -1,0 +1,33 @@
+// Puts the picture of the room together, from back to front.
+import browser
+import ../rules/room
+import ../rules/scene { Scene }
+import ./backdrop
+import ./pen { Pen, begin_picture, match_screen, pen_of, spare_pen }
+
+// The backdrop is slow to paint, so it's kept until the canvas's size or the sun changes.
+pub type Easel { front: Pen, back: Pen, painted_for: (Int, Int, F64)? = none }
+
+pub fn Easel.new(canvas: HTMLCanvasElement) -> Easel {
+  Easel { front: pen_of(canvas), back: spare_pen(1, 1) }
+}
+
+pub fn Easel.paint(edit self, shown: Scene) {
+  match_screen(@front.canvas)
+  @refresh_backdrop(shown.sun)
+  @front.reset_transform()
+  @front.draw_image(@back.canvas, 0, 0)
+  begin_picture(@front, room.picture_size)
+}
+
+fn Easel.refresh_backdrop(edit self, sun: F64) {
+  (width, height) = (@front.canvas.width, @front.canvas.height)
+  if @painted_for == (width, height, sun) { return }
+  @painted_for = (width, height, sun)
+  @back.canvas.width = width
+  @back.canvas.height = height
+  @back.fill_style = "#181826"
+  @back.fill_rect(0, 0, width, height)
+  begin_picture(@back, room.picture_size)
+  backdrop.paint(@back, sun)
+}
