@@ -5,11 +5,17 @@ import ./rules/thread { Thread }
 
 const first_sun = 0.35
 
-pub var world = opening_scene()
+pub var world = Scene(Hook.all.map(first_pendant), first_sun)
 
-fn opening_scene() -> Scene {
-  Scene(
-    Hook.all.map(hook => Pendant { hook, glass: hook.first_glass(), thread: Thread(0.0) }),
-    first_sun,
-  )
+// The glass is already turning when the page opens, unless the person prefers less motion.
+fn first_pendant(hook: Hook) -> Pendant {
+  (degrees, turns) = [(40.0, -0.6), (100.0, 0.45), (200.0, 0.8)][Int(hook)]
+  is_calm = Window.matches_media("(prefers-reduced-motion: reduce)")
+  Pendant {
+    hook,
+    glass: hook.first_glass(),
+    thread: Thread(degrees.to_radians(), turns: if is_calm { 0.0 } else { turns }),
+  }
 }
+
+pub fn advance(seconds: F64) { @world.advance(seconds) }

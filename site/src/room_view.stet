@@ -8,14 +8,19 @@ pub view Room() {
     id="room"
     role="img"
     aria-label="A dog asleep in a room, with three pieces of glass hanging in its sunny window"
-    on.mount={await keep_painting(element)}
+    on.mount={await animate(element)}
   ></canvas>
 }
 
-fn keep_painting(canvas: HTMLCanvasElement) {
+fn animate(canvas: HTMLCanvasElement) {
   var picture = Easel(canvas)
+  var last_frame = await Window.next_frame()
   loop {
-    _ = await Window.next_frame()
+    now = await Window.next_frame()
+
+    // A hidden tab gets no frames, so a long gap counts as a short one.
+    play.advance(min(now - last_frame, 250.0) / 1000.0)
+    last_frame = now
     picture.paint(play.world)
   }
 }

@@ -3,6 +3,7 @@ import browser
 import ../rules/room
 import ../rules/scene { Scene }
 import ./backdrop
+import ./hanging_glass
 import ./pen { Pen, begin_picture, match_screen, pen_of, spare_pen }
 
 // The backdrop is slow to paint, so it's kept until the canvas's size or the sun changes.
@@ -18,6 +19,7 @@ pub fn Easel.paint(edit self, shown: Scene) {
   @front.reset_transform()
   @front.draw_image(@back.canvas, 0, 0)
   begin_picture(@front, room.picture_size)
+  for hanging in shown.pendants { hanging_glass.paint(@front, hanging) }
 }
 
 fn Easel.refresh_backdrop(edit self, sun: F64) {

@@ -1,0 +1,97 @@
+// A pendant as it's seen from the room: a column with its cut's outline, pointed at both ends.
+import browser
+import math { tau }
+import ../rules/pendant { Pendant }
+import ../rules/plane { Point, bearing_of, point, short_way }
+import ../rules/room { Place }
+import ./pen { Pen, circle, draw_at, draw_light, fill, glow, polygon, shade, stroke }
+
+const top = point(0.0, -50.0)
+const tip = point(0.0, 66.0)
+const half_column = 28.0
+
+pub fn paint(pen: Pen, hanging: Pendant) {
+  place = hanging.hook.place()
+  middle = place.in_picture()
+  hook = Place { ..place, height: room.ceiling }.in_picture()
+  paint_thread(pen, hook, middle + top, hanging.thread.turns())
+  draw_at(pen, middle, () => {
+    paint_facets(pen, hanging.glass.cut.outline(hanging.thread.angle))
+    fill(pen, "#d9a84e", circle(top, 4.0))
+    paint_flash(pen, flash_of(hanging))
+  })
+}
+
+// The thread has two strands, which wrap round each other once for each turn of twist.
+fn paint_thread(pen: Pen, hook: Point, knot: Point, turns: F64) {
+  for (side, color) in [(-1.0, "#f6ead2"), (1.0, "#c8473f")] {
+    strand = Path2D()
+    for step in 0..=80 {
+      along = F64(step) / 80.0
+      gap = 3.2 * min(1.0, 12.0 * min(along, 1.0 - along))
+      place = hook.mix(knot, along)
+      strand.line_to(place.x + side * gap * (turns * tau * along).cos(), place.y)
+    }
+
+    stroke(pen, color, 1.5, strand)
+  }
+
+  fill(pen, "#b98d45", circle(hook, 4.0))
+}
+
+// The far facets go first, and show through the near ones.
+fn paint_facets(pen: Pen, outline: [Point]) {
+  for is_near in [false, true] {
+    for i, a in outline {
+      b = outline[(i + 1) % outline.size]
+      if (b.x < a.x) == is_near {
+        paint_facet(pen, a, b, if is_near { 0.62 } else { 0.4 })
+      }
+    }
+  }
+}
+
+fn paint_facet(pen: Pen, a: Point, b: Point, opacity: F64) {
+  (upper_a, upper_b) = (on_ring(a, -half_column), on_ring(b, -half_column))
+  (lower_a, lower_b) = (on_ring(a, half_column), on_ring(b, half_column))
+  parts = [
+    polygon([top, upper_a, upper_b]),
+    polygon([upper_a, upper_b, lower_b, lower_a]),
+    polygon([lower_a, lower_b, tip]),
+  ]
+
+  for i, part in parts {
+    facing = bearing_of(b - a) + 0.9 * F64(i)
+    (first, second, third) =
+      (sheen(facing, opacity), sheen(facing + 0.5, opacity * 0.7), sheen(facing + 1.1, opacity))
+    shade(pen, upper_a, lower_b, [first, second, third], part)
+    stroke(pen, "rgb(255 255 255 / {opacity * 2.2 - 0.45})", 1.2, part)
+  }
+}
+
+fn on_ring(corner: Point, level: F64) -> Point { point(corner.x * 0.42, level + corner.y * 0.07) }
+
+// A facet mirrors the dark room at some angles, and the bright sky at others.
+fn sheen(facing: F64, opacity: F64) -> Text {
+  "hsl({235.0 + 55.0 * (3.0 * facing).sin()} 70% {64.0 + 36.0 * (2.0 * facing).cos()}% / {opacity})"
+}
+
+// How much light is coming straight at the viewer, from 0 to 1.
+fn flash_of(hanging: Pendant) -> F64 {
+  toward_viewer = hanging.patches.sum(patch => {
+    (low, high) = patch.edges()
+    F64(patch.light()) * max(0.0, 1.0 - short_way((low + high) / 2.0).abs() / 0.2)
+  })
+
+  min((toward_viewer / 2e6).sqrt(), 1.0)
+}
+
+fn paint_flash(pen: Pen, strength: F64) {
+  if strength == 0.0 { return }
+  draw_light(pen, () => {
+    pen.rotate(0.3)
+    pen.scale(strength, strength)
+    glow(pen, Point.zero(), 34.0, ["#fff8e0c0", "#fff0c030", "#fff0c000"])
+    fill(pen, "#fffbe8c0", Path2D("M0-58Q2-2 58 0Q2 2 0 58Q-2 2-58 0Q-2-2 0-58z"))
+  })
+}
