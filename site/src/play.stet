@@ -3,13 +3,13 @@ import ./rules/pendant { Hook, Pendant }
 import ./rules/scene { Scene }
 import ./rules/thread { Thread }
 
-const first_sun = 0.35
+const first_sun = (20.0).to_radians()
 
 pub var world = Scene(Hook.all.map(first_pendant), first_sun)
 
 // The glass is already turning when the page opens, unless the person prefers less motion.
 fn first_pendant(hook: Hook) -> Pendant {
-  (degrees, turns) = [(40.0, -0.6), (100.0, 0.45), (200.0, 0.8)][Int(hook)]
+  (degrees, turns) = [(132.0, -0.6), (256.0, 0.45), (240.0, 0.8)][Int(hook)]
   is_calm = Window.matches_media("(prefers-reduced-motion: reduce)")
   Pendant {
     hook,

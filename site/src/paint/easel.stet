@@ -5,12 +5,13 @@ import ../rules/scene { Scene }
 import ./backdrop
 import ./hanging_glass
 import ./pen { Pen, begin_picture, match_screen, pen_of, spare_pen }
+import ./rainbows { Stamps }
 
 // The backdrop is slow to paint, so it's kept until the canvas's size or the sun changes.
-pub type Easel { front: Pen, back: Pen, painted_for: (Int, Int, F64)? = none }
+pub type Easel { front: Pen, back: Pen, stamps: Stamps, painted_for: (Int, Int, F64)? = none }
 
 pub fn Easel.new(canvas: HTMLCanvasElement) -> Easel {
-  Easel { front: pen_of(canvas), back: spare_pen(1, 1) }
+  Easel { front: pen_of(canvas), back: spare_pen(1, 1), stamps: Stamps() }
 }
 
 pub fn Easel.paint(edit self, shown: Scene) {
@@ -19,6 +20,7 @@ pub fn Easel.paint(edit self, shown: Scene) {
   @front.reset_transform()
   @front.draw_image(@back.canvas, 0, 0)
   begin_picture(@front, room.picture_size)
+  for hanging in shown.pendants { rainbows.paint(@front, @stamps, hanging.patches) }
   for hanging in shown.pendants { hanging_glass.paint(@front, hanging) }
 }
 

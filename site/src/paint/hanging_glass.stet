@@ -91,7 +91,7 @@ fn paint_flash(pen: Pen, strength: F64) {
   draw_light(pen, () => {
     pen.rotate(0.3)
     pen.scale(strength, strength)
-    glow(pen, Point.zero(), 34.0, ["#fff8e0c0", "#fff0c030", "#fff0c000"])
-    fill(pen, "#fffbe8c0", Path2D("M0-58Q2-2 58 0Q2 2 0 58Q-2 2-58 0Q-2-2 0-58z"))
+    glow(pen, Point.zero(), 30.0, ["#fff8e0a0", "#fff0c020", "#fff0c000"])
+    fill(pen, "#fffbe870", Path2D("M0-50L2-2L50 0L2 2L0 50L-2 2L-50 0L-2-2z"))
   })
 }

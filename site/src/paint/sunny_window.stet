@@ -43,6 +43,11 @@ pub fn paint(pen: Pen, sun: F64) {
   }
 }
 
+// Whether light that lands here goes back outside.
+pub fn lets_out(place: room.Place) -> Bool {
+  place.plan.y < 0.001 and place.plan.x.abs() < half_width and sill < place.height < top
+}
+
 // The pools of sun that the two panes leave on the floor.
 pub fn paint_pools(pen: Pen, sun: F64) {
   draw_light(pen, () => {

@@ -30,8 +30,8 @@ pub table Shape | label: Str {
 pub fn Shape.cut(self) -> Cut {
   match self {
     :prism => cut_through([(0, -90), (78, 45), (-78, 45)])
-    :wedge => cut_through([(0, -98), (62, 64), (-62, 64)])
-    :kite => cut_through([(0, -98), (70, 34), (0, 80), (-70, 34)])
+    :wedge => cut_through([(-24, -96), (76, 58), (-52, 62)])
+    :kite => cut_through([(8, -98), (70, 34), (-24, 80), (-62, 34)])
     :gem => cut_through([(-44, -66), (44, -66), (84, -22), (0, 96), (-84, -22)])
     :drop => cut_through([(0, -100), (68, 18), (58, 62), (0, 88), (-58, 62), (-68, 18)])
   }

@@ -10,16 +10,22 @@ import ./tracer { Trace }
 pub const least_light = 120_000
 
 // These three are in meters. A patch has left the nose once it's clear of the whiskers.
-pub const half_height = 0.13
-const nose_radius = 0.04
-const whisker_radius = 0.09
+pub const half_height = 0.15
+const nose_radius = 0.06
+const whisker_radius = 0.11
+
+// Near the critical angle, each color in turn flares out from the end of its patch and is lost, so
+// the patch's edge jumps to and fro. The jump is never more than this angle.
+const widest_flare = 0.35
 
 // The part of a patch that's one color. `half_width` is an angle.
 pub data Band { color: Color, bearing: F64, half_width: F64, light: Int }
 
-// A patch's rays drop by `fall` for each meter that they go from `source`. Its bearings never wrap
-// round between one band and the next.
-pub data Patch { route: Route, source: Place, fall: F64, bands: List<Band> }
+// How far a ray drops for each meter that it goes, straight into the room or off to one side.
+pub data Track { ahead: F64, aside: F64 }
+
+// A patch's bearings never wrap round between one band and the next.
+pub data Patch { route: Route, source: Place, track: Track, bands: List<Band> }
 
 pub type Contact = on_nose | beside | away
 
@@ -31,7 +37,7 @@ pub fn patches_of(traced: Trace, source: Place) -> List<Patch> {
     edit found = by_route.get_or_insert(route.digits, Patch {
       route,
       source,
-      fall: fall_of(route, source),
+      track: track_of(route, source),
       bands: [],
     })
 
@@ -62,9 +68,12 @@ pub fn Patch.contact(self) -> Contact {
   (low, high) = @edges()
   aside =
     (short_way(bearing_of(to_nose) - (low + high) / 2.0).abs() - (high - low) / 2.0) * distance
-  above = (@source.height - @fall * distance - room.nose.height).abs() - half_height
-  gap = max(aside, above)
-  if gap <= nose_radius { :on_nose } else if gap <= whisker_radius { :beside } else { :away }
+  drop = @track.fall(bearing_of(to_nose)) * distance
+  above = (@source.height - drop - room.nose.height).abs() - half_height
+  if max(aside, above) <= nose_radius { return :on_nose }
+
+  flare = if @bands.size < Color.all.size { widest_flare * distance } else { 0.0 }
+  if max(aside - flare, above) <= whisker_radius { :beside } else { :away }
 }
 
 fn Patch.add(edit self, beam: Beam) {
@@ -85,19 +94,34 @@ fn Patch.close_gaps(edit self) {
   }
 }
 
-// A level slice gives each patch's bearing, but not its height. So each route is given a slope, as
-// if the faces were beveled. A slope of 1 reaches the floor as far off as the nose is, a steeper
-// one crosses the dog's back, and the rest are on the walls. Glints keep to the walls.
-const slopes = [1.0, 0.1, 1.8, -0.2, 1.0, 0.4, -0.05]
-const glint_slopes = [-0.4, 0.25, -0.12]
+// A level slice gives each patch's bearing, but not its height. So each route is given a track, as
+// if the faces were beveled. A fall of 1 here reaches the floor as far off as the nose is. The
+// other tracks swoop down one wall, over the dog's back and up the other wall.
+const tracks = [
+  Track { ahead: 1.0, aside: 1.0 },
+  Track { ahead: 1.8, aside: -0.1 },
+  Track { ahead: 2.0, aside: 0.2 },
+  Track { ahead: 1.0, aside: 1.0 },
+  Track { ahead: 2.1, aside: -0.5 },
+  Track { ahead: 1.0, aside: 1.0 },
+  Track { ahead: 1.6, aside: 0.45 },
+]
 
-fn fall_of(route: Route, source: Place) -> F64 {
+// Glints keep to the walls.
+const glint_tracks = [Track { ahead: -0.45, aside: -0.45 }, Track { ahead: -0.1, aside: 0.2 }]
+
+fn track_of(route: Route, source: Place) -> Track {
   choice = route.last_face() + 3 * route.bounces()
-  slope = if route.is_glint() {
-    glint_slopes[choice % glint_slopes.size]
+  track = if route.is_glint() {
+    glint_tracks[choice % glint_tracks.size]
   } else {
-    slopes[choice % slopes.size]
+    tracks[choice % tracks.size]
   }
 
-  slope * (source.height - room.nose.height) / (room.nose.plan - source.plan).length()
+  to_nose = (source.height - room.nose.height) / (room.nose.plan - source.plan).length()
+  Track { ahead: track.ahead * to_nose, aside: track.aside * to_nose }
+}
+
+pub fn Track.fall(self, bearing: F64) -> F64 {
+  @aside + (@ahead - @aside) * max(bearing.cos(), 0.0).powi(2)
 }

@@ -10,22 +10,22 @@ type Degrees = Int where 0 <= it < 360
 const source = room.place(-0.8, 0.08, 1.0)
 
 fn patch_between(red: F64, violet: F64, fall: F64 = 0.5) -> Patch {
-  bands = [(Color.red, red), (Color.violet, violet)].map(((color, bearing)) => Band {
+  bands = Color.all.map(color => Band {
     color,
-    bearing,
+    bearing: red + (violet - red) * color.shortness,
     half_width: 0.01,
     light: least_light,
   })
 
-  Patch { route: Route {}, source, fall, bands }
+  Patch { route: Route {}, source, track: Track { ahead: fall, aside: 0.0 }, bands }
 }
 
 test "a patch is on the nose from when its edge touches it" {
   expect patch_between(-0.2, 0.2).contact() == :on_nose
-  expect patch_between(0.029, 0.2).contact() == :on_nose
-  expect patch_between(0.031, 0.2).contact() == :beside
-  expect patch_between(-0.054, -0.2).contact() == :beside
-  expect patch_between(-0.056, -0.2).contact() == :away
+  expect patch_between(0.039, 0.2).contact() == :on_nose
+  expect patch_between(0.041, 0.2).contact() == :beside
+  expect patch_between(-0.064, -0.2).contact() == :beside
+  expect patch_between(-0.066, -0.2).contact() == :away
   expect patch_between(tau - 0.1, tau + 0.1).contact() == :on_nose
   expect patch_between(3.0, 3.3).contact() == :away
 }

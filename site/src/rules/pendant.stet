@@ -9,7 +9,7 @@ import ./tracer { Trace, trace_sunlight }
 
 // The three places in the window, and what hangs at each to begin with.
 pub table Hook | label: Str | x: F64 | height: F64 | shape: Shape | material: Material {
-  left         | "Left"     | -0.62  | 1.6         | :gem         | :crystal
+  left         | "Left"     | -0.62  | 1.6         | :kite        | :crystal
   middle       | "Middle"   | 0.0    | 1.38        | :prism       | :crystal
   right        | "Right"    | 0.62   | 1.68        | :wedge       | :crown
 }

@@ -1,7 +1,8 @@
 import math { tau }
+import ./cut { Shape }
 
 // At this angle there are patches close enough to the nose for the sun alone to bring them to it.
-const start = 0.8
+const start = 1.0
 
 fn still_scene() -> Scene {
   Scene(
@@ -10,16 +11,20 @@ fn still_scene() -> Scene {
   )
 }
 
-// Counts arrivals without the Dog, by looking at the light 2,000 times on the way.
+// Counts the patches that ever touch the nose, by looking at the light 2,000 times on the way. With
+// these cuts and this sun, none of them comes to it twice in one turn.
 fn count_arrivals(take hanging: Pendant, turn: F64, sun_turn: F64 = 0.0) -> Int {
-  var arrivals = 0
-  for step in 1..=2000 {
-    before = hanging.patches.filter(it => it.contact() == :on_nose).map(it => it.route)
+  var routes = Set<Int>(), at_start = 0
+  for step in 0..=2000 {
     hanging.shine(start + turn * F64(step) / 2000.0, 0.35 + sun_turn * F64(step) / 2000.0)
-    arrivals += hanging.patches.count(it => it.contact() == :on_nose and not before.has(it.route))
+    for found in hanging.patches {
+      if found.contact() == :on_nose { routes.add(found.route.digits) }
+    }
+
+    if step == 0 { at_start = routes.size }
   }
 
-  arrivals
+  routes.size - at_start
 }
 
 test "each patch that crosses the nose is felt, even if a whole turn takes one frame" {
@@ -45,4 +50,14 @@ test "a glass that's hung casts its own light at once" {
   var scene = still_scene()
   scene.hang(:middle, Hook.left.first_glass())
   expect scene.at(:middle).traced == scene.at(:left).traced
+}
+
+test "a rainbow that loses its colors one by one on the nose is still one patch" {
+  var scene = still_scene()
+  scene.hang(:right, Glass { cut: Shape.prism.cut(), material: :crystal })
+  before = scene.dog.stirs
+  expected = count_arrivals(scene.at(:right), tau)
+  scene.change_thread(:right, (edit it) => it.hold(start + tau))
+  scene.advance(1.0)
+  expect scene.dog.stirs - before == expected
 }

@@ -12,12 +12,12 @@ pub table Color | shortness: F64 | rgb: Str {
   violet        | 1.0            | "135 10 255"
 }
 
-// The indexes for red are close to the real ones. The spread from red to violet is several times
+// The indexes for red are close to the real ones. The spread from red to violet is far more than
 // the real one, so that a rainbow opens out within a small room.
 pub table Material | label: Str | red_index: F64 | spread: F64 {
-  crown            | "Glass"    | 1.48           | 0.08
-  crystal          | "Crystal"  | 1.58           | 0.13
-  diamond          | "Diamond"  | 2.38           | 0.22
+  crown            | "Glass"    | 1.48           | 0.13
+  crystal          | "Crystal"  | 1.56           | 0.19
+  diamond          | "Diamond"  | 2.38           | 0.3
 }
 
 // The refractive index of this material for one color.

@@ -17,7 +17,7 @@ test "a ray that only grazes the glass doesn't get in" {
 }
 
 test "at one angle, red leaves while violet reflects inside" {
-  // The critical angles are 42.5° for red and 39.9° for violet.
+  // The critical angles are 42.5° for red and 38.4° for violet.
   sine = sine_of(each(41.0, -41.0))
   expect leave(10_000, sine, :red, :crown).passed > 5000
   expect leave(10_000, sine, :violet, :crown) == Split { reflected: 10_000, passed: 0, bent: none }
@@ -25,7 +25,7 @@ test "at one angle, red leaves while violet reflects inside" {
 
 test "red is trapped from its critical angle on" {
   (material, degrees) =
-    each((Material.crown, 42.5), (Material.crystal, 39.3), (Material.diamond, 24.8))
+    each((Material.crown, 42.5), (Material.crystal, 39.9), (Material.diamond, 24.8))
   expect leave(10_000, sine_of(degrees - 0.1), :red, material).passed > 0
   expect leave(10_000, sine_of(degrees + 0.1), :red, material).passed == 0
 }

@@ -13,7 +13,7 @@ fn brightest(traced: Trace, color: Color) -> Beam {
 
 test "a prism's least deviation is the textbook's, for red and for violet" {
   // That's 2 asin(n sin 30°) - 60°, which is reached when the sun meets a face at asin(n sin 30°).
-  (color, incidence, deviation) = each((Color.red, 47.73, 35.46), (Color.violet, 51.26, 42.52))
+  (color, incidence, deviation) = each((Color.red, 47.73, 35.46), (Color.violet, 53.61, 47.22))
   outline = Shape.prism.cut().outline((180.0 - incidence).to_radians())
   through = trace_sunlight(outline, :crown, into_room).outgoing
     .filter(it => it.color == color and it.route.digits is 21 | 23)

@@ -1,0 +1,31 @@
+import test_tabs { css, open_blank_tab, wait }
+import ./visitor { enter_room, open_still_room, tint_at }
+
+with test_tabs
+
+test "the room is dim, and its window has a blue sky" {
+  tab = open_still_room()
+  sky = tab.color_at(css("#room"), 550.0, 200.0)
+  wall = tab.color_at(css("#room"), 960.0, 200.0)
+  expect sky.b > 200 and sky.r < 150 and wall.b < 100 and wall.a == 255
+}
+
+test "the glass is turning from the start, unless less motion is preferred" {
+  is_calm = each(false, true)
+  tab = open_blank_tab()
+  tab.set_reduced_motion(is_calm)
+  enter_room(tab)
+  before = tab.color_at(css("#room"), 505.0, 273.0)
+  wait(2s)
+  expect (tab.color_at(css("#room"), 505.0, 273.0) == before) == is_calm
+}
+
+test "the prism's colors land where Snell's law puts them" {
+  // The sun meets a face at 56°, so red, green and violet are turned by 42.9°, 51.1° and 63.0°.
+  // They land 1.595 m from under the prism, which is at these pixels.
+  tab = open_still_room()
+  expect tint_at(tab, 828.0, 597.0) == "red"
+  expect tint_at(tab, 828.0, 577.0) == "green"
+  expect tint_at(tab, 816.0, 550.0) == "blue"
+  expect tint_at(tab, 830.0, 625.0) == "dim"
+}

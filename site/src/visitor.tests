@@ -1,0 +1,24 @@
+// Helpers for the page tests.
+import test_tabs { BrowserTab, css, open_blank_tab, wait }
+
+// Opens the page with the glass at rest, and at a size where the room's pixels are its own units.
+pub fn open_still_room() -> BrowserTab {
+  tab = open_blank_tab()
+  tab.set_reduced_motion(true)
+  enter_room(tab)
+  tab
+}
+
+pub fn enter_room(tab: BrowserTab) {
+  tab.resize(1000, 800)
+  tab.visit("/")
+  tab.set_frame_rate(4)
+  wait(750ms)
+}
+
+// Which of red, green and blue is strongest at one pixel of a canvas.
+pub fn tint_at(tab: BrowserTab, x: F64, y: F64, canvas: Str = "#room") -> Text {
+  pixel = tab.color_at(css(canvas), x, y)
+  if max(pixel.r, max(pixel.g, pixel.b)) < 130 { return "dim" }
+  if pixel.r > max(pixel.g, pixel.b) { "red" } else if pixel.g > pixel.b { "green" } else { "blue" }
+}
