@@ -23,3 +23,5 @@ body { margin: 0; background: #15141f }
 }
 
 #room { position: absolute; width: 100%; height: 100% }
+
+.stirs { position: absolute; inset: auto 1.5rem 0.9rem auto; margin: 0; pointer-events: none }

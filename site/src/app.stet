@@ -1,4 +1,5 @@
 // A sunny window, with glass that twirls on threads and throws rainbows on a sleeping dog.
+import ./play
 import ./room_view { Room }
 
 view Page() {
@@ -6,6 +7,9 @@ view Page() {
     <section class="stage">
       <h1>"Rainbows on the Dog"</h1>
       <Room/>
+      <p class="stirs">
+        "Biscuit has stirred " <strong>{play.stirs.with_noun("time", "times")}</strong>
+      </p>
     </section>
   </main>
 }

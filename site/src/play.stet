@@ -2,14 +2,18 @@
 import ./rules/pendant { Hook, Pendant }
 import ./rules/scene { Scene }
 import ./rules/thread { Thread }
+import ./rules/twitch { Twitches }
 
 const first_sun = (20.0).to_radians()
 
 pub var world = Scene(Hook.all.map(first_pendant), first_sun)
+pub var twitches = Twitches()
+
+pub live stirs = @world.dog.stirs
 
 // The glass is already turning when the page opens, unless the person prefers less motion.
 fn first_pendant(hook: Hook) -> Pendant {
-  (degrees, turns) = [(132.0, -0.6), (256.0, 0.45), (240.0, 0.8)][Int(hook)]
+  (degrees, turns) = [(20.0, -0.6), (256.0, 0.45), (240.0, 0.8)][Int(hook)]
   is_calm = Window.matches_media("(prefers-reduced-motion: reduce)")
   Pendant {
     hook,
@@ -18,4 +22,7 @@ fn first_pendant(hook: Hook) -> Pendant {
   }
 }
 
-pub fn advance(seconds: F64) { @world.advance(seconds) }
+pub fn advance(seconds: F64) {
+  @world.advance(seconds)
+  @twitches.advance(seconds, @world.dog.stirs)
+}

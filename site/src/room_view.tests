@@ -29,3 +29,12 @@ test "the prism's colors land where Snell's law puts them" {
   expect tint_at(tab, 816.0, 550.0) == "blue"
   expect tint_at(tab, 830.0, 625.0) == "dim"
 }
+
+test "a rainbow that's drawn on the nose stirs the dog once, however long it stays" {
+  tab = open_still_room()
+  expect tint_at(tab, 260.0, 676.0) == "green"
+  expect tab.texts(css(".stirs")) == ["Biscuit has stirred 1 time"]
+  wait(10s)
+  expect tint_at(tab, 260.0, 676.0) == "green"
+  expect tab.texts(css(".stirs")) == ["Biscuit has stirred 1 time"]
+}

@@ -2,10 +2,12 @@
 import browser
 import ../rules/room
 import ../rules/scene { Scene }
+import ../rules/twitch { Twitch }
 import ./backdrop
 import ./hanging_glass
 import ./pen { Pen, begin_picture, match_screen, pen_of, spare_pen }
 import ./rainbows { Stamps }
+import ./sleeping_dog
 
 // The backdrop is slow to paint, so it's kept until the canvas's size or the sun changes.
 pub type Easel { front: Pen, back: Pen, stamps: Stamps, painted_for: (Int, Int, F64)? = none }
@@ -14,14 +16,17 @@ pub fn Easel.new(canvas: HTMLCanvasElement) -> Easel {
   Easel { front: pen_of(canvas), back: spare_pen(1, 1), stamps: Stamps() }
 }
 
-pub fn Easel.paint(edit self, shown: Scene) {
+pub fn Easel.paint(edit self, shown: Scene, twitches: [Twitch], seconds: F64) {
   match_screen(@front.canvas)
   @refresh_backdrop(shown.sun)
   @front.reset_transform()
   @front.draw_image(@back.canvas, 0, 0)
   begin_picture(@front, room.picture_size)
+  sleeping_dog.paint(@front, twitches, seconds)
   for hanging in shown.pendants { rainbows.paint(@front, @stamps, hanging.patches) }
+  sleeping_dog.darken_nose(@front, twitches)
   for hanging in shown.pendants { hanging_glass.paint(@front, hanging) }
+  sleeping_dog.paint_words(@front, twitches, seconds)
 }
 
 fn Easel.refresh_backdrop(edit self, sun: F64) {

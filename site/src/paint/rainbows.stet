@@ -68,7 +68,9 @@ fn paint_shaft(pen: Pen, shown: Patch, band: Band, strength: F64) {
 
 // The same light is dimmer when it's spread wider. The root is because eyes and screens both make
 // much of a little light.
-fn brightness(band: Band) -> F64 { min((F64(band.light) / band.half_width / 1.1e7).sqrt(), 1.0) }
+fn brightness(band: Band) -> F64 {
+  min((F64(band.light) / band.half_width / 1.3e7).sqrt(), 0.85)
+}
 
 // How many of a patch's colors lie on top of each other. Without dimming them by this much, a white
 // patch would glare beside the rainbows.
