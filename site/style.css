@@ -22,6 +22,10 @@ body { margin: 0; background: #15141f }
   pointer-events: none;
 }
 
-#room { position: absolute; width: 100%; height: 100% }
+#room { position: absolute; inset: 0; width: 100%; height: 100%; touch-action: pan-y }
+
+.grabbable { cursor: grab }
+
+.twist { position: absolute; inset: auto auto 0.9rem 1.5rem; margin: 0; pointer-events: none }
 
 .stirs { position: absolute; inset: auto 1.5rem 0.9rem auto; margin: 0; pointer-events: none }

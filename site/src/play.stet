@@ -9,16 +9,21 @@ const first_sun = (20.0).to_radians()
 pub var world = Scene(Hook.all.map(first_pendant), first_sun)
 pub var twitches = Twitches()
 
+// The controls all act on this pendant.
+pub var chosen = Hook.middle
+
 pub live stirs = @world.dog.stirs
+pub live motion = @world.at(@chosen).thread.motion()
+pub live turns = @world.at(@chosen).thread.turns().abs().round_to(1)
 
 // The glass is already turning when the page opens, unless the person prefers less motion.
 fn first_pendant(hook: Hook) -> Pendant {
-  (degrees, turns) = [(20.0, -0.6), (256.0, 0.45), (240.0, 0.8)][Int(hook)]
+  (degrees, twist) = [(20.0, -0.6), (256.0, 0.45), (240.0, 0.8)][Int(hook)]
   is_calm = Window.matches_media("(prefers-reduced-motion: reduce)")
   Pendant {
     hook,
     glass: hook.first_glass(),
-    thread: Thread(degrees.to_radians(), turns: if is_calm { 0.0 } else { turns }),
+    thread: Thread(degrees.to_radians(), turns: if is_calm { 0.0 } else { twist }),
   }
 }
 
@@ -26,3 +31,11 @@ pub fn advance(seconds: F64) {
   @world.advance(seconds)
   @twitches.advance(seconds, @world.dog.stirs)
 }
+
+pub fn choose(hook: Hook) { @chosen = hook }
+
+pub fn angle() -> F64 { @world.at(@chosen).thread.angle }
+
+pub fn hold(goal: F64) { @world.change_thread(@chosen, (edit it) => it.hold(goal)) }
+
+pub fn let_go() { @world.change_thread(@chosen, (edit it) => it.let_go()) }

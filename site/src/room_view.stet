@@ -1,13 +1,24 @@
 // The canvas that shows the room.
 import browser
+import ./hand
 import ./paint/easel { Easel }
 import ./play
 
 pub view Room() {
+  var is_over_glass = false
+
   <canvas
     id="room"
     role="img"
     aria-label="A dog asleep in a room, with three pieces of glass hanging in its sunny window"
+    class.grabbable={@is_over_glass}
+    on.pointerdown={hand.press_in_room(event)}
+    on.pointermove={
+      @is_over_glass = hand.hook_under(event) is not none
+      hand.move(event)
+    }
+    on.pointerup={hand.lift(event)}
+    on.pointercancel={hand.lift(event)}
     on.mount={await animate(element)}
   ></canvas>
 }
@@ -21,6 +32,6 @@ fn animate(canvas: HTMLCanvasElement) {
     // A hidden tab gets no frames, so a long gap counts as a short one.
     play.advance(min(now - last_frame, 250.0) / 1000.0)
     last_frame = now
-    picture.paint(play.world, play.twitches.playing, now / 1000.0)
+    picture.paint(play.world, play.chosen, play.twitches.playing, now / 1000.0)
   }
 }

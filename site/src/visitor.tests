@@ -22,3 +22,12 @@ pub fn tint_at(tab: BrowserTab, x: F64, y: F64, canvas: Str = "#room") -> Text {
   if max(pixel.r, max(pixel.g, pixel.b)) < 130 { return "dim" }
   if pixel.r > max(pixel.g, pixel.b) { "red" } else if pixel.g > pixel.b { "green" } else { "blue" }
 }
+
+// Presses at one point of a canvas and drags to another, without letting go.
+pub fn pull(tab: BrowserTab, canvas: Str, from: (F64, F64), to: (F64, F64)) {
+  tab.point_at(css(canvas), from.0, from.1)
+  tab.pointer_down()
+  tab.point_at(css(canvas), to.0, to.1)
+}
+
+pub fn twist_of(tab: BrowserTab) -> Text { tab.texts(css(".twist")).join("") }

@@ -1,5 +1,6 @@
 // Puts the picture of the room together, from back to front.
 import browser
+import ../rules/pendant { Hook }
 import ../rules/room
 import ../rules/scene { Scene }
 import ../rules/twitch { Twitch }
@@ -16,7 +17,7 @@ pub fn Easel.new(canvas: HTMLCanvasElement) -> Easel {
   Easel { front: pen_of(canvas), back: spare_pen(1, 1), stamps: Stamps() }
 }
 
-pub fn Easel.paint(edit self, shown: Scene, twitches: [Twitch], seconds: F64) {
+pub fn Easel.paint(edit self, shown: Scene, chosen: Hook, twitches: [Twitch], seconds: F64) {
   match_screen(@front.canvas)
   @refresh_backdrop(shown.sun)
   @front.reset_transform()
@@ -25,7 +26,7 @@ pub fn Easel.paint(edit self, shown: Scene, twitches: [Twitch], seconds: F64) {
   sleeping_dog.paint(@front, twitches, seconds)
   for hanging in shown.pendants { rainbows.paint(@front, @stamps, hanging.patches) }
   sleeping_dog.darken_nose(@front, twitches)
-  for hanging in shown.pendants { hanging_glass.paint(@front, hanging) }
+  for hanging in shown.pendants { hanging_glass.paint(@front, hanging, hanging.hook == chosen) }
   sleeping_dog.paint_words(@front, twitches, seconds)
 }
 

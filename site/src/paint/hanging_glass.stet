@@ -10,7 +10,7 @@ const top = point(0.0, -50.0)
 const tip = point(0.0, 66.0)
 const half_column = 28.0
 
-pub fn paint(pen: Pen, hanging: Pendant) {
+pub fn paint(pen: Pen, hanging: Pendant, is_chosen: Bool) {
   place = hanging.hook.place()
   middle = place.in_picture()
   hook = Place { ..place, height: room.ceiling }.in_picture()
@@ -19,6 +19,7 @@ pub fn paint(pen: Pen, hanging: Pendant) {
     paint_facets(pen, hanging.glass.cut.outline(hanging.thread.angle))
     fill(pen, "#d9a84e", circle(top, 4.0))
     paint_flash(pen, flash_of(hanging))
+    if is_chosen { paint_arrows(pen) }
   })
 }
 
@@ -37,6 +38,13 @@ fn paint_thread(pen: Pen, hook: Point, knot: Point, turns: F64) {
   }
 
   fill(pen, "#b98d45", circle(hook, 4.0))
+}
+
+// These mark the chosen glass, and show which way to drag it.
+fn paint_arrows(pen: Pen) {
+  arrows = Path2D("M-42 64Q0 94 42 64M-38 75L-42 64L-30 63M38 75L42 64L30 63")
+  stroke(pen, "#3b2f55", 6.0, arrows)
+  stroke(pen, "#ffd98a", 2.8, arrows)
 }
 
 // The far facets go first, and show through the near ones.

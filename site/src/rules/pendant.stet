@@ -1,7 +1,7 @@
 // A piece of glass on its thread, with the light that it's casting.
 import ./cut { Cut, Shape }
 import ./patch { Patch, patches_of }
-import ./plane { direction_at }
+import ./plane { Point, direction_at }
 import ./room { Place }
 import ./spectrum { Material }
 import ./thread { Thread }
@@ -26,6 +26,14 @@ pub data Pendant {
 
 // Where the middle of the glass is.
 pub fn Hook.place(self) -> Place { room.place(@x, 0.7, @height) }
+
+// The pendant that a press at this point of the picture would catch, by its glass or its thread.
+pub fn Hook.under(press: Point) -> Hook? {
+  Hook.all.first_where(hook => {
+    offset = press - hook.place().in_picture()
+    offset.x.abs() <= 59.0 and offset.y <= 100.0
+  })
+}
 
 pub fn Hook.first_glass(self) -> Glass { Glass { cut: @shape.cut(), material: @material } }
 

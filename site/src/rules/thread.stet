@@ -43,6 +43,10 @@ pub fn Thread.motion(self) -> Motion {
   if @speed * @turns() > 0.0 { :slowing } else { :unwinding }
 }
 
+// The angle that a drag of this length twists a glass by. It starts gently, so that a rainbow can
+// be steered, and then grows, so that a thread can be wound right up within the picture.
+pub fn twist_for_pull(distance: F64) -> F64 { distance * (0.005 + 0.0002 * distance.abs()) }
+
 // Twists the glass toward an angle, and keeps it there until `let_go`.
 pub fn Thread.hold(edit self, goal: F64) { @hand = :holding(@within_limit(goal)) }
 
