@@ -1,31 +1,53 @@
 @import "stet/look";
 
-@palette { color: #f0b860 }
+@palette { color: #f0b860; gray: cool }
 
-:root { --font-heading: "Iowan Old Style", Palatino, Georgia, "Liberation Serif", serif }
-
-body { margin: 0; background: #15141f }
-
-.app { display: grid; height: 100dvh }
-
-.stage { position: relative; min-width: 0; min-height: 0 }
-
-.stage h1 {
-  position: absolute;
-  z-index: 1;
-  inset: 1rem auto auto 1.5rem;
-  margin: 0;
-  color: #f7ecd8;
-  font-size: 1.75rem;
-  font-style: italic;
-  font-weight: 400;
-  pointer-events: none;
+:root {
+  --font-heading: "Iowan Old Style", Palatino, Georgia, "Liberation Serif", serif;
+  --cream: #f7ecd8;
+  --dusk: #b9b4cb;
+  --panel: #191826;
 }
+
+body { margin: 0; background: var(--panel) }
+
+/* On a narrow screen the parts are stacked, and the page scrolls. */
+.app { display: grid; grid-template-columns: minmax(0, 1fr); background: var(--panel) }
+.app p { margin: 0 }
+
+.title { padding: 0.9rem 1.25rem }
+.title h1 { margin: 0 0 0.4rem; color: var(--cream); font-size: 2rem; font-style: italic; font-weight: 400; line-height: 1 }
+.title p { color: var(--dusk) }
+
+.stage { position: relative; aspect-ratio: 5 / 4 }
 
 #room { position: absolute; inset: 0; width: 100%; height: 100%; touch-action: pan-y }
 
 .grabbable { cursor: grab }
+.grabbable:active { cursor: grabbing }
 
-.twist { position: absolute; inset: auto auto 0.9rem 1.5rem; margin: 0; pointer-events: none }
+.room-bar { display: flex; flex-wrap: wrap; align-items: center; gap: 0.5rem 0.75rem; padding: 0.6rem 1.25rem }
 
-.stirs { position: absolute; inset: auto 1.5rem 0.9rem auto; margin: 0; pointer-events: none }
+.stirs { flex: auto; color: var(--dusk); font: italic 1.2rem var(--font-heading) }
+.stirs strong { color: var(--cream); font-variant-numeric: tabular-nums }
+
+.bench { padding: 0.5rem 20px 1rem }
+.bench [role="tab"] { flex: 1; justify-content: center }
+.bench section { display: grid; gap: 0.5rem }
+.bench p { color: var(--dusk); font-size: 0.8125rem; font-variant-numeric: tabular-nums }
+
+.pendant { display: grid; gap: 1rem; margin-top: 0.9rem }
+
+.buttons { display: flex; gap: 0.4rem }
+.buttons > * { flex: auto }
+
+#slice { width: 100%; height: 280px; border-radius: 12px }
+
+/* On a wide one the room fills the window, with the title in its corner. */
+@media (min-width: 760px) and (orientation: landscape) {
+  .app { height: 100dvh; grid-template: auto minmax(0, 1fr) auto / minmax(0, 1fr) 340px }
+  .stage { grid-area: 1 / 1 / 3 / 2; aspect-ratio: auto }
+  .title { grid-area: 1 / 1; z-index: 1; width: 13.5rem; pointer-events: none; text-shadow: 0 1px 6px #14121f }
+  .room-bar { grid-area: 3 / 1; min-height: 56px }
+  .bench { grid-area: 1 / 2 / 4 / 3; overflow-y: auto }
+}

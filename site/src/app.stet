@@ -1,16 +1,27 @@
 // A sunny window, with glass that twirls on threads and throws rainbows on a sleeping dog.
+import icons { Icon }
+import ./bench { Bench }
+import ./commands { run }
 import ./play
 import ./room_view { Room }
 
 view Page() {
   <main class="app dark">
-    <section class="stage">
+    <header class="title">
       <h1>"Rainbows on the Dog"</h1>
-      <Room/>
-      <p class="twist">"{play.motion.label}, with {play.turns.to_fixed(1)} turns of twist"</p>
-      <p class="stirs">
-        "Biscuit has stirred " <strong>{play.stirs.with_noun("time", "times")}</strong>
-      </p>
-    </section>
+      <p>"Drag a glass sideways to wind it up, then let go."</p>
+    </header>
+    <div class="stage"><Room/></div>
+    <RoomBar/>
+    <Bench/>
   </main>
+}
+
+view RoomBar() {
+  <div class="room-bar">
+    <p class="stirs">
+      "Biscuit has stirred " <strong>{play.stirs.with_noun("time", "times")}</strong>
+    </p>
+    <button on.click={run(:wind_all)}><Icon name={icons.sparkles}/>"Wind all three"</button>
+  </div>
 }

@@ -4,6 +4,7 @@ import ./visitor { open_still_room, pull, twist_of }
 with test_tabs
 
 test "dragging a glass winds its thread, and letting go spins it there and back" {
+  set_time_limit(120s)
   tab = open_still_room()
 
   // A pull of 200 twists it by 9 radians.

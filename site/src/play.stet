@@ -38,4 +38,8 @@ pub fn angle() -> F64 { @world.at(@chosen).thread.angle }
 
 pub fn hold(goal: F64) { @world.change_thread(@chosen, (edit it) => it.hold(goal)) }
 
+pub fn wind(hook: Hook) { @world.change_thread(hook, (edit it) => it.wind()) }
+
+pub fn place(goal: F64) { @world.change_thread(@chosen, (edit it) => it.place(goal)) }
+
 pub fn let_go() { @world.change_thread(@chosen, (edit it) => it.let_go()) }

@@ -10,7 +10,7 @@ pub fn open_still_room() -> BrowserTab {
 }
 
 pub fn enter_room(tab: BrowserTab) {
-  tab.resize(1000, 800)
+  tab.resize(1340, 856)
   tab.visit("/")
   tab.set_frame_rate(4)
   wait(750ms)

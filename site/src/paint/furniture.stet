@@ -40,11 +40,11 @@ fn rug_ring(size: F64) -> Path2D {
 
 // The dog has a picture of a bone.
 fn paint_portrait(pen: Pen) {
-  frame = polygon(room.upright(point(-half_width, 1.4), point(-half_width, 1.95), 1.5, 1.95))
+  frame = polygon(room.upright(point(half_width, 1.4), point(half_width, 1.95), 1.5, 1.95))
   fill(pen, "#27343f", frame)
   stroke(pen, "#70583a", 6.0, frame)
-  draw_at(pen, seen(-half_width, 1.7, 1.72), () => {
-    pen.transform(0.62, -0.25, 0.25, 1, 0, 0)
+  draw_at(pen, seen(half_width, 1.7, 1.72), () => {
+    pen.transform(0.62, -0.3, 0.1, 0.9, 0, 0)
     fill(
       pen,
       "#8f887f",

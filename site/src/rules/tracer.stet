@@ -13,6 +13,11 @@ pub const sunlight = 10_000.0
 const faintest = 3000
 const most_faces = 7
 
+// The part of the sunlight that's let through. `offset` is how far its middle is from the thread.
+pub data Slit { offset: F64, width: F64 }
+
+const wide_open = Slit { offset: 0.0, width: 4.0 * F64(reach) }
+
 // One straight run of a beam inside the glass.
 pub data Leg { color: Color, direction: Point, strike: Strike }
 
@@ -22,7 +27,12 @@ pub data Trace { caught: Int = 0, outgoing: List<Beam> = [], legs: List<Leg> = [
 pub spec fn Trace.light_out(self) -> Int { @outgoing.sum(it => it.light) }
 
 // `outline` has to be convex and clockwise, as a Cut's is. `sun` is the way that the light goes.
-pub fn trace_sunlight(outline: [Point], material: Material, sun: Point) -> Trace {
+pub fn trace_sunlight(
+  outline: [Point],
+  material: Material,
+  sun: Point,
+  slit: Slit = wide_open,
+) -> Trace {
   claim result.light_out() <= result.caught
 
   faces = faces_of(outline)
@@ -30,7 +40,7 @@ pub fn trace_sunlight(outline: [Point], material: Material, sun: Point) -> Trace
   for color in Color.all {
     invariant traced.light_out() <= traced.caught
 
-    incoming = sunbeam(color, sun)
+    incoming = sunbeam(color, sun, slit)
     for strike in incoming.strikes(faces, :outside) {
       invariant traced.light_out() <= traced.caught
 
@@ -42,18 +52,11 @@ pub fn trace_sunlight(outline: [Point], material: Material, sun: Point) -> Trace
   traced
 }
 
-// A beam that's wider than any glass.
-fn sunbeam(color: Color, direction: Point) -> Beam {
-  half_width = 2.0 * F64(reach)
-  (middle, across) = (direction * -half_width, direction.perpendicular() * half_width)
+pub fn sunbeam(color: Color, direction: Point, slit: Slit) -> Beam {
+  middle = direction.perpendicular() * slit.offset - direction * 2.0 * F64(reach)
+  across = direction.perpendicular() * slit.width / 2.0
   start = Segment { a: middle - across, b: middle + across }
-  Beam {
-    color,
-    route: Route {},
-    start,
-    direction,
-    light: (2.0 * half_width * sunlight).to_int_clamped(),
-  }
+  Beam { color, route: Route {}, start, direction, light: (slit.width * sunlight).to_int_clamped() }
 }
 
 fn Trace.enter(edit self, incoming: Beam, strike: Strike, faces: [Face], material: Material) {
