@@ -13,6 +13,7 @@ body { margin: 0; background: var(--panel) }
 
 /* On a narrow screen the parts are stacked, and the page scrolls. */
 .app { display: grid; grid-template-columns: minmax(0, 1fr); background: var(--panel) }
+.app { --muted: #242236; --secondary: #2e2b44; --accent: #3a3655; --border: #302d46; --popover: #242236 }
 .app p { margin: 0 }
 
 .title { padding: 0.9rem 1.25rem }
@@ -23,6 +24,7 @@ body { margin: 0; background: var(--panel) }
 
 #room { position: absolute; inset: 0; width: 100%; height: 100%; touch-action: pan-y }
 
+.movable { cursor: move }
 .grabbable { cursor: grab }
 .grabbable:active { cursor: grabbing }
 
@@ -39,9 +41,12 @@ body { margin: 0; background: var(--panel) }
 .pendant { display: grid; gap: 1rem; margin-top: 0.9rem }
 
 .buttons { display: flex; gap: 0.4rem }
-.buttons > * { flex: auto }
+.buttons > :not(.icon) { flex: auto }
 
-#slice { width: 100%; height: 280px; border-radius: 12px }
+.segmented { display: flex; flex-wrap: nowrap; width: auto }
+.segmented > button { flex: auto; padding-inline: 0.4rem }
+
+#slice { width: 100%; height: 280px; border-radius: 12px; touch-action: none }
 
 /* On a wide one the room fills the window, with the title in its corner. */
 @media (min-width: 760px) and (orientation: landscape) {

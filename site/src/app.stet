@@ -1,5 +1,6 @@
 // A sunny window, with glass that twirls on threads and throws rainbows on a sleeping dog.
 import icons { Icon }
+import widgets/tooltips
 import ./bench { Bench }
 import ./commands { run }
 import ./play
@@ -14,6 +15,7 @@ view Page() {
     <div class="stage"><Room/></div>
     <RoomBar/>
     <Bench/>
+    <tooltips.Tooltips/>
   </main>
 }
 

@@ -1,12 +1,13 @@
 // The panel where one pendant is looked at closely and worked on.
-import browser
 import icons { Icon }
 import widgets/tabs
 import ./commands { run }
-import ./paint/pen { match_screen, pen_of }
-import ./paint/slice
 import ./play
+import ./rules/cut { Shape }
 import ./rules/pendant { Hook }
+import ./rules/spectrum { Material }
+import ./slice_view { Slice }
+import ./workshop
 
 pub view Bench() {
   <aside class="bench" aria-label="The glass">
@@ -21,7 +22,8 @@ pub view Bench() {
     </tabs.Tabs>
     <tabs.Panel id="pendants" class="pendant">
       <Spin/>
-      <Slice/>
+      <section><Slice/></section>
+      <Cuts/>
     </tabs.Panel>
   </aside>
 }
@@ -38,21 +40,41 @@ view Spin() {
   </section>
 }
 
-view Slice() {
+view Cuts() {
   <section>
-    <canvas
-      id="slice"
-      role="img"
-      aria-label="A slice through the glass, from above"
-      on.mount={await keep_painting(element)}
-    ></canvas>
+    <div class="segmented" role="group" aria-label="Cut">
+      for shape in Shape.all {
+        <button aria-pressed={play.glass.cut == shape.cut()} on.click={run(:cut_as(shape))}>
+          {shape.label}
+        </button>
+      }
+    </div>
+    <div class="buttons">
+      <div class="segmented" role="group" aria-label="Material">
+        for material in Material.all {
+          <button aria-pressed={play.glass.material == material} on.click={run(:make_of(material))}>
+            {material.label}
+          </button>
+        }
+      </div>
+      <button
+        class="icon ghost"
+        aria-label="Undo"
+        data-tip="Undo"
+        disabled={not workshop.can_undo}
+        on.click={run(:undo)}
+      >
+        <Icon name={icons.undo_2}/>
+      </button>
+      <button
+        class="icon ghost"
+        aria-label="Redo"
+        data-tip="Redo"
+        disabled={not workshop.can_redo}
+        on.click={run(:redo)}
+      >
+        <Icon name={icons.redo_2}/>
+      </button>
+    </div>
   </section>
-}
-
-fn keep_painting(canvas: HTMLCanvasElement) {
-  loop {
-    _ = await Window.next_frame()
-    match_screen(canvas)
-    slice.paint(pen_of(canvas), play.world.at(play.chosen), play.world.sun)
-  }
 }

@@ -1,9 +1,20 @@
 // Everything that a button or a key can do to the glass.
 import ./hand
 import ./play
+import ./rules/cut { Shape }
 import ./rules/pendant { Hook }
+import ./rules/spectrum { Material }
+import ./workshop
 
-pub type Command = choose(Hook) | wind | wind_all | steady
+pub type Command =
+  | choose(Hook)
+  | wind
+  | wind_all
+  | steady
+  | cut_as(Shape)
+  | make_of(Material)
+  | undo
+  | redo
 
 pub fn run(command: Command) {
   // A drag that went on would undo the command, or carry over to another pendant.
@@ -14,5 +25,9 @@ pub fn run(command: Command) {
     :wind => play.wind(play.chosen)
     :wind_all => for hook in Hook.all { play.wind(hook) }
     :steady => play.place(play.angle())
+    :cut_as(shape) => workshop.change((edit it) => it.cut = shape.cut())
+    :make_of(material) => workshop.change((edit it) => it.material = material)
+    :undo => workshop.step_back()
+    :redo => workshop.step_forward()
   }
 }

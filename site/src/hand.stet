@@ -1,27 +1,48 @@
 // What the pointer has hold of. There's one drag at a time, and it's always on the chosen pendant.
+import ./paint/slice
 import ./play
 import ./rules/framing { Framing }
 import ./rules/pendant { Hook }
-import ./rules/plane { Point, point }
+import ./rules/plane { Point, bearing_of, point }
 import ./rules/room
 import ./rules/thread { twist_for_pull }
+import ./workshop
 
-type Grip = twisting(from_x: F64, from_angle: F64)
+// Each `offset` is from the pointer to what it holds, so that nothing jumps when it's picked up.
+type Grip =
+  | twisting(from_x: F64, from_angle: F64)
+  | cutting(corner: Size, offset: Point)
+  | turning(offset: F64)
 
 data Drag { pointer: Int, grip: Grip }
 
 var drag: Drag? = none
 
-pub fn hook_under(event: PointerEvent) -> Hook? { Hook.under(place_in(room.picture_size, event)) }
+pub live held_corner: Size? = if @drag?.grip is some(:cutting(corner, _)) { corner } else { none }
+
+pub fn hook_under(event: PointerEvent) -> Hook? { Hook.under(in_room(event)) }
+
+pub fn corner_under(event: PointerEvent) -> Size? {
+  play.glass.cut.corner_near(play.angle(), in_slice(event))
+}
 
 pub fn press_in_room(event: PointerEvent) {
   if not can_begin(event) { return }
   play.choose(hook_under(event) else return)
   play.hold(play.angle())
-  @drag = Drag {
-    pointer: event.id,
-    grip: :twisting(place_in(room.picture_size, event).x, play.angle()),
+  @drag = Drag { pointer: event.id, grip: :twisting(in_room(event).x, play.angle()) }
+}
+
+// Any press steadies the glass, since a whirling corner can't be caught.
+pub fn press_in_slice(event: PointerEvent) {
+  if not can_begin(event) { return }
+  play.place(play.angle())
+  grip: Grip = match corner_under(event) {
+    some(corner) => :cutting(corner, play.glass.cut.outline(play.angle())[corner] - in_slice(event))
+    none => :turning(play.angle() - bearing_of(in_slice(event)))
   }
+
+  @drag = Drag { pointer: event.id, grip }
 }
 
 pub fn move(event: PointerEvent) {
@@ -29,7 +50,9 @@ pub fn move(event: PointerEvent) {
   if held.pointer != event.id { return }
   match held.grip {
     :twisting(from_x, from_angle) =>
-      play.hold(from_angle + twist_for_pull(place_in(room.picture_size, event).x - from_x))
+      play.hold(from_angle + twist_for_pull(in_room(event).x - from_x))
+    :cutting(corner, offset) => workshop.drag_corner(corner, in_slice(event) + offset)
+    :turning(offset) => play.place(bearing_of(in_slice(event)) + offset)
   }
 }
 
@@ -42,6 +65,8 @@ pub fn release() {
   held = @drag.take() else return
   match held.grip {
     :twisting(_, _) => play.let_go()
+    :cutting(_, _) => workshop.finish()
+    :turning(_) => return
   }
 }
 
@@ -54,6 +79,11 @@ task release_on_blur {
 }
 
 fn can_begin(event: PointerEvent) -> Bool { @drag is none and event.button == 0 }
+
+fn in_room(event: PointerEvent) -> Point { place_in(room.picture_size, event) }
+
+// This is measured from the thread.
+fn in_slice(event: PointerEvent) -> Point { place_in(slice.picture_size, event) - slice.center }
 
 fn place_in(picture: Point, event: PointerEvent) -> Point {
   Framing(picture, point(event.width, event.height)).in_picture(point(event.x, event.y))

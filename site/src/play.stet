@@ -1,5 +1,5 @@
 // The scene that's on the page, and the things that a person can do to it.
-import ./rules/pendant { Hook, Pendant }
+import ./rules/pendant { Glass, Hook, Pendant }
 import ./rules/scene { Scene }
 import ./rules/thread { Thread }
 import ./rules/twitch { Twitches }
@@ -13,6 +13,7 @@ pub var twitches = Twitches()
 pub var chosen = Hook.middle
 
 pub live stirs = @world.dog.stirs
+pub live glass = @world.at(@chosen).glass
 pub live motion = @world.at(@chosen).thread.motion()
 pub live turns = @world.at(@chosen).thread.turns().abs().round_to(1)
 
@@ -33,6 +34,8 @@ pub fn advance(seconds: F64) {
 }
 
 pub fn choose(hook: Hook) { @chosen = hook }
+
+pub fn hang(hook: Hook, take piece: Glass) { @world.hang(hook, piece) }
 
 pub fn angle() -> F64 { @world.at(@chosen).thread.angle }
 

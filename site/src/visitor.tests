@@ -31,3 +31,20 @@ pub fn pull(tab: BrowserTab, canvas: Str, from: (F64, F64), to: (F64, F64)) {
 }
 
 pub fn twist_of(tab: BrowserTab) -> Text { tab.texts(css(".twist")).join("") }
+
+// Whether the slice has a corner's gold ring round this pixel.
+pub fn has_corner_at(tab: BrowserTab, place: (F64, F64)) -> Bool {
+  wait(250ms)
+  [(-6.5, 0.0), (6.5, 0.0), (0.0, 6.5)].all(((dx, dy)) => {
+    pixel = tab.color_at(css("#slice"), place.0 + dx, place.1 + dy)
+    pixel.r > 170 and pixel.r > pixel.g > pixel.b
+  })
+}
+
+// The chosen glass's cut, if it's a ready-made one, and its material.
+pub fn choices_of(tab: BrowserTab) -> Text {
+  tab.texts(css(".bench [aria-pressed=true]")).join(" ")
+}
+
+// The prism begins turned by 256°, which puts its corner (0, -90) at this pixel of the slice.
+pub const apex = (237.3, 161.8)

@@ -18,7 +18,7 @@ const far = 360.0
 // The full beams overlap too much to follow, so two thin rays are picked out from them.
 const slits = [Slit { offset: -26.0, width: 4.0 }, Slit { offset: 26.0, width: 4.0 }]
 
-pub fn paint(pen: Pen, hanging: Pendant, sun: F64) {
+pub fn paint(pen: Pen, hanging: Pendant, sun: F64, marked_corner: Size?) {
   pen.reset_transform()
   pen.fill_style = night
   pen.fill_rect(0, 0, pen.canvas.width, pen.canvas.height)
@@ -39,7 +39,14 @@ pub fn paint(pen: Pen, hanging: Pendant, sun: F64) {
 
     stroke(pen, "#b9c8f5", 1.5, polygon(outline))
     fill(pen, "#c8473f", circle(Point.zero(), 2.5))
+    for index, corner in outline { paint_handle(pen, corner, marked_corner == index) }
   })
+}
+
+fn paint_handle(pen: Pen, corner: Point, is_marked: Bool) {
+  handle = circle(corner, if is_marked { 9.0 } else { 6.5 })
+  fill(pen, if is_marked { "#f0b860" } else { night }, handle)
+  stroke(pen, "#f0b860", 2.5, handle)
 }
 
 // The rays on their way in. Each stops at the glass, unless it misses.

@@ -85,6 +85,12 @@ pub fn Cut.outline(self, angle: F64) -> List<Point> {
   @corners.map(corner => turned(corner.place(), angle))
 }
 
+// The corner that a press at this place would pick up, when the glass has turned by `angle`.
+pub fn Cut.corner_near(self, angle: F64, press: Point) -> Size? {
+  gaps = @outline(angle).map(place => (place - press).length())
+  gaps.find_where(gap => gap <= F64(least_gap) and gaps.all(other => gap <= other))
+}
+
 // Moves one corner to `target`. If that would spoil the glass, it slides as near as it can.
 pub fn Cut.move_corner(edit self, index: Size, target: Corner) {
   require index < @corners.size

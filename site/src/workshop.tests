@@ -1,0 +1,62 @@
+import test_tabs { css, wait }
+import ./visitor { apex, choices_of, has_corner_at, open_still_room, pull, tint_at, twist_of }
+
+with test_tabs
+
+test "dragging a corner recuts the glass and moves its rainbow, as one step to undo" {
+  tab = open_still_room()
+  expect has_corner_at(tab, apex) and tab.is_disabled("Undo")
+  pull(tab, "#slice", apex, (220.0, 150.0))
+  tab.point_at(css("#slice"), 190.0, 140.0)
+  tab.pointer_up()
+  expect has_corner_at(tab, (190.0, 140.0)) and not has_corner_at(tab, apex)
+  expect choices_of(tab) == "Crystal" and tint_at(tab, 816.0, 550.0) == "dim"
+
+  tab.click("Undo")
+  expect has_corner_at(tab, apex) and tab.is_disabled("Undo")
+  expect choices_of(tab) == "Prism Crystal" and tint_at(tab, 816.0, 550.0) == "blue"
+  tab.click("Redo")
+  expect has_corner_at(tab, (190.0, 140.0)) and tab.is_disabled("Redo")
+}
+
+test "a change that changes nothing leaves nothing to undo" {
+  tab = open_still_room()
+  pull(tab, "#slice", (245.0, 170.0), (245.0, 170.0))
+  tab.pointer_up()
+  tab.click("Prism")
+  tab.click("Crystal")
+  expect tab.is_disabled("Undo")
+}
+
+test "undo shows the glass that it changes" {
+  tab = open_still_room()
+  tab.click("Left")
+  tab.click("Gem")
+  tab.click("Diamond")
+  tab.click("Right")
+  expect choices_of(tab) == "Wedge Glass"
+  tab.click("Undo")
+  expect tab.texts(css("[aria-selected=true]")) == ["Left"] and choices_of(tab) == "Gem Crystal"
+}
+
+test "a new cut in the middle of a drag ends it, though its corner has gone" {
+  tab = open_still_room()
+  tab.click("Drop")
+
+  // This is the sixth corner, (-68, 18).
+  pull(tab, "#slice", (149.0, 69.7), (149.0, 60.0))
+  expect choices_of(tab) == "Crystal"
+  tab.press_in("Prism", "enter")
+  tab.point_at(css("#slice"), 100.0, 60.0)
+  tab.pointer_up()
+  expect choices_of(tab) == "Prism Crystal"
+}
+
+test "dragging round the glass turns it, without twisting or recutting it" {
+  tab = open_still_room()
+  pull(tab, "#slice", (150.0, 270.0), (280.0, 140.0))
+  tab.pointer_up()
+  wait(1s)
+  expect has_corner_at(tab, (171.8, 52.7)) and choices_of(tab) == "Prism Crystal"
+  expect twist_of(tab) == "Hanging still, with 0.0 turns of twist"
+}
