@@ -33,6 +33,9 @@ body { margin: 0; background: var(--panel) }
 .stirs { flex: auto; color: var(--dusk); font: italic 1.2rem var(--font-heading) }
 .stirs strong { color: var(--cream); font-variant-numeric: tabular-nums }
 
+.sun { display: flex; align-items: center; gap: 0.5rem; margin: 0; color: #f0b860 }
+.sun input { width: 7rem }
+
 .bench { padding: 0.5rem 20px 1rem }
 .bench [role="tab"] { flex: 1; justify-content: center }
 .bench section { display: grid; gap: 0.5rem }
@@ -47,6 +50,21 @@ body { margin: 0; background: var(--panel) }
 .segmented > button { flex: auto; padding-inline: 0.4rem }
 
 #slice { width: 100%; height: 280px; border-radius: 12px; touch-action: none }
+
+.bench h2 { margin: 0; color: var(--cream); font: italic 1.1rem var(--font-heading) }
+
+.fate-through { --swatch: linear-gradient(90deg, #f0605a, #f5c84c, #62d07a, #55a8f0, #a578f0) }
+.fate-bounced { --swatch: #6f7fc8 }
+.fate-glanced { --swatch: var(--cream) }
+.fate-inside { --swatch: #4a4664 }
+
+.light-bar { display: flex; height: 8px; overflow: hidden; border-radius: 4px }
+.light-bar span { background: var(--swatch) }
+
+.fates { margin: 0; padding: 0; color: var(--dusk); font-size: 0.8125rem }
+.fates li { display: flex; align-items: center; gap: 0.5rem; margin: 0 }
+.fates li::before { content: ""; width: 14px; height: 8px; border-radius: 4px; background: var(--swatch) }
+.fates b { margin-left: auto; color: var(--cream); font-weight: 500; font-variant-numeric: tabular-nums }
 
 /* On a wide one the room fills the window, with the title in its corner. */
 @media (min-width: 760px) and (orientation: landscape) {

@@ -24,6 +24,17 @@ view RoomBar() {
     <p class="stirs">
       "Biscuit has stirred " <strong>{play.stirs.with_noun("time", "times")}</strong>
     </p>
+    <label class="sun" data-tip="Move the sun">
+      <Icon name={icons.sun}/>
+      <input
+        type="range"
+        aria-label="Move the sun"
+        min="-25"
+        max="25"
+        value={play.sun_place}
+        on.input={play.move_sun(value)}
+      />
+    </label>
     <button on.click={run(:wind_all)}><Icon name={icons.sparkles}/>"Wind all three"</button>
   </div>
 }

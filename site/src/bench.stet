@@ -4,6 +4,7 @@ import widgets/tabs
 import ./commands { run }
 import ./play
 import ./rules/cut { Shape }
+import ./rules/ledger { Fate }
 import ./rules/pendant { Hook }
 import ./rules/spectrum { Material }
 import ./slice_view { Slice }
@@ -24,6 +25,7 @@ pub view Bench() {
       <Spin/>
       <section><Slice/></section>
       <Cuts/>
+      <Light/>
     </tabs.Panel>
   </aside>
 }
@@ -76,5 +78,21 @@ view Cuts() {
         <Icon name={icons.redo_2}/>
       </button>
     </div>
+  </section>
+}
+
+view Light() {
+  <section>
+    <h2>"Where its light goes"</h2>
+    <div class="light-bar">
+      for fate in Fate.all {
+        <span class="fate-{fate.name}" style.width="{play.light.percent(fate)}%"></span>
+      }
+    </div>
+    <ul class="fates">
+      for fate in Fate.all {
+        <li class="fate-{fate.name}">"{fate.label} " <b>"{play.light.percent(fate)}%"</b></li>
+      }
+    </ul>
   </section>
 }

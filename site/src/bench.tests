@@ -28,3 +28,15 @@ test "one button winds all three" {
     expect twist_of(tab) == "Unwinding, with 1.5 turns of twist"
   }
 }
+
+// These figures are from tracing 4,000 single rays of each color, in another program.
+test "the list says where the light goes" {
+  tab = open_still_room()
+  expect tab.texts(css(".fates li"))
+    == ["Passes through 80%", "Bounces, then out 9%", "Glances off 11%", "Fades inside 0%"]
+  expect tab.bounding_box(css(".light-bar .fate-through")).width == 240.0
+
+  // Diamond's critical angle is under 30°, so nothing can go straight through a prism of it.
+  tab.click("Diamond")
+  expect tab.texts(css(".fates b")) == ["0%", "77%", "22%", "1%"]
+}

@@ -1,12 +1,17 @@
 // The scene that's on the page, and the things that a person can do to it.
+import ./rules/ledger { Ledger }
 import ./rules/pendant { Glass, Hook, Pendant }
 import ./rules/scene { Scene }
 import ./rules/thread { Thread }
 import ./rules/twitch { Twitches }
 
-const first_sun = (20.0).to_radians()
+// The sun's place is in degrees to the right of the window's middle, so its light goes the other
+// way.
+const first_sun = -20
 
-pub var world = Scene(Hook.all.map(first_pendant), first_sun)
+pub var sun_place = first_sun
+
+pub var world = Scene(Hook.all.map(first_pendant), F64(-first_sun).to_radians())
 pub var twitches = Twitches()
 
 // The controls all act on this pendant.
@@ -14,6 +19,7 @@ pub var chosen = Hook.middle
 
 pub live stirs = @world.dog.stirs
 pub live glass = @world.at(@chosen).glass
+pub live light = Ledger(@world.at(@chosen).traced)
 pub live motion = @world.at(@chosen).thread.motion()
 pub live turns = @world.at(@chosen).thread.turns().abs().round_to(1)
 
@@ -31,6 +37,11 @@ fn first_pendant(hook: Hook) -> Pendant {
 pub fn advance(seconds: F64) {
   @world.advance(seconds)
   @twitches.advance(seconds, @world.dog.stirs)
+}
+
+pub fn move_sun(degrees: Int) {
+  @sun_place = degrees
+  @world.move_sun(F64(-degrees).to_radians())
 }
 
 pub fn choose(hook: Hook) { @chosen = hook }

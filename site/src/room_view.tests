@@ -38,3 +38,20 @@ test "a rainbow that's drawn on the nose stirs the dog once, however long it sta
   expect tint_at(tab, 260.0, 676.0) == "green"
   expect tab.texts(css(".stirs")) == ["Biscuit has stirred 1 time"]
 }
+
+test "moving the sun takes the rainbow off the nose, and its return is a new stir" {
+  tab = open_still_room()
+  expect tab.color_at(css("#room"), 372.0, 140.0).r > 250
+
+  tab.type("Move the sun", "0")
+  wait(250ms)
+  expect tab.color_at(css("#room"), 512.0, 140.0).r > 250
+  expect tint_at(tab, 271.0, 680.0) == "dim"
+
+  // In its place is a faint white patch, from light that has bounced once in the prism.
+  expect tab.texts(css(".stirs")) == ["Biscuit has stirred 2 times"]
+  tab.type("Move the sun", "-20")
+  wait(250ms)
+  expect tint_at(tab, 260.0, 676.0) == "green"
+  expect tab.texts(css(".stirs")) == ["Biscuit has stirred 3 times"]
+}

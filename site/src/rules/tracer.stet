@@ -10,7 +10,7 @@ import ./surface
 pub const sunlight = 10_000.0
 
 // Light is given up once it's this faint, or has met this many faces and is still inside.
-const faintest = 3000
+const faintest = 1000
 const most_faces = 7
 
 // The part of the sunlight that's let through. `offset` is how far its middle is from the thread.

@@ -60,8 +60,8 @@ test "beams go where single rays do, and are as bright" (
     expect found.size <= 1
     expect found.all(it => rays.all(ray => (ray.direction - it.direction).length() < 1e-6))
 
-    // A ray stands for 2,000 units of light, and the tracer gives up a beam of under 3,000.
-    expect F64(found.sum(it => it.light)).is_near(rays.sum(it => it.share) * 2000.0, 5000.0)
+    // A ray stands for 2,000 units of light, and the tracer gives up a beam of under 1,000.
+    expect F64(found.sum(it => it.light)).is_near(rays.sum(it => it.share) * 2000.0, 3000.0)
   }
 }
 
