@@ -1,5 +1,6 @@
 // A sunny window, with glass that twirls on threads and throws rainbows on a sleeping dog.
 import icons { Icon }
+import widgets/toasts
 import widgets/tooltips
 import ./bench { Bench }
 import ./commands { run }
@@ -15,6 +16,7 @@ view Page() {
     <div class="stage"><Room/></div>
     <RoomBar/>
     <Bench/>
+    <toasts.ToastList/>
     <tooltips.Tooltips/>
   </main>
 }

@@ -36,7 +36,8 @@ view Spin() {
       <button class="primary" on.click={run(:wind)}>
         <Icon name={icons.rotate_cw}/>"Wind it up"
       </button>
-      <button on.click={run(:steady)}>"Steady"</button>
+      <button data-tip="Stop it where it is" on.click={run(:steady)}>"Steady"</button>
+      <button data-tip="Rest a rainbow on the dog's nose" on.click={run(:tickle)}>"Tickle"</button>
     </div>
     <p class="twist">"{play.motion.label}, with {play.turns.to_fixed(1)} turns of twist"</p>
   </section>

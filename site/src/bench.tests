@@ -40,3 +40,19 @@ test "the list says where the light goes" {
   tab.click("Diamond")
   expect tab.texts(css(".fates b")) == ["0%", "77%", "22%", "1%"]
 }
+
+test "tickling brings a rainbow to the nose and leaves it there, and asking again adds no stir" {
+  tab = open_still_room()
+  tab.type("Move the sun", "0")
+  tab.click("Right")
+  wait(250ms)
+  expect tint_at(tab, 260.0, 676.0) == "dim"
+  tab.click("Tickle")
+  wait(1s)
+  expect tint_at(tab, 260.0, 676.0) != "dim" and twist_of(tab) == still
+
+  stirs = tab.texts(css(".stirs"))
+  tab.click("Tickle")
+  wait(1s)
+  expect tab.texts(css(".stirs")) == stirs
+}

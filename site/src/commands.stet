@@ -1,4 +1,5 @@
 // Everything that a button or a key can do to the glass.
+import widgets/toasts
 import ./hand
 import ./play
 import ./rules/cut { Shape }
@@ -11,6 +12,7 @@ pub type Command =
   | wind
   | wind_all
   | steady
+  | tickle
   | cut_as(Shape)
   | make_of(Material)
   | undo
@@ -25,9 +27,17 @@ pub fn run(command: Command) {
     :wind => play.wind(play.chosen)
     :wind_all => for hook in Hook.all { play.wind(hook) }
     :steady => play.place(play.angle())
+    :tickle => aim_at_nose()
     :cut_as(shape) => workshop.change((edit it) => it.cut = shape.cut())
     :make_of(material) => workshop.change((edit it) => it.material = material)
     :undo => workshop.step_back()
     :redo => workshop.step_forward()
+  }
+}
+
+fn aim_at_nose() {
+  match play.world.at(play.chosen).angle_for_nose(play.world.sun) {
+    some(angle) => play.place(angle)
+    none => toasts.show("This cut can't reach the nose. Try moving a corner, or the sun.")
   }
 }

@@ -46,9 +46,9 @@ test "moving the sun takes the rainbow off the nose, and its return is a new sti
   tab.type("Move the sun", "0")
   wait(250ms)
   expect tab.color_at(css("#room"), 512.0, 140.0).r > 250
-  expect tint_at(tab, 271.0, 680.0) == "dim"
 
-  // In its place is a faint white patch, from light that has bounced once in the prism.
+  // A thin white patch, which has bounced once in the prism, has come to the nose's other side.
+  expect tint_at(tab, 260.0, 676.0) == "dim"
   expect tab.texts(css(".stirs")) == ["Biscuit has stirred 2 times"]
   tab.type("Move the sun", "-20")
   wait(250ms)

@@ -62,12 +62,17 @@ pub fn Patch.edges(self) -> (F64, F64) {
   (low, high)
 }
 
+// How far the middle of the patch is from the nose, round the room.
+pub fn Patch.angle_from_nose(self) -> F64 {
+  (low, high) = @edges()
+  short_way(bearing_of(room.nose.plan - @source.plan) - (low + high) / 2.0).abs()
+}
+
 pub fn Patch.contact(self) -> Contact {
   to_nose = room.nose.plan - @source.plan
   distance = to_nose.length()
   (low, high) = @edges()
-  aside =
-    (short_way(bearing_of(to_nose) - (low + high) / 2.0).abs() - (high - low) / 2.0) * distance
+  aside = (@angle_from_nose() - (high - low) / 2.0) * distance
   drop = @track.fall(bearing_of(to_nose)) * distance
   above = (@source.height - drop - room.nose.height).abs() - half_height
   if max(aside, above) <= nose_radius { return :on_nose }

@@ -42,3 +42,24 @@ pub fn Pendant.shine(edit self, angle: F64, sun: F64) {
   @traced = trace_sunlight(@glass.cut.outline(angle), @glass.material, direction_at(sun))
   @patches = patches_of(@traced, @hook.place())
 }
+
+// The angle at which the glass puts its best rainbow on the nose, or none if it never puts one
+// there.
+pub fn Pendant.angle_for_nose(self, sun: F64) -> F64? {
+  var trial = copy self, best: F64? = none, best_score = 0.0
+  for degrees in 0..360 {
+    angle = F64(degrees).to_radians()
+    trial.shine(angle, sun)
+    score = trial.patches.filter(it => it.contact() == :on_nose).sum(tickle_of)
+    if score > best_score { (best, best_score) = (angle, score) }
+  }
+
+  best
+}
+
+// The best rainbow is bright, centered on the nose, and wide enough to show its colors.
+fn tickle_of(found: Patch) -> F64 {
+  (low, high) = found.edges()
+  centering = max(1.0 - 2.0 * found.angle_from_nose() / (high - low), 0.01)
+  F64(found.light()) * min(high - low, 0.2) * centering * centering
+}

@@ -1,0 +1,17 @@
+import ./plane { point }
+
+expect Hook.under(point(382.0, 30.0)) == :left
+expect Hook.under(point(540.0, 330.0)) == :middle
+expect Hook.under(point(618.0, 216.0)) == :right
+expect Hook.under(point(700.0, 216.0)) is none
+
+test "every ready-made glass can be aimed at the nose, from every hook" (
+  hook: Hook,
+  shape: Shape,
+  material: Material,
+) {
+  var hanging = Pendant { hook, glass: Glass { cut: shape.cut(), material }, thread: Thread(0.0) }
+  angle = hanging.angle_for_nose(0.35) else panic("it can't")
+  hanging.shine(angle, 0.35)
+  expect hanging.patches.any(it => it.contact() == :on_nose)
+}
