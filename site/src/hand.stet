@@ -6,6 +6,7 @@ import ./rules/pendant { Hook }
 import ./rules/plane { Point, bearing_of, point }
 import ./rules/room
 import ./rules/thread { twist_for_pull }
+import ./saved
 import ./workshop
 
 // Each `offset` is from the pointer to what it holds, so that nothing jumps when it's picked up.
@@ -76,6 +77,14 @@ task release_on_blur {
     await Window.wait_for(["blur"])
     release()
   }
+}
+
+// The drag ends after the other tab's glass is loaded, so that a half-made cut isn't saved over it.
+task give_way_to_other_tabs {
+  restart on saved.outside_changes
+
+  workshop.load()
+  release()
 }
 
 fn can_begin(event: PointerEvent) -> Bool { @drag is none and event.button == 0 }

@@ -4,6 +4,7 @@ import ./rules/pendant { Glass, Hook, Pendant }
 import ./rules/scene { Scene }
 import ./rules/thread { Thread }
 import ./rules/twitch { Twitches }
+import ./saved
 
 // The sun's place is in degrees to the right of the window's middle, so its light goes the other
 // way.
@@ -29,7 +30,7 @@ fn first_pendant(hook: Hook) -> Pendant {
   is_calm = Window.matches_media("(prefers-reduced-motion: reduce)")
   Pendant {
     hook,
-    glass: hook.first_glass(),
+    glass: saved.glasses[Int(hook)],
     thread: Thread(degrees.to_radians(), turns: if is_calm { 0.0 } else { twist }),
   }
 }

@@ -4,6 +4,7 @@ import ./play
 import ./rules/cut { Corner }
 import ./rules/pendant { Glass, Hook }
 import ./rules/plane { Point, turned }
+import ./saved
 
 var history = undo.History<List<Glass>>.new()
 
@@ -32,6 +33,7 @@ pub fn change(make_change: fn(edit Glass)) {
 pub fn finish() {
   if hanging() == @finished { return }
   @history.record(replace(edit @finished, hanging()))
+  saved.keep(play.chosen, play.glass)
 }
 
 pub fn step_back() {
@@ -42,12 +44,20 @@ pub fn step_forward() {
   if @history.redo(edit @finished) { hang_finished() }
 }
 
+// Takes on what another tab has saved. Undo would erase that tab's work, so it starts afresh.
+pub fn load() {
+  @finished = saved.glasses
+  @history.clear()
+  for hook in Hook.all { play.hang(hook, @finished[Int(hook)]) }
+}
+
 // The pendant that changes is chosen too, so that the person sees what happened.
 fn hang_finished() {
   for hook in Hook.all {
     if play.world.at(hook).glass == @finished[Int(hook)] { continue }
     play.hang(hook, @finished[Int(hook)])
     play.choose(hook)
+    saved.keep(hook, play.glass)
   }
 }
 

@@ -1,4 +1,5 @@
 // The outline of a level slice through a glass, and how it may be recut.
+import json { Json }
 import ./plane { Point, point, turned }
 
 // No corner is further than this from the thread, apart from a fraction of a unit.
@@ -11,6 +12,7 @@ pub type Offset = Int where -reach <= it <= reach
 
 // These are whole numbers, so the tests of a shape are exact.
 pub data Corner { x: Offset, y: Offset }
+pub Corner is Json
 
 // This is where the thread is tied.
 const center = Corner { x: 0, y: 0 }
@@ -18,6 +20,7 @@ const center = Corner { x: 0, y: 0 }
 // Face i runs from corner i to the next one. The tracer relies on the slice being convex, since a
 // ray that has left such a shape can't meet it again.
 pub data Cut { corners: List<Corner> } where is_sound(corners)
+pub Cut is Json
 
 pub table Shape | label: Str {
   prism         | "Prism"

@@ -1,4 +1,5 @@
 // A piece of glass on its thread, with the light that it's casting.
+import json { Json }
 import ./cut { Cut, Shape }
 import ./patch { Patch, patches_of }
 import ./plane { Point, direction_at }
@@ -15,6 +16,7 @@ pub table Hook | label: Str | x: F64 | height: F64 | shape: Shape | material: Ma
 }
 
 pub data Glass { cut: Cut, material: Material }
+pub Glass is Json
 
 pub data Pendant {
   hook: Hook,

@@ -1,4 +1,5 @@
 // The colors of sunlight, and how strongly each kind of glass bends them.
+import json { Json }
 
 // `shortness` runs from 0 for the longest waves to 1 for the shortest. The `rgb` columns are chosen
 // so that all seven add up to nearly white.
@@ -19,6 +20,8 @@ pub table Material | label: Str | red_index: F64 | spread: F64 {
   crystal          | "Crystal"  | 1.56           | 0.19
   diamond          | "Diamond"  | 2.38           | 0.3
 }
+
+pub Material is Json
 
 // The refractive index of this material for one color.
 pub fn Material.index(self, color: Color) -> F64 {
