@@ -66,6 +66,9 @@ body { margin: 0; background: var(--panel) }
 .fates li::before { content: ""; width: 14px; height: 8px; border-radius: 4px; background: var(--swatch) }
 .fates b { margin-left: auto; color: var(--cream); font-weight: 500; font-variant-numeric: tabular-nums }
 
+.help[open] { display: grid; gap: 0.9rem; background: var(--panel) }
+.help h2 { margin: 0; font-size: 1.5rem; font-style: italic; font-weight: 400 }
+
 /* On a wide one the room fills the window, with the title in its corner. */
 @media (min-width: 760px) and (orientation: landscape) {
   .app { height: 100dvh; grid-template: auto minmax(0, 1fr) auto / minmax(0, 1fr) 340px }

@@ -4,11 +4,12 @@ import widgets/toasts
 import widgets/tooltips
 import ./bench { Bench }
 import ./commands { run }
+import ./keys { Help }
 import ./play
 import ./room_view { Room }
 
 view Page() {
-  <main class="app dark">
+  <main class="app dark" on.keydown={keys.press(event)}>
     <header class="title">
       <h1>"Rainbows on the Dog"</h1>
       <p>"Drag a glass sideways to wind it up, then let go."</p>
@@ -22,6 +23,8 @@ view Page() {
 }
 
 view RoomBar() {
+  var shows_help = false
+
   <div class="room-bar">
     <p class="stirs">
       "Biscuit has stirred " <strong>{play.stirs.with_noun("time", "times")}</strong>
@@ -38,5 +41,14 @@ view RoomBar() {
       />
     </label>
     <button on.click={run(:wind_all)}><Icon name={icons.sparkles}/>"Wind all three"</button>
+    <button
+      class="icon ghost"
+      aria-label="Help"
+      data-tip="Help and keys"
+      on.click={@shows_help = true}
+    >
+      <Icon name={icons.circle_question_mark}/>
+    </button>
+    if @shows_help { <Help on.close={@shows_help = false}/> }
   </div>
 }

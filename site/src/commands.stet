@@ -4,6 +4,7 @@ import ./hand
 import ./play
 import ./rules/cut { Shape }
 import ./rules/pendant { Hook }
+import ./rules/plane { Point }
 import ./rules/spectrum { Material }
 import ./workshop
 
@@ -15,6 +16,7 @@ pub type Command =
   | tickle
   | cut_as(Shape)
   | make_of(Material)
+  | nudge(corner: Size, by: Point)
   | undo
   | redo
 
@@ -30,6 +32,7 @@ pub fn run(command: Command) {
     :tickle => aim_at_nose()
     :cut_as(shape) => workshop.change((edit it) => it.cut = shape.cut())
     :make_of(material) => workshop.change((edit it) => it.material = material)
+    :nudge(corner, by) => workshop.nudge_corner(corner, by)
     :undo => workshop.step_back()
     :redo => workshop.step_forward()
   }

@@ -21,6 +21,11 @@ pub fn drag_corner(index: Size, place: Point) {
   play.hang(play.chosen, glass)
 }
 
+pub fn nudge_corner(index: Size, by: Point) {
+  drag_corner(index, play.glass.cut.outline(play.angle())[index] + by)
+  finish()
+}
+
 // Changes the chosen glass, as one step.
 pub fn change(make_change: fn(edit Glass)) {
   var glass = play.glass

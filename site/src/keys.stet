@@ -1,0 +1,39 @@
+// The keyboard's shortcuts, and the help that lists them.
+import widgets/dialog
+import widgets/shortcuts { Keys }
+import ./commands { Command, run }
+
+const all: List<shortcuts.Command<Command>> = [
+  shortcut("1", "Choose the left glass", :choose(:left)),
+  shortcut("2", "Choose the middle glass", :choose(:middle)),
+  shortcut("3", "Choose the right glass", :choose(:right)),
+  shortcut("w", "Wind it up", :wind),
+  shortcut("a", "Wind all three", :wind_all),
+  shortcut("s", "Steady it", :steady),
+  shortcut("t", "Tickle the dog's nose", :tickle),
+  shortcut("mod+z", "Undo a cut", :undo),
+  shortcut("mod+shift+z", "Redo a cut", :redo),
+]
+
+var listener = shortcuts.Listener()
+
+pub fn press(event: KeyEvent) {
+  if @listener.press(event, all) is some(command) { run(command) }
+}
+
+pub view Help(on.close) {
+  <dialog.Dialog aria-label="Help" class="help" on.close={on.close()}>
+    <h2>"A sunny window of your own"</h2>
+    <p>
+      "Seven colors of sunlight are traced through each glass. Violet bends the most, and is the "
+      "first to be trapped inside. Biscuit stirs once for each patch that reaches her nose."
+    </p>
+    <shortcuts.Sheet commands={all}/>
+    <p>"To recut by keyboard, tab to the slice. Space picks a corner, and the arrows move it."</p>
+    <button class="primary" on.click={on.close()}>"Back to the room"</button>
+  </dialog.Dialog>
+}
+
+fn shortcut(take keys: Keys, label: Str, id: Command) -> shortcuts.Command<Command> {
+  shortcuts.Command { id, label, keys }
+}
