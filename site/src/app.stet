@@ -3,6 +3,7 @@ import icons { Icon }
 import widgets/toasts
 import widgets/tooltips
 import ./bench { Bench }
+import ./chimes { ChimesButton }
 import ./commands { run }
 import ./keys { Help }
 import ./play
@@ -41,6 +42,7 @@ view RoomBar() {
       />
     </label>
     <button on.click={run(:wind_all)}><Icon name={icons.sparkles}/>"Wind all three"</button>
+    <ChimesButton/>
     <button
       class="icon ghost"
       aria-label="Help"
