@@ -13,7 +13,7 @@ body { margin: 0; background: var(--panel) }
 
 /* On a narrow screen the parts are stacked, and the page scrolls. */
 .app { display: grid; grid-template-columns: minmax(0, 1fr); background: var(--panel) }
-.app { --muted: #242236; --secondary: #2e2b44; --accent: #3a3655; --border: #302d46; --popover: #242236 }
+.app { --background: #12111c; --muted: #242236; --secondary: #2e2b44; --accent: #3a3655; --border: #302d46; --popover: #242236 }
 .app p { margin: 0 }
 
 .title { padding: 0.9rem 1.25rem }
@@ -28,13 +28,14 @@ body { margin: 0; background: var(--panel) }
 .grabbable { cursor: grab }
 .grabbable:active { cursor: grabbing }
 
-.room-bar { display: flex; flex-wrap: wrap; align-items: center; gap: 0.5rem 0.75rem; padding: 0.6rem 1.25rem }
+.room-bar { display: flex; flex-wrap: wrap; align-items: center; gap: 0.4rem 0.5rem; padding: 0.6rem 1.25rem }
 
-.stirs { flex: auto; color: var(--dusk); font: italic 1.2rem var(--font-heading) }
+/* The count has a row to itself unless there is plenty of room, so nothing moves as it grows. */
+.stirs { flex: 1 0 100%; color: var(--dusk); font: italic 1.2rem var(--font-heading) }
 .stirs strong { color: var(--cream); font-variant-numeric: tabular-nums }
 
-.sun { display: flex; align-items: center; gap: 0.5rem; margin: 0; color: #f0b860 }
-.sun input { width: 7rem }
+.sun { display: flex; flex: auto; align-items: center; gap: 0.5rem; margin: 0; color: #f0b860 }
+.sun input { flex: auto; width: 3rem }
 
 .bench { padding: 0.5rem 20px 1rem }
 .bench [role="tab"] { flex: 1; justify-content: center }
@@ -69,11 +70,24 @@ body { margin: 0; background: var(--panel) }
 .help[open] { display: grid; gap: 0.9rem; background: var(--panel) }
 .help h2 { margin: 0; font-size: 1.5rem; font-style: italic; font-weight: 400 }
 
-/* On a wide one the room fills the window, with the title in its corner. */
+/* A tall phone keeps the room in view while the glass is recut. */
+@media (max-aspect-ratio: 3 / 5) {
+  .stage { position: sticky; top: 0; z-index: 1 }
+  html { scroll-padding-top: 82vw }
+}
+
+/* On a wide screen the room fills the window, with the title in its corner. */
 @media (min-width: 760px) and (orientation: landscape) {
   .app { height: 100dvh; grid-template: auto minmax(0, 1fr) auto / minmax(0, 1fr) 340px }
   .stage { grid-area: 1 / 1 / 3 / 2; aspect-ratio: auto }
-  .title { grid-area: 1 / 1; z-index: 1; width: 13.5rem; pointer-events: none; text-shadow: 0 1px 6px #14121f }
+  .title { grid-area: 1 / 1; z-index: 1; width: clamp(9.5rem, 16.5vw, 16rem); padding-right: 0; pointer-events: none; text-shadow: 0 1px 6px #14121f }
+  .title h1 { font-size: clamp(1.4rem, 2.6vw, 2.6rem) }
+  .title p { font-size: clamp(0.75rem, 1.1vw, 1rem) }
   .room-bar { grid-area: 3 / 1; min-height: 56px }
   .bench { grid-area: 1 / 2 / 4 / 3; overflow-y: auto }
+}
+
+@media (min-width: 1060px) {
+  .stirs { flex: auto }
+  .sun { flex: 0 0 9rem }
 }

@@ -26,7 +26,7 @@ pub live turns = @world.at(@chosen).thread.turns().abs().round_to(1)
 
 // The glass is already turning when the page opens, unless the person prefers less motion.
 fn first_pendant(hook: Hook) -> Pendant {
-  (degrees, twist) = [(20.0, -0.6), (256.0, 0.45), (240.0, 0.8)][Int(hook)]
+  (degrees, twist) = [(84.0, -0.6), (256.0, 0.45), (240.0, 0.8)][Int(hook)]
   is_calm = Window.matches_media("(prefers-reduced-motion: reduce)")
   Pendant {
     hook,

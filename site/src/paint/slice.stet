@@ -13,7 +13,7 @@ pub const center = picture_size / 2.0
 const night = "#0d0c16"
 
 // This is far enough to reach the edge of the picture from anywhere on the glass.
-const far = 360.0
+const far = 640.0
 
 // The full beams overlap too much to follow, so two thin rays are picked out from them.
 const slits = [Slit { offset: -26.0, width: 4.0 }, Slit { offset: 26.0, width: 4.0 }]
