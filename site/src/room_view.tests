@@ -1,4 +1,4 @@
-import test_tabs { css, open_blank_tab, wait }
+import test_tabs { BrowserTab, TestColor, css, open_blank_tab, wait }
 import ./visitor { enter_room, open_still_room, tint_at }
 
 with test_tabs
@@ -54,4 +54,19 @@ test "moving the sun takes the rainbow off the nose, and its return is a new sti
   wait(250ms)
   expect tint_at(tab, 260.0, 676.0) == "green"
   expect tab.texts(css(".stirs")) == ["Biscuit has stirred 3 times"]
+}
+
+test "a stir shows as a twitch, and then the dog settles" {
+  tab = open_still_room()
+  tab.type("Move the sun", "0")
+  wait(500ms)
+  wagging = tip_of_tail(tab)
+  wait(1500ms)
+  at_rest = tip_of_tail(tab)
+  wait(500ms)
+  expect wagging != at_rest and tip_of_tail(tab) == at_rest
+}
+
+fn tip_of_tail(tab: BrowserTab) -> List<TestColor> {
+  [733.0, 741.0, 749.0].map(y => tab.color_at(css("#room"), 705.0, y))
 }

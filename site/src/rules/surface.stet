@@ -40,6 +40,31 @@ pub fn leave(light: Size, sine: Sine, color: Color, material: Material) -> Split
   Split { reflected, passed: light - reflected, bent }
 }
 
+// At any angle that traps one color, every bluer color is trapped too.
+pub proof fn bluer_is_trapped_too(
+  light: Size,
+  sine: Sine,
+  redder: Color,
+  bluer: Color,
+  material: Material,
+) {
+  require Int(redder) < Int(bluer)
+  require leave(light, sine, redder, material).bent is none
+  claim leave(light, sine, bluer, material).bent is none
+
+  prove redder.shortness + 0.14 <= bluer.shortness
+  prove 0.0 <= redder.shortness <= 1.0 and 0.0 <= bluer.shortness <= 1.0
+  prove 0.13 <= material.spread <= 0.3 and 1.4 <= material.red_index <= 2.4
+
+  bends_further(sine, material.index(redder), material.index(bluer))
+}
+
+proof fn bends_further(sine: Sine, low: F64, high: F64) {
+  require 1.4 <= low <= 2.7, 1.4 <= high <= 2.7, low + 0.01 <= high
+  require (sine * low).abs() >= 1.0
+  claim (sine * high).abs() >= 1.0
+}
+
 // A fraction of some light, which is never more than all of it.
 pub fn portion(light: Size, fraction: F64) -> Size {
   claim result <= light
