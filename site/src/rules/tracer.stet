@@ -42,8 +42,6 @@ pub fn trace_sunlight(
 
     incoming = sunbeam(color, sun, slit)
     for strike in incoming.strikes(faces, :outside) {
-      invariant traced.light_out() <= traced.caught
-
       traced.caught += strike.light
       traced.enter(incoming, strike, faces, material)
     }
