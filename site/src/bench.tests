@@ -1,5 +1,5 @@
 import test_tabs { css, wait }
-import ./visitor { open_still_room, tint_at, twist_of }
+import ./visitor { has_corner_at, open_still_room, tint_at, twist_of }
 
 with test_tabs
 
@@ -55,4 +55,17 @@ test "tickling brings a rainbow to the nose and leaves it there, and asking agai
   tab.click("Tickle")
   wait(1s)
   expect tab.texts(css(".stirs")) == stirs
+}
+
+test "the slice and the list are of the chosen glass" {
+  tab = open_still_room()
+  tab.click("Right")
+  expect has_corner_at(tab, (245.1, 167.2))
+
+  // This puts the right glass at the angle to the sun that the middle one began at.
+  tab.click("Prism")
+  tab.click("Crystal")
+  tab.type("Move the sun", "-4")
+  wait(250ms)
+  expect tab.texts(css(".fates b")) == ["80%", "9%", "11%", "0%"]
 }

@@ -40,3 +40,10 @@ test "a second finger doesn't disturb a drag, and an interrupted touch lets go" 
   wait(500ms)
   expect twist_of(tab) == "Unwinding, with 1.4 turns of twist"
 }
+
+test "only the main button catches a glass" {
+  tab = open_still_room()
+  tab.point_at(css("#room"), 382.0, 230.0)
+  tab.right_click(css("#room"))
+  expect tab.texts(css("[aria-selected=true]")) == ["Middle"]
+}

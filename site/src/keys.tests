@@ -41,3 +41,13 @@ test "the help lists the keys" {
   tab.press("escape")
   expect tab.count(role(:dialog)) == 0
 }
+
+test "W winds the glass, and S steadies it" {
+  tab = open_still_room()
+  tab.press("w")
+  wait(1250ms)
+  expect twist_of(tab) == "Unwinding, with 1.5 turns of twist"
+  tab.press("s")
+  wait(250ms)
+  expect twist_of(tab) == "Hanging still, with 0.0 turns of twist"
+}

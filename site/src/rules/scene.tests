@@ -61,3 +61,13 @@ test "a rainbow that loses its colors one by one on the nose is still one patch"
   scene.advance(1.0)
   expect scene.dog.stirs - before == expected
 }
+
+test "a recut that brings a patch to the nose stirs the dog, though nothing turns" {
+  var scene = still_scene()
+  scene.change_thread(:middle, (edit it) => it.place((256.0).to_radians()))
+  scene.advance(1.0)
+  scene.hang(:middle, Glass { cut: Shape.prism.cut(), material: :diamond })
+  before = scene.dog.stirs
+  scene.hang(:middle, Hook.middle.first_glass())
+  expect scene.dog.stirs == before + 1
+}
