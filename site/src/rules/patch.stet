@@ -6,8 +6,12 @@ import ./route { Route }
 import ./spectrum { Color }
 import ./tracer { Trace }
 
-// Less light than this makes no patch, so it's neither drawn nor felt.
+// A patch with less light than this isn't drawn, and can't arrive on the nose.
 pub const least_light = 120_000
+
+// A patch's light can waver by a fifth as it crosses the nose. So one that has arrived hasn't left
+// until it has less than this, though it may have been too faint to draw for a moment.
+const least_lingering_light = least_light / 2
 
 // These three are in meters. A patch has left the nose once it's clear of the whiskers.
 pub const half_height = 0.15
@@ -29,7 +33,7 @@ pub data Patch { route: Route, source: Place, track: Track, bands: List<Band> }
 
 pub type Contact = on_nose | beside | away
 
-// The patches that are cast by a glass that hangs at `source`.
+// The patches that are cast by a glass that hangs at `source`, however faint they are.
 pub fn patches_of(traced: Trace, source: Place) -> List<Patch> {
   var by_route = Map<Int, Patch>()
   for beam in traced.outgoing {
@@ -44,12 +48,14 @@ pub fn patches_of(traced: Trace, source: Place) -> List<Patch> {
     found.add(beam)
   }
 
-  var patches = by_route.values().filter(it => it.light() >= least_light)
+  var patches = by_route.values()
   for edit found in patches { found.close_gaps() }
   patches
 }
 
 pub fn Patch.light(self) -> Int { @bands.sum(band => band.light) }
+
+pub fn Patch.is_visible(self) -> Bool { @light() >= least_light }
 
 // The lowest and highest bearings that the patch covers.
 pub fn Patch.edges(self) -> (F64, F64) {
@@ -69,13 +75,14 @@ pub fn Patch.angle_from_nose(self) -> F64 {
 }
 
 pub fn Patch.contact(self) -> Contact {
+  if @light() < least_lingering_light { return :away }
   to_nose = room.nose.plan - @source.plan
   distance = to_nose.length()
   (low, high) = @edges()
   aside = (@angle_from_nose() - (high - low) / 2.0) * distance
   drop = @track.fall(bearing_of(to_nose)) * distance
   above = (@source.height - drop - room.nose.height).abs() - half_height
-  if max(aside, above) <= nose_radius { return :on_nose }
+  if max(aside, above) <= nose_radius and @is_visible() { return :on_nose }
 
   flare = if @bands.size < Color.all.size { widest_flare * distance } else { 0.0 }
   if max(aside - flare, above) <= whisker_radius { :beside } else { :away }

@@ -34,6 +34,18 @@ test "a patch that passes over the nose, or falls short, isn't on it" {
   expect patch_between(-0.2, 0.2, fall: each(0.3, 0.7)).contact() == :away
 }
 
+test "a patch has to show to be on the nose, and has left it once it has half that light" {
+  (light, is_visible, contact) = each(
+    (120_000, true, Contact.on_nose),
+    (119_999, false, Contact.beside),
+    (60_000, false, Contact.beside),
+    (59_999, false, Contact.away),
+  )
+  band = Band { color: :red, bearing: 0.0, half_width: 0.01, light }
+  found = Patch { ..patch_between(0.0, 0.0), bands: [band] }
+  expect (found.is_visible(), found.contact()) == (is_visible, contact)
+}
+
 test "each patch has the light of one route, in one unbroken piece" (
   shape: Shape,
   material: Material,
@@ -41,7 +53,8 @@ test "each patch has the light of one route, in one unbroken piece" (
 ) {
   traced = trace_sunlight(shape.cut().outline(F64(angle).to_radians()), material, direction_at(0.3))
   patches = patches_of(traced, source)
-  expect traced.caught / 2 <= patches.sum(it => it.light()) <= traced.caught
+  expect traced.caught / 2 <= patches.filter(it => it.is_visible()).sum(it => it.light())
+  expect patches.sum(it => it.light()) <= traced.caught
 
   for found in patches {
     beams = traced.outgoing.filter(it => it.route == found.route)

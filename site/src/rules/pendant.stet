@@ -45,6 +45,9 @@ pub fn Pendant.shine(edit self, angle: F64, sun: F64) {
   @patches = patches_of(@traced, @hook.place())
 }
 
+// The patches that are drawn.
+pub fn Pendant.visible_patches(self) -> List<Patch> { @patches.filter(it => it.is_visible()) }
+
 // The angle at which the glass puts its best rainbow on the nose, or none if it never puts one
 // there.
 pub fn Pendant.angle_for_nose(self, sun: F64) -> F64? {

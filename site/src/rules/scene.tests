@@ -71,3 +71,27 @@ test "a recut that brings a patch to the nose stirs the dog, though nothing turn
   scene.hang(:middle, Hook.middle.first_glass())
   expect scene.dog.stirs == before + 1
 }
+
+fn scene_with(hook: Hook, glass: Glass, angle: F64, slider: Int) -> Scene {
+  Scene(
+    Hook.all.map(it => Pendant {
+      hook: it,
+      glass: if it == hook { glass } else { it.first_glass() },
+      thread: Thread(angle),
+    }),
+    F64(-slider).to_radians(),
+  )
+}
+
+test "a patch whose light hovers at the least that shows stirs the dog once" {
+  // Route 12312 is on the nose from 65.6°, and is just too faint to show for a degree before 67.4°.
+  wedge = Glass { cut: Shape.wedge.cut(), material: :diamond }
+  var scene = scene_with(:left, wedge, (65.0).to_radians(), 25)
+  before = scene.dog.stirs
+  for tenths in 650..=690 {
+    scene.change_thread(:left, (edit it) => it.hold((F64(tenths) / 10.0).to_radians()))
+    scene.advance(0.1)
+  }
+
+  expect scene.dog.stirs - before == 1
+}
