@@ -20,7 +20,7 @@ pub var chosen = Hook.middle
 
 pub live stirs = @world.dog.stirs
 pub live glass = @world.at(@chosen).glass
-pub live light = Ledger(@world.at(@chosen).traced)
+pub live light = Ledger(@world.at(@chosen).cast.traced)
 pub live motion = @world.at(@chosen).thread.motion()
 pub live turns = @world.at(@chosen).thread.turns().abs().round_to(1)
 

@@ -24,7 +24,10 @@ pub fn Easel.paint(edit self, shown: Scene, chosen: Hook, twitches: [Twitch], se
   @front.draw_image(@back.canvas, 0, 0)
   begin_picture(@front, room.picture_size)
   sleeping_dog.paint(@front, twitches, seconds)
-  for hanging in shown.pendants { rainbows.paint(@front, @stamps, hanging.visible_patches()) }
+  for hanging in shown.pendants {
+    rainbows.paint(@front, @stamps, hanging.cast.visible_patches())
+  }
+
   sleeping_dog.darken_nose(@front, twitches)
   for hanging in shown.pendants { hanging_glass.paint(@front, hanging, hanging.hook == chosen) }
   sleeping_dog.paint_words(@front, twitches, seconds)

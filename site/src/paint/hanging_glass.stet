@@ -86,7 +86,7 @@ fn sheen(facing: F64, opacity: F64) -> Text {
 
 // How much light is coming straight at the viewer, from 0 to 1.
 fn flash_of(hanging: Pendant) -> F64 {
-  toward_viewer = hanging.visible_patches().sum(patch => {
+  toward_viewer = hanging.cast.visible_patches().sum(patch => {
     (low, high) = patch.edges()
     F64(patch.light()) * max(0.0, 1.0 - short_way((low + high) / 2.0).abs() / 0.2)
   })

@@ -28,7 +28,7 @@ pub fn paint(pen: Pen, hanging: Pendant, sun: F64, marked_corner: Size?) {
   draw_at(pen, center, () => {
     paint_sunrays(pen, outline, direction_at(sun))
     fill(pen, "#1b2140", polygon(outline))
-    paint_trace(pen, hanging.traced, 0.035)
+    paint_trace(pen, hanging.cast.traced, 0.035)
     for slit in slits {
       paint_trace(
         pen,

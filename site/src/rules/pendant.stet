@@ -1,12 +1,14 @@
 // A piece of glass on its thread, with the light that it's casting.
 import json { Json }
+import ./cast { Cast }
 import ./cut { Cut, Shape }
 import ./patch { Patch, patches_of }
 import ./plane { Point, direction_at }
+import ./pose { Pose, angle_of }
 import ./room { Place }
 import ./spectrum { Material }
 import ./thread { Thread }
-import ./tracer { Trace, trace_sunlight }
+import ./tracer { trace_sunlight }
 
 // The three places in the window, and what hangs at each to begin with.
 pub table Hook | label: Str | x: F64 | height: F64 | shape: Shape | material: Material {
@@ -18,13 +20,7 @@ pub table Hook | label: Str | x: F64 | height: F64 | shape: Shape | material: Ma
 pub data Glass { cut: Cut, material: Material }
 pub Glass is Json
 
-pub data Pendant {
-  hook: Hook,
-  glass: Glass,
-  thread: Thread,
-  traced: Trace = Trace {},
-  patches: List<Patch> = [],
-}
+pub data Pendant { hook: Hook, glass: Glass, thread: Thread, cast: Cast = Cast {} }
 
 // Where the middle of the glass is.
 pub fn Hook.place(self) -> Place { room.place(@x, 0.7, @height) }
@@ -39,22 +35,21 @@ pub fn Hook.under(press: Point) -> Hook? {
 
 pub fn Hook.first_glass(self) -> Glass { Glass { cut: @shape.cut(), material: @material } }
 
-// Works out the light for when the glass is at `angle`, and the sunlight's bearing is `sun`.
-pub fn Pendant.shine(edit self, angle: F64, sun: F64) {
-  @traced = trace_sunlight(@glass.cut.outline(angle), @glass.material, direction_at(sun))
-  @patches = patches_of(@traced, @hook.place())
+// Works out the light that the glass would cast in this pose.
+pub fn Pendant.cast_at(self, at: Pose) -> Cast {
+  outline = @glass.cut.outline(angle_of(at.glass))
+  traced = trace_sunlight(outline, @glass.material, direction_at(angle_of(at.sun)))
+  patches = patches_of(traced, @hook.place())
+  Cast { pose: at, traced, patches }
 }
-
-// The patches that are drawn.
-pub fn Pendant.visible_patches(self) -> List<Patch> { @patches.filter(it => it.is_visible()) }
 
 // The angle at which the glass puts its best rainbow on the nose, or none if it never puts one
 // there.
 pub fn Pendant.angle_for_nose(self, sun: F64) -> F64? {
-  var trial = copy self, best: F64? = none, best_score = 0.0
+  var best: F64? = none, best_score = 0.0
   for degrees in 0..360 {
     angle = F64(degrees).to_radians()
-    trial.shine(angle, sun)
+    trial = @cast_at(Pose.near(angle, sun))
     score = trial.patches.filter(it => it.contact() == :on_nose).sum(tickle_of)
     if score > best_score { (best, best_score) = (angle, score) }
   }

@@ -10,8 +10,7 @@ test "every ready-made glass can be aimed at the nose, from every hook" (
   shape: Shape,
   material: Material,
 ) {
-  var hanging = Pendant { hook, glass: Glass { cut: shape.cut(), material }, thread: Thread(0.0) }
+  hanging = Pendant { hook, glass: Glass { cut: shape.cut(), material }, thread: Thread(0.0) }
   angle = hanging.angle_for_nose(0.35) else panic("it can't")
-  hanging.shine(angle, 0.35)
-  expect hanging.patches.any(it => it.contact() == :on_nose)
+  expect hanging.cast_at(Pose.near(angle, 0.35)).patches.any(it => it.contact() == :on_nose)
 }

@@ -13,11 +13,11 @@ fn still_scene() -> Scene {
 
 // Counts the patches that ever touch the nose, by looking at the light 2,000 times on the way. With
 // these cuts and this sun, none of them comes to it twice in one turn.
-fn count_arrivals(take hanging: Pendant, turn: F64, sun_turn: F64 = 0.0) -> Int {
+fn count_arrivals(hanging: Pendant, turn: F64, sun_turn: F64 = 0.0) -> Int {
   var routes = Set<Int>(), at_start = 0
   for step in 0..=2000 {
-    hanging.shine(start + turn * F64(step) / 2000.0, 0.35 + sun_turn * F64(step) / 2000.0)
-    for found in hanging.patches {
+    at = Pose.near(start + turn * F64(step) / 2000.0, 0.35 + sun_turn * F64(step) / 2000.0)
+    for found in hanging.cast_at(at).patches {
       if found.contact() == :on_nose { routes.add(found.route.digits) }
     }
 
@@ -49,7 +49,7 @@ test "moving the sun sweeps patches across the nose too" {
 test "a glass that's hung casts its own light at once" {
   var scene = still_scene()
   scene.hang(:middle, Hook.left.first_glass())
-  expect scene.at(:middle).traced == scene.at(:left).traced
+  expect scene.at(:middle).cast.traced == scene.at(:left).cast.traced
 }
 
 test "a rainbow that loses its colors one by one on the nose is still one patch" {
