@@ -22,6 +22,10 @@ const whisker_radius = 0.11
 // the patch's edge jumps to and fro. The jump is never more than this angle.
 const widest_flare = 0.35
 
+// How much brighter a faint patch may get between two poses than it is at either, for each tick
+// that they're apart. That's twice what 800 drawn cuts needed.
+const fastest_brightening = 500
+
 // The part of a patch that's one color. `half_width` is an angle.
 pub data Band { color: Color, bearing: F64, half_width: F64, light: Int }
 
@@ -76,16 +80,39 @@ pub fn Patch.angle_from_nose(self) -> F64 {
 
 pub fn Patch.contact(self) -> Contact {
   if @light() < least_lingering_light { return :away }
+  if @is_visible() and @gap_to_nose() <= nose_radius { return :on_nose }
+
+  may_flare = @bands.size < Color.all.size
+  if @gap_to_nose(may_flare: may_flare) <= whisker_radius { :beside } else { :away }
+}
+
+// Whether the patch may visit the nose between its own pose and another, though it's on the nose in
+// neither. That pose is `ticks` away, and casts `others`. A patch can do that by flaring, by fading
+// just after it arrives, or by brightening just before it leaves.
+pub fn Patch.may_slip_by(self, others: [Patch], ticks: Int) -> Bool {
+  var most_light = @light(), may_flare = true
+  for other in others {
+    if other.route != @route { continue }
+    most_light = max(most_light, other.light())
+    may_flare = other.bands.size != @bands.size
+  }
+
+  most_light + fastest_brightening * ticks >= least_light
+    and @gap_to_nose(may_flare: may_flare) <= nose_radius
+    and @contact() != :on_nose
+    and not others.any(it => it.route == @route and it.contact() == :on_nose)
+}
+
+// How far the patch's edge is from the middle of the nose, in meters.
+fn Patch.gap_to_nose(self, may_flare: Bool = false) -> F64 {
   to_nose = room.nose.plan - @source.plan
   distance = to_nose.length()
   (low, high) = @edges()
-  aside = (@angle_from_nose() - (high - low) / 2.0) * distance
+  flare = if may_flare { widest_flare } else { 0.0 }
+  aside = (@angle_from_nose() - (high - low) / 2.0 - flare) * distance
   drop = @track.fall(bearing_of(to_nose)) * distance
   above = (@source.height - drop - room.nose.height).abs() - half_height
-  if max(aside, above) <= nose_radius and @is_visible() { return :on_nose }
-
-  flare = if @bands.size < Color.all.size { widest_flare * distance } else { 0.0 }
-  if max(aside - flare, above) <= whisker_radius { :beside } else { :away }
+  max(aside, above)
 }
 
 fn Patch.add(edit self, beam: Beam) {

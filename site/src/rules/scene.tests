@@ -86,12 +86,22 @@ fn scene_with(hook: Hook, glass: Glass, angle: F64, slider: Int) -> Scene {
 test "a patch whose light hovers at the least that shows stirs the dog once" {
   // Route 12312 is on the nose from 65.6°, and is just too faint to show for a degree before 67.4°.
   wedge = Glass { cut: Shape.wedge.cut(), material: :diamond }
-  var scene = scene_with(:left, wedge, (65.0).to_radians(), 25)
-  before = scene.dog.stirs
-  for tenths in 650..=690 {
-    scene.change_thread(:left, (edit it) => it.hold((F64(tenths) / 10.0).to_radians()))
-    scene.advance(0.1)
+  scene = scene_with(:left, wedge, (65.0).to_radians(), 25)
+  expect stirs_in_turn(scene, :left, (4.0).to_radians(), each(1, 40, 400)) == 1
+}
+
+// How often the dog stirs while a hand turns one glass, in this many even frames.
+fn stirs_in_turn(take scene: Scene, hook: Hook, turn: F64, frames: Int) -> Int {
+  (before, from) = (scene.dog.stirs, scene.at(hook).thread.angle)
+  for frame in 1..=frames {
+    scene.change_thread(hook, (edit it) => it.hold(from + turn * F64(frame) / F64(frames)))
+    scene.advance(1.0)
   }
 
-  expect scene.dog.stirs - before == 1
+  scene.dog.stirs - before
+}
+
+test "a patch that's on the nose for less than a step is felt, whatever the frames" {
+  scene = scene_with(:middle, Glass { cut: Shape.kite.cut(), material: :crystal }, 1.0, -25)
+  expect stirs_in_turn(scene, :middle, tau, each(1, 7, 315, 3600)) == 8
 }

@@ -4,17 +4,34 @@ import ./pendant { Pendant }
 import ./pose { Pose }
 
 // A whirling glass can carry a patch right across the nose between two frames. So the light is
-// traced each time that the glass or the sun has turned by this many ticks. A patch goes about
-// twice as fast as its glass, and is on the nose for at least three times this angle.
+// traced at least each time that the glass or the sun has turned by this many ticks. A patch goes
+// about twice as fast as its glass, and takes at least three times this angle to cross the nose.
 const longest_step = 120
 
 // The light along the way from the pendant's pose to `goal`, in order.
 pub fn casts_toward(hanging: Pendant, goal: Pose) -> List<Cast> {
-  var casts = List<Cast>(), reached = hanging.cast.pose
-  while reached != goal {
-    reached = reached.toward(goal, longest_step)
-    casts.push(hanging.cast_at(reached))
-  }
+  var casts = List<Cast>()
+  loop {
+    from: read Cast = casts.last() else hanging.cast
+    if from.pose == goal { return casts }
 
-  casts
+    to = hanging.cast_at(from.pose.toward(goal, longest_step))
+    casts.append(casts_between(hanging, from, to))
+    casts.push(to)
+  }
+}
+
+// Some visits to the nose are shorter than a step. So a step that may hide one is halved, until the
+// visit is found or no tick is left for it to hide in.
+fn casts_between(hanging: Pendant, from: Cast, to: Cast) -> List<Cast> {
+  ticks = from.pose.distance(to.pose)
+  if ticks <= 1 or not may_hide_a_visit(from, to, ticks) { return [] }
+
+  middle = hanging.cast_at(from.pose.toward(to.pose, ticks / 2))
+  casts_between(hanging, from, middle) + [middle] + casts_between(hanging, middle, to)
+}
+
+fn may_hide_a_visit(from: Cast, to: Cast, ticks: Int) -> Bool {
+  from.patches.any(it => it.may_slip_by(to.patches, ticks))
+    or to.patches.any(it => it.may_slip_by(from.patches, ticks))
 }
