@@ -27,7 +27,7 @@ const widest_flare = 0.35
 const fastest_brightening = 500
 
 // The part of a patch that's one color. `half_width` is an angle.
-pub data Band { color: Color, bearing: F64, half_width: F64, light: Int }
+pub data Band { color: Color, bearing: F64, half_width: F64, light: Size }
 
 // How far a ray drops for each meter that it goes, straight into the room or off to one side.
 pub data Track { ahead: F64, aside: F64 }
@@ -39,6 +39,8 @@ pub type Contact = on_nose | beside | away
 
 // The patches that are cast by a glass that hangs at `source`, however faint they are.
 pub fn patches_of(traced: Trace, source: Place) -> List<Patch> {
+  claim light_in(result) == traced.light_out()
+
   var by_route = Map<Int, Patch>()
   for beam in traced.outgoing {
     route = beam.route
@@ -55,6 +57,10 @@ pub fn patches_of(traced: Trace, source: Place) -> List<Patch> {
   var patches = by_route.values()
   for edit found in patches { found.close_gaps() }
   patches
+}
+
+pub spec fn light_in(patches: [Patch]) -> Int {
+  patches.sum(it => it.bands.sum(band => band.light))
 }
 
 pub fn Patch.light(self) -> Int { @bands.sum(band => band.light) }

@@ -58,7 +58,7 @@ test "each patch has the light of one route, in one unbroken piece" (
 
   for found in patches {
     beams = traced.outgoing.filter(it => it.route == found.route)
-    expect found.bands.map(it => (it.color, it.light)) == beams.map(it => (it.color, Int(it.light)))
+    expect found.bands.map(it => (it.color, it.light)) == beams.map(it => (it.color, it.light))
     for i, band in found.bands {
       expect (direction_at(band.bearing) - beams[i].direction).length() < 1e-9
       before = found.bands[max(i - 1, 0)]

@@ -2,13 +2,12 @@
 import json { Json }
 import ./cast { Cast }
 import ./cut { Cut, Shape }
-import ./patch { Patch, patches_of }
-import ./plane { Point, direction_at }
-import ./pose { Pose, angle_of }
+import ./patch { Patch }
+import ./plane { Point }
+import ./pose { Pose }
 import ./room { Place }
 import ./spectrum { Material }
 import ./thread { Thread }
-import ./tracer { trace_sunlight }
 
 // The three places in the window, and what hangs at each to begin with.
 pub table Hook | label: Str | x: F64 | height: F64 | shape: Shape | material: Material {
@@ -20,7 +19,7 @@ pub table Hook | label: Str | x: F64 | height: F64 | shape: Shape | material: Ma
 pub data Glass { cut: Cut, material: Material }
 pub Glass is Json
 
-pub data Pendant { hook: Hook, glass: Glass, thread: Thread, cast: Cast = Cast {} }
+pub data Pendant { hook: Hook, glass: Glass, thread: Thread, cast: Cast = Cast.dark() }
 
 // Where the middle of the glass is.
 pub fn Hook.place(self) -> Place { room.place(@x, 0.7, @height) }
@@ -37,10 +36,7 @@ pub fn Hook.first_glass(self) -> Glass { Glass { cut: @shape.cut(), material: @m
 
 // Works out the light that the glass would cast in this pose.
 pub fn Pendant.cast_at(self, at: Pose) -> Cast {
-  outline = @glass.cut.outline(angle_of(at.glass))
-  traced = trace_sunlight(outline, @glass.material, direction_at(angle_of(at.sun)))
-  patches = patches_of(traced, @hook.place())
-  Cast { pose: at, traced, patches }
+  Cast(@glass.cut, @glass.material, @hook.place(), at)
 }
 
 // The angle at which the glass puts its best rainbow on the nose, or none if it never puts one
