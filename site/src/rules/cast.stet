@@ -1,9 +1,10 @@
 // The light that one glass casts, in one pose.
 import ./cut { Cut }
-import ./patch { Patch, light_in, patches_of }
+import ./patch { Contact, Patch, light_in, patches_of }
 import ./plane { direction_at }
 import ./pose { Pose, angle_of }
 import ./room { Place }
+import ./route { Route }
 import ./spectrum { Material }
 import ./tracer { Trace, trace_sunlight }
 
@@ -11,7 +12,9 @@ pub type Cast {
   pub readonly pose: Pose,
   pub readonly traced: Trace,
   pub readonly patches: List<Patch>,
+  pub readonly contacts: List<(Route, Contact)>,
 }
+  claim @contacts == contacts_of(@patches)
   // The patches have just the light that came out of the glass, which is no more than fell on it.
   claim light_in(@patches) == @traced.light_out() and @traced.light_out() <= @traced.caught
 
@@ -22,15 +25,29 @@ pub fn Cast.new(shape: Cut, material: Material, source: Place, at: Pose) -> Cast
   outline = shape.outline(angle_of(at.glass))
   traced = trace_sunlight(outline, material, direction_at(angle_of(at.sun)))
   patches = patches_of(traced, source)
-  Cast { pose: at, traced, patches }
+  Cast { pose: at, traced, contacts: contacts_of(patches), patches }
 }
 
 // What a glass casts before it's put in the window.
-pub fn Cast.dark() -> Cast { Cast { pose: Pose {}, traced: Trace {}, patches: [] } }
+pub fn Cast.dark() -> Cast {
+  Cast { pose: Pose {}, traced: Trace {}, patches: [], contacts: [] }
+}
+
+fn contacts_of(patches: [Patch]) -> List<(Route, Contact)> {
+  claim result.size == patches.size
+  claim every i, found in patches { result[i] == (found.route, found.contact()) }
+
+  patches.map(it => (it.route, it.contact()))
+}
 
 // The patches that are drawn.
 pub fn Cast.visible_patches(self) -> List<Patch> {
   claim light_in(result) <= @traced.caught
+  claim every found in @patches {
+    if found.contact() == :on_nose {
+      any shown in result { identical(shown, found) }
+    }
+  }
 
   @patches.filter(it => it.is_visible())
 }

@@ -13,6 +13,7 @@ pub fn Dog.new() -> Dog { Dog { stirs: 0, lingering: Set() } }
 // left until it's neither, so one that trembles at the nose's edge arrives only once.
 pub fn Dog.feel(edit self, on_nose: Set<PatchId>, beside: Set<PatchId>) {
   claim @stirs == old @stirs + on_nose.count(patch => not (old @lingering).has(patch))
+  claim @stirs == old @stirs + @lingering.count(patch => not (old @lingering).has(patch))
   claim every patch: PatchId {
     @lingering.has(patch)
       == (on_nose.has(patch) or (old @lingering).has(patch) and beside.has(patch))

@@ -85,6 +85,9 @@ pub fn Patch.angle_from_nose(self) -> F64 {
 }
 
 pub fn Patch.contact(self) -> Contact {
+  // She never feels a patch arrive that's too faint to be drawn.
+  claim if result == :on_nose { @is_visible() }
+
   if @light() < least_lingering_light { return :away }
   if @is_visible() and @gap_to_nose() <= nose_radius { return :on_nose }
 

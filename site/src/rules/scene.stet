@@ -1,6 +1,7 @@
 // The sun, the three pendants and the dog, as time passes.
 import ./cast { Cast }
 import ./dog { Dog, PatchId }
+import ./patch { Contact }
 import ./pendant { Glass, Hook, Pendant }
 import ./pose { Pose }
 import ./sweep { casts_toward }
@@ -13,17 +14,39 @@ pub type Scene {
   pub readonly sun: F64,
   next_sun: F64,
 }
+  claim @pendants.size == 3
+  claim is_up_to_date(@dog, @pendants)
+
+// The dog has felt every patch that's on her nose, and has let go of every one that has left.
+spec fn is_up_to_date(sleeper: Dog, pendants: [Pendant]) -> Bool {
+  every id: PatchId {
+    if sleeper.lingering.has(id) {
+      lies(pendants, id, :on_nose) or lies(pendants, id, :beside)
+    } else {
+      not lies(pendants, id, :on_nose)
+    }
+  }
+}
+
+// Whether a patch is being cast, and has this contact with the nose.
+spec fn lies(pendants: [Pendant], id: PatchId, contact: Contact) -> Bool {
+  0 <= id.glass < pendants.size and pendants[id.glass].cast.contacts.has((id.route, contact))
+}
 
 pub fn Scene.new(take pendants: List<Pendant>, sun: F64) -> Scene {
   require pendants.map(it => it.hook) == Hook.all
+  claim result.dog.stirs == result.dog.lingering.size
+  claim every id: PatchId {
+    result.dog.lingering.has(id) == lies(result.pendants, id, :on_nose)
+  }
 
   for edit hanging in pendants {
     hanging.cast = hanging.cast_at(Pose.near(hanging.thread.angle, sun))
   }
 
-  var scene = Scene { pendants, dog: Dog(), sun, next_sun: sun }
-  scene.tell_dog()
-  scene
+  var sleeper = Dog()
+  tell(edit sleeper, pendants)
+  Scene { pendants, dog: sleeper, sun, next_sun: sun }
 }
 
 pub fn Scene.at(self, hook: Hook) -> read Pendant { @pendants[Int(hook)] }
@@ -37,6 +60,8 @@ pub fn Scene.change_thread(edit self, hook: Hook, change: fn(edit Thread)) {
 pub fn Scene.move_sun(edit self, bearing: F64) { @next_sun = bearing }
 
 pub fn Scene.hang(edit self, hook: Hook, take glass: Glass) {
+  claim has_felt(old @dog, @dog, @pendants)
+
   edit hanging = @pendants[Int(hook)]
   hanging.glass = glass
   @show(hook, hanging.cast_at(hanging.cast.pose))
@@ -56,22 +81,54 @@ fn Scene.sweep(edit self, hook: Hook) {
   for next in take casts { @show(hook, next) }
 }
 
+// Every change to the light comes through here.
 fn Scene.show(edit self, hook: Hook, take next: Cast) {
+  claim has_felt(old @dog, @dog, @pendants)
+
   @pendants[Int(hook)].cast = next
-  @tell_dog()
+  tell(edit @dog, @pendants)
 }
 
-fn Scene.tell_dog(edit self) {
+// A patch is with the dog if it's on her nose, or was with her and is still beside it. She has
+// stirred once for each that wasn't with her before.
+spec fn has_felt(before: Dog, after: Dog, pendants: [Pendant]) -> Bool {
+  after.stirs == before.stirs + after.lingering.count(id => not before.lingering.has(id))
+    and every id: PatchId {
+      after.lingering.has(id)
+        == (lies(pendants, id, :on_nose)
+          or before.lingering.has(id) and lies(pendants, id, :beside))
+    }
+}
+
+fn tell(edit sleeper: Dog, pendants: [Pendant]) {
+  claim has_felt(old sleeper, sleeper, pendants)
+
   var on_nose = Set<PatchId>(), beside = Set<PatchId>()
-  for glass, hanging in @pendants {
-    for patch in hanging.cast.patches {
-      match patch.contact() {
-        :on_nose => on_nose.add(PatchId { glass, route: patch.route })
-        :beside => beside.add(PatchId { glass, route: patch.route })
+  for glass, hanging in pendants {
+    invariant every id: PatchId {
+      on_nose.has(id) == (id.glass < glass and lies(pendants, id, :on_nose))
+        and beside.has(id) == (id.glass < glass and lies(pendants, id, :beside))
+    }
+
+    contacts = hanging.cast.contacts
+    spec (on_nose_before, beside_before) = (on_nose, beside)
+    for at, (route, contact) in contacts {
+      invariant every id: PatchId {
+        if id.glass == glass {
+          on_nose.has(id) == contacts[..at].has((id.route, Contact.on_nose))
+            and beside.has(id) == contacts[..at].has((id.route, Contact.beside))
+        } else {
+          on_nose.has(id) == on_nose_before.has(id) and beside.has(id) == beside_before.has(id)
+        }
+      }
+
+      match contact {
+        :on_nose => on_nose.add(PatchId { glass, route })
+        :beside => beside.add(PatchId { glass, route })
         :away => continue
       }
     }
   }
 
-  @dog.feel(on_nose, beside)
+  sleeper.feel(on_nose, beside)
 }
