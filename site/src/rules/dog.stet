@@ -28,8 +28,25 @@ pub fn Dog.feel(edit self, on_nose: Set<PatchId>, beside: Set<PatchId>) {
   @lingering = staying
 }
 
-// The same rule for a whole visit, which is here only to be proved. A patch arrives, stays for any
-// number of moments on the nose or at its edge, and goes. That's one stir.
+// She has stirred for each patch that's with her now and wasn't before. Others may have come and
+// gone.
+pub spec fn has_missed_none(before: Dog, after: Dog) -> Bool {
+  after.stirs >= before.stirs + after.lingering.count(patch => not before.lingering.has(patch))
+}
+
+pub proof fn arrivals_add_up(first: Dog, second: Dog, third: Dog) {
+  require has_missed_none(first, second), has_missed_none(second, third)
+  claim has_missed_none(first, third)
+
+  pigeonhole(newcomers(first, third), it => it, newcomers(first, second) + newcomers(second, third))
+}
+
+spec fn newcomers(before: Dog, after: Dog) -> [PatchId] {
+  after.lingering.keys().filter(patch => not before.lingering.has(patch))
+}
+
+// The rule of `feel` for a whole visit, which is here only to be proved. A patch arrives, stays for
+// any number of moments on the nose or at its edge, and goes. That's one stir.
 pub fn Dog.feel_one_visit(edit self, patch: PatchId, is_at_edge: [Bool]) {
   require not @lingering.has(patch)
   claim @stirs == old @stirs + 1 and not @lingering.has(patch)

@@ -36,7 +36,14 @@ pub fn Hook.first_glass(self) -> Glass { Glass { cut: @shape.cut(), material: @m
 
 // Works out the light that the glass would cast in this pose.
 pub fn Pendant.cast_at(self, at: Pose) -> Cast {
+  claim result.pose == at and is_cast_by(result, @glass, @hook)
+
   Cast(@glass.cut, @glass.material, @hook.place(), at)
+}
+
+// Whether this is the very light that a glass casts from a hook, in that pose.
+pub spec fn is_cast_by(light: Cast, glass: Glass, hook: Hook) -> Bool {
+  identical(light, Cast(glass.cut, glass.material, hook.place(), light.pose))
 }
 
 // The angle at which the glass puts its best rainbow on the nose, or none if it never puts one

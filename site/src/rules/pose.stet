@@ -18,13 +18,22 @@ fn ticks_in(angle: F64) -> Int {
 
 pub fn angle_of(ticks: Int) -> F64 { (F64(ticks) / F64(ticks_per_degree)).to_radians() }
 
-// How many ticks the glass and the sun have to turn by, in all, to get to another pose.
+// How many ticks the glass and the sun have to turn by, in all, to get from one pose to another.
+pub spec fn ticks_between(from: Pose, to: Pose) -> Int {
+  max(to.glass - from.glass, from.glass - to.glass) + max(to.sun - from.sun, from.sun - to.sun)
+}
+
 pub fn Pose.distance(self, other: Pose) -> Int {
+  claim result == ticks_between(self, other)
+
   (other.glass - @glass).abs() + (other.sun - @sun).abs()
 }
 
 // The pose that's this many ticks along the way to `goal`. The sun turns first, and then the glass.
 pub fn Pose.toward(self, goal: Pose, ticks: Size) -> Pose {
+  claim ticks_between(self, result) == min(ticks, ticks_between(self, goal))
+  claim ticks_between(self, result) + ticks_between(result, goal) == ticks_between(self, goal)
+
   sun_turn = (goal.sun - @sun).clamp(-ticks, ticks)
   left = ticks - sun_turn.abs()
   Pose { glass: @glass + (goal.glass - @glass).clamp(-left, left), sun: @sun + sun_turn }

@@ -1,10 +1,10 @@
 // The sun, the three pendants and the dog, as time passes.
 import ./cast { Cast }
-import ./dog { Dog, PatchId }
+import ./dog { Dog, PatchId, arrivals_add_up, has_missed_none }
 import ./patch { Contact }
-import ./pendant { Glass, Hook, Pendant }
-import ./pose { Pose }
-import ./sweep { casts_toward }
+import ./pendant { Glass, Hook, Pendant, is_cast_by }
+import ./pose { Pose, ticks_between }
+import ./sweep { casts_toward, end_of }
 import ./thread { Thread }
 
 // `sun` is the bearing that the sunlight travels along.
@@ -15,6 +15,7 @@ pub type Scene {
   next_sun: F64,
 }
   claim @pendants.size == 3
+  claim every hanging in @pendants { is_cast_by(hanging.cast, hanging.glass, hanging.hook) }
   claim is_up_to_date(@dog, @pendants)
 
 // The dog has felt every patch that's on her nose, and has let go of every one that has left.
@@ -64,25 +65,78 @@ pub fn Scene.hang(edit self, hook: Hook, take glass: Glass) {
 
   edit hanging = @pendants[Int(hook)]
   hanging.glass = glass
-  @show(hook, hanging.cast_at(hanging.cast.pose))
+  hanging.cast = hanging.cast_at(hanging.cast.pose)
+  tell(edit @dog, @pendants)
 }
 
 pub fn Scene.advance(edit self, seconds: F64) {
+  // The light ends up where the glass and the sun are.
+  claim every hanging in @pendants { hanging.cast.pose == Pose.near(hanging.thread.angle, @sun) }
+
+  // A patch that has arrived has stirred her, and light that lies still never does.
+  claim has_missed_none(old @dog, @dog)
+  claim if every i, hanging in @pendants { hanging.cast.pose == (old @pendants)[i].cast.pose } {
+    identical(@dog, old @dog)
+  }
+
   @sun = @next_sun
-  for hook in Hook.all {
+  for at, hook in Hook.all {
+    invariant every i, hanging in @pendants {
+      if i < at {
+        hanging.cast.pose == Pose.near(hanging.thread.angle, @sun)
+      } else {
+        identical(hanging, (old @pendants)[i])
+      }
+    }
+
+    invariant has_missed_none(old @dog, @dog)
+    invariant if every i in 0..at { @pendants[i].cast.pose == (old @pendants)[i].cast.pose } {
+      identical(@dog, old @dog)
+    }
+
+    spec before = @dog
     @pendants[Int(hook)].thread.advance(seconds)
-    @sweep(hook)
+    @sweep(hook, Pose.near(@at(hook).thread.angle, @sun))
+    proof arrivals_add_up(old @dog, before, @dog)
   }
 }
 
 // Takes one pendant's light through all that has happened to it since the last frame.
-fn Scene.sweep(edit self, hook: Hook) {
-  casts = casts_toward(@at(hook), Pose.near(@at(hook).thread.angle, @sun))
-  for next in take casts { @show(hook, next) }
+fn Scene.sweep(edit self, hook: Hook, goal: Pose) {
+  claim @at(hook).cast.pose == goal and is_only_recast(old @pendants, @pendants, hook)
+  claim has_missed_none(old @dog, @dog)
+  claim if old @at(hook).cast.pose == goal { identical(@dog, old @dog) }
+
+  casts = casts_toward(@at(hook), goal)
+  spec way = casts
+  for at, next in take casts {
+    invariant @at(hook).cast.pose == end_of(old @at(hook).cast.pose, way[..at])
+    invariant is_only_recast(old @pendants, @pendants, hook)
+    invariant has_missed_none(old @dog, @dog)
+    invariant at > 0 or identical(@dog, old @dog)
+
+    spec before = @dog
+    @show(hook, next)
+    proof arrivals_add_up(old @dog, before, @dog)
+  }
 }
 
-// Every change to the light comes through here.
+// Whether nothing differs but one pendant's light.
+spec fn is_only_recast(before: [Pendant], after: [Pendant], hook: Hook) -> Bool {
+  after.size == before.size and every i, hanging in after {
+    if i == Int(hook) {
+      identical(hanging, Pendant { ..before[i], cast: hanging.cast })
+    } else {
+      identical(hanging, before[i])
+    }
+  }
+}
+
+// Moves one glass's light on, by no more than 1.2°.
 fn Scene.show(edit self, hook: Hook, take next: Cast) {
+  proved require is_cast_by(next, @at(hook).glass, @at(hook).hook)
+  proved require ticks_between(@at(hook).cast.pose, next.pose) <= 120
+  claim identical(@at(hook).cast, next) and is_only_recast(old @pendants, @pendants, hook)
   claim has_felt(old @dog, @dog, @pendants)
 
   @pendants[Int(hook)].cast = next

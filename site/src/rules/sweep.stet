@@ -1,7 +1,7 @@
 // Chooses where to trace a glass's light, on its way from one frame to the next.
 import ./cast { Cast }
-import ./pendant { Pendant }
-import ./pose { Pose }
+import ./pendant { Pendant, is_cast_by }
+import ./pose { Pose, ticks_between }
 
 // A whirling glass can carry a patch right across the nose between two frames. So the light is
 // traced at least each time that the glass or the sun has turned by this many ticks. A patch goes
@@ -10,8 +10,15 @@ const longest_step = 120
 
 // The light along the way from the pendant's pose to `goal`, in order.
 pub fn casts_toward(hanging: Pendant, goal: Pose) -> List<Cast> {
+  claim end_of(hanging.cast.pose, result) == goal
+  claim has_short_steps(hanging.cast.pose, result)
+  claim every light in result { is_cast_by(light, hanging.glass, hanging.hook) }
+  claim result.is_empty() == (hanging.cast.pose == goal)
+
   var casts = List<Cast>()
   loop {
+    invariant has_short_steps(hanging.cast.pose, casts)
+
     from: read Cast = casts.last() else hanging.cast
     if from.pose == goal { return casts }
 
@@ -21,9 +28,25 @@ pub fn casts_toward(hanging: Pendant, goal: Pose) -> List<Cast> {
   }
 }
 
+pub spec fn end_of(start: Pose, casts: [Cast]) -> Pose {
+  if casts.size == 0 { start } else { casts[casts.size - 1].pose }
+}
+
+pub spec fn has_short_steps(start: Pose, casts: [Cast]) -> Bool {
+  every i, light in casts {
+    ticks_between(if i == 0 { start } else { casts[i - 1].pose }, light.pose) <= longest_step
+  }
+}
+
 // Some visits to the nose are shorter than a step. So a step that may hide one is halved, until the
 // visit is found or no tick is left for it to hide in.
 fn casts_between(hanging: Pendant, from: Cast, to: Cast) -> List<Cast> {
+  claim every light in result { is_cast_by(light, hanging.glass, hanging.hook) }
+  claim every light in result {
+    ticks_between(from.pose, light.pose) + ticks_between(light.pose, to.pose)
+      == ticks_between(from.pose, to.pose)
+  }
+
   ticks = from.pose.distance(to.pose)
   if ticks <= 1 or not may_hide_a_visit(from, to, ticks) { return [] }
 
