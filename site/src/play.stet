@@ -3,7 +3,6 @@ import ./rules/ledger { Ledger }
 import ./rules/pendant { Glass, Hook, Pendant }
 import ./rules/scene { Scene }
 import ./rules/thread { Thread }
-import ./rules/twitch { Twitches }
 import ./saved
 
 // The sun's place is in degrees to the right of the window's middle, so its light goes the other
@@ -13,7 +12,6 @@ const first_sun = -20
 pub var sun_place = first_sun
 
 pub var world = Scene(Hook.all.map(first_pendant), F64(-first_sun).to_radians())
-pub var twitches = Twitches()
 
 // The controls all act on this pendant.
 pub var chosen = Hook.middle
@@ -35,10 +33,7 @@ fn first_pendant(hook: Hook) -> Pendant {
   }
 }
 
-pub fn advance(seconds: F64) {
-  @world.advance(seconds)
-  @twitches.advance(seconds, @world.dog.stirs)
-}
+pub fn advance(seconds: F64) { @world.advance(seconds) }
 
 pub fn move_sun(degrees: Int) {
   @sun_place = degrees

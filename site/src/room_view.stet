@@ -32,6 +32,6 @@ fn animate(canvas: HTMLCanvasElement) {
     // A hidden tab gets no frames, so a long gap counts as a short one.
     play.advance(min(now - last_frame, 250.0) / 1000.0)
     last_frame = now
-    picture.paint(play.world, play.chosen, play.twitches.playing, now / 1000.0)
+    picture.paint(play.world, play.chosen, now / 1000.0)
   }
 }

@@ -3,7 +3,6 @@ import browser
 import ../rules/pendant { Hook }
 import ../rules/room
 import ../rules/scene { Scene }
-import ../rules/twitch { Twitch }
 import ./backdrop
 import ./hanging_glass
 import ./pen { Pen, begin_picture, match_screen, pen_of, spare_pen }
@@ -17,7 +16,8 @@ pub fn Easel.new(canvas: HTMLCanvasElement) -> Easel {
   Easel { front: pen_of(canvas), back: spare_pen(1, 1), stamps: Stamps() }
 }
 
-pub fn Easel.paint(edit self, shown: Scene, chosen: Hook, twitches: [Twitch], seconds: F64) {
+pub fn Easel.paint(edit self, shown: Scene, chosen: Hook, seconds: F64) {
+  twitches = shown.twitches.playing
   match_screen(@front.canvas)
   @refresh_backdrop(shown.sun)
   @front.reset_transform()

@@ -6,17 +6,20 @@ import ./pendant { Glass, Hook, Pendant, is_cast_by }
 import ./pose { Pose, ticks_between }
 import ./sweep { casts_toward, end_of }
 import ./thread { Thread }
+import ./twitch { Twitches, has_caught_up }
 
 // `sun` is the bearing that the sunlight travels along.
 pub type Scene {
   pub readonly pendants: List<Pendant>,
   pub readonly dog: Dog,
+  pub readonly twitches: Twitches,
   pub readonly sun: F64,
   next_sun: F64,
 }
   claim @pendants.size == 3
   claim every hanging in @pendants { is_cast_by(hanging.cast, hanging.glass, hanging.hook) }
   claim is_up_to_date(@dog, @pendants)
+  claim @twitches.begun <= @dog.stirs
 
 // The dog has felt every patch that's on her nose, and has let go of every one that has left.
 spec fn is_up_to_date(sleeper: Dog, pendants: [Pendant]) -> Bool {
@@ -47,7 +50,7 @@ pub fn Scene.new(take pendants: List<Pendant>, sun: F64) -> Scene {
 
   var sleeper = Dog()
   tell(edit sleeper, pendants)
-  Scene { pendants, dog: sleeper, sun, next_sun: sun }
+  Scene { pendants, dog: sleeper, twitches: Twitches(), sun, next_sun: sun }
 }
 
 pub fn Scene.at(self, hook: Hook) -> read Pendant { @pendants[Int(hook)] }
@@ -79,6 +82,8 @@ pub fn Scene.advance(edit self, seconds: F64) {
     identical(@dog, old @dog)
   }
 
+  claim has_caught_up(old @twitches, @twitches, @dog.stirs)
+
   @sun = @next_sun
   for at, hook in Hook.all {
     invariant every i, hanging in @pendants {
@@ -99,6 +104,8 @@ pub fn Scene.advance(edit self, seconds: F64) {
     @sweep(hook, Pose.near(@at(hook).thread.angle, @sun))
     proof arrivals_add_up(old @dog, before, @dog)
   }
+
+  @twitches.advance(seconds, @dog.stirs)
 }
 
 // Takes one pendant's light through all that has happened to it since the last frame.

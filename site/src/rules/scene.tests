@@ -105,3 +105,30 @@ test "a patch that's on the nose for less than a step is felt, whatever the fram
   scene = scene_with(:middle, Glass { cut: Shape.kite.cut(), material: :crystal }, 1.0, -25)
   expect stirs_in_turn(scene, :middle, tau, each(1, 7, 315, 3600)) == 8
 }
+
+// The stirs whose twitches have started, by the time that all three have unwound and slowed again.
+fn twitches_in_half_a_swing(frames_a_second: Int) -> List<Int> {
+  var scene = Scene(
+    Hook.all.map(hook => Pendant {
+      hook,
+      glass: hook.first_glass(),
+      thread: Thread(start, turns: 1.5),
+    }),
+    0.35,
+  )
+  var started = List<Int>()
+  for _ in 0..12 * frames_a_second {
+    scene.advance(1.0 / F64(frames_a_second))
+    started += scene.twitches.playing.filter(it => it.progress == 0.0).map(it => it.stir)
+  }
+
+  started
+}
+
+test "with all three whirling, each arrival starts one twitch, at any frame rate" {
+  // Each glass goes from 1.5 turns of twist to e^(-0.03 × 12) of that, the other way.
+  turn = -1.5 * tau * (1.0 + (-0.36).exp())
+  arrivals = Hook.all.sum(hook => stirs_in_turn(still_scene(), hook, turn, 100))
+  expect arrivals > 20
+  expect twitches_in_half_a_swing(each(4, 60, 144)) == List.filled_by(arrivals, stir => Int(stir))
+}

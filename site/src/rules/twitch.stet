@@ -17,7 +17,12 @@ const routine: List<Gesture> = [
 pub data Twitch { stir: Int, progress: F64 = 0.0 }
 
 // `begun` counts the twitches that have ever started.
-pub type Twitches { pub readonly playing: List<Twitch>, begun: Int }
+pub type Twitches { pub readonly playing: List<Twitch>, pub readonly begun: Int }
+  // No stir has two twitches.
+  claim every later in 0..@playing.size {
+    every earlier in 0..later { @playing[earlier].stir < @playing[later].stir }
+  }
+  claim every twitch in @playing { twitch.stir < @begun }
 
 pub fn Twitches.new() -> Twitches { Twitches { playing: [], begun: 0 } }
 
@@ -25,10 +30,34 @@ pub fn Twitch.gesture(self) -> Gesture { routine[@stir % routine.size] }
 
 // Lets time pass, and starts one twitch for each of the dog's stirs that hasn't had one.
 pub fn Twitches.advance(edit self, seconds: F64, stirs: Int) {
-  for edit twitch in @playing { twitch.progress += seconds / twitch.gesture().seconds }
-  @playing.retain(twitch => twitch.progress < 1.0)
+  proved require @begun <= stirs
+  claim has_caught_up(old self, self, stirs)
+
+  // A twitch plays to its end.
+  claim every twitch in old @playing {
+    if twitch.after(seconds).progress < 1.0 { @is_playing(twitch.stir) }
+  }
+
+  @playing = @playing.map(twitch => twitch.after(seconds)).filter(twitch => twitch.progress < 1.0)
   for stir in @begun..stirs { @playing.push(Twitch { stir }) }
   @begun = stirs
+}
+
+fn Twitch.after(self, seconds: F64) -> Twitch {
+  Twitch { ..self, progress: @progress + seconds / @gesture().seconds }
+}
+
+// Each stir that was waiting for its twitch has one, and no earlier twitch has started again.
+pub spec fn has_caught_up(before: Twitches, after: Twitches, stirs: Int) -> Bool {
+  after.begun == stirs
+    and every stir in before.begun..stirs { after.is_playing(stir) }
+    and every twitch in after.playing {
+      twitch.stir >= before.begun or before.is_playing(twitch.stir)
+    }
+}
+
+spec fn Twitches.is_playing(self, stir: Int) -> Bool {
+  any twitch in @playing { twitch.stir == stir }
 }
 
 test "each stir plays one twitch, once" {
@@ -39,5 +68,19 @@ test "each stir plays one twitch, once" {
   twitches.advance(0.7, 3)
   expect twitches.playing.map(it => it.stir) == [1, 2]
   twitches.advance(5.0, 3)
+  expect twitches.playing.is_empty()
+}
+
+test "a twitch runs evenly from its start to its end, in its gesture's time" {
+  (stir, seconds) = each((0, 1.1), (1, 1.3), (2, 1.1), (4, 1.8), (11, 1.3), (16, 1.8))
+  var twitches = Twitches { playing: [], begun: stir }
+  twitches.advance(9.0, stir + 1)
+  expect twitches.playing == [Twitch { stir, progress: 0.0 }]
+  for third in 1..=3 {
+    twitches.advance(0.33 * seconds, stir + 1)
+    expect twitches.playing[0].progress.is_near(0.33 * F64(third), 1e-9)
+  }
+
+  twitches.advance(0.02 * seconds, stir + 1)
   expect twitches.playing.is_empty()
 }
