@@ -51,7 +51,11 @@ fn casts_between(hanging: Pendant, from: Cast, to: Cast) -> List<Cast> {
   if ticks <= 1 or not may_hide_a_visit(from, to, ticks) { return [] }
 
   middle = hanging.cast_at(from.pose.toward(to.pose, ticks / 2))
-  casts_between(hanging, from, middle) + [middle] + casts_between(hanging, middle, to)
+  var casts = casts_between(hanging, from, middle)
+  later = casts_between(hanging, middle, to)
+  casts.push(middle)
+  casts.append(later)
+  casts
 }
 
 fn may_hide_a_visit(from: Cast, to: Cast, ticks: Int) -> Bool {
