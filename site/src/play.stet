@@ -44,7 +44,7 @@ pub fn choose(hook: Hook) { @chosen = hook }
 
 pub fn hang(hook: Hook, take piece: Glass) { @world.hang(hook, piece) }
 
-pub fn angle() -> F64 { @world.at(@chosen).thread.angle }
+pub fn angle() -> F64 { @world.at(@chosen).thread.angle() }
 
 pub fn hold(goal: F64) { @world.change_thread(@chosen, (edit it) => it.hold(goal)) }
 

@@ -30,7 +30,7 @@ fn animate(canvas: HTMLCanvasElement) {
     now = await Window.next_frame()
 
     // A hidden tab gets no frames, so a long gap counts as a short one.
-    play.advance(min(now - last_frame, 250.0) / 1000.0)
+    play.advance((now - last_frame).clamp(0.0, 250.0) / 1000.0)
     last_frame = now
     picture.paint(play.world, play.chosen, now / 1000.0)
   }

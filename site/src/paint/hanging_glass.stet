@@ -16,7 +16,7 @@ pub fn paint(pen: Pen, hanging: Pendant, is_chosen: Bool) {
   hook = Place { ..place, height: room.ceiling }.in_picture()
   paint_thread(pen, hook, middle + top, hanging.thread.turns())
   draw_at(pen, middle, () => {
-    paint_facets(pen, hanging.glass.cut.outline(hanging.thread.angle))
+    paint_facets(pen, hanging.glass.cut.outline(hanging.thread.angle()))
     fill(pen, "#d9a84e", circle(top, 4.0))
     paint_flash(pen, flash_of(hanging))
     if is_chosen { paint_arrows(pen) }

@@ -24,7 +24,7 @@ pub fn paint(pen: Pen, hanging: Pendant, sun: F64, marked_corner: Size?) {
   pen.fill_rect(0, 0, pen.canvas.width, pen.canvas.height)
   begin_picture(pen, picture_size)
 
-  outline = hanging.glass.cut.outline(hanging.thread.angle)
+  outline = hanging.glass.cut.outline(hanging.thread.angle())
   draw_at(pen, center, () => {
     paint_sunrays(pen, outline, direction_at(sun))
     fill(pen, "#1b2140", polygon(outline))

@@ -13,7 +13,7 @@ pub fn Pose.near(angle: F64, sun: F64) -> Pose {
 }
 
 fn ticks_in(angle: F64) -> Int {
-  (angle.to_degrees() * F64(ticks_per_degree)).round().to_int_clamped()
+  (angle.to_degrees() * F64(ticks_per_degree)).round().to_int() else panic("an angle is finite")
 }
 
 pub fn angle_of(ticks: Int) -> F64 { (F64(ticks) / F64(ticks_per_degree)).to_radians() }

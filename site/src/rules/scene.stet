@@ -45,7 +45,7 @@ pub fn Scene.new(take pendants: List<Pendant>, sun: F64) -> Scene {
   }
 
   for edit hanging in pendants {
-    hanging.cast = hanging.cast_at(Pose.near(hanging.thread.angle, sun))
+    hanging.cast = hanging.cast_at(Pose.near(hanging.thread.angle(), sun))
   }
 
   var sleeper = Dog()
@@ -74,7 +74,7 @@ pub fn Scene.hang(edit self, hook: Hook, take glass: Glass) {
 
 pub fn Scene.advance(edit self, seconds: F64) {
   // The light ends up where the glass and the sun are.
-  claim every hanging in @pendants { hanging.cast.pose == Pose.near(hanging.thread.angle, @sun) }
+  claim every hanging in @pendants { hanging.cast.pose == Pose.near(hanging.thread.angle(), @sun) }
 
   // A patch that has arrived has stirred her, and light that lies still never does.
   claim has_missed_none(old @dog, @dog)
@@ -88,7 +88,7 @@ pub fn Scene.advance(edit self, seconds: F64) {
   for at, hook in Hook.all {
     invariant every i, hanging in @pendants {
       if i < at {
-        hanging.cast.pose == Pose.near(hanging.thread.angle, @sun)
+        hanging.cast.pose == Pose.near(hanging.thread.angle(), @sun)
       } else {
         identical(hanging, (old @pendants)[i])
       }
@@ -101,7 +101,7 @@ pub fn Scene.advance(edit self, seconds: F64) {
 
     spec before = @dog
     @pendants[Int(hook)].thread.advance(seconds)
-    @sweep(hook, Pose.near(@at(hook).thread.angle, @sun))
+    @sweep(hook, Pose.near(@at(hook).thread.angle(), @sun))
     proof arrivals_add_up(old @dog, before, @dog)
   }
 

@@ -92,7 +92,7 @@ test "a patch whose light hovers at the least that shows stirs the dog once" {
 
 // How often the dog stirs while a hand turns one glass, in this many even frames.
 fn stirs_in_turn(take scene: Scene, hook: Hook, turn: F64, frames: Int) -> Int {
-  (before, from) = (scene.dog.stirs, scene.at(hook).thread.angle)
+  (before, from) = (scene.dog.stirs, scene.at(hook).thread.angle())
   for frame in 1..=frames {
     scene.change_thread(hook, (edit it) => it.hold(from + turn * F64(frame) / F64(frames)))
     scene.advance(1.0)

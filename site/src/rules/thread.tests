@@ -22,7 +22,7 @@ test "the frame rate makes no difference" {
   var slow = Thread(0.0, turns: 3.0), fast = Thread(0.0, turns: 3.0)
   slow.run(20, frames_a_second: 4)
   fast.run(20, frames_a_second: 144)
-  expect slow.angle.is_near(fast.angle, 1e-9)
+  expect slow.angle().is_near(fast.angle(), 1e-9)
 }
 
 test "a held glass stays put until it's let go" {
@@ -56,5 +56,60 @@ test "a glass that's placed goes the short way, and stays there" {
   var thread = Thread(3.0 * tau, turns: 2.0)
   thread.place(-1.0)
   thread.run(10)
-  expect thread.angle.is_near(3.0 * tau - 1.0, 1e-9) and thread.motion() == :still
+  expect thread.angle().is_near(3.0 * tau - 1.0, 1e-9) and thread.motion() == :still
+}
+
+test "from its full twist it moves as a damped spring does, so the limit never cuts a swing short" {
+  turns = each(4.0, -4.0)
+  var thread = Thread(0.0, turns: turns), twist = turns * tau, speed = 0.0
+  for _ in 0..300 {
+    // This follows the forces, in steps of 0.1 ms.
+    for _ in 0..1000 {
+      speed -= 1e-4 * (stiffness * twist + 2.0 * 0.03 * speed)
+      twist += 1e-4 * speed
+    }
+
+    thread.advance(0.1)
+    expect thread.angle().is_near(twist - turns * tau, 1e-3) and thread.speed.is_near(speed, 1e-3)
+  }
+}
+
+// A swing takes 24 seconds, and loses 3% a second.
+const stiffness = (tau / 24.0).powi(2) + 0.03 * 0.03
+
+fn Thread.energy(self) -> F64 { stiffness * @twist * @twist + @speed * @speed }
+
+type Milliseconds = Int where 0 <= it <= 250
+type Move = hold(i8) | let_go | wind | place(i8) | wait(frames: u8, Milliseconds)
+
+test "however it's handled, it only loses energy once it's left, and comes to rest" (
+  moves: List<Move>,
+) {
+  var thread = Thread(1.0, turns: 0.5)
+  for move in moves {
+    before = thread.angle()
+    match move {
+      :hold(goal) => thread.hold(F64(goal))
+      :let_go => thread.let_go()
+      :wind => thread.wind()
+      :place(goal) => thread.place(F64(goal))
+      :wait(frames, each_lasts) => for _ in 0..frames {
+        thread.watch_frame(F64(each_lasts) / 1000.0)
+      }
+    }
+
+    expect move is :wait(_, _) or thread.angle() == before
+  }
+
+  thread.let_go()
+  for _ in 0..1000 { thread.watch_frame(0.25) }
+  expect thread.motion() == :still
+}
+
+// In one frame the glass doesn't jump, and gains no energy except from a hand.
+fn Thread.watch_frame(edit self, seconds: F64) {
+  before = copy self
+  @advance(seconds)
+  expect (@angle() - before.angle()).abs() <= 12.0 * seconds + 1e-12
+  expect before.motion() == :held or @energy() <= before.energy() * (1.0 + 1e-14)
 }
