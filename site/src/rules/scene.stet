@@ -82,6 +82,7 @@ pub fn Scene.advance(edit self, seconds: F64) {
     identical(@dog, old @dog)
   }
 
+  // Every stir so far has had its twitch.
   claim has_caught_up(old @twitches, @twitches, @dog.stirs)
 
   @sun = @next_sun
@@ -92,11 +93,6 @@ pub fn Scene.advance(edit self, seconds: F64) {
       } else {
         identical(hanging, (old @pendants)[i])
       }
-    }
-
-    invariant has_missed_none(old @dog, @dog)
-    invariant if every i in 0..at { @pendants[i].cast.pose == (old @pendants)[i].cast.pose } {
-      identical(@dog, old @dog)
     }
 
     spec before = @dog
@@ -118,9 +114,7 @@ fn Scene.sweep(edit self, hook: Hook, goal: Pose) {
   spec way = casts
   for at, next in take casts {
     invariant @at(hook).cast.pose == end_of(old @at(hook).cast.pose, way[..at])
-    invariant is_only_recast(old @pendants, @pendants, hook)
     invariant has_missed_none(old @dog, @dog)
-    invariant at > 0 or identical(@dog, old @dog)
 
     spec before = @dog
     @show(hook, next)

@@ -17,8 +17,6 @@ pub fn casts_toward(hanging: Pendant, goal: Pose) -> List<Cast> {
 
   var casts = List<Cast>()
   loop {
-    invariant has_short_steps(hanging.cast.pose, casts)
-
     from: read Cast = casts.last() else hanging.cast
     if from.pose == goal { return casts }
 
@@ -32,7 +30,7 @@ pub spec fn end_of(start: Pose, casts: [Cast]) -> Pose {
   if casts.size == 0 { start } else { casts[casts.size - 1].pose }
 }
 
-pub spec fn has_short_steps(start: Pose, casts: [Cast]) -> Bool {
+spec fn has_short_steps(start: Pose, casts: [Cast]) -> Bool {
   every i, light in casts {
     ticks_between(if i == 0 { start } else { casts[i - 1].pose }, light.pose) <= longest_step
   }

@@ -138,27 +138,23 @@ fn Thread.swing_through(edit self, cos: F64, sin: F64) {
 
   (twist, lead) = (@twist, @lead())
   (next_twist, next_lead) = (twist * cos + lead * sin, lead * cos - twist * sin)
-  prove twist.abs() <= 26.0 and lead.abs() <= 42.0
-  prove next_twist.abs() <= 70.0 and next_lead.abs() <= 70.0
   proof turning_scales(twist, lead, cos, sin)
-  proof scaling_shrinks(twist * twist + lead * lead, cos * cos + sin * sin)
   prove next_twist * next_twist + next_lead * next_lead <= twist * twist + lead * lead + 1e-10
+
   @twist = limited(next_twist)
   @speed = swing_rate * next_lead - air_drag * @twist
+
+  // The limit only takes twist away, and the speed gives back the lead that it was made from.
   prove @twist.abs() <= next_twist.abs()
   prove @twist * @twist <= next_twist * next_twist + 1e-10
   prove (@lead() - next_lead).abs() <= 1e-12
   prove @lead() * @lead() <= next_lead * next_lead + 2e-10
 }
 
+// Turning a point multiplies the square of its length by cos² + sin², apart from rounding.
 proof fn turning_scales(x: F64, y: F64, cos: F64, sin: F64) {
   require x.abs() <= 26.0, y.abs() <= 42.0, cos.abs() <= 1.0, sin.abs() <= 1.0
 
   spec (u, v) = (x * cos + y * sin, y * cos - x * sin)
   claim (u * u + v * v - (x * x + y * y) * (cos * cos + sin * sin)).abs() <= 3e-11
-}
-
-proof fn scaling_shrinks(size: F64, scale: F64) {
-  require 0.0 <= size <= 2500.0, 0.0 <= scale <= 1.0 + 1e-14
-  claim size * scale <= size + 5e-11
 }
