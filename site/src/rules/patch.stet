@@ -103,13 +103,17 @@ pub fn Patch.may_slip_by(self, others: [Patch], ticks: Int) -> Bool {
   for other in others {
     if other.route != @route { continue }
     most_light = max(most_light, other.light())
-    may_flare = other.bands.size != @bands.size
+    may_flare = not @has_colors_of(other)
   }
 
   most_light + fastest_brightening * ticks >= least_light
     and @gap_to_nose(may_flare: may_flare) <= nose_radius
     and @contact() != :on_nose
     and not others.any(it => it.route == @route and it.contact() == :on_nose)
+}
+
+fn Patch.has_colors_of(self, other: Patch) -> Bool {
+  other.bands.size == @bands.size and every i, band in @bands { band.color == other.bands[i].color }
 }
 
 // How far the patch's edge is from the middle of the nose, in meters.

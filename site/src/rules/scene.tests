@@ -1,5 +1,5 @@
 import math { tau }
-import ./cut { Shape }
+import ./cut { Corner, Cut, Shape }
 
 // At this angle there are patches close enough to the nose for the sun alone to bring them to it.
 const start = 1.0
@@ -104,6 +104,14 @@ fn stirs_in_turn(take scene: Scene, hook: Hook, turn: F64, frames: Int) -> Int {
 test "a patch that's on the nose for less than a step is felt, whatever the frames" {
   scene = scene_with(:middle, Glass { cut: Shape.kite.cut(), material: :crystal }, 1.0, -25)
   expect stirs_in_turn(scene, :middle, tau, each(1, 7, 315, 3600)) == 8
+}
+
+test "a flare is felt even if the patch loses another color in the same step" {
+  // Route 5124563 gains red, which is on the nose for 0.4°, and then loses its bluest color.
+  places: [(Int, Int)] = [(-3, -1), (68, 18), (58, 62), (36, 72), (-58, 62), (-68, 18)]
+  recut = Cut { corners: places.map(((x, y)) => Corner { x, y }) }
+  scene = scene_with(:right, Glass { cut: recut, material: :crystal }, (229.35).to_radians(), 14)
+  expect stirs_in_turn(scene, :right, (1.2).to_radians(), each(1, 120)) == 1
 }
 
 // The stirs whose twitches have started, by the time that all three have unwound and slowed again.
