@@ -1,6 +1,7 @@
 // Gathers the light that leaves a glass into patches, and finds which of them are on the nose.
 import ./beam { Beam }
 import ./plane { bearing_of, short_way }
+import ./pose { angle_of }
 import ./room { Place }
 import ./route { Route }
 import ./spectrum { Color }
@@ -91,37 +92,42 @@ pub fn Patch.contact(self) -> Contact {
   if @light() < least_lingering_light { return :away }
   if @is_visible() and @gap_to_nose() <= nose_radius { return :on_nose }
 
-  may_flare = @bands.size < Color.all.size
-  if @gap_to_nose(may_flare: may_flare) <= whisker_radius { :beside } else { :away }
+  flare = if @bands.size < Color.all.size { widest_flare } else { 0.0 }
+  if @gap_to_nose(flare: flare) <= whisker_radius { :beside } else { :away }
 }
 
 // Whether the patch may visit the nose between its own pose and another, though it's on the nose in
 // neither. That pose is `ticks` away, and casts `others`. A patch can do that by flaring, by fading
-// just after it arrives, or by brightening just before it leaves.
+// just after it arrives, or by brightening just before it leaves. Ask this from both
+// poses, since only the brighter one may say so.
 pub fn Patch.may_slip_by(self, others: [Patch], ticks: Int) -> Bool {
-  var most_light = @light(), may_flare = true
-  for other in others {
-    if other.route != @route { continue }
-    most_light = max(most_light, other.light())
-    may_flare = not @has_colors_of(other)
-  }
+  if @light() + fastest_brightening * ticks < least_light { return false }
 
-  most_light + fastest_brightening * ticks >= least_light
-    and @gap_to_nose(may_flare: may_flare) <= nose_radius
+  reach = flare_within(ticks)
+  at = others.find_where(it => it.route == @route)
+    else return @gap_to_nose(flare: reach) <= nose_radius and @contact() != :on_nose
+
+  other = others[at]
+  flare = if @has_colors_of(other) { 0.0 } else { reach }
+  min(@gap_to_nose(flare: flare), other.gap_to_nose(flare: flare)) <= nose_radius
     and @contact() != :on_nose
-    and not others.any(it => it.route == @route and it.contact() == :on_nose)
+    and other.contact() != :on_nose
 }
+
+// The furthest that a patch's edge can flare while the glass turns by this much. A ray that's about
+// to be trapped swings out by the root of twice the turn, and its band's edge half as far again.
+// The rest is a margin.
+fn flare_within(ticks: Int) -> F64 { 1.75 * (2.0 * angle_of(ticks)).sqrt() }
 
 fn Patch.has_colors_of(self, other: Patch) -> Bool {
   other.bands.size == @bands.size and every i, band in @bands { band.color == other.bands[i].color }
 }
 
 // How far the patch's edge is from the middle of the nose, in meters.
-fn Patch.gap_to_nose(self, may_flare: Bool = false) -> F64 {
+fn Patch.gap_to_nose(self, flare: F64 = 0.0) -> F64 {
   to_nose = room.nose.plan - @source.plan
   distance = to_nose.length()
   (low, high) = @edges()
-  flare = if may_flare { widest_flare } else { 0.0 }
   aside = (@angle_from_nose() - (high - low) / 2.0 - flare) * distance
   drop = @track.fall(bearing_of(to_nose)) * distance
   above = (@source.height - drop - room.nose.height).abs() - half_height

@@ -72,13 +72,14 @@ test "a visit may hide between two poses only if a patch is near, and nearly bri
   expect not near.may_slip_by([far], 120)
 
   // A color that's lost on the way may have flared out to the nose first.
-  expect near.may_slip_by([Patch { ..far, bands: far.bands[..6] }], 2)
-  expect near.may_slip_by([], 2) and not far.may_slip_by([], 120)
+  fewer = Patch { ..far, bands: far.bands[..6] }
+  expect near.may_slip_by([fewer], 120) and not near.may_slip_by([fewer], 30)
+  expect near.may_slip_by([], 120) and not far.may_slip_by([], 120)
 
   // If it's on the nose in the other pose, it's felt there.
   expect not near.may_slip_by([Patch { ..near, bands: patch_between(0.0, 0.2).bands[..6] }], 120)
 
   faint = Patch { ..near, bands: [Band { ..near.bands[0], bearing: 0.0, light: 100_000 }] }
-  expect faint.may_slip_by([near], 2)
+  expect near.may_slip_by([faint], 2)
   expect faint.may_slip_by([faint], 40) and not faint.may_slip_by([faint], 39)
 }
