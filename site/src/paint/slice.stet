@@ -25,14 +25,15 @@ pub fn paint(pen: Pen, hanging: Pendant, sun: F64, marked_corner: Size?) {
   begin_picture(pen, picture_size)
 
   outline = hanging.glass.cut.outline(hanging.thread.angle())
+  (material, direction) = (hanging.glass.material, direction_at(sun))
   draw_at(pen, center, () => {
-    paint_sunrays(pen, outline, direction_at(sun))
+    paint_sunrays(pen, outline, direction)
     fill(pen, "#1b2140", polygon(outline))
-    paint_trace(pen, hanging.cast.traced, 0.035)
+    paint_trace(pen, trace_sunlight(outline, material, direction, keeps_legs: true), 0.035)
     for slit in slits {
       paint_trace(
         pen,
-        trace_sunlight(outline, hanging.glass.material, direction_at(sun), slit: slit),
+        trace_sunlight(outline, material, direction, slit: slit, keeps_legs: true),
         0.9,
       )
     }
@@ -65,8 +66,9 @@ fn paint_sunrays(pen: Pen, outline: [Point], direction: Point) {
 }
 
 fn paint_trace(pen: Pen, traced: Trace, strength: F64) {
+  legs = traced.legs else panic("a trace that's drawn keeps its legs")
   draw_light(pen, () => {
-    for leg in traced.legs {
+    for leg in legs {
       (start, end) = (leg.strike.start, leg.strike.end)
       density = F64(leg.strike.light) / leg.direction.cross(end.b - end.a).abs()
       paint_run(pen, start, end, leg.color, strength * density / sunlight)

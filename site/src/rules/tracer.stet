@@ -21,8 +21,9 @@ const wide_open = Slit { offset: 0.0, width: 4.0 * F64(reach) }
 // One straight run of a beam inside the glass.
 pub data Leg { color: Color, direction: Point, strike: Strike }
 
-// `caught` is all the light that fell on the glass.
-pub data Trace { caught: Int = 0, outgoing: List<Beam> = [], legs: List<Leg> = [] }
+// `caught` is all the light that fell on the glass. `legs` are kept only if they're asked for,
+// since they take most of the memory, and a whirling glass is traced many times in a frame.
+pub data Trace { caught: Int = 0, outgoing: List<Beam> = [], legs: List<Leg>? = none }
 
 pub spec fn Trace.light_out(self) -> Int { @outgoing.sum(it => it.light) }
 
@@ -32,11 +33,12 @@ pub fn trace_sunlight(
   material: Material,
   sun: Point,
   slit: Slit = wide_open,
+  keeps_legs: Bool = false,
 ) -> Trace {
   claim result.light_out() <= result.caught
 
   faces = faces_of(outline)
-  var traced = Trace {}
+  var traced = Trace { legs: if keeps_legs { List<Leg>() } else { none } }
   for color in Color.all {
     invariant traced.light_out() <= traced.caught
 
@@ -80,7 +82,10 @@ fn Trace.follow(edit self, inner: Beam, faces: [Face], material: Material) {
   for at, strike in strikes {
     invariant @light_out() <= old @light_out() + strikes[..at].sum(it => it.light)
 
-    @legs.push(Leg { color: inner.color, direction: inner.direction, strike })
+    if edit @legs is some(legs) {
+      legs.push(Leg { color: inner.color, direction: inner.direction, strike })
+    }
+
     face = faces[strike.face]
     sine = face.sine_of(inner.direction)
     split = surface.leave(strike.light, sine, inner.color, material)
