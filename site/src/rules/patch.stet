@@ -98,8 +98,8 @@ pub fn Patch.contact(self) -> Contact {
 
 // Whether the patch may visit the nose between its own pose and another, though it's on the nose in
 // neither. That pose is `ticks` away, and casts `others`. A patch can do that by flaring, by fading
-// just after it arrives, or by brightening just before it leaves. Ask this from both
-// poses, since only the brighter one may say so.
+// just after it arrives, or by brightening just before it leaves. Ask this from both poses, since
+// only the brighter one may say so.
 pub fn Patch.may_slip_by(self, others: [Patch], ticks: Int) -> Bool {
   if @light() + fastest_brightening * ticks < least_light { return false }
 

@@ -12,6 +12,7 @@ const longest_step = 120
 pub fn casts_toward(hanging: Pendant, goal: Pose) -> List<Cast> {
   claim end_of(hanging.cast.pose, result) == goal
   claim has_short_steps(hanging.cast.pose, result)
+  claim never_turns_back(hanging.cast.pose, result, goal)
   claim every light in result { is_cast_by(light, hanging.glass, hanging.hook) }
   claim result.is_empty() == (hanging.cast.pose == goal)
 
@@ -36,14 +37,22 @@ spec fn has_short_steps(start: Pose, casts: [Cast]) -> Bool {
   }
 }
 
+spec fn never_turns_back(start: Pose, casts: [Cast], goal: Pose) -> Bool {
+  every i, light in casts {
+    is_between(if i == 0 { start } else { casts[i - 1].pose }, light.pose, goal)
+  }
+}
+
+spec fn is_between(from: Pose, middle: Pose, to: Pose) -> Bool {
+  ticks_between(from, middle) + ticks_between(middle, to) == ticks_between(from, to)
+}
+
 // Some visits to the nose are shorter than a step. So a step that may hide one is halved, until the
 // visit is found or no tick is left for it to hide in.
 fn casts_between(hanging: Pendant, from: Cast, to: Cast) -> List<Cast> {
   claim every light in result { is_cast_by(light, hanging.glass, hanging.hook) }
-  claim every light in result {
-    ticks_between(from.pose, light.pose) + ticks_between(light.pose, to.pose)
-      == ticks_between(from.pose, to.pose)
-  }
+  claim every light in result { is_between(from.pose, light.pose, to.pose) }
+  claim never_turns_back(from.pose, result, to.pose)
 
   ticks = from.pose.distance(to.pose)
   if ticks <= 1 or not may_hide_a_visit(from, to, ticks) { return [] }
