@@ -1,0 +1,33 @@
+import ./cut { Shape }
+import ./pendant { Glass, Hook }
+import ./spectrum { Material }
+import ./thread { Thread }
+
+fn is_on_nose(light: Cast, digits: Int) -> Bool {
+  light.contacts.any(((route, contact)) => route.digits == digits and contact == :on_nose)
+}
+
+test "a visit of one tick is found, wherever it falls in a step, and either way round" {
+  (shape, material, hook, visit, route) = each(
+    (Shape.prism, Material.crystal, Hook.middle, Pose { glass: 27_828, sun: 1300 }, 31),
+    (Shape.wedge, Material.diamond, Hook.left, Pose { glass: 8057, sun: -1000 }, 12_312),
+  )
+  way = each(1, -1)
+  var hanging = Pendant { hook, glass: Glass { cut: shape.cut(), material }, thread: Thread(0.0) }
+  for before in 1..120 {
+    from = Pose { ..visit, glass: visit.glass - way * before }
+    hanging.cast = hanging.cast_at(from)
+    casts = casts_toward(hanging, Pose { ..from, glass: from.glass + way * 120 })
+    expect casts.filter(it => is_on_nose(it, route)).map(it => it.pose) == [visit]
+  }
+}
+
+test "looking inside steps costs less than the steps do" (
+  shape: Shape,
+  material: Material,
+  hook: Hook,
+) {
+  var hanging = Pendant { hook, glass: Glass { cut: shape.cut(), material }, thread: Thread(0.0) }
+  hanging.cast = hanging.cast_at(Pose { sun: 2000 })
+  expect 300 <= casts_toward(hanging, Pose { glass: 36_000, sun: 2000 }).size < 600
+}
