@@ -31,3 +31,12 @@ test "looking inside steps costs less than the steps do" (
   hanging.cast = hanging.cast_at(Pose { sun: 2000 })
   expect 300 <= casts_toward(hanging, Pose { glass: 36_000, sun: 2000 }).size < 600
 }
+
+test "a visit is found though its patch is much too faint at one end of the step" {
+  glass = Glass { cut: Shape.wedge.cut(), material: :crown }
+  var hanging = Pendant { hook: :left, glass, thread: Thread(0.0) }
+  (from, to) = each((28560, 28680), (28680, 28560))
+  hanging.cast = hanging.cast_at(Pose { glass: from, sun: 2300 })
+  casts = casts_toward(hanging, Pose { glass: to, sun: 2300 })
+  expect not is_on_nose(hanging.cast, 321) and casts.any(it => is_on_nose(it, 321))
+}
