@@ -14,10 +14,13 @@ If you prefer reduced motion, the glass starts out still.
 
     stet run --watch    # serves the page, and prints its address
     stet test           # the page's tests need Chromium
+    stet test --scripts # also checks whole turns against a slow model
     stet prove
     stet release        # writes the site to site/dist
 
 ## The rules that it keeps
+
+The proofs are about site/src/rules, and cover the calls that return. What the canvases draw, and what the controls pass to the rules, are only tested.
 
 **A ray leaves the glass or reflects inside according to its angle and color.**
 
@@ -26,26 +29,38 @@ If you prefer reduced motion, the glass starts out still.
 
 **Splitting a ray never adds light.**
 
-- Proved: the two parts of a split add up to exactly the light that arrived. After every split and bounce, no more light comes out of a glass than fell on it. The four percentages under "Where its light goes" add up to 100.
-- Only tested: how much light falls on a glass, gathering what comes out into patches, and each percentage's value.
+- Proved: the two parts of a split add up to exactly the light that arrived. After every split and bounce, no more light comes out of a glass than fell on it. Its patches have exactly the light that came out, so those that are drawn have no more than fell on it. The four percentages under "Where its light goes" add up to 100.
+- Only tested: how much light falls on a glass, which patch and color each part of it goes to, and each percentage's value. The proof stops at a patch's light, and says nothing of how bright its pixels are.
 
 **The dog stirs exactly once for each patch that arrives on its nose, however long the patch lingers.**
 
-- Proved: each time she's told which patches are on her nose, her count goes up by the number that weren't there already. A visit of any length is one stir.
-- Only tested: finding which patches are on the nose, that they're drawn there, and that each stir plays one twitch.
+A patch is the light that takes one route through one glass. It arrives when it's on the nose and bright enough to draw. It has left once it's a little clear of the nose, or has under half that light. So one that trembles at the edge, or dims for a moment, counts once.
 
-A patch is the light that takes one route through one glass. It has left once it's a little clear of the nose, so one that trembles at the edge counts once. The light is traced at least every 1.2° of a turn, however slow the frames are, so that a racing patch doesn't jump the nose. One that appears on the nose and is gone again within such a step is neither drawn there nor counted.
+- Proved, of the count: each time a glass is changed or its light moves on a step, she stirs once for each patch that has arrived, and for nothing else. A visit of any length is one stir, and light that lies still never stirs her.
+- Proved, of the scene: she has felt every patch that's on her nose, whatever has been done to the scene, and each of those is among the patches to be drawn. The light is always that of the glass that's hanging there.
+- Proved, of a frame: however slow it is, each glass's light goes to where the glass and the sun now are, in steps of at most 1.2°, and never turns back. So only a visit or an absence that's shorter than that could be missed.
+- Proved, of the twitches: by the end of a frame every stir has started one twitch. None starts twice, or is dropped before its end.
+- Only tested: judging whether a patch is on the nose, beside it or gone, and how long a twitch takes. Of the five twitches, only the tail's is read back from the picture.
+- Only tested: **that the count doesn't depend on the frames.** The light moves in ticks of 0.01°, so a turn has one right count. A step that may hide a short visit is halved until the visit is found, but which steps may is an estimate. test/turns.stet compares the count with a model that looks at every tick, for a whole turn and a sweep of the sun, each in 1 to 3,600 frames. It also checks that no patch arrives twice within 3° of a turn. It has 30 trials, with every cut and material and with hand-made cuts, and a run of 3,000 found no fault.
+
+The light only goes between the angles that the frames show. So if a swing turns round between two frames, its very tip isn't swept.
+
+**A thread keeps within its twist, and never gains swing when it's left alone.**
+
+- Proved: whatever is done to it, it has at most four turns of twist. The code holds it to that limit, and it's only tested that this never cuts a free swing short.
+- Proved: with no hand on it, no frame adds to its swing, beyond a billionth in the swing's square for rounding. The prover can't follow `sin`, `cos` or `exp`, so the bounds that this needs on them, and on the thread's speed, are checked on every call.
+- Only tested: that it moves as a damped spring does, loses energy, never jumps, and comes to rest.
 
 **Recutting.** That the glass is convex, with its thread inside, is checked on every change and when it's loaded. It's proved that moving a corner moves no other, and that it goes just where it's put if that check allows.
 
-The thread's motion, dragging, the keys, undo and saving are only tested. No test hears the chimes.
+Dragging, the keys, undo and saving are only tested. No test hears the chimes.
 
 ## What's staged
 
-The slice is level, so it gives each patch's direction round the room, but not its height. Each route is given a height of its own, as if the faces were beveled. Colors spread much further than in real glass, brightness on the screen is adjusted by eye, and very faint light makes no patch. Light is painted over the dog and the furniture as if they were flat, and one glass doesn't shade another.
+The slice is level, so it gives each patch's direction round the room, but not its height. Each route is given a height of its own, as if the faces were beveled. Colors spread much further than in real glass, brightness on the screen is adjusted by eye, and a very faint patch isn't drawn. Light is painted over the dog and the furniture as if they were flat, and one glass doesn't shade another.
 
 ## The code
 
-It's all in site/src. rules/ has the optics, the thread and the dog, with no vars or views, and paint/ draws on the canvases. The rest is the page's state and its views, starting from app.stet.
+The page is in site/src. rules/ has the optics, the thread and the dog, with no vars or views, and paint/ draws on the canvases. The rest is the page's state and its views, starting from app.stet.
 
 The page uses Stet's look, icons, tabs, dialog, toasts, tooltips, shortcuts and extra/undo. It leaves out extra/gestures and extra/zoomable, which pan and zoom a whole picture, since a drag here holds one glass or one corner. The four percentages are a legend for their bar, with nothing to sort or filter, so they don't use extra/data_table.
