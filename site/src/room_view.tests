@@ -56,6 +56,20 @@ test "moving the sun takes the rainbow off the nose, and its return is a new sti
   expect tab.texts(css(".stirs")) == ["Biscuit has stirred 3 times"]
 }
 
+test "a rainbow that loses some colors on its way off the nose stirs the dog when it comes back" {
+  tab = open_still_room()
+  tab.click("Tickle")
+  wait(500ms)
+
+  // The rainbow's red end is on the nose at -11. At 1 it's half a meter off, and has two colors.
+  for (sun, tint, stirs) in [("-11", "red", 2), ("1", "dim", 2), ("-11", "red", 3)] {
+    tab.type("Move the sun", sun)
+    wait(2s)
+    expect tint_at(tab, 255.0, 668.0) == tint
+    expect tab.texts(css(".stirs")) == ["Biscuit has stirred {stirs} times"]
+  }
+}
+
 test "a stir shows as a twitch, and then the dog settles" {
   tab = open_still_room()
   tab.type("Move the sun", "0")
