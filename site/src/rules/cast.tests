@@ -1,5 +1,6 @@
 import ./cut { Corner, Shape }
 import ./pendant { Hook }
+import ./plane { Point, bearing_of, short_way }
 
 type Slider = Int where -25 <= it <= 25
 
@@ -59,5 +60,44 @@ test "a glass catches as much light as its shadow is wide" (setup: Setup) {
     offsets = recut.outline(angle_of(light.pose.glass)).map(corner => sun.cross(corner))
     shadow = (offsets.max() else 0.0) - (offsets.min() else 0.0)
     expect F64(light.traced.caught).is_near(7.0 * 10_000.0 * shadow, 20.0)
+  }
+}
+
+// How far to the side of the nose a patch's nearest color is, in meters.
+fn clearance(shown: Patch) -> F64 {
+  to_nose = room.nose.plan - shown.source.plan
+  angles = shown.bands.map(it => short_way(it.bearing - bearing_of(to_nose)).abs() - it.half_width)
+  (angles.min() else panic("a patch has a color")) * to_nose.length()
+}
+
+// How wide its widest color is, as far off as the nose.
+fn color_width(shown: Patch) -> F64 {
+  widest = shown.bands.map(it => it.half_width).max() else panic("a patch has a color")
+  2.0 * widest * (room.nose.plan - shown.source.plan).length()
+}
+
+// Whether a patch skims the face that it leaves by, on the way to the nose. Its next color may then
+// come out between it and that face.
+fn skims_toward_nose(shown: Patch, outline: [Point]) -> Bool {
+  face = shown.route.last_face()
+  outward = (outline[face] - outline[(face + 1) % outline.size]).perpendicular()
+  lean = short_way(shown.bands[shown.bands.size - 1].bearing - bearing_of(outward))
+  nose_lean = short_way(bearing_of(room.nose.plan - shown.source.plan) - bearing_of(outward))
+  69.0 < lean.abs().to_degrees() and 1.0 < nose_lean / lean and nose_lean.abs().to_degrees() < 103.0
+}
+
+test "a patch that's clear of the nose has left it, unless a missing color could reach it" (
+  setup: Setup,
+) {
+  recut = setup.cut()
+  for light in setup.casts() {
+    for shown in light.visible_patches() {
+      if shown.contact() == :away { continue }
+      if shown.bands.size == 7 {
+        expect clearance(shown) < 0.111
+      } else if not skims_toward_nose(shown, recut.outline(angle_of(light.pose.glass))) {
+        expect clearance(shown) < 0.111 + color_width(shown)
+      }
+    }
   }
 }
