@@ -34,7 +34,7 @@ The proofs are about site/src/rules, and cover the calls that return. What the c
 
 **The dog stirs exactly once for each patch that arrives on its nose, however long the patch lingers.**
 
-A patch is the light that takes one route through one glass. It arrives when it's on the nose and bright enough to draw. It has left once it's a little clear of the nose, or has under half that light. So one that trembles at the edge, or dims for a moment, counts once.
+A patch is the light that takes one route through one glass. It arrives when it's on the nose and bright enough to draw. It has left once it's 5 cm clear of the nose, or has under half that light. A patch's edge jumps as a color comes or goes, so the place where a missing color would appear has to be clear too. So one that trembles at the edge, dims for a moment or loses its colors one by one counts once.
 
 - Proved, of the count: each time a glass is changed or its light moves on a step, she stirs once for each patch that has arrived, and for nothing else. A visit of any length is one stir, and light that lies still never stirs her.
 - Proved, of the scene: she has felt every patch that's on her nose, whatever has been done to the scene, and each of those is among the patches to be drawn. The light is always that of the glass that's hanging there.

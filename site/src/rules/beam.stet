@@ -45,6 +45,13 @@ pub fn Face.ray(self, side: Side, sine: F64) -> Point {
 
 pub fn Beam.width(self) -> F64 { @direction.cross(@start.b - @start.a).abs() }
 
+// The smallest turn that would bring the beam's rays along the segment that they set out from. It's
+// positive if their bearing would grow.
+pub fn Beam.turn_to_start(self) -> F64 {
+  along = @start.b - @start.a
+  (along.cross(@direction) / along.dot(@direction)).atan()
+}
+
 // Shares a beam out among the faces that it falls on, coming from this side of them.
 pub fn Beam.strikes(self, faces: [Face], side: Side) -> List<Strike> {
   claim result.sum(it => it.light) <= @light

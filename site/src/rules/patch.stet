@@ -19,16 +19,19 @@ pub const half_height = 0.15
 const nose_radius = 0.06
 const whisker_radius = 0.11
 
-// Near the critical angle, each color in turn flares out from the end of its patch and is lost, so
-// the patch's edge jumps to and fro. The jump is never more than this angle.
+// Near the critical angle, each color in turn flares out from the blue end of its patch until it
+// skims the face that it leaves by, and is lost. That happens only in a patch that's within the
+// first of these angles of the face, and a flare's band spreads past the face by up to the second.
 const widest_flare = 0.35
+const flare_overshoot = 0.13
 
 // How much brighter a faint patch may get between two poses than it is at either, for each tick
 // that they're apart. That's twice what 800 drawn cuts needed.
 const fastest_brightening = 500
 
-// The part of a patch that's one color. `half_width` is an angle.
-pub data Band { color: Color, bearing: F64, half_width: F64, light: Size }
+// The part of a patch that's one color. `half_width` is an angle, and `to_face` is the turn that
+// would bring its rays along the face that they leave by.
+pub data Band { color: Color, bearing: F64, half_width: F64, light: Size, to_face: F64 }
 
 // How far a ray drops for each meter that it goes, straight into the room or off to one side.
 pub data Track { ahead: F64, aside: F64 }
@@ -80,9 +83,10 @@ pub fn Patch.edges(self) -> (F64, F64) {
 }
 
 // How far the middle of the patch is from the nose, round the room.
-pub fn Patch.angle_from_nose(self) -> F64 {
-  (low, high) = @edges()
-  short_way(bearing_of(room.nose.plan - @source.plan) - (low + high) / 2.0).abs()
+pub fn Patch.angle_from_nose(self) -> F64 { @angle_from_nose_to(@edges()) }
+
+fn Patch.angle_from_nose_to(self, edges: (F64, F64)) -> F64 {
+  short_way(bearing_of(room.nose.plan - @source.plan) - (edges.0 + edges.1) / 2.0).abs()
 }
 
 pub fn Patch.contact(self) -> Contact {
@@ -91,9 +95,34 @@ pub fn Patch.contact(self) -> Contact {
 
   if @light() < least_lingering_light { return :away }
   if @is_visible() and @gap_to_nose() <= nose_radius { return :on_nose }
+  if @gap_from(@widest_edges()) <= whisker_radius { :beside } else { :away }
+}
 
-  flare = if @bands.size < Color.all.size { widest_flare } else { 0.0 }
-  if @gap_to_nose(flare: flare) <= whisker_radius { :beside } else { :away }
+// A patch's edge jumps as a color comes or goes at that end. These edges take in such a color, so
+// that the jump doesn't count as leaving the nose and coming back.
+fn Patch.widest_edges(self) -> (F64, F64) {
+  var edges = @edges()
+  last = @bands.size - 1
+  (reddest, bluest) = (@bands[0], @bands[last])
+  if reddest.color != :red and last > 0 { widen(edit edges, edge_after(@bands[1], reddest)) }
+  if bluest.color == :violet { return edges }
+
+  if last > 0 { widen(edit edges, edge_after(@bands[last - 1], bluest)) }
+  if bluest.to_face.abs() < widest_flare {
+    widen(edit edges, bluest.bearing + bluest.to_face + flare_overshoot.copysign(bluest.to_face))
+  }
+
+  edges
+}
+
+// The far edge of the band that would follow these two.
+fn edge_after(first: Band, second: Band) -> F64 {
+  step = second.bearing - first.bearing
+  second.bearing + step + second.half_width.copysign(step)
+}
+
+fn widen(edit edges: (F64, F64), bearing: F64) {
+  edges = (min(edges.0, bearing), max(edges.1, bearing))
 }
 
 // Whether the patch may visit the nose between its own pose and another, though it's on the nose in
@@ -125,10 +154,15 @@ fn Patch.has_colors_of(self, other: Patch) -> Bool {
 
 // How far the patch's edge is from the middle of the nose, in meters.
 fn Patch.gap_to_nose(self, flare: F64 = 0.0) -> F64 {
+  (low, high) = @edges()
+  @gap_from((low - flare, high + flare))
+}
+
+// The same, if the patch had these edges.
+fn Patch.gap_from(self, edges: (F64, F64)) -> F64 {
   to_nose = room.nose.plan - @source.plan
   distance = to_nose.length()
-  (low, high) = @edges()
-  aside = (@angle_from_nose() - (high - low) / 2.0 - flare) * distance
+  aside = (@angle_from_nose_to(edges) - (edges.1 - edges.0) / 2.0) * distance
   drop = @track.fall(bearing_of(to_nose)) * distance
   above = (@source.height - drop - room.nose.height).abs() - half_height
   max(aside, above)
@@ -140,7 +174,8 @@ fn Patch.add(edit self, beam: Beam) {
 
   // The sun isn't a point, so even the thinnest beam spreads a little.
   half_width = 0.014 + beam.width() * 0.0002
-  @bands.push(Band { color: beam.color, bearing, half_width, light: beam.light })
+  to_face = beam.turn_to_start()
+  @bands.push(Band { color: beam.color, bearing, half_width, light: beam.light, to_face })
 }
 
 // Each traced color stands for the hues on either side of it, so it spreads to meet its neighbors.

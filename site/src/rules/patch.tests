@@ -15,6 +15,7 @@ fn patch_between(red: F64, violet: F64, fall: F64 = 0.5) -> Patch {
     bearing: red + (violet - red) * color.shortness,
     half_width: 0.01,
     light: least_light,
+    to_face: 1.0,
   })
 
   Patch { route: Route {}, source, track: Track { ahead: fall, aside: 0.0 }, bands }
@@ -30,6 +31,31 @@ test "a patch is on the nose from when its edge touches it" {
   expect patch_between(3.0, 3.3).contact() == :away
 }
 
+test "a missing color keeps a patch beside the nose only from the end that it's missing at" {
+  (red, violet, colors, contact) = each(
+    (-0.26, -0.06, (0, 6), Contact.beside),
+    (-0.28, -0.08, (0, 6), Contact.away),
+    (-0.28, -0.08, (1, 7), Contact.away),
+    (0.06, 0.26, (1, 7), Contact.beside),
+    (0.08, 0.28, (1, 7), Contact.away),
+    (0.08, 0.28, (0, 6), Contact.away),
+  )
+  whole = patch_between(red, violet)
+  expect Patch { ..whole, bands: whole.bands[colors.0..colors.1] }.contact() == contact
+}
+
+test "a patch that's flaring is beside the nose only if a flare could get there" {
+  (bearing, to_face, contact) = each(
+    (0.3, -0.2, Contact.beside),
+    (-0.3, 0.2, Contact.beside),
+    (0.3, -0.1, Contact.away),
+    (0.1, 0.2, Contact.away),
+    (0.4, -0.4, Contact.away),
+  )
+  band = Band { color: :red, bearing, half_width: 0.01, light: least_light, to_face }
+  expect Patch { ..patch_between(0.0, 0.0), bands: [band] }.contact() == contact
+}
+
 test "a patch that passes over the nose, or falls short, isn't on it" {
   expect patch_between(-0.2, 0.2, fall: each(0.3, 0.7)).contact() == :away
 }
@@ -41,7 +67,7 @@ test "a patch has to show to be on the nose, and has left it once it has half th
     (60_000, false, Contact.beside),
     (59_999, false, Contact.away),
   )
-  band = Band { color: :red, bearing: 0.0, half_width: 0.01, light }
+  band = Band { color: :red, bearing: 0.0, half_width: 0.01, light, to_face: 1.0 }
   found = Patch { ..patch_between(0.0, 0.0), bands: [band] }
   expect (found.is_visible(), found.contact()) == (is_visible, contact)
 }
@@ -61,6 +87,8 @@ test "each patch has the light of one route, in one unbroken piece" (
     expect found.bands.map(it => (it.color, it.light)) == beams.map(it => (it.color, it.light))
     for i, band in found.bands {
       expect (direction_at(band.bearing) - beams[i].direction).length() < 1e-9
+      face = (beams[i].start.b - beams[i].start.a).normalize_or_zero()
+      expect direction_at(band.bearing + band.to_face).cross(face).abs() < 1e-6
       before = found.bands[max(i - 1, 0)]
       expect (band.bearing - before.bearing).abs() <= band.half_width + before.half_width < 1.0
     }
