@@ -19,6 +19,22 @@ test "dragging a corner recuts the glass and moves its rainbow, as one step to u
   expect has_corner_at(tab, (190.0, 140.0)) and tab.is_disabled("Redo")
 }
 
+test "a rainbow that a dragged corner carries across the nose stirs the dog, however fast it goes" {
+  moves = each(30, 6, 1)
+  tab = open_still_room()
+  tab.click("Right")
+
+  // This takes the wedge's corner from (76, 58) to (16, 58).
+  pull(tab, "#slice", (61.8, 176.8), (61.8, 176.8))
+  for move in 1..=moves {
+    along = F64(move) / F64(moves)
+    tab.point_at(css("#slice"), 61.8 + 30.0 * along, 176.8 - 52.0 * along)
+  }
+
+  tab.pointer_up()
+  expect tab.texts(css(".stirs")) == ["Biscuit has stirred 2 times"]
+}
+
 test "a change that changes nothing leaves nothing to undo" {
   tab = open_still_room()
   pull(tab, "#slice", (245.0, 170.0), (245.0, 170.0))
