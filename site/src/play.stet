@@ -1,4 +1,5 @@
 // The scene that's on the page, and the things that a person can do to it.
+import ./rules/cut { Corner }
 import ./rules/ledger { Ledger }
 import ./rules/pendant { Glass, Hook, Pendant }
 import ./rules/scene { Scene }
@@ -43,6 +44,8 @@ pub fn move_sun(degrees: Int) {
 pub fn choose(hook: Hook) { @chosen = hook }
 
 pub fn hang(hook: Hook, take piece: Glass) { @world.hang(hook, piece) }
+
+pub fn move_corner(index: Size, target: Corner) { @world.move_corner(@chosen, index, target) }
 
 pub fn angle() -> F64 { @world.at(@chosen).thread.angle() }
 

@@ -16,9 +16,7 @@ pub live can_redo = @history.can_redo()
 
 // Moves a corner of the chosen glass to a place that's seen from above. Call `finish` afterward.
 pub fn drag_corner(index: Size, place: Point) {
-  var glass = play.glass
-  glass.cut.move_corner(index, Corner.near(turned(place, -play.angle())))
-  play.hang(play.chosen, glass)
+  play.move_corner(index, Corner.near(turned(place, -play.angle())))
 }
 
 pub fn nudge_corner(index: Size, by: Point) {

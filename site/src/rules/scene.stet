@@ -1,5 +1,6 @@
 // The sun, the three pendants and the dog, as time passes.
 import ./cast { Cast }
+import ./cut { Corner }
 import ./dog { Dog, PatchId, arrivals_add_up, has_missed_none }
 import ./patch { Contact }
 import ./pendant { Glass, Hook, Pendant, is_cast_by }
@@ -70,6 +71,12 @@ pub fn Scene.hang(edit self, hook: Hook, take glass: Glass) {
   hanging.glass = glass
   hanging.cast = hanging.cast_at(hanging.cast.pose)
   tell(edit @dog, @pendants)
+}
+
+pub fn Scene.move_corner(edit self, hook: Hook, index: Size, target: Corner) {
+  var glass = @at(hook).glass
+  glass.cut.move_corner(index, target)
+  @hang(hook, glass)
 }
 
 pub fn Scene.advance(edit self, seconds: F64) {

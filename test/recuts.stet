@@ -1,0 +1,101 @@
+// Checks the dog's count while a corner is dragged in a straight line, slowly or all at once,
+// against a slow model that looks at the light thousands of times on the way.
+//
+// For a longer search, say how many trials to run: stet run test/recuts.stet -- 2000
+import parallel
+import random
+import /site/src/rules/cut { Corner, Shape }
+import /site/src/rules/patch { patches_of }
+import /site/src/rules/pendant { Glass, Hook, Pendant }
+import /site/src/rules/plane { direction_at, turned }
+import /site/src/rules/scene { Scene }
+import /site/src/rules/spectrum { Material }
+import /site/src/rules/thread { Thread }
+import /site/src/rules/tracer { trace_sunlight }
+
+const usual_trials = 90
+const model_steps = 8192
+
+// The corner `index` goes through `stops`, which are in a straight line from where it starts.
+data Trial { hook: Hook, glass: Glass, angle: F64, sun: F64, index: Size, stops: List<Corner> }
+
+data Outcome { arrivals: Int, fault: Text? }
+
+fn main() -> u8 {
+  trials = Env.args().first()?.to_int() else usual_trials
+  outcomes = parallel.map(List.filled_by(trials, draw_trial), run_trial)
+  faults = outcomes.filter_map(it => it.fault)
+  for fault in faults { Console.print(fault) }
+
+  arrivals = outcomes.sum(it => it.arrivals)
+  Console.print("{trials} trials had {arrivals} arrivals, and {faults.size} faults.")
+  if faults.is_empty() and 2 * arrivals >= trials { 0 } else { 1 }
+}
+
+// The corner goes in even strides for as long as it can.
+fn draw_trial(number: Int) -> Trial {
+  var rng = random.new(u64(number)), stops = List<Corner>()
+  glass = Glass { cut: Shape.all[number % 5].cut(), material: Material.all[number % 3] }
+  index = rng.below(glass.cut.corners.size)
+  while stops.size < 4 {
+    stride = plane.point(F64(rng.below(13) - 6), F64(rng.below(13) - 6))
+    var recut = copy glass.cut
+    stops.clear()
+    while stride.length() > 0.0 {
+      next = recut.corners[index].place() + stride
+      recut.move_corner(index, Corner.near(next))
+      if recut.corners[index].place() != next { break }
+      stops.push(recut.corners[index])
+    }
+  }
+
+  (angle, sun) = (F64(rng.below(360)).to_radians(), F64(rng.below(51) - 25).to_radians())
+  Trial { hook: Hook.all[rng.below(3)], glass, angle, sun, index, stops }
+}
+
+fn run_trial(trial: Trial) -> Outcome {
+  arrivals = model_arrivals(trial)
+  slowly = stirs_in_scene(trial, trial.stops)
+  at_once = stirs_in_scene(trial, [trial.end()])
+  if slowly == arrivals and at_once == arrivals { return Outcome { arrivals, fault: none } }
+
+  Outcome {
+    arrivals,
+    fault: "{trial.title()}: {slowly} stirs slowly and {at_once} at once, for {arrivals} arrivals",
+  }
+}
+
+fn stirs_in_scene(trial: Trial, stops: [Corner]) -> Int {
+  pendants = Hook.all.map(hook => Pendant { hook, glass: trial.glass, thread: Thread(trial.angle) })
+  var scene = Scene(pendants, trial.sun)
+  before = scene.dog.stirs
+  for stop in stops { scene.move_corner(trial.hook, trial.index, stop) }
+  scene.dog.stirs - before
+}
+
+// This shares the optics with the page, but nothing of its scene, its sweep or its dog.
+fn model_arrivals(trial: Trial) -> Int {
+  var arrivals = 0, visiting = List<Int>(), outline = trial.glass.cut.outline(trial.angle)
+  (from, to) = (outline[trial.index], turned(trial.end().place(), trial.angle))
+  for step in 0..=model_steps {
+    outline[trial.index] = from.mix(to, F64(step) / F64(model_steps))
+    traced = trace_sunlight(outline, trial.glass.material, direction_at(trial.sun))
+    patches = patches_of(traced, trial.hook.place())
+    visiting.retain(route => patches.any(it => it.route.digits == route and it.contact() != :away))
+    for found in patches {
+      if found.contact() != :on_nose or visiting.has(found.route.digits) { continue }
+      visiting.push(found.route.digits)
+      if step > 0 { arrivals += 1 }
+    }
+  }
+
+  arrivals
+}
+
+fn Trial.end(self) -> Corner { @stops[@stops.size - 1] }
+
+fn Trial.title(self) -> Text {
+  "{@hook.name} {@glass.material.name} with {@glass.cut.corners.size} corners, "
+    + "at {@angle.to_degrees().round()}, sun at {@sun.to_degrees().round()}, "
+    + "corner {@index} to ({@end().x}, {@end().y})"
+}
