@@ -1,5 +1,5 @@
 // Checks the dog's count while a corner is dragged in a straight line, slowly or all at once,
-// against a slow model that looks at the light thousands of times on the way.
+// against a slow model that looks at the light at every hundredth of a unit on the way.
 //
 // For a longer search, say how many trials to run: stet run test/recuts.stet -- 2000
 import parallel
@@ -14,7 +14,6 @@ import /site/src/rules/thread { Thread }
 import /site/src/rules/tracer { trace_sunlight }
 
 const usual_trials = 90
-const model_steps = 8192
 
 // The corner `index` goes through `stops`, which are in a straight line from where it starts.
 data Trial { hook: Hook, glass: Glass, angle: F64, sun: F64, index: Size, stops: List<Corner> }
@@ -77,8 +76,10 @@ fn stirs_in_scene(trial: Trial, stops: [Corner]) -> Int {
 fn model_arrivals(trial: Trial) -> Int {
   var arrivals = 0, visiting = List<Int>(), outline = trial.glass.cut.outline(trial.angle)
   (from, to) = (outline[trial.index], turned(trial.end().place(), trial.angle))
-  for step in 0..=model_steps {
-    outline[trial.index] = from.mix(to, F64(step) / F64(model_steps))
+  way = trial.end().place() - trial.glass.cut.corners[trial.index].place()
+  steps = (100.0 * max(way.x.abs(), way.y.abs())).to_int_clamped()
+  for step in 0..=steps {
+    outline[trial.index] = from.mix(to, F64(step) / F64(steps))
     traced = trace_sunlight(outline, trial.glass.material, direction_at(trial.sun))
     patches = patches_of(traced, trial.hook.place())
     visiting.retain(route => patches.any(it => it.route.digits == route and it.contact() != :away))

@@ -1,7 +1,7 @@
 // The light that one glass casts, in one pose.
 import ./cut { Cut }
 import ./patch { Contact, Patch, light_in, patches_of }
-import ./plane { direction_at }
+import ./plane { Point, direction_at }
 import ./pose { Pose, angle_of }
 import ./room { Place }
 import ./route { Route }
@@ -22,7 +22,13 @@ pub type Cast {
 pub fn Cast.new(shape: Cut, material: Material, source: Place, at: Pose) -> Cast {
   claim result.pose == at
 
-  outline = shape.outline(angle_of(at.glass))
+  Cast.through(shape.outline(angle_of(at.glass)), material, source, at)
+}
+
+// The same for any convex outline, which has already been turned to the pose's angle.
+pub fn Cast.through(outline: [Point], material: Material, source: Place, at: Pose) -> Cast {
+  claim result.pose == at
+
   traced = trace_sunlight(outline, material, direction_at(angle_of(at.sun)))
   patches = patches_of(traced, source)
   Cast { pose: at, traced, contacts: contacts_of(patches), patches }

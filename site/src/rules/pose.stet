@@ -12,7 +12,7 @@ pub fn Pose.near(angle: F64, sun: F64) -> Pose {
   Pose { glass: ticks_in(angle), sun: ticks_in(sun) }
 }
 
-fn ticks_in(angle: F64) -> Int {
+pub fn ticks_in(angle: F64) -> Int {
   (angle.to_degrees() * F64(ticks_per_degree)).round().to_int() else panic("an angle is finite")
 }
 

@@ -5,6 +5,7 @@ import ./dog { Dog, PatchId, arrivals_add_up, has_missed_none }
 import ./patch { Contact }
 import ./pendant { Glass, Hook, Pendant, is_cast_by }
 import ./pose { Pose, ticks_between }
+import ./slide { casts_while_sliding }
 import ./sweep { casts_toward, end_of }
 import ./thread { Thread }
 import ./twitch { Twitches, has_caught_up }
@@ -64,6 +65,7 @@ pub fn Scene.change_thread(edit self, hook: Hook, change: fn(edit Thread)) {
 // The sun sweeps to this bearing at the next `advance`.
 pub fn Scene.move_sun(edit self, bearing: F64) { @next_sun = bearing }
 
+// Puts another glass in this one's place, all at once.
 pub fn Scene.hang(edit self, hook: Hook, take glass: Glass) {
   claim has_felt(old @dog, @dog, @pendants)
 
@@ -73,10 +75,27 @@ pub fn Scene.hang(edit self, hook: Hook, take glass: Glass) {
   tell(edit @dog, @pendants)
 }
 
+// Slides a corner toward `target`. The dog feels the patches that cross her nose on the way.
 pub fn Scene.move_corner(edit self, hook: Hook, index: Size, target: Corner) {
-  var glass = @at(hook).glass
-  glass.cut.move_corner(index, target)
-  @hang(hook, glass)
+  claim has_missed_none(old @dog, @dog)
+
+  var recut = @at(hook).glass.cut, passing = copy @pendants
+  recut.move_corner(index, target)
+  for light in take casts_while_sliding(@at(hook), index, recut.corners[index]) {
+    invariant has_missed_none(old @dog, @dog)
+
+    spec before = @dog
+    passing[Int(hook)].cast = light
+    tell(edit @dog, passing)
+    proof arrivals_add_up(old @dog, before, @dog)
+  }
+
+  spec before = @dog
+  edit hanging = @pendants[Int(hook)]
+  hanging.glass.cut = recut
+  hanging.cast = hanging.cast_at(hanging.cast.pose)
+  tell(edit @dog, @pendants)
+  proof arrivals_add_up(old @dog, before, @dog)
 }
 
 pub fn Scene.advance(edit self, seconds: F64) {

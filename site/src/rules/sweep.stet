@@ -6,7 +6,7 @@ import ./pose { Pose, ticks_between }
 // A whirling glass can carry a patch right across the nose between two frames. So the light is
 // traced at least each time that the glass or the sun has turned by this many ticks. A patch goes
 // about twice as fast as its glass, and takes at least three times this angle to cross the nose.
-const longest_step = 120
+pub const longest_step = 120
 
 // The light along the way from the pendant's pose to `goal`, in order.
 pub fn casts_toward(hanging: Pendant, goal: Pose) -> List<Cast> {
@@ -65,7 +65,7 @@ fn casts_between(hanging: Pendant, from: Cast, to: Cast) -> List<Cast> {
   casts
 }
 
-fn may_hide_a_visit(from: Cast, to: Cast, ticks: Int) -> Bool {
+pub fn may_hide_a_visit(from: Cast, to: Cast, ticks: Int) -> Bool {
   from.patches.any(it => it.may_slip_by(to.patches, ticks))
     or to.patches.any(it => it.may_slip_by(from.patches, ticks))
 }

@@ -1,0 +1,65 @@
+// Chooses where to trace a glass's light, while one of its corners slides to a new place.
+//
+// The corner goes in a straight line, so the outline is convex all the way, as it is at both ends.
+// It isn't rounded to whole units on the way, which would make the patches zigzag and arrive twice.
+import ./cast { Cast }
+import ./cut { Corner }
+import ./pendant { Pendant }
+import ./plane { Point, turned }
+import ./pose { angle_of, ticks_in }
+import ./sweep { longest_step, may_hide_a_visit }
+
+// A corner slides in notches, as a glass turns in ticks. So a straight drag passes through the same
+// outlines however it's divided into moves, and has one right number of stirs.
+const notches_per_unit = 100
+
+// A face that turns by itself, with rays bouncing off it, swings them about this many times as far
+// as if the whole glass had turned.
+const face_leverage = 4.0
+
+data Slide { hanging: read Pendant, index: Size, to: Point, notches: Int }
+
+// The glass partway through a slide. `shortest_face` is of the two that meet at the corner.
+data Stage { notch: Int, place: Point, shortest_face: F64, light: Cast }
+
+// The light along the way, in order, as a corner goes to `to`. That leaves out both ends.
+pub fn casts_while_sliding(hanging: Pendant, index: Size, to: Corner) -> List<Cast> {
+  from = hanging.glass.cut.corners[index]
+  notches = notches_per_unit * max((Int(to.x) - from.x).abs(), (Int(to.y) - from.y).abs())
+  if notches == 0 { return [] }
+
+  slide = Slide { hanging, index, to: to.place(), notches }
+  slide.casts_between(slide.stage_at(0), slide.stage_at(notches))
+}
+
+// A stretch is halved until it moves the patches no further than a step of a turn does, and then
+// for as long as it may hide a visit to the nose.
+fn Slide.casts_between(self, from: Stage, to: Stage) -> List<Cast> {
+  if to.notch - from.notch <= 1 { return [] }
+  face_turn = (to.place - from.place).length() / min(from.shortest_face, to.shortest_face)
+  ticks = ticks_in(face_leverage * face_turn)
+  if ticks <= longest_step and not may_hide_a_visit(from.light, to.light, ticks) { return [] }
+
+  middle = @stage_at((from.notch + to.notch) / 2)
+  var casts = @casts_between(from, middle)
+  later = @casts_between(middle, to)
+  casts.push(take middle.light)
+  casts.append(later)
+  casts
+}
+
+fn Slide.stage_at(self, notch: Int) -> Stage {
+  (glass, at) = (@hanging.glass, @hanging.cast.pose)
+  place = glass.cut.corners[@index].place().mix(@to, F64(notch) / F64(@notches))
+  var outline = glass.cut.outline(angle_of(at.glass))
+  outline[@index] = turned(place, angle_of(at.glass))
+
+  before = outline[(@index + outline.size - 1) % outline.size]
+  after = outline[(@index + 1) % outline.size]
+  Stage {
+    notch,
+    place,
+    shortest_face: min((outline[@index] - before).length(), (outline[@index] - after).length()),
+    light: Cast.through(outline, glass.material, @hanging.hook.place(), at),
+  }
+}
