@@ -57,6 +57,20 @@ test "tickling brings a rainbow to the nose and leaves it there, and asking agai
   expect tab.texts(css(".stirs")) == stirs
 }
 
+test "tickling finds a rainbow that's on the nose for less than a degree of the turn" {
+  // Only from 193.68° to 193.72° does this glass put a patch there.
+  tab = open_still_room()
+  tab.click("Left")
+  tab.click("Drop")
+  tab.type("Move the sun", "2")
+  wait(250ms)
+  before = tab.texts(css(".stirs"))
+  tab.click("Tickle")
+  expect not tab.is_visible("This cut can't reach the nose. Try moving a corner, or the sun.")
+  wait(1s)
+  expect tab.texts(css(".stirs")) != before
+}
+
 test "the slice and the list are of the chosen glass" {
   tab = open_still_room()
   tab.click("Right")
