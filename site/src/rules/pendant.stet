@@ -1,12 +1,14 @@
 // A piece of glass on its thread, with the light that it's casting.
 import json { Json }
+import math { tau }
 import ./cast { Cast }
 import ./cut { Cut, Shape }
 import ./patch { Patch }
 import ./plane { Point }
-import ./pose { Pose }
+import ./pose { Pose, angle_of }
 import ./room { Place }
 import ./spectrum { Material }
+import ./sweep { casts_toward }
 import ./thread { Thread }
 
 // The three places in the window, and what hangs at each to begin with.
@@ -49,12 +51,18 @@ pub spec fn is_cast_by(light: Cast, glass: Glass, hook: Hook) -> Bool {
 // The angle at which the glass puts its best rainbow on the nose, or none if it never puts one
 // there.
 pub fn Pendant.angle_for_nose(self, sun: F64) -> F64? {
+  by_degrees = List.filled_by(360, degrees => @cast_at(Pose.near(F64(degrees).to_radians(), sun)))
+  if best_angle(by_degrees) is some(angle) { return angle }
+
+  // A visit may last less than a degree, so it looks as closely as a turn does before it gives up.
+  best_angle(casts_toward(Pendant { ..self, cast: by_degrees[0] }, Pose.near(tau, sun)))
+}
+
+fn best_angle(trials: [Cast]) -> F64? {
   var best: F64? = none, best_score = 0.0
-  for degrees in 0..360 {
-    angle = F64(degrees).to_radians()
-    trial = @cast_at(Pose.near(angle, sun))
+  for trial in trials {
     score = trial.patches.filter(it => it.contact() == :on_nose).sum(tickle_of)
-    if score > best_score { (best, best_score) = (angle, score) }
+    if score > best_score { (best, best_score) = (angle_of(trial.pose.glass), score) }
   }
 
   best
