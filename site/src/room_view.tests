@@ -84,3 +84,31 @@ test "a stir shows as a twitch, and then the dog settles" {
 fn tip_of_tail(tab: BrowserTab) -> List<TestColor> {
   [733.0, 741.0, 749.0].map(y => tab.color_at(css("#room"), 705.0, y))
 }
+
+test "the paw, the ear, the eye and the head each move in their own twitch" {
+  set_time_limit(240s)
+  tab = open_still_room()
+  var moved = List<Text>()
+
+  // Each move of the sun is one stir. The page opened with the first.
+  for stir in 1..=11 {
+    tab.type("Move the sun", if stir % 2 == 1 { "0" } else { "-20" })
+    wait(500ms)
+    if stir is not 2 | 3 | 4 | 11 { continue }
+    twitching = dog_parts.map(((_, x, y)) => colors_down_from(tab, x, y))
+    wait(2s)
+    for i, (name, x, y) in dog_parts {
+      if colors_down_from(tab, x, y) != twitching[i] { moved.push("{stir} {name}") }
+    }
+  }
+
+  expect moved == ["2 paw", "3 ear", "4 eye", "11 ear", "11 eye", "11 head"]
+}
+
+const dog_parts: List<(Text, F64, F64)> = [
+  ("paw", 390.0, 738.0), ("ear", 436.0, 682.0), ("eye", 380.0, 634.0), ("head", 372.0, 590.0),
+]
+
+fn colors_down_from(tab: BrowserTab, x: F64, y: F64) -> List<TestColor> {
+  [0.0, 4.0, 8.0].map(down => tab.color_at(css("#room"), x, y + down))
+}
