@@ -1,6 +1,6 @@
 // The sun, the three pendants and the dog, as time passes.
 import ./cast { Cast }
-import ./cut { Corner }
+import ./cut { Corner, Cut }
 import ./dog { Dog, PatchId, arrivals_add_up, has_missed_none }
 import ./patch { Contact }
 import ./pendant { Glass, Hook, Pendant, is_cast_by }
@@ -63,10 +63,15 @@ pub fn Scene.change_thread(edit self, hook: Hook, change: fn(edit Thread)) {
 }
 
 // The sun sweeps to this bearing at the next `advance`.
-pub fn Scene.move_sun(edit self, bearing: F64) { @next_sun = bearing }
+pub fn Scene.move_sun(edit self, bearing: F64) {
+  claim identical(@next_sun, bearing)
+
+  @next_sun = bearing
+}
 
 // Puts another glass in this one's place, all at once.
 pub fn Scene.hang(edit self, hook: Hook, take glass: Glass) {
+  claim @at(hook).glass == old glass
   claim has_felt(old @dog, @dog, @pendants)
 
   edit hanging = @pendants[Int(hook)]
@@ -78,6 +83,8 @@ pub fn Scene.hang(edit self, hook: Hook, take glass: Glass) {
 // Slides a corner toward `target`. The dog feels the patches that cross her nose on the way.
 pub fn Scene.move_corner(edit self, hook: Hook, index: Size, target: Corner) {
   claim has_missed_none(old @dog, @dog)
+  claim @at(hook).glass.material == old @at(hook).glass.material
+  claim @at(hook).glass.cut == moved(old @at(hook).glass.cut, index, target)
 
   var recut = @at(hook).glass.cut, passing = copy @pendants
   recut.move_corner(index, target)
@@ -98,8 +105,15 @@ pub fn Scene.move_corner(edit self, hook: Hook, index: Size, target: Corner) {
   proof arrivals_add_up(old @dog, before, @dog)
 }
 
+spec fn moved(shape: Cut, index: Size, target: Corner) -> Cut {
+  var recut = shape
+  recut.move_corner(index, target)
+  recut
+}
+
 pub fn Scene.advance(edit self, seconds: F64) {
   // The light ends up where the glass and the sun are.
+  claim identical(@sun, old @next_sun)
   claim every hanging in @pendants { hanging.cast.pose == Pose.near(hanging.thread.angle(), @sun) }
 
   // A patch that has arrived has stirred her, and light that lies still never does.
