@@ -4,6 +4,17 @@ A sunny window for anyone who hasn't got one. Three pieces of glass hang in it o
 
 It's written in Stet, whose pages are experimental. It has only been tried in Chromium.
 
+## Open questions for the owner
+
+SPEC.md doesn't settle these, so each is left as it was built.
+
+1. **Should a hand-made cut be kept when a ready-made one replaces it?** Only Undo brings it back, and a reload or a change in another tab empties Undo. The alternative is to save it, behind a sixth button.
+2. **Is a rainbow that flares onto the nose, one color after another, one arrival?** It counts as one, though between flares it can be up to 80 cm away. If it's turned back from there, she doesn't stir again. The alternative is a stir for each color.
+3. **Should a nearly dark edge stir her?** A patch has to be bright enough as a whole. In about one visit in 200, only a color that's too dim to see reaches the nose. The alternative is to judge each color by itself.
+4. **Should corners move more finely?** They snap to whole units, about a pixel each. So a slow drag can make a patch hop off the nose and back, which stirs her again.
+5. **Should the keyboard be able to aim a glass?** The keys can wind, steady and tickle. Only a pointer can turn a glass to a chosen angle, or wind a still one the other way.
+6. **Should the arrows move the corner that's under the pointer?** That one is lit, but they move the one that Space picked, or else the first.
+
 ## Using it
 
 - **Wind a glass** by dragging it sideways and letting go, or press **Wind it up**. **Steady** stops it, and **Tickle** rests a rainbow on the nose.
@@ -14,7 +25,7 @@ If you prefer reduced motion, the glass starts out still.
 
     stet run --watch    # serves the page, and prints its address
     stet test           # the page's tests need Chromium
-    stet test --scripts # also checks whole turns against a slow model
+    stet test --scripts # also checks turns, recuts and Tickle against slow models
     stet prove
     stet release        # writes the site to site/dist
 
@@ -36,14 +47,15 @@ The proofs are about site/src/rules, and cover the calls that return. What the c
 
 A patch is the light that takes one route through one glass. It arrives when it's on the nose and bright enough to draw. It has left once it's 5 cm clear of the nose, or has under half that light. A patch's edge jumps as a color comes or goes, so the place where a missing color would appear has to be clear too. So one that trembles at the edge, dims for a moment or loses its colors one by one counts once.
 
-- Proved, of the count: each time a glass is changed or its light moves on a step, she stirs once for each patch that has arrived, and for nothing else. A visit of any length is one stir, and light that lies still never stirs her.
+- Proved, of the count: each time a glass is changed or its light moves on a step, she stirs once for each patch that has arrived, and for nothing else. A visit of any length is one stir, and she never stirs while all the light lies still.
 - Proved, of the scene: she has felt every patch that's on her nose, whatever has been done to the scene, and each of those is among the patches to be drawn. The light is always that of the glass that's hanging there.
-- Proved, of a frame: however slow it is, each glass's light goes to where the glass and the sun now are, in steps of at most 1.2°, and never turns back. So only a visit or an absence that's shorter than that could be missed.
+- Proved, of a frame: however slow it is, each glass's light goes to where the glass and the sun now are, in steps of at most 1.2°, and never turns back. So a turn can miss only a visit or an absence that's shorter than that.
 - Proved, of the twitches: by the end of a frame every stir has started one twitch. None starts twice, or is dropped before its end.
-- Only tested: judging whether a patch is on the nose, beside it or gone, and how long a twitch takes. Of the five twitches, only the tail's is read back from the picture.
-- Only tested: **that the count doesn't depend on the frames.** The light moves in ticks of 0.01°, so a turn has one right count. A step that may hide a short visit is halved until the visit is found, but which steps may is an estimate. test/turns.stet compares the count with a model that looks at every tick, for a whole turn and a sweep of the sun, each in 1 to 3,600 frames. It also checks that no patch arrives twice within 3° of a turn. It has 30 trials, with every cut and material and with hand-made cuts, and a run of 3,000 found no fault.
+- Only tested: judging whether a patch is on the nose, beside it or gone, that nothing stirs her between the steps, and how long a twitch takes and how it looks.
+- Only tested: **that the count doesn't depend on the frames.** The light moves in ticks of 0.01°, so a turn has one right count. A step that may hide a short visit is halved until the visit is found, but which steps may is an estimate. test/turns.stet compares the count with a model that looks at every tick, for a whole turn and a sweep of the sun, each in 1 to 3,600 frames. It also checks that no patch arrives twice within 3° of a turn. It has 30 trials, with every cut and material and with hand-made cuts.
+- Only tested: **that she feels a patch that a moving corner carries across her nose,** however fast it's dragged. test/recuts.stet compares straight drags with a model that looks at every hundredth of a unit. A ready-made cut, a material, Undo and Redo swap the glass at once, so nothing crosses her nose on the way.
 
-The light only goes between the angles that the frames show. So if a swing turns round between two frames, its very tip isn't swept.
+The light only goes between the angles that the frames show. So if a swing turns round between two frames, its very tip isn't swept. That's less than a tick at 60 frames a second, and about half a degree at 4.
 
 **A thread keeps within its twist, and never gains swing when it's left alone.**
 
@@ -53,11 +65,11 @@ The light only goes between the angles that the frames show. So if a swing turns
 
 **Recutting.** That the glass is convex, with its thread inside, is checked on every change and when it's loaded. It's proved that moving a corner moves no other, and that it goes just where it's put if that check allows.
 
-Dragging, the keys, undo and saving are only tested. No test hears the chimes.
+Dragging, the keys, Tickle, undo and saving are only tested. No test hears the chimes.
 
 ## What's staged
 
-The slice is level, so it gives each patch's direction round the room, but not its height. Each route is given a height of its own, as if the faces were beveled. Colors spread much further than in real glass, brightness on the screen is adjusted by eye, and a very faint patch isn't drawn. Light is painted over the dog and the furniture as if they were flat, and one glass doesn't shade another.
+The slice is level, so it gives each patch's direction round the room, but not its height. Each route is given a height of its own, as if the faces were beveled. Colors spread much further than in real glass, brightness on the screen is adjusted by eye, and a very faint patch isn't drawn. The glass absorbs nothing: "Fades inside" is light that's no longer followed, because it's very faint or still inside after seven faces, and in diamond that can be a fifth of it. Light is painted over the dog and the furniture as if they were flat, and one glass doesn't shade another.
 
 ## The code
 
