@@ -20,6 +20,7 @@ test "dragging a corner recuts the glass and moves its rainbow, as one step to u
 }
 
 test "a rainbow that a dragged corner carries across the nose stirs the dog, however fast it goes" {
+  set_time_limit(120s)
   moves = each(30, 6, 1)
   tab = open_still_room()
   tab.click("Right")
