@@ -2,8 +2,8 @@
 import test_tabs { BrowserTab, css, open_blank_tab, wait }
 
 // Opens the page with the glass at rest, and at a size where the room's pixels are its own units.
-pub fn open_still_room() -> BrowserTab {
-  tab = open_blank_tab()
+pub fn open_still_room(browser: Str = "tab") -> BrowserTab {
+  tab = open_blank_tab(browser: browser)
   tab.set_reduced_motion(true)
   enter_room(tab)
   tab
