@@ -8,17 +8,17 @@ It's written in Stet, whose pages are experimental. It has only been tried in Ch
 
 SPEC.md doesn't settle these, so each is left as it was built.
 
-1. **Should a hand-made cut be kept when a ready-made one replaces it?** Only Undo brings it back, and a reload or a change in another tab empties Undo. The alternative is to save it, behind a sixth button.
-2. **Is a rainbow that flares onto the nose, one color after another, one arrival?** It counts as one, though between flares it can be up to 80 cm away. If it's turned back from there, she doesn't stir again. The alternative is a stir for each color.
-3. **Should a nearly dark edge stir her?** A patch has to be bright enough as a whole. In about one visit in 200, only a color that's too dim to see reaches the nose. The alternative is to judge each color by itself.
-4. **Should corners move more finely?** They snap to whole units, about a pixel each. So a slow drag can make a patch hop off the nose and back, which stirs her again.
-5. **Should the keyboard be able to aim a glass?** The keys can wind, steady and tickle. Only a pointer can turn a glass to a chosen angle, or wind a still one the other way.
-6. **Should the arrows move the corner that's under the pointer?** That one is lit, but they move the one that Space picked, or else the first.
+1. **Is a rainbow that flares onto the nose, one color after another, one arrival?** It counts as one, though between flares it can be up to 80 cm away. If it's turned back from there, she doesn't stir again. The alternative is a stir for each color.
+2. **Should a nearly dark edge stir her?** A patch has to be bright enough as a whole. In about one visit in 200, only a color that's too dim to see reaches the nose. The alternative is to judge each color by itself.
+3. **Should corners move more finely?** They snap to whole units, about a pixel each. So a slow drag can make a patch hop off the nose and back, which stirs her again.
+4. **Should the keyboard be able to aim a glass?** The keys can wind, steady and tickle. Only a pointer can turn a glass to a chosen angle, or wind a still one the other way.
+5. **Should the arrows move the corner that's under the pointer?** That one is lit, but they move the one that Space picked, or else the first.
 
 ## Using it
 
 - **Wind a glass** by dragging it sideways and letting go, or press **Wind it up**. **Steady** stops it, and **Tickle** rests a rainbow on the nose.
 - **Recut it** by dragging a corner in the slice, which shows its rays from above. Drag elsewhere in the slice to turn it. There are also five ready-made cuts, three materials, and Undo. The glass is kept in your browser.
+- **Mine** brings back the last cut that you made by hand on that hook, and leaves the material alone. Each hook keeps only one, so finishing another replaces it, and a single arrow press finishes one.
 - Under the room you can move the sun, turn on chimes, and see the keys.
 
 If you prefer reduced motion, the glass starts out still.
@@ -64,6 +64,12 @@ The light only goes between the angles that the frames show. So if a swing turns
 - Only tested: that it moves as a damped spring does, loses energy, never jumps, and comes to rest.
 
 **Recutting.** That the glass is convex, with its thread inside, is checked on every change and when it's loaded. It's proved that moving a corner moves no other, and that it goes just where it's put if that check allows.
+
+**A cut that you finished by hand is hanging or is behind Mine, until you undo it or finish another on that hook.**
+
+A cut is hand-made if it isn't exactly a ready-made one. Undo and Redo put the kept cut back as it was at that step. Kept cuts are saved and shared between tabs with the glass, and a hand-made cut that was saved before there was a Mine becomes its hook's Mine. A reload or a change in another tab empties Undo.
+
+- Only tested: drawn sessions in two tabs, with reloads, are compared with a model.
 
 Dragging, the keys, Tickle, undo and saving are only tested. No test hears the chimes.
 

@@ -48,7 +48,7 @@ body { margin: 0; background: var(--panel) }
 .buttons > :not(.icon) { flex: auto }
 
 .segmented { display: flex; flex-wrap: nowrap; width: auto }
-.segmented > button { flex: auto; padding-inline: 0.4rem }
+.segmented > button { flex: auto; padding-inline: 0.2rem }
 
 #slice { width: 100%; height: 280px; border-radius: 12px; touch-action: none }
 

@@ -51,6 +51,14 @@ view Cuts() {
           {shape.label}
         </button>
       }
+      <button
+        data-tip="The last cut that you made by hand on this hook"
+        aria-pressed={workshop.mine == play.glass.cut}
+        disabled={workshop.mine is none}
+        on.click={run(:hang_mine)}
+      >
+        "Mine"
+      </button>
     </div>
     <div class="buttons">
       <div class="segmented" role="group" aria-label="Material">

@@ -15,6 +15,7 @@ pub type Command =
   | steady
   | tickle
   | cut_as(Shape)
+  | hang_mine
   | make_of(Material)
   | nudge(corner: Size, by: Point)
   | undo
@@ -30,8 +31,9 @@ pub fn run(command: Command) {
     :wind_all => for hook in Hook.all { play.wind(hook) }
     :steady => play.place(play.angle())
     :tickle => aim_at_nose()
-    :cut_as(shape) => workshop.change((edit it) => it.cut = shape.cut())
-    :make_of(material) => workshop.change((edit it) => it.material = material)
+    :cut_as(shape) => workshop.change((edit it, hook) => it.recut(hook, shape.cut()))
+    :hang_mine => workshop.change((edit it, hook) => it.hang_mine(hook))
+    :make_of(material) => workshop.change((edit it, hook) => it.make_of(hook, material))
     :nudge(corner, by) => workshop.nudge_corner(corner, by)
     :undo => workshop.step_back()
     :redo => workshop.step_forward()

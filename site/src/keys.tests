@@ -20,7 +20,7 @@ test "the arrows still work once the picked corner has been cut away" {
   for _ in 0..6 { tab.press_in(css("#slice"), "space") }
   tab.press("ctrl+z")
   tab.press("down")
-  expect choices_of(tab) == "Crystal"
+  expect choices_of(tab) == "Mine Crystal"
 }
 
 test "choosing another glass in the middle of a drag lets go of the first" {

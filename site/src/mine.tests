@@ -59,6 +59,79 @@ test "a hand-made cut outlasts a change in another tab, and either tab can hang 
   }
 }
 
+test "another hand-made cut replaces the kept one, and Undo brings that back" {
+  tab = open_still_room()
+  recut_by_hand(tab)
+  tab.click("Gem")
+
+  // The gem's first corner is at (224.7, 113.3).
+  tab.press_in(css("#slice"), "right")
+  tab.click("Kite")
+  tab.click("Mine")
+  expect has_corner_at(tab, (229.7, 113.3)) and choices_of(tab) == "Mine Crystal"
+  for _ in 0..3 { tab.click("Undo") }
+  expect choices_of(tab) == "Gem Crystal"
+  reload(tab)
+  tab.click("Mine")
+  expect has_corner_at(tab, dent)
+}
+
+test "undoing the first hand-made cut leaves none, and Redo brings it back" {
+  tab = open_still_room()
+  recut_by_hand(tab)
+  tab.click("Undo")
+  expect choices_of(tab) == "Prism Crystal" and tab.is_disabled("Mine")
+  tab.click("Redo")
+  expect choices_of(tab) == "Mine Crystal"
+}
+
+test "a drag that ends on a ready-made cut leaves the kept one alone" {
+  tab = open_still_room()
+  recut_by_hand(tab)
+  tab.click("Prism")
+  pull(tab, "#slice", apex, (210.0, 170.0))
+  expect choices_of(tab) == "Crystal"
+  tab.point_at(css("#slice"), apex.0, apex.1)
+  tab.pointer_up()
+  expect choices_of(tab) == "Prism Crystal"
+  tab.click("Mine")
+  expect has_corner_at(tab, dent)
+}
+
+// The page saved this after `recut_by_hand`, before it had a Mine.
+const earlier_save = `{"glasses":[`
+  + `{"cut":{"corners":[{"x":8,"y":-98},{"x":70,"y":34},{"x":-24,"y":80},{"x":-62,"y":34}]},`
+  + `"material":"crystal"},`
+  + `{"cut":{"corners":[{"x":-10,"y":-39},{"x":78,"y":45},{"x":-78,"y":45}]},"material":"crystal"},`
+  + `{"cut":{"corners":[{"x":-24,"y":-96},{"x":76,"y":58},{"x":-52,"y":62}]},"material":"crown"}]}`
+
+test "a hand-made cut that an earlier page saved becomes its hook's Mine" {
+  tab = open_still_room()
+  tab.store(:local, "glass", earlier_save)
+  reload(tab)
+  expect choices_of(tab) == "Mine Crystal"
+  tab.click("Wedge")
+  reload(tab)
+  tab.click("Mine")
+  expect has_corner_at(tab, dent)
+}
+
+test "all six cuts can be read and pressed, on a phone and beside the room" {
+  tab = open_still_room()
+  recut_by_hand(tab)
+  tab.resize(each(390, 1340), 800)
+  names: List<Text> = ["Prism", "Wedge", "Kite", "Gem", "Drop", "Mine"]
+  expect tab.texts(css("[aria-label=Cut] button")) == names
+  for name in names {
+    tab.click(name)
+    expect choices_of(tab) == "{name} Crystal" and not tab.overflows_horizontally(name)
+  }
+
+  for part in ["html", ".bench", "[aria-label=Cut]"] {
+    expect not tab.overflows_horizontally(css(part))
+  }
+}
+
 data Saved { glasses: List<Glass> }
 Saved is Json
 
@@ -93,9 +166,10 @@ test "whatever is pressed or reloaded in two tabs, each hook has its last hand-m
   set_time_limit(240s)
   var rng = random.new(each(1, 2, 3)), model = Model {}, who = 0, hook = Hook.middle
   tabs = [open_still_room(), open_still_room()]
+  tabs[1].hide()
   for _ in 0..80 {
     (tab, held) = (tabs[who], copy model.now[Int(hook)])
-    tab.click(hook.label)
+    if tab.texts(css("[aria-selected=true]")) != [hook.label] { tab.click(hook.label) }
     expect tab.is_enabled("Mine") == (held.mine is not none)
     expect choices_of(tab).starts_with("Mine") == (held.mine == held.glass.cut)
 
@@ -134,18 +208,22 @@ test "whatever is pressed or reloaded in two tabs, each hook has its last hand-m
         tab.reload()
         if who == model.owner { model = Model { now: model.now } }
       }
-      :other_tab => who = 1 - who
+      :other_tab => {
+        tab.hide()
+        who = 1 - who
+        tabs[who].show()
+      }
       :other_hook => hook = Hook.all[rng.below(3)]
     }
 
     expect Hook.all.map(it => saved_glass(tab, it)) == model.now.map(it => it.glass)
   }
 
-  tabs[0].reload()
+  tabs[who].reload()
   for checked in Hook.all {
     mine = model.now[Int(checked)].mine else continue
-    for name in [checked.label, "Prism", "Mine"] { tabs[0].click(name) }
-    expect saved_glass(tabs[0], checked).cut == mine
+    for name in [checked.label, "Prism", "Mine"] { tabs[who].click(name) }
+    expect saved_glass(tabs[who], checked).cut == mine
   }
 }
 

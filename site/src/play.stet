@@ -29,7 +29,7 @@ fn first_pendant(hook: Hook) -> Pendant {
   is_calm = Window.matches_media("(prefers-reduced-motion: reduce)")
   Pendant {
     hook,
-    glass: saved.glasses[Int(hook)],
+    glass: saved.pieces.at(hook),
     thread: Thread(degrees.to_radians(), turns: if is_calm { 0.0 } else { twist }),
   }
 }

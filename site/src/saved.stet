@@ -1,20 +1,13 @@
-// The three pieces of glass are kept in the browser, so that a good cut outlasts the visit.
-import json { Json }
+// The glass and its hand-made cuts are kept in the browser, so that a good cut outlasts the visit.
 import storage
-import ./rules/pendant { Glass, Hook }
-
-data Collection { glasses: List<Glass> } where glasses.size == 3
-Collection is Json
+import ./rules/collection { Collection }
 
 // How often another tab has saved.
 pub var outside_changes = 0
 
-live slot = storage.slot(
-  "glass",
-  Collection { glasses: Hook.all.map(hook => hook.first_glass()) },
-  on.outside_change: @outside_changes += 1,
-)
+live slot = storage.slot("glass", Collection(), on.outside_change: @outside_changes += 1)
 
-pub live glasses = @slot.value.glasses
+pub live pieces = @slot.value
 
-pub fn keep(hook: Hook, glass: Glass) { @slot.change(it => it.glasses[Int(hook)] = copy glass) }
+// The change is made to the newest that's saved, which this tab may not have heard of.
+pub fn change(make_change: pure fn(edit Collection)) { @slot.change(make_change) }

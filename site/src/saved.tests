@@ -18,7 +18,7 @@ test "a cut outlasts a reload, and one that was undone doesn't" {
   tab.click("Undo")
   tab.reload()
   wait(500ms)
-  expect has_corner_at(tab, (190.0, 140.0)) and choices_of(tab) == "Crystal"
+  expect has_corner_at(tab, (190.0, 140.0)) and choices_of(tab) == "Mine Crystal"
 }
 
 test "saved glass that makes no sense is left out" {

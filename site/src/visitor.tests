@@ -41,7 +41,7 @@ pub fn has_corner_at(tab: BrowserTab, place: (F64, F64)) -> Bool {
   })
 }
 
-// The chosen glass's cut, if it's a ready-made one, and its material.
+// The chosen glass's cut and material, as the buttons show them.
 pub fn choices_of(tab: BrowserTab) -> Text {
   tab.texts(css(".bench [aria-pressed=true]")).join(" ")
 }

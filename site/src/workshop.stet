@@ -1,16 +1,18 @@
 // Recutting the glass, and undoing that.
 import extra/undo
 import ./play
+import ./rules/collection { Collection }
 import ./rules/cut { Corner }
-import ./rules/pendant { Glass, Hook }
+import ./rules/pendant { Hook }
 import ./rules/plane { Point, turned }
 import ./saved
 
-var history = undo.History<List<Glass>>.new()
+var history = undo.History<Collection>.new()
 
 // The glass as it was after the last finished change. During a drag, the scene is ahead of this.
-var finished = hanging()
+var finished = saved.pieces
 
+pub live mine = @finished.mine(play.chosen)
 pub live can_undo = @history.can_undo()
 pub live can_redo = @history.can_redo()
 
@@ -24,44 +26,54 @@ pub fn nudge_corner(index: Size, by: Point) {
   finish()
 }
 
-// Changes the chosen glass, as one step.
-pub fn change(make_change: fn(edit Glass)) {
-  var glass = play.glass
-  make_change(edit glass)
-  play.hang(play.chosen, glass)
-  finish()
+// Changes what's on the chosen hook, as one step.
+pub fn change(make_change: pure fn(edit Collection, Hook)) {
+  record(make_change)
+  hang_finished()
 }
 
-// Makes one step of all that has changed since the last one.
+// Makes one step of all that has been done to the chosen glass's corners since the last one.
 pub fn finish() {
-  if hanging() == @finished { return }
-  @history.record(replace(edit @finished, hanging()))
-  saved.keep(play.chosen, play.glass)
+  outline = copy play.glass.cut
+  record((edit it, hook) => it.recut(hook, outline))
 }
 
 pub fn step_back() {
-  if @history.undo(edit @finished) { hang_finished() }
+  from = copy @finished
+  if @history.undo(edit @finished) { keep_step(from) }
 }
 
 pub fn step_forward() {
-  if @history.redo(edit @finished) { hang_finished() }
+  from = copy @finished
+  if @history.redo(edit @finished) { keep_step(from) }
 }
 
 // Takes on what another tab has saved. Undo would erase that tab's work, so it starts afresh.
 pub fn load() {
-  @finished = saved.glasses
+  @finished = saved.pieces
   @history.clear()
-  for hook in Hook.all { play.hang(hook, @finished[Int(hook)]) }
+  for hook in Hook.all { play.hang(hook, @finished.at(hook)) }
+}
+
+fn record(make_change: pure fn(edit Collection, Hook)) {
+  (hook, before) = (play.chosen, copy @finished)
+  make_change(edit @finished, hook)
+  if @finished == before { return }
+  @history.record(before)
+  saved.change((edit it) => make_change(edit it, hook))
+}
+
+fn keep_step(from: Collection) {
+  to = copy @finished
+  saved.change((edit it) => it.retrace(from, to))
+  hang_finished()
 }
 
 // The pendant that changes is chosen too, so that the person sees what happened.
 fn hang_finished() {
   for hook in Hook.all {
-    if play.world.at(hook).glass == @finished[Int(hook)] { continue }
-    play.hang(hook, @finished[Int(hook)])
+    if play.world.at(hook).glass == @finished.at(hook) { continue }
+    play.hang(hook, @finished.at(hook))
     play.choose(hook)
-    saved.keep(hook, play.glass)
   }
 }
-
-fn hanging() -> List<Glass> { play.world.pendants.map(it => it.glass) }

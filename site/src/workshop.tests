@@ -10,7 +10,7 @@ test "dragging a corner recuts the glass and moves its rainbow, as one step to u
   tab.point_at(css("#slice"), 190.0, 140.0)
   tab.pointer_up()
   expect has_corner_at(tab, (190.0, 140.0)) and not has_corner_at(tab, apex)
-  expect choices_of(tab) == "Crystal" and tint_at(tab, 816.0, 550.0) == "dim"
+  expect choices_of(tab) == "Mine Crystal" and tint_at(tab, 816.0, 550.0) == "dim"
 
   tab.click("Undo")
   expect has_corner_at(tab, apex) and tab.is_disabled("Undo")

@@ -40,6 +40,8 @@ pub fn Shape.cut(self) -> Cut {
   }
 }
 
+pub fn Cut.is_hand_made(self) -> Bool { Shape.all.all(shape => shape.cut() != self) }
+
 fn cut_through(places: [(Offset, Offset)]) -> Cut {
   Cut { corners: places.map(((x, y)) => Corner { x, y }) }
 }
