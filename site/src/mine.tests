@@ -1,11 +1,10 @@
 // A cut that was made by hand stays behind the button Mine.
-import json { Json }
 import random
 import test_tabs { BrowserTab, css, wait }
 import ./rules/cut { Cut, Shape }
 import ./rules/pendant { Glass, Hook }
 import ./rules/spectrum { Material }
-import ./visitor { apex, choices_of, has_corner_at, open_still_room, pull }
+import ./visitor { apex, choices_of, has_corner_at, open_still_room, pull, saved_glass }
 
 with test_tabs
 
@@ -130,14 +129,6 @@ test "all six cuts can be read and pressed, on a phone and beside the room" {
   for part in ["html", ".bench", "[aria-label=Cut]"] {
     expect not tab.overflows_horizontally(css(part))
   }
-}
-
-data Saved { glasses: List<Glass> }
-Saved is Json
-
-fn saved_glass(tab: BrowserTab, hook: Hook) -> Glass {
-  text = tab.stored(:local, "glass") else return hook.first_glass()
-  json.decode<Saved>(text).glasses[Int(hook)]
 }
 
 // This is the ticket's rule, written plainly. Only the tab that made the last change has an Undo.

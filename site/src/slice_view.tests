@@ -1,5 +1,8 @@
-import test_tabs { css }
-import ./visitor { apex, has_corner_at, open_still_room, tint_at }
+import random
+import test_tabs { BrowserTab, css, wait }
+import ./rules/cut { Corner }
+import ./rules/plane { turned }
+import ./visitor { apex, has_corner_at, open_still_room, pull, saved_glass, tint_at }
 
 with test_tabs
 
@@ -22,4 +25,81 @@ test "the arrows move the corner that the pointer lit, and Space goes on to the 
   tab.press("space")
   tab.press("left")
   expect has_corner_at(tab, (232.0, 162.0)) and not has_corner_at(tab, (240.0, 162.0))
+}
+
+test "an arrow in the middle of a drag moves the held corner, though the pointer is on another" {
+  tab = open_still_room()
+  before = saved_glass(tab, :middle).cut.corners
+  pull(tab, "#slice", (87.5, 204.8), apex)
+  tab.press("left")
+  after = saved_glass(tab, :middle).cut.corners
+  expect after[0] == before[0] and after[2] == before[2] and lit_corner(tab) == 1
+}
+
+const first_angle = 256.0.to_radians()
+
+fn corner_places(tab: BrowserTab) -> List<Point> {
+  saved_glass(tab, :middle).cut.outline(first_angle).map(place => place + slice.center)
+}
+
+// The corner that's painted gold to its middle.
+fn lit_corner(tab: BrowserTab) -> Size? {
+  wait(250ms)
+  corner_places(tab).find_where(place => tab.color_at(css("#slice"), place.x, place.y).r == 240)
+}
+
+const arrows = [("left", -5.0, 0.0), ("right", 5.0, 0.0), ("up", 0.0, -5.0), ("down", 0.0, 5.0)]
+
+type Step = point_at_corner | point_away | leave | hold | space | undo | redo
+
+test "however a corner came to be lit, an arrow moves that one alone, and it stays lit" {
+  set_time_limit(240s)
+  var rng = random.new(each(1, 2, 3))
+  tab = open_still_room()
+  tab.click("Drop")
+  tab.focus(css("#slice"))
+  for _ in 0..12 {
+    var is_holding = false
+    for _ in 0..rng.below(4) {
+      (places, before) = (corner_places(tab), lit_corner(tab))
+      place = places[rng.below(places.size)]
+      match Step.all[rng.below(Step.all.size)] {
+        :point_at_corner => tab.point_at(css("#slice"), place.x, place.y)
+        :point_away => tab.point_at(css("#slice"), 10.0, 10.0)
+        :leave => tab.hover(css(".twist"))
+        :hold => {
+          pull(tab, "#slice", (place.x, place.y), (place.x, place.y))
+          is_holding = true
+          break
+        }
+        :space => {
+          tab.press("space")
+          expect lit_corner(tab) == (before.map(corner => (corner + 1) % places.size) else 0)
+        }
+        :undo => tab.press("ctrl+z")
+        :redo => tab.press("ctrl+shift+z")
+      }
+    }
+
+    corner = lit_corner(tab) else 0
+    (key, x, y) = arrows[rng.below(4)]
+    var expected = saved_glass(tab, :middle).cut
+    goal = expected.outline(first_angle)[corner] + point(x, y)
+    expected.move_corner(corner, Corner.near(turned(goal, -first_angle)))
+    tab.press(key)
+    expect saved_glass(tab, :middle).cut == expected and lit_corner(tab) == corner
+    if is_holding { tab.pointer_up() }
+  }
+}
+
+test "once the corner under the pointer has been cut away, the arrows move the first" {
+  tab = open_still_room()
+  tab.click("Drop")
+  tab.focus(css("#slice"))
+  tab.point_at(css("#slice"), 149.0, 69.7)
+  expect lit_corner(tab) == 5
+  tab.press("ctrl+z")
+  expect lit_corner(tab) is none
+  tab.press("left")
+  expect has_corner_at(tab, (232.0, 162.0)) and lit_corner(tab) == 0
 }

@@ -1,5 +1,7 @@
 // Helpers for the page tests.
+import json { Json }
 import test_tabs { BrowserTab, css, open_blank_tab, wait }
+import ./rules/pendant { Glass, Hook }
 
 // Opens the page with the glass at rest, and at a size where the room's pixels are its own units.
 pub fn open_still_room(browser: Str = "tab") -> BrowserTab {
@@ -44,6 +46,14 @@ pub fn has_corner_at(tab: BrowserTab, place: (F64, F64)) -> Bool {
 // The chosen glass's cut and material, as the buttons show them.
 pub fn choices_of(tab: BrowserTab) -> Text {
   tab.texts(css(".bench [aria-pressed=true]")).join(" ")
+}
+
+data Saved { glasses: List<Glass> }
+Saved is Json
+
+pub fn saved_glass(tab: BrowserTab, hook: Hook) -> Glass {
+  text = tab.stored(:local, "glass") else return hook.first_glass()
+  json.decode<Saved>(text).glasses[Int(hook)]
 }
 
 // The prism begins turned by 256°, which puts its corner (0, -90) at this pixel of the slice.
