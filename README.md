@@ -12,7 +12,6 @@ SPEC.md doesn't settle these, so each is left as it was built.
 2. **Should a nearly dark edge stir her?** A patch has to be bright enough as a whole. In about one visit in 200, only a color that's too dim to see reaches the nose. The alternative is to judge each color by itself.
 3. **Should corners move more finely?** They snap to whole units, about a pixel each. So a slow drag can make a patch hop off the nose and back, which stirs her again.
 4. **Should the keyboard be able to aim a glass?** The keys can wind, steady and tickle. Only a pointer can turn a glass to a chosen angle, or wind a still one the other way.
-5. **Should the arrows move the corner that's under the pointer?** That one is lit, but they move the one that Space picked, or else the first.
 
 ## Using it
 
@@ -70,6 +69,12 @@ The light only goes between the angles that the frames show. So if a swing turns
 A cut is hand-made if it isn't exactly a ready-made one. Undo and Redo put the kept cut back as it was at that step. Kept cuts are saved and shared between tabs with the glass, and a hand-made cut that was saved before there was a Mine becomes its hook's Mine. A reload or a change in another tab empties Undo.
 
 - Only tested: drawn sessions in two tabs, with reloads, are compared with a model.
+
+**An arrow key never moves a corner while a different one is lit.**
+
+While the slice has the focus, the arrows move the corner that's lit, whether it's held, pointed at or picked by Space. With none lit they move the first. It stays lit afterward, even once it's out from under a resting pointer. Space picks the corner after the lit one.
+
+- Only tested: drawn uses of the pointer and the keys are compared with the corner that the canvas shows as lit.
 
 Dragging, the keys, Tickle, undo and saving are only tested. No test hears the chimes.
 

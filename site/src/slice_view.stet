@@ -13,8 +13,8 @@ const key_step = 5.0
 var hovered: Size? = none
 var picked: Size? = none
 
-// The glass may have been swapped for one with fewer corners since.
-live keyed: Size? = @picked.map(corner => corner % play.glass.cut.corners.size)
+// This is both the corner that's painted gold and the one that the keys act on.
+live lit: Size? = hand.held_corner else marked_among(play.glass.cut.corners.size)
 
 pub view Slice() {
   <canvas
@@ -38,10 +38,16 @@ pub view Slice() {
   <p>"Seen from above. Drag a corner to recut the glass, or drag round it to turn it."</p>
 }
 
+// The glass may have been swapped for one with fewer corners since either was marked.
+fn marked_among(count: Size) -> Size? {
+  if @hovered is some(corner) and corner < count { return corner }
+  @picked.map(corner => corner % count)
+}
+
 fn press(event: KeyEvent) {
   if event.alt or event.ctrl or event.meta { return }
   match event.key {
-    " " => pick(@keyed.map(corner => corner + 1) else 0)
+    " " => pick(@lit.map(corner => corner + 1) else 0)
     "ArrowLeft" => nudge(point(-key_step, 0.0))
     "ArrowRight" => nudge(point(key_step, 0.0))
     "ArrowUp" => nudge(point(0.0, -key_step))
@@ -59,7 +65,7 @@ fn pick(corner: Size) {
 }
 
 fn nudge(by: Point) {
-  corner = @keyed else 0
+  corner = @lit else 0
   pick(corner)
   run(:nudge(corner, by))
 }
@@ -68,11 +74,6 @@ fn keep_painting(canvas: HTMLCanvasElement) {
   loop {
     _ = await Window.next_frame()
     match_screen(canvas)
-    slice.paint(
-      pen_of(canvas),
-      play.world.at(play.chosen),
-      play.world.sun,
-      hand.held_corner else @hovered else @keyed,
-    )
+    slice.paint(pen_of(canvas), play.world.at(play.chosen), play.world.sun, @lit)
   }
 }
