@@ -4,18 +4,10 @@ A sunny window for anyone who hasn't got one. Three pieces of glass hang in it o
 
 It's written in Stet, whose pages are experimental. It has only been tried in Chromium.
 
-## Open questions for the owner
-
-SPEC.md doesn't settle these, so each is left as it was built.
-
-1. **Is a rainbow that flares onto the nose, one color after another, one arrival?** It counts as one, though between flares it can be up to 80 cm away. If it's turned back from there, she doesn't stir again. The alternative is a stir for each color.
-2. **Should a nearly dark edge stir her?** A patch has to be bright enough as a whole. In about one visit in 200, only a color that's too dim to see reaches the nose. The alternative is to judge each color by itself.
-3. **Should corners move more finely?** They snap to whole units, about a pixel each. So a slow drag can make a patch hop off the nose and back, which stirs her again.
-4. **Should the keyboard be able to aim a glass?** The keys can wind, steady and tickle. Only a pointer can turn a glass to a chosen angle, or wind a still one the other way.
-
 ## Using it
 
 - **Wind a glass** by dragging it sideways and letting go, or press **Wind it up**. **Steady** stops it, and **Tickle** rests a rainbow on the nose.
+- **Aim it** with E and Q, which turn it one degree clockwise and counterclockwise, as seen in the slice. Like dragging round the slice, they let the twist out, leave the glass still and leave nothing to undo. Every press counts, and so does a held key's repeating.
 - **Recut it** by dragging a corner in the slice, which shows its rays from above. Drag elsewhere in the slice to turn it. There are also five ready-made cuts, three materials, and Undo. The glass is kept in your browser.
 - **Mine** brings back the last cut that you made by hand on that hook, and leaves the material alone. Each hook keeps only one, so finishing another replaces it, and a single arrow press finishes one.
 - Under the room you can move the sun, turn on chimes, and see the keys.
@@ -46,6 +38,11 @@ The proofs are about site/src/rules, and cover the calls that return. What the c
 
 A patch is the light that takes one route through one glass. It arrives when it's on the nose and bright enough to draw. It has left once it's 5 cm clear of the nose, or has under half that light. A patch's edge jumps as a color comes or goes, so the place where a missing color would appear has to be clear too. So one that trembles at the edge, dims for a moment or loses its colors one by one counts once.
 
+- A rainbow that flares onto the nose color by color is one arrival. Between flares it can be up to 80 cm away, and if it's turned back from there, she doesn't stir again.
+- A patch's brightness is judged as a whole. So in about one visit in 200, she stirs though only a color that's too dim to see has reached her nose.
+
+What's known of this rule:
+
 - Proved, of the count: each time a glass is swapped or its light turns by a step, she stirs once for each patch that has arrived, and for nothing else. A visit of any length is one stir, and she never stirs while all the light lies still.
 - Proved, of the scene: she has felt every patch that's on her nose, whatever has been done to the scene, and each of those is among the patches to be drawn. The light is always that of the glass that's hanging there.
 - Proved, of a frame: however slow it is, each glass's light goes to where the glass and the sun now are, in steps of at most 1.2°, and never turns back. So a turn can miss only a visit or an absence that's shorter than that.
@@ -62,7 +59,7 @@ The light only goes between the angles that the frames show. So if a swing turns
 - Proved: with no hand on it, no frame adds to its swing, beyond a billionth in the swing's square for rounding. The prover can't follow `sin`, `cos` or `exp`, so the bounds that this needs on them, and on the thread's speed, are checked on every call.
 - Only tested: that it moves as a damped spring does, loses energy, never jumps, and comes to rest.
 
-**Recutting.** That the glass is convex, with its thread inside, is checked on every change and when it's loaded. It's proved that moving a corner moves no other, and that it goes just where it's put if that check allows.
+**Recutting.** That the glass is convex, with its thread inside, is checked on every change and when it's loaded. It's proved that moving a corner moves no other, and that it goes just where it's put if that check allows. Corners snap to whole units, about a pixel each. So a slow drag can make a patch hop off the nose and back, which stirs her again.
 
 **A cut that you finished by hand is hanging or is behind Mine, until you undo it or finish another on that hook.**
 
