@@ -13,6 +13,7 @@ pub type Command =
   | wind
   | wind_all
   | steady
+  | turn_clockwise(degrees: F64)
   | tickle
   | cut_as(Shape)
   | hang_mine
@@ -30,6 +31,8 @@ pub fn run(command: Command) {
     :wind => play.wind(play.chosen)
     :wind_all => for hook in Hook.all { play.wind(hook) }
     :steady => play.place(play.angle())
+    // An angle grows counterclockwise in the slice.
+    :turn_clockwise(degrees) => play.turn(-degrees.to_radians())
     :tickle => aim_at_nose()
     :cut_as(shape) => workshop.change((edit it, hook) => it.recut(hook, shape.cut()))
     :hang_mine => workshop.change((edit it, hook) => it.hang_mine(hook))

@@ -10,6 +10,8 @@ const all: List<shortcuts.Command<Command>> = [
   shortcut("w", "Wind it up", :wind),
   shortcut("a", "Wind all three", :wind_all),
   shortcut("s", "Steady it", :steady),
+  shortcut("e", "Turn it 1° clockwise", :turn_clockwise(1.0)),
+  shortcut("q", "Turn it 1° counterclockwise", :turn_clockwise(-1.0)),
   shortcut("t", "Tickle the dog's nose", :tickle),
   shortcut("mod+z", "Undo a cut", :undo),
   shortcut("mod+shift+z", "Redo a cut", :redo),

@@ -1,5 +1,5 @@
 import test_tabs { css, role, wait }
-import ./visitor { choices_of, has_corner_at, open_still_room, pull, twist_of }
+import ./visitor { apex, choices_of, has_corner_at, open_still_room, pull, twist_of }
 
 with test_tabs
 
@@ -38,6 +38,10 @@ test "the help lists the keys" {
   tab = open_still_room()
   tab.click("Help")
   expect tab.has_text(role(:dialog), "Tickle the dog's nose")
+  for way in ["clockwise", "counterclockwise"] {
+    expect tab.has_text(role(:dialog), "Turn it 1° {way}")
+  }
+
   tab.press("escape")
   expect tab.count(role(:dialog)) == 0
 }
@@ -49,5 +53,44 @@ test "W winds the glass, and S steadies it" {
   expect twist_of(tab) == "Unwinding, with 1.5 turns of twist"
   tab.press("s")
   wait(250ms)
+  expect twist_of(tab) == "Hanging still, with 0.0 turns of twist"
+}
+
+test "E and Q turn the glass a degree a press, past the dog and back, with nothing to undo" {
+  set_time_limit(240s)
+  tab = open_still_room()
+  expect tab.texts(css(".stirs")) == ["Biscuit has stirred 1 time"]
+  for _ in 0..90 { tab.press("e") }
+  wait(1s)
+  expect has_corner_at(tab, (128.2, 227.3))
+  expect tab.texts(css(".stirs")) == ["Biscuit has stirred 2 times"]
+
+  for _ in 0..90 { tab.press("q") }
+  wait(1s)
+  expect has_corner_at(tab, apex) and tab.is_disabled("Undo")
+  expect tab.texts(css(".stirs")) == ["Biscuit has stirred 4 times"]
+}
+
+test "a held key's repeats turn the chosen glass alone, wherever the focus is" {
+  set_time_limit(120s)
+  tab = open_still_room()
+  tab.press("3")
+  tab.focus(each(css("#slice"), "Move the sun"))
+  tab.key_down("e")
+  for _ in 0..9 { tab.key_repeat("e") }
+  tab.key_up("e")
+
+  // This corner was at (245.1, 167.2).
+  expect has_corner_at(tab, (239.0, 183.3))
+  tab.press("2")
+  expect has_corner_at(tab, apex)
+}
+
+test "Q lets the twist out of a whirling glass" {
+  tab = open_still_room()
+  tab.press("w")
+  wait(2s)
+  tab.press("q")
+  wait(500ms)
   expect twist_of(tab) == "Hanging still, with 0.0 turns of twist"
 }

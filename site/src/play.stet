@@ -55,4 +55,6 @@ pub fn wind(hook: Hook) { @world.change_thread(hook, (edit it) => it.wind()) }
 
 pub fn place(goal: F64) { @world.change_thread(@chosen, (edit it) => it.place(goal)) }
 
+pub fn turn(by: F64) { @world.change_thread(@chosen, (edit it) => it.turn(by)) }
+
 pub fn let_go() { @world.change_thread(@chosen, (edit it) => it.let_go()) }

@@ -78,6 +78,15 @@ pub fn Thread.place(edit self, goal: F64) {
   @hand = :placing(@rest + short_way(goal - @rest))
 }
 
+// The same, but by an angle. That's added to any turn that's under way, however far it has to go.
+pub fn Thread.turn(edit self, by: F64) {
+  require by.is_finite()
+
+  from = if @hand is :placing(goal) { goal } else { @angle() }
+  @let_twist_out()
+  @hand = :placing(from + by)
+}
+
 pub fn Thread.advance(edit self, seconds: F64) {
   require 0.0 <= seconds
 

@@ -59,6 +59,29 @@ test "a glass that's placed goes the short way, and stays there" {
   expect thread.angle().is_near(3.0 * tau - 1.0, 1e-9) and thread.motion() == :still
 }
 
+test "every turn counts, however the frames fall between them, and the glass is left still" (
+  presses: List<(i8, Milliseconds?)>,
+) {
+  var thread = Thread(1.0, turns: 2.0)
+  thread.run(3)
+  var expected = thread.angle()
+  for (degrees, frame) in presses + [(1, none)] {
+    thread.turn(F64(degrees).to_radians())
+    expected += F64(degrees).to_radians()
+    if frame is some(lasts) { thread.advance(F64(lasts) / 1000.0) }
+  }
+
+  thread.run(60)
+  expect thread.angle().is_near(expected, 1e-9) and thread.motion() == :still
+}
+
+test "turns that pile up past half a circle don't go the short way" {
+  var thread = Thread(0.0)
+  for _ in 0..400 { thread.turn(1.0.to_radians()) }
+  thread.run(1)
+  expect thread.angle().to_degrees().is_near(400.0, 1e-9)
+}
+
 test "from its full twist it moves as a damped spring does, so the limit never cuts a swing short" {
   turns = each(4.0, -4.0)
   var thread = Thread(0.0, turns: turns), twist = turns * tau, speed = 0.0
@@ -80,7 +103,7 @@ const stiffness = (tau / 24.0).powi(2) + 0.03 * 0.03
 fn Thread.energy(self) -> F64 { stiffness * @twist * @twist + @speed * @speed }
 
 type Milliseconds = Int where 0 <= it <= 250
-type Move = hold(i8) | let_go | wind | place(i8) | wait(frames: u8, Milliseconds)
+type Move = hold(i8) | let_go | wind | place(i8) | turn(i8) | wait(frames: u8, Milliseconds)
 
 test "however it's handled, it only loses energy once it's left, and comes to rest" (
   moves: List<Move>,
@@ -93,6 +116,7 @@ test "however it's handled, it only loses energy once it's left, and comes to re
       :let_go => thread.let_go()
       :wind => thread.wind()
       :place(goal) => thread.place(F64(goal))
+      :turn(degrees) => thread.turn(F64(degrees).to_radians())
       :wait(frames, each_lasts) => for _ in 0..frames {
         thread.watch_frame(F64(each_lasts) / 1000.0)
       }
