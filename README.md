@@ -65,7 +65,10 @@ The light only goes between the angles that the frames show. So if a swing turns
 
 A cut is hand-made if it isn't exactly a ready-made one. Undo and Redo put the kept cut back as it was at that step. Kept cuts are saved and shared between tabs with the glass, and a hand-made cut that was saved before there was a Mine becomes its hook's Mine. A reload or a change in another tab empties Undo.
 
-- Only tested: drawn sessions in two tabs, with reloads, are compared with a model.
+- Proved, of each change to the glass: a hand-made cut becomes its hook's Mine. A ready-made cut, a material and Mine itself leave the kept cut as it was, and none of these touches another hook. Mine hangs the kept cut in the same material. Undo and Redo never replace a kept cut that their tab hasn't heard of.
+- Only tested: saving and loading, what the other tabs show, and which step Undo and Redo go to. Drawn sessions in two tabs, with reloads, are compared with a model.
+
+A browser has no lock on its storage, so if two tabs save within a few milliseconds, one change may be lost. One that's killed can lose its last minute of saves.
 
 **An arrow key never moves a corner while a different one is lit.**
 
@@ -73,7 +76,7 @@ While the slice has the focus, the arrows move the corner that's lit, whether it
 
 - Only tested: drawn uses of the pointer and the keys are compared with the corner that the canvas shows as lit.
 
-Dragging, the keys, Tickle, undo and saving are only tested. No test hears the chimes.
+Dragging, the keys, Tickle, undo and saving are otherwise only tested. No test hears the chimes.
 
 ## What's staged
 
@@ -81,6 +84,6 @@ The slice is level, so it gives each patch's direction round the room, but not i
 
 ## The code
 
-The page is in site/src. rules/ has the optics, the thread and the dog, with no vars or views, and paint/ draws on the canvases. The rest is the page's state and its views, starting from app.stet.
+The page is in site/src. rules/ has the optics, the thread, the dog and the kept cuts, with no vars or views, and paint/ draws on the canvases. The rest is the page's state and its views, starting from app.stet.
 
 The page uses Stet's look, icons, tabs, dialog, toasts, tooltips, shortcuts and extra/undo. It leaves out extra/gestures and extra/zoomable, which pan and zoom a whole picture, since a drag here holds one glass or one corner. The four percentages are a legend for their bar, with nothing to sort or filter, so they don't use extra/data_table.

@@ -1,6 +1,6 @@
 // The glass on each hook, and the last cut that was made there by hand.
 import json { Json }
-import ./cut { Cut }
+import ./cut { Cut, Shape }
 import ./pendant { Glass, Hook }
 import ./spectrum { Material }
 
@@ -22,20 +22,49 @@ pub fn Collection.mine(self, hook: Hook) -> Cut? {
 }
 
 pub fn Collection.recut(edit self, hook: Hook, outline: Cut) {
+  claim @at(hook) == Glass { cut: outline, material: old @at(hook).material }
+  claim if any shape: Shape { outline == shape.cut() } {
+    @mine(hook) == old @mine(hook)
+  } else {
+    @mine(hook) == outline
+  }
+
+  claim spares_other_hooks(old self, self, hook)
+
   if outline == @at(hook).cut { return }
   @put_away[Int(hook)] = @mine(hook)
   @glasses[Int(hook)].cut = outline
 }
 
 pub fn Collection.hang_mine(edit self, hook: Hook) {
+  claim @at(hook).cut == ((old self).mine(hook) else old @at(hook).cut)
+  claim @at(hook).material == old @at(hook).material
+  claim @mine(hook) == old @mine(hook) and spares_other_hooks(old self, self, hook)
+
   if @mine(hook) is some(outline) { @recut(hook, outline) }
 }
 
 pub fn Collection.make_of(edit self, hook: Hook, material: Material) {
+  claim @at(hook) == Glass { cut: old @at(hook).cut, material }
+  claim @mine(hook) == old @mine(hook) and spares_other_hooks(old self, self, hook)
+
   @glasses[Int(hook)].material = material
 }
 
 // Undoes or redoes a step, unless another tab has changed something since, which that would erase.
 pub fn Collection.retrace(edit self, from: Collection, to: Collection) {
+  claim if old self == from { self == to }
+
+  // It never loses a cut that this tab hasn't heard of.
+  claim every hook: Hook {
+    (old self).mine(hook) == from.mine(hook) or @mine(hook) == (old self).mine(hook)
+  }
+
   if self == from { self = to }
+}
+
+spec fn spares_other_hooks(before: Collection, after: Collection, hook: Hook) -> Bool {
+  every other: Hook {
+    other == hook or after.at(other) == before.at(other) and after.mine(other) == before.mine(other)
+  }
 }
