@@ -1,15 +1,19 @@
 # Rainbows on the Dog
 
-A sunny window for anyone who hasn't got one. Three pieces of glass hang in it on threads. Wind one up, and it whirls, slows and unwinds the other way, sweeping rainbows round the room and over Biscuit, who twitches when one crosses her nose.
+A sunny window for anyone who hasn't got one. Up to six pieces of glass hang in it on threads, wherever you put them. Wind one up, and it whirls, slows and unwinds the other way, sweeping rainbows round the room and over Biscuit, who twitches when one crosses her nose.
 
 It's written in Stet, whose pages are experimental. It has only been tried in Chromium.
 
 ## Using it
 
+- **Choose a glass** in the panel, or with the keys 1 to 6. The panel shows its place, and how often it has stirred Biscuit during this visit.
+- **Take down** puts it in the drawer, where it casts no light and can't be wound, turned, recut or changed. 4, 5 and 6 start there. **Hang up** brings it back still and untwisted, at the angle that it was taken down at. If its place isn't free it takes the nearest free one, on a tie the higher and then the further left, or the page says that there's no room.
+- **Arrange** is a switch under the room, and is off at each visit. While it's on, a drag carries a glass instead of winding it, and while the room has the focus an arrow carries the chosen one 5 cm, or as far as is free. A carried glass goes on turning.
 - **Wind a glass** by dragging it sideways and letting go, or press **Wind it up**. **Steady** stops it, and **Tickle** rests a rainbow on the nose.
 - **Aim it** with E and Q, which turn it one degree clockwise and counterclockwise, as seen in the slice. Like dragging round the slice, they let the twist out, leave the glass still and leave nothing to undo. Every press counts, and so does a held key's repeating.
 - **Recut it** by dragging a corner in the slice, which shows its rays from above. Drag elsewhere in the slice to turn it. There are also five ready-made cuts, three materials, and Undo. The glass is kept in your browser.
-- **Mine** brings back the last cut that you made by hand on that hook, and leaves the material alone. Each hook keeps only one, so finishing another replaces it, and a single arrow press finishes one.
+- **Mine** brings back the last cut that you made by hand on that glass, and leaves the material alone. Each glass keeps only one, so finishing another replaces it, and a single arrow press finishes one.
+- Each finished drag, arrow press, Take down and Hang up that changed something is one step to undo. The arrangement is saved and shared between tabs with the cuts. What was saved when there were three glasses opens as 1 to 3.
 - Under the room you can move the sun, turn on chimes, and see the keys.
 
 If you prefer reduced motion, the glass starts out still.
@@ -52,6 +56,16 @@ What's known of this rule:
 - Only tested: **that she stirs just once for a patch that a moving corner carries across her nose,** however fast it's dragged. test/recuts.stet compares straight drags with a model that looks at every hundredth of a unit. A ready-made cut, a material, Undo and Redo swap the glass at once, so nothing crosses her nose on the way.
 
 The light only goes between the angles that the frames show. So if a swing turns round between two frames, its very tip isn't swept. That's less than a tick at 60 frames a second, and about half a degree at 4.
+
+**The six glasses' stirs always add up to Biscuit's count.**
+
+**No two of her words overlap.** One that has no room is left out, though its stir still counts and twitches.
+
+**Every hanging glass is within the window, and at least 50 cm from every other.**
+
+Places are whole centimeters, from -75 to 75 across and from 100 to 200 high. A dragged glass follows the pointer as closely as it can, along the edges and round other glasses, and never through one. A press catches a glass before another's thread.
+
+**Carrying, hanging up or taking down one glass never moves, stops or changes another.**
 
 **A thread keeps within its twist, and never gains swing when it's left alone.**
 
