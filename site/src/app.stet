@@ -41,7 +41,7 @@ view RoomBar() {
         on.input={play.move_sun(value)}
       />
     </label>
-    <button on.click={run(:wind_all)}><Icon name={icons.sparkles}/>"Wind all three"</button>
+    <button on.click={run(:wind_all)}><Icon name={icons.sparkles}/>"Wind them all"</button>
     <ChimesButton/>
     <button
       class="icon ghost"

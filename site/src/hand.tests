@@ -45,5 +45,5 @@ test "only the main button catches a glass" {
   tab = open_still_room()
   tab.point_at(css("#room"), 382.0, 230.0)
   tab.right_click(css("#room"))
-  expect tab.texts(css("[aria-selected=true]")) == ["Middle"]
+  expect tab.texts(css("[aria-selected=true]")) == ["2"]
 }

@@ -4,11 +4,11 @@ import widgets/shortcuts { Keys }
 import ./commands { Command, run }
 
 const all: List<shortcuts.Command<Command>> = [
-  shortcut("1", "Choose the left glass", :choose(:left)),
-  shortcut("2", "Choose the middle glass", :choose(:middle)),
-  shortcut("3", "Choose the right glass", :choose(:right)),
+  shortcut("1", "Choose glass 1", :choose(:one)),
+  shortcut("2", "Choose glass 2", :choose(:two)),
+  shortcut("3", "Choose glass 3", :choose(:three)),
   shortcut("w", "Wind it up", :wind),
-  shortcut("a", "Wind all three", :wind_all),
+  shortcut("a", "Wind them all", :wind_all),
   shortcut("s", "Steady it", :steady),
   shortcut("e", "Turn it 1° clockwise", :turn_clockwise(1.0)),
   shortcut("q", "Turn it 1° counterclockwise", :turn_clockwise(-1.0)),

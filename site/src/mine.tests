@@ -33,7 +33,7 @@ test "a hand-made cut outlasts a ready-made one and a reload, on its own hook al
   expect choices_of(tab) == "Mine Diamond"
   tab.click("Undo")
   expect choices_of(tab) == "Gem Diamond"
-  for name in ["Left", "Right"] {
+  for name in ["1", "3"] {
     tab.click(name)
     expect tab.is_disabled("Mine")
   }
@@ -45,9 +45,9 @@ test "a hand-made cut outlasts a change in another tab, and either tab can hang 
   recut_by_hand(first)
   first.click("Gem")
   second = open_still_room()
-  second.click("Left")
+  second.click("1")
   second.click("Diamond")
-  second.click("Middle")
+  second.click("2")
   for tab in [first, second] {
     expect choices_of(tab) == "Gem Crystal" and tab.is_enabled("Mine")
   }
@@ -155,7 +155,7 @@ type Step = by_hand | ready_made | material | mine | undo | redo | reload | othe
 
 test "whatever is pressed or reloaded in two tabs, each hook has its last hand-made cut" {
   set_time_limit(240s)
-  var rng = random.new(each(1, 2, 3)), model = Model {}, who = 0, hook = Hook.middle
+  var rng = random.new(each(1, 2, 3)), model = Model {}, who = 0, hook = Hook.two
   tabs = [open_still_room(), open_still_room()]
   tabs[1].hide()
   for _ in 0..80 {

@@ -15,7 +15,7 @@ pub var sun_place = first_sun
 pub var world = Scene(Hook.all.map(first_pendant), F64(-first_sun).to_radians())
 
 // The controls all act on this pendant.
-pub var chosen = Hook.middle
+pub var chosen = Hook.two
 
 pub live stirs = @world.dog.stirs
 pub live glass = @world.at(@chosen).glass

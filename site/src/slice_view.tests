@@ -29,17 +29,17 @@ test "the arrows move the corner that the pointer lit, and Space goes on to the 
 
 test "an arrow in the middle of a drag moves the held corner, though the pointer is on another" {
   tab = open_still_room()
-  before = saved_glass(tab, :middle).cut.corners
+  before = saved_glass(tab, :two).cut.corners
   pull(tab, "#slice", (87.5, 204.8), apex)
   tab.press("left")
-  after = saved_glass(tab, :middle).cut.corners
+  after = saved_glass(tab, :two).cut.corners
   expect after[0] == before[0] and after[2] == before[2] and lit_corner(tab) == 1
 }
 
 const first_angle = 256.0.to_radians()
 
 fn corner_places(tab: BrowserTab) -> List<Point> {
-  saved_glass(tab, :middle).cut.outline(first_angle).map(place => place + slice.center)
+  saved_glass(tab, :two).cut.outline(first_angle).map(place => place + slice.center)
 }
 
 // The corner that's painted gold to its middle.
@@ -83,11 +83,11 @@ test "however a corner came to be lit, an arrow moves that one alone, and it sta
 
     corner = lit_corner(tab) else 0
     (key, x, y) = arrows[rng.below(4)]
-    var expected = saved_glass(tab, :middle).cut
+    var expected = saved_glass(tab, :two).cut
     goal = expected.outline(first_angle)[corner] + point(x, y)
     expected.move_corner(corner, Corner.near(turned(goal, -first_angle)))
     tab.press(key)
-    expect saved_glass(tab, :middle).cut == expected and lit_corner(tab) == corner
+    expect saved_glass(tab, :two).cut == expected and lit_corner(tab) == corner
     if is_holding { tab.pointer_up() }
   }
 }

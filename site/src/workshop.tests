@@ -23,7 +23,7 @@ test "a rainbow that a dragged corner carries across the nose stirs the dog, how
   set_time_limit(120s)
   moves = each(30, 6, 1)
   tab = open_still_room()
-  tab.click("Right")
+  tab.click("3")
 
   // This takes the wedge's corner from (76, 58) to (16, 58).
   pull(tab, "#slice", (61.8, 176.8), (61.8, 176.8))
@@ -47,13 +47,13 @@ test "a change that changes nothing leaves nothing to undo" {
 
 test "undo shows the glass that it changes" {
   tab = open_still_room()
-  tab.click("Left")
+  tab.click("1")
   tab.click("Gem")
   tab.click("Diamond")
-  tab.click("Right")
+  tab.click("3")
   expect choices_of(tab) == "Wedge Glass"
   tab.click("Undo")
-  expect tab.texts(css("[aria-selected=true]")) == ["Left"] and choices_of(tab) == "Gem Crystal"
+  expect tab.texts(css("[aria-selected=true]")) == ["1"] and choices_of(tab) == "Gem Crystal"
 }
 
 test "a new cut in the middle of a drag ends it, though its corner has gone" {

@@ -13,9 +13,9 @@ import ./thread { Thread }
 
 // The three places in the window, and what hangs at each to begin with.
 pub table Hook | label: Str | x: F64 | height: F64 | shape: Shape | material: Material {
-  left         | "Left"     | -0.62  | 1.6         | :kite        | :crystal
-  middle       | "Middle"   | 0.0    | 1.38        | :prism       | :crystal
-  right        | "Right"    | 0.62   | 1.68        | :wedge       | :crown
+  one          | "1"     | -0.62  | 1.6         | :kite        | :crystal
+  two          | "2"   | 0.0    | 1.38        | :prism       | :crystal
+  three        | "3"    | 0.62   | 1.68        | :wedge       | :crown
 }
 
 pub data Glass { cut: Cut, material: Material }

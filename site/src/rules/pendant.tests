@@ -1,8 +1,8 @@
 import ./plane { point }
 
-expect Hook.under(point(382.0, 30.0)) == :left
-expect Hook.under(point(540.0, 330.0)) == :middle
-expect Hook.under(point(618.0, 216.0)) == :right
+expect Hook.under(point(382.0, 30.0)) == :one
+expect Hook.under(point(540.0, 330.0)) == :two
+expect Hook.under(point(618.0, 216.0)) == :three
 expect Hook.under(point(700.0, 216.0)) is none
 
 test "every ready-made glass can be aimed at the nose, from every hook" (

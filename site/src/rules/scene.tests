@@ -28,7 +28,7 @@ fn count_arrivals(hanging: Pendant, turn: F64, sun_turn: F64 = 0.0) -> Int {
 }
 
 test "each patch that crosses the nose is felt, even if a whole turn takes one frame" {
-  (hook, frames) = (each(Hook.left, Hook.middle, Hook.right), each(1, 500))
+  (hook, frames) = (each(Hook.one, Hook.two, Hook.three), each(1, 500))
   var scene = still_scene()
   before = scene.dog.stirs
   expected = count_arrivals(scene.at(hook), tau)
@@ -48,27 +48,27 @@ test "moving the sun sweeps patches across the nose too" {
 
 test "a glass that's hung casts its own light at once" {
   var scene = still_scene()
-  scene.hang(:middle, Hook.left.first_glass())
-  expect scene.at(:middle).cast.traced == scene.at(:left).cast.traced
+  scene.hang(:two, Hook.one.first_glass())
+  expect scene.at(:two).cast.traced == scene.at(:one).cast.traced
 }
 
 test "a rainbow that loses its colors one by one on the nose is still one patch" {
   var scene = still_scene()
-  scene.hang(:right, Glass { cut: Shape.prism.cut(), material: :crystal })
+  scene.hang(:three, Glass { cut: Shape.prism.cut(), material: :crystal })
   before = scene.dog.stirs
-  expected = count_arrivals(scene.at(:right), tau)
-  scene.change_thread(:right, (edit it) => it.hold(start + tau))
+  expected = count_arrivals(scene.at(:three), tau)
+  scene.change_thread(:three, (edit it) => it.hold(start + tau))
   scene.advance(1.0)
   expect scene.dog.stirs - before == expected
 }
 
 test "a recut that brings a patch to the nose stirs the dog, though nothing turns" {
   var scene = still_scene()
-  scene.change_thread(:middle, (edit it) => it.place((256.0).to_radians()))
+  scene.change_thread(:two, (edit it) => it.place((256.0).to_radians()))
   scene.advance(1.0)
-  scene.hang(:middle, Glass { cut: Shape.prism.cut(), material: :diamond })
+  scene.hang(:two, Glass { cut: Shape.prism.cut(), material: :diamond })
   before = scene.dog.stirs
-  scene.hang(:middle, Hook.middle.first_glass())
+  scene.hang(:two, Hook.two.first_glass())
   expect scene.dog.stirs == before + 1
 }
 
@@ -86,8 +86,8 @@ fn scene_with(hook: Hook, glass: Glass, angle: F64, slider: Int) -> Scene {
 test "a patch whose light hovers at the least that shows stirs the dog once" {
   // Route 12312 is on the nose from 65.6°, and is just too faint to show for a degree before 67.4°.
   wedge = Glass { cut: Shape.wedge.cut(), material: :diamond }
-  scene = scene_with(:left, wedge, (65.0).to_radians(), 25)
-  expect stirs_in_turn(scene, :left, (4.0).to_radians(), each(1, 40, 400)) == 1
+  scene = scene_with(:one, wedge, (65.0).to_radians(), 25)
+  expect stirs_in_turn(scene, :one, (4.0).to_radians(), each(1, 40, 400)) == 1
 }
 
 // How often the dog stirs while a hand turns one glass, in this many even frames.
@@ -102,16 +102,16 @@ fn stirs_in_turn(take scene: Scene, hook: Hook, turn: F64, frames: Int) -> Int {
 }
 
 test "a patch that's on the nose for less than a step is felt, whatever the frames" {
-  scene = scene_with(:middle, Glass { cut: Shape.kite.cut(), material: :crystal }, 1.0, -25)
-  expect stirs_in_turn(scene, :middle, tau, each(1, 7, 315, 3600)) == 8
+  scene = scene_with(:two, Glass { cut: Shape.kite.cut(), material: :crystal }, 1.0, -25)
+  expect stirs_in_turn(scene, :two, tau, each(1, 7, 315, 3600)) == 8
 }
 
 test "a flare is felt even if the patch loses another color in the same step" {
   // Route 5124563 gains red, which is on the nose for 0.4°, and then loses its bluest color.
   places: [(Int, Int)] = [(-3, -1), (68, 18), (58, 62), (36, 72), (-58, 62), (-68, 18)]
   recut = Cut { corners: places.map(((x, y)) => Corner { x, y }) }
-  scene = scene_with(:right, Glass { cut: recut, material: :crystal }, (229.35).to_radians(), 14)
-  expect stirs_in_turn(scene, :right, (1.2).to_radians(), each(1, 120)) == 1
+  scene = scene_with(:three, Glass { cut: recut, material: :crystal }, (229.35).to_radians(), 14)
+  expect stirs_in_turn(scene, :three, (1.2).to_radians(), each(1, 120)) == 1
 }
 
 // The stirs whose twitches have started, by the time that all three have unwound and slowed again.

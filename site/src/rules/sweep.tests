@@ -9,8 +9,8 @@ fn is_on_nose(light: Cast, digits: Int) -> Bool {
 
 test "a visit of one tick is found, wherever it falls in a step, and either way round" {
   (shape, material, hook, visit, route) = each(
-    (Shape.prism, Material.crystal, Hook.middle, Pose { glass: 27_828, sun: 1300 }, 31),
-    (Shape.wedge, Material.diamond, Hook.left, Pose { glass: 8057, sun: -1000 }, 12_312),
+    (Shape.prism, Material.crystal, Hook.two, Pose { glass: 27_828, sun: 1300 }, 31),
+    (Shape.wedge, Material.diamond, Hook.one, Pose { glass: 8057, sun: -1000 }, 12_312),
   )
   way = each(1, -1)
   var hanging = Pendant { hook, glass: Glass { cut: shape.cut(), material }, thread: Thread(0.0) }
@@ -34,7 +34,7 @@ test "looking inside steps costs less than the steps do" (
 
 test "a visit is found though its patch is much too faint at one end of the step" {
   glass = Glass { cut: Shape.wedge.cut(), material: :crown }
-  var hanging = Pendant { hook: :left, glass, thread: Thread(0.0) }
+  var hanging = Pendant { hook: :one, glass, thread: Thread(0.0) }
   (from, to) = each((28560, 28680), (28680, 28560))
   hanging.cast = hanging.cast_at(Pose { glass: from, sun: 2300 })
   casts = casts_toward(hanging, Pose { glass: to, sun: 2300 })
