@@ -65,7 +65,7 @@ fn run_trial(trial: Trial) -> Outcome {
 }
 
 fn stirs_in_scene(trial: Trial, stops: [Corner]) -> Int {
-  pendants = Hook.all.map(hook => Pendant { hook, glass: trial.glass, thread: Thread(trial.angle) })
+  pendants = Hook.all.map(hook => Pendant(hook, trial.glass, Thread(trial.angle)))
   var scene = Scene(pendants, trial.sun)
   before = scene.dog.stirs
   for stop in stops { scene.move_corner(trial.hook, trial.index, stop) }
@@ -81,7 +81,7 @@ fn model_arrivals(trial: Trial) -> Int {
   for step in 0..=steps {
     outline[trial.index] = from.mix(to, F64(step) / F64(steps))
     traced = trace_sunlight(outline, trial.glass.material, direction_at(trial.sun))
-    patches = patches_of(traced, trial.hook.place())
+    patches = patches_of(traced, trial.hook.first_position().place())
     visiting.retain(route => patches.any(it => it.route.digits == route and it.contact() != :away))
     for found in patches {
       if found.contact() != :on_nose or visiting.has(found.route.digits) { continue }

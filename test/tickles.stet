@@ -38,7 +38,7 @@ fn draw_trial(number: Int) -> Trial {
 
   glass = Glass { cut, material: Material.all[number % 3] }
   Trial {
-    hanging: Pendant { hook: Hook.all[rng.below(3)], glass, thread: Thread(0.0) },
+    hanging: Pendant(Hook.all[rng.below(3)], glass, Thread(0.0)),
     sun: (rng.below(51) - 25) * ticks_per_degree,
   }
 }

@@ -118,11 +118,13 @@ fn model_arrivals(trial: Trial, hanging: Pendant) -> List<Arrival> {
 }
 
 fn Trial.pendants(self) -> List<Pendant> {
-  Hook.all.map(hook => Pendant {
-    hook,
-    glass: if hook == @hook { @glass } else { hook.first_glass() },
-    thread: Thread(angle_of(@start.glass)),
-  })
+  Hook.all.map(
+    hook => Pendant(
+      hook,
+      if hook == @hook { @glass } else { hook.first_glass() },
+      Thread(angle_of(@start.glass)),
+    )
+  )
 }
 
 fn Trial.title(self) -> Text {

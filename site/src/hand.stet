@@ -21,7 +21,9 @@ var drag: Drag? = none
 
 pub live held_corner: Size? = if @drag?.grip is some(:cutting(corner, _)) { corner } else { none }
 
-pub fn hook_under(event: PointerEvent) -> Hook? { Hook.under(in_room(event)) }
+pub fn hook_under(event: PointerEvent) -> Hook? {
+  pendant.hook_under(play.world.pendants, in_room(event))
+}
 
 pub fn corner_under(event: PointerEvent) -> Size? {
   play.glass.cut.corner_near(play.angle(), in_slice(event))

@@ -27,11 +27,11 @@ pub live turns = @world.at(@chosen).thread.turns().abs().round_to(1)
 fn first_pendant(hook: Hook) -> Pendant {
   (degrees, twist) = [(84.0, -0.6), (256.0, 0.45), (240.0, 0.8)][Int(hook)]
   is_calm = Window.matches_media("(prefers-reduced-motion: reduce)")
-  Pendant {
+  Pendant(
     hook,
-    glass: saved.pieces.at(hook),
-    thread: Thread(degrees.to_radians(), turns: if is_calm { 0.0 } else { twist }),
-  }
+    saved.pieces.at(hook),
+    Thread(degrees.to_radians(), turns: if is_calm { 0.0 } else { twist }),
+  )
 }
 
 pub fn advance(seconds: F64) { @world.advance(seconds) }

@@ -11,7 +11,7 @@ const tip = point(0.0, 66.0)
 const half_column = 28.0
 
 pub fn paint(pen: Pen, hanging: Pendant, is_chosen: Bool) {
-  place = hanging.hook.place()
+  place = hanging.position.place()
   middle = place.in_picture()
   hook = Place { ..place, height: room.ceiling }.in_picture()
   paint_thread(pen, hook, middle + top, hanging.thread.turns())

@@ -15,7 +15,7 @@ fn Setup.cut(self) -> Cut {
 // The light at every 7° of a turn.
 fn Setup.casts(self) -> List<Cast> {
   recut = @cut()
-  List.filled_by(52, i => Cast(recut, @material, @hook.place(), Pose {
+  List.filled_by(52, i => Cast(recut, @material, @hook.first_position().place(), Pose {
     glass: 700 * i,
     sun: 100 * @sun,
   }))

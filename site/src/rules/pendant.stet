@@ -6,46 +6,60 @@ import ./cut { Cut, Shape }
 import ./patch { Patch }
 import ./plane { Point }
 import ./pose { Pose, angle_of }
-import ./room { Place }
+import ./position { Across, High, Position }
 import ./spectrum { Material }
 import ./sweep { casts_toward }
 import ./thread { Thread }
 
-// The three places in the window, and what hangs at each to begin with.
-pub table Hook | label: Str | x: F64 | height: F64 | shape: Shape | material: Material {
-  one          | "1"     | -0.62  | 1.6         | :kite        | :crystal
-  two          | "2"   | 0.0    | 1.38        | :prism       | :crystal
-  three        | "3"    | 0.62   | 1.68        | :wedge       | :crown
+// Each glass has a hook of its own, which goes where it goes. The columns say how each begins.
+pub table Hook | label: Str | across: Across | high: High | shape: Shape | material: Material {
+  one          | "1"        | -62            | 160        | :kite        | :crystal
+  two          | "2"        | 0              | 138        | :prism       | :crystal
+  three        | "3"        | 62             | 168        | :wedge       | :crown
 }
 
 pub data Glass { cut: Cut, material: Material }
 pub Glass is Json
 
-pub data Pendant { hook: Hook, glass: Glass, thread: Thread, cast: Cast = Cast.dark() }
+pub data Pendant { hook: Hook, glass: Glass, position: Position, thread: Thread, cast: Cast }
 
-// Where the middle of the glass is.
-pub fn Hook.place(self) -> Place { room.place(@x, 0.7, @height) }
-
-// The pendant that a press at this point of the picture would catch, by its glass or its thread.
-pub fn Hook.under(press: Point) -> Hook? {
-  Hook.all.first_where(hook => {
-    offset = press - hook.place().in_picture()
-    offset.x.abs() <= 59.0 and offset.y <= 100.0
-  })
+// It's at its hook's first place, and has no light yet.
+pub fn Pendant.new(hook: Hook, take glass: Glass, thread: Thread) -> Pendant {
+  Pendant { hook, glass, position: hook.first_position(), thread, cast: Cast.dark() }
 }
+
+// The pendant that a press at this point of the picture would catch. One whose glass is under the
+// press comes before any thread, and otherwise it's the nearest glass or thread that's in reach.
+pub fn hook_under(pendants: [Pendant], press: Point) -> Hook? {
+  var caught: Hook? = none, best = (true, F64.infinity(), 0.0)
+  for hanging in pendants {
+    offset = press - hanging.position.place().in_picture()
+    if offset.x.abs() > 59.0 or offset.y > 100.0 { continue }
+
+    // A glass is drawn 42 to each side of its middle, 50 above it and 66 below.
+    to_glass = max(offset.x.abs() - 42.0, max(-50.0 - offset.y, offset.y - 66.0))
+    to_thread = if offset.y < 0.0 { offset.x.abs() } else { F64.infinity() }
+    rank = (to_glass > 0.0, max(min(to_glass, to_thread), 0.0), offset.length())
+    if rank < best { (caught, best) = (hanging.hook, rank) }
+  }
+
+  caught
+}
+
+pub fn Hook.first_position(self) -> Position { Position { across: @across, high: @high } }
 
 pub fn Hook.first_glass(self) -> Glass { Glass { cut: @shape.cut(), material: @material } }
 
 // Works out the light that the glass would cast in this pose.
 pub fn Pendant.cast_at(self, at: Pose) -> Cast {
-  claim result.pose == at and is_cast_by(result, @glass, @hook)
+  claim result.pose == at and is_cast_by(result, @glass, @position)
 
-  Cast(@glass.cut, @glass.material, @hook.place(), at)
+  Cast(@glass.cut, @glass.material, @position.place(), at)
 }
 
-// Whether this is the very light that a glass casts from a hook, in that pose.
-pub spec fn is_cast_by(light: Cast, glass: Glass, hook: Hook) -> Bool {
-  identical(light, Cast(glass.cut, glass.material, hook.place(), light.pose))
+// Whether this is the very light that a glass casts from a place, in that pose.
+pub spec fn is_cast_by(light: Cast, glass: Glass, from: Position) -> Bool {
+  identical(light, Cast(glass.cut, glass.material, from.place(), light.pose))
 }
 
 // The angle at which the glass puts its best rainbow on the nose, or none if it never puts one

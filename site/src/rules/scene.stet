@@ -19,7 +19,7 @@ pub type Scene {
   next_sun: F64,
 }
   claim @pendants.size == 3
-  claim every hanging in @pendants { is_cast_by(hanging.cast, hanging.glass, hanging.hook) }
+  claim every hanging in @pendants { is_cast_by(hanging.cast, hanging.glass, hanging.position) }
   claim is_up_to_date(@dog, @pendants)
   claim @twitches.begun <= @dog.stirs
 
@@ -175,7 +175,7 @@ spec fn is_only_recast(before: [Pendant], after: [Pendant], hook: Hook) -> Bool 
 
 // Moves one glass's light on, by no more than 1.2°.
 fn Scene.show(edit self, hook: Hook, take next: Cast) {
-  proved require is_cast_by(next, @at(hook).glass, @at(hook).hook)
+  proved require is_cast_by(next, @at(hook).glass, @at(hook).position)
   proved require ticks_between(@at(hook).cast.pose, next.pose) <= 120
   claim identical(@at(hook).cast, next) and is_only_recast(old @pendants, @pendants, hook)
   claim has_felt(old @dog, @dog, @pendants)

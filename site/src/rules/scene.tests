@@ -5,10 +5,7 @@ import ./cut { Corner, Cut, Shape }
 const start = 1.0
 
 fn still_scene() -> Scene {
-  Scene(
-    Hook.all.map(hook => Pendant { hook, glass: hook.first_glass(), thread: Thread(start) }),
-    0.35,
-  )
+  Scene(Hook.all.map(hook => Pendant(hook, hook.first_glass(), Thread(start))), 0.35)
 }
 
 // Counts the patches that ever touch the nose, by looking at the light 2,000 times on the way. With
@@ -74,11 +71,9 @@ test "a recut that brings a patch to the nose stirs the dog, though nothing turn
 
 fn scene_with(hook: Hook, glass: Glass, angle: F64, slider: Int) -> Scene {
   Scene(
-    Hook.all.map(it => Pendant {
-      hook: it,
-      glass: if it == hook { glass } else { it.first_glass() },
-      thread: Thread(angle),
-    }),
+    Hook.all.map(
+      it => Pendant(it, if it == hook { glass } else { it.first_glass() }, Thread(angle))
+    ),
     F64(-slider).to_radians(),
   )
 }
@@ -116,14 +111,8 @@ test "a flare is felt even if the patch loses another color in the same step" {
 
 // The stirs whose twitches have started, by the time that all three have unwound and slowed again.
 fn twitches_in_half_a_swing(frames_a_second: Int) -> List<Int> {
-  var scene = Scene(
-    Hook.all.map(hook => Pendant {
-      hook,
-      glass: hook.first_glass(),
-      thread: Thread(start, turns: 1.5),
-    }),
-    0.35,
-  )
+  var scene =
+    Scene(Hook.all.map(hook => Pendant(hook, hook.first_glass(), Thread(start, turns: 1.5))), 0.35)
   var started = List<Int>()
   for _ in 0..12 * frames_a_second {
     scene.advance(1.0 / F64(frames_a_second))

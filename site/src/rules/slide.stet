@@ -60,6 +60,6 @@ fn Slide.stage_at(self, notch: Int) -> Stage {
     notch,
     place,
     shortest_face: min((outline[@index] - before).length(), (outline[@index] - after).length()),
-    light: Cast.through(outline, glass.material, @hanging.hook.place(), at),
+    light: Cast.through(outline, glass.material, @hanging.position.place(), at),
   }
 }

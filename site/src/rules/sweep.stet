@@ -13,7 +13,7 @@ pub fn casts_toward(hanging: Pendant, goal: Pose) -> List<Cast> {
   claim end_of(hanging.cast.pose, result) == goal
   claim has_short_steps(hanging.cast.pose, result)
   claim never_turns_back(hanging.cast.pose, result, goal)
-  claim every light in result { is_cast_by(light, hanging.glass, hanging.hook) }
+  claim every light in result { is_cast_by(light, hanging.glass, hanging.position) }
   claim result.is_empty() == (hanging.cast.pose == goal)
 
   var casts = List<Cast>()
@@ -50,7 +50,7 @@ spec fn is_between(from: Pose, middle: Pose, to: Pose) -> Bool {
 // Some visits to the nose are shorter than a step. So a step that may hide one is halved, until the
 // visit is found or no tick is left for it to hide in.
 fn casts_between(hanging: Pendant, from: Cast, to: Cast) -> List<Cast> {
-  claim every light in result { is_cast_by(light, hanging.glass, hanging.hook) }
+  claim every light in result { is_cast_by(light, hanging.glass, hanging.position) }
   claim every light in result { is_between(from.pose, light.pose, to.pose) }
   claim never_turns_back(from.pose, result, to.pose)
 

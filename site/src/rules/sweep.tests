@@ -13,7 +13,7 @@ test "a visit of one tick is found, wherever it falls in a step, and either way 
     (Shape.wedge, Material.diamond, Hook.one, Pose { glass: 8057, sun: -1000 }, 12_312),
   )
   way = each(1, -1)
-  var hanging = Pendant { hook, glass: Glass { cut: shape.cut(), material }, thread: Thread(0.0) }
+  var hanging = Pendant(hook, Glass { cut: shape.cut(), material }, Thread(0.0))
   for before in 1..120 {
     from = Pose { ..visit, glass: visit.glass - way * before }
     hanging.cast = hanging.cast_at(from)
@@ -27,14 +27,14 @@ test "looking inside steps costs less than the steps do" (
   material: Material,
   hook: Hook,
 ) {
-  var hanging = Pendant { hook, glass: Glass { cut: shape.cut(), material }, thread: Thread(0.0) }
+  var hanging = Pendant(hook, Glass { cut: shape.cut(), material }, Thread(0.0))
   hanging.cast = hanging.cast_at(Pose { sun: 2000 })
   expect 300 <= casts_toward(hanging, Pose { glass: 36_000, sun: 2000 }).size < 600
 }
 
 test "a visit is found though its patch is much too faint at one end of the step" {
   glass = Glass { cut: Shape.wedge.cut(), material: :crown }
-  var hanging = Pendant { hook: :one, glass, thread: Thread(0.0) }
+  var hanging = Pendant(:one, glass, Thread(0.0))
   (from, to) = each((28560, 28680), (28680, 28560))
   hanging.cast = hanging.cast_at(Pose { glass: from, sun: 2300 })
   casts = casts_toward(hanging, Pose { glass: to, sun: 2300 })

@@ -1,0 +1,54 @@
+// The places in the window where a glass may hang, in whole centimeters.
+import json { Json }
+import ./plane { Point, point }
+import ./room { Place }
+
+const half_width = 75
+const lowest = 100
+const highest = 200
+
+// Hanging glasses are at least this far apart.
+const least_gap = 50
+
+// This is how far into the room they all hang, in meters.
+const from_window = 0.7
+
+pub type Across = Int where -half_width <= it <= half_width
+pub type High = Int where lowest <= it <= highest
+
+pub data Position { across: Across, high: High }
+pub Position is Json
+
+pub fn Position.point(self) -> Point { point(F64(@across), F64(@high)) }
+
+// Where the middle of a glass that hangs here is, in the room.
+pub fn Position.place(self) -> Place {
+  room.place(F64(@across) / 100.0, from_window, F64(@high) / 100.0)
+}
+
+pub fn Position.gap_squared(self, other: Position) -> Int {
+  (@across - other.across) * (@across - other.across) + (@high - other.high) * (@high - other.high)
+}
+
+pub fn Position.is_clear_of(self, other: Position) -> Bool {
+  @gap_squared(other) >= least_gap * least_gap
+}
+
+// `others` are where the other glasses are hanging.
+pub fn Position.is_free(self, others: [Position]) -> Bool {
+  others.all(other => @is_clear_of(other))
+}
+
+// On a tie this is the higher, and then the further left. It's none if the window has no room.
+pub fn Position.nearest_free(self, others: [Position]) -> Position? {
+  var best: Position? = none
+  for high in reverse lowest..=highest {
+    for across in -half_width..=half_width {
+      trial = Position { across, high }
+      if best is some(found) and @gap_squared(found) <= @gap_squared(trial) { continue }
+      if trial.is_free(others) { best = trial }
+    }
+  }
+
+  best
+}
