@@ -38,7 +38,10 @@ body { margin: 0; background: var(--panel) }
 .sun input { flex: auto; width: 3rem }
 
 .bench { padding: 0.5rem 20px 1rem }
-.bench [role="tab"] { flex: 1; justify-content: center }
+.bench [role="tab"] { flex: 1 1 0; flex-direction: column; justify-content: center; gap: 0; min-width: 0; height: auto; padding: 0.3rem 0; line-height: 1.25 }
+.bench [role="tab"] b { font-size: 1rem }
+.bench [role="tab"] small { color: #f0b860; font-size: 0.6875rem }
+.bench [role="tab"] .in-drawer { color: #8f8aa5 }
 .bench section { display: grid; gap: 0.5rem }
 .bench p { color: var(--dusk); font-size: 0.8125rem; font-variant-numeric: tabular-nums }
 

@@ -4,6 +4,7 @@
 // For a longer search, say how many trials to run: stet run test/recuts.stet -- 2000
 import parallel
 import random
+import /site/src/rules/arrangement { Arrangement }
 import /site/src/rules/cut { Corner, Shape }
 import /site/src/rules/patch { patches_of }
 import /site/src/rules/pendant { Glass, Hook, Pendant }
@@ -66,7 +67,7 @@ fn run_trial(trial: Trial) -> Outcome {
 
 fn stirs_in_scene(trial: Trial, stops: [Corner]) -> Int {
   pendants = Hook.all.map(hook => Pendant(hook, trial.glass, Thread(trial.angle)))
-  var scene = Scene(pendants, trial.sun)
+  var scene = Scene(pendants, Arrangement(), trial.sun)
   before = scene.dog.stirs
   for stop in stops { scene.move_corner(trial.hook, trial.index, stop) }
   scene.dog.stirs - before

@@ -4,6 +4,7 @@
 // For a longer search, say how many trials to run: stet run test/turns.stet -- 2000
 import parallel
 import random
+import /site/src/rules/arrangement { Arrangement }
 import /site/src/rules/cut { Corner, Shape }
 import /site/src/rules/pendant { Glass, Hook, Pendant }
 import /site/src/rules/pose { Pose, angle_of, ticks_per_degree }
@@ -56,7 +57,9 @@ fn draw_trial(number: Int) -> Trial {
 
 fn run_trial(trial: Trial) -> Outcome {
   var faults = List<Text>()
-  arrivals = trial.pendants().flat_map(hanging => model_arrivals(trial, hanging))
+
+  // The other three are in the drawer.
+  arrivals = trial.pendants()[..3].flat_map(hanging => model_arrivals(trial, hanging))
   for arrival in arrivals {
     if arrival.is_too_soon {
       faults.push("{trial.title()}: {arrival.route} came straight back")
@@ -74,7 +77,7 @@ fn run_trial(trial: Trial) -> Outcome {
 }
 
 fn stirs_in_scene(trial: Trial, frames: Int) -> Int {
-  var scene = Scene(trial.pendants(), angle_of(trial.start.sun))
+  var scene = Scene(trial.pendants(), Arrangement(), angle_of(trial.start.sun))
   for frame in 1..=frames {
     angle = angle_of(trial.start.glass + trial.turn * frame / frames)
     scene.change_thread(trial.hook, (edit it) => it.hold(angle))

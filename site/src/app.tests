@@ -1,5 +1,5 @@
 import test_tabs { css, wait }
-import ./visitor { open_still_room, pull, tint_at, twist_of }
+import ./visitor { chosen_in, open_still_room, pull, tint_at, twist_of }
 
 with test_tabs
 
@@ -13,7 +13,7 @@ test "on a phone the page fits, and the room is drawn and dragged to scale" {
   expect tint_at(tab, 828.0 * scale, 597.0 * scale) == "red"
   pull(tab, "#room", (618.0 * scale, 90.0), (418.0 * scale, 90.0))
   wait(1s)
-  expect tab.texts(css("[aria-selected=true]")) == ["3"]
+  expect chosen_in(tab) == "3"
   expect twist_of(tab) == "In your hand, with 1.4 turns of twist"
 }
 

@@ -19,9 +19,18 @@ pub view Bench() {
       selected={play.chosen}
       on.select={run(:choose(value))}
     >
-      view label(hook) { {hook.label} }
+      view label(hook) {
+        <b>{hook.label}</b>
+        " "
+        if play.world.arrangement.is_hanging(hook) {
+          <small>"hanging"</small>
+        } else {
+          <small class="in-drawer">"drawer"</small>
+        }
+      }
     </tabs.Tabs>
     <tabs.Panel id="pendants" class="pendant">
+      <Whereabouts/>
       <Spin/>
       <section><Slice/></section>
       <Cuts/>
@@ -30,16 +39,36 @@ pub view Bench() {
   </aside>
 }
 
+view Whereabouts() {
+  <div class="whereabouts">
+    <p class="place">"{play.position.across} cm across, {play.position.high} cm high"</p>
+  </div>
+}
+
 view Spin() {
   <section>
     <div class="buttons">
-      <button class="primary" on.click={run(:wind)}>
+      <button class="primary" disabled={not play.is_hanging} on.click={run(:wind)}>
         <Icon name={icons.rotate_cw}/>"Wind it up"
       </button>
-      <button data-tip="Stop it where it is" on.click={run(:steady)}>"Steady"</button>
-      <button data-tip="Rest a rainbow on the dog's nose" on.click={run(:tickle)}>"Tickle"</button>
+      <button data-tip="Stop it where it is" disabled={not play.is_hanging} on.click={run(:steady)}>
+        "Steady"
+      </button>
+      <button
+        data-tip="Rest a rainbow on the dog's nose"
+        disabled={not play.is_hanging}
+        on.click={run(:tickle)}
+      >
+        "Tickle"
+      </button>
     </div>
-    <p class="twist">"{play.motion.label}, with {play.turns.to_fixed(1)} turns of twist"</p>
+    <p class="twist">
+      if play.is_hanging {
+        "{play.motion.label}, with {play.turns.to_fixed(1)} turns of twist"
+      } else {
+        "In the drawer"
+      }
+    </p>
   </section>
 }
 
@@ -47,14 +76,18 @@ view Cuts() {
   <section>
     <div class="segmented" role="group" aria-label="Cut">
       for shape in Shape.all {
-        <button aria-pressed={play.glass.cut == shape.cut()} on.click={run(:cut_as(shape))}>
+        <button
+          aria-pressed={play.glass.cut == shape.cut()}
+          disabled={not play.is_hanging}
+          on.click={run(:cut_as(shape))}
+        >
           {shape.label}
         </button>
       }
       <button
-        data-tip="The last cut that you made by hand on this hook"
+        data-tip="The last cut that you made by hand on this glass"
         aria-pressed={workshop.mine == play.glass.cut}
-        disabled={workshop.mine is none}
+        disabled={workshop.mine is none or not play.is_hanging}
         on.click={run(:hang_mine)}
       >
         "Mine"
@@ -63,7 +96,11 @@ view Cuts() {
     <div class="buttons">
       <div class="segmented" role="group" aria-label="Material">
         for material in Material.all {
-          <button aria-pressed={play.glass.material == material} on.click={run(:make_of(material))}>
+          <button
+            aria-pressed={play.glass.material == material}
+            disabled={not play.is_hanging}
+            on.click={run(:make_of(material))}
+          >
             {material.label}
           </button>
         }
@@ -93,6 +130,11 @@ view Cuts() {
 view Light() {
   <section>
     <h2>"Where its light goes"</h2>
+    if not play.is_hanging {
+      <p>"No light reaches it in the drawer."</p>
+      return
+    }
+
     <div class="light-bar">
       for fate in Fate.all {
         <span class="fate-{fate.name}" style.width="{play.light.percent(fate)}%"></span>

@@ -1,5 +1,5 @@
 import test_tabs { css, wait }
-import ./visitor { has_corner_at, open_still_room, tint_at, twist_of }
+import ./visitor { choose, has_corner_at, open_still_room, tint_at, twist_of }
 
 with test_tabs
 
@@ -11,9 +11,9 @@ test "winding twice stores twice the twist, in the chosen thread alone, until it
   tab.click("Wind it up")
   wait(2s)
   expect twist_of(tab) == "Unwinding, with 3.0 turns of twist"
-  tab.click("1")
+  choose(tab, "1")
   expect twist_of(tab) == still
-  tab.click("2")
+  choose(tab, "2")
   tab.click("Steady")
   wait(500ms)
   expect twist_of(tab) == still
@@ -24,7 +24,7 @@ test "one button winds all three" {
   tab.click("Wind them all")
   wait(1250ms)
   for name in ["1", "2", "3"] {
-    tab.click(name)
+    choose(tab, name)
     expect twist_of(tab) == "Unwinding, with 1.5 turns of twist"
   }
 }
@@ -44,7 +44,7 @@ test "the list says where the light goes" {
 test "tickling brings a rainbow to the nose and leaves it there, and asking again adds no stir" {
   tab = open_still_room()
   tab.type("Move the sun", "0")
-  tab.click("3")
+  choose(tab, "3")
   wait(250ms)
   expect tint_at(tab, 260.0, 676.0) == "dim"
   tab.click("Tickle")
@@ -60,7 +60,7 @@ test "tickling brings a rainbow to the nose and leaves it there, and asking agai
 test "tickling finds a rainbow that's on the nose for less than a degree of the turn" {
   // Only from 193.68° to 193.72° does this glass put a patch there.
   tab = open_still_room()
-  tab.click("1")
+  choose(tab, "1")
   tab.click("Drop")
   tab.type("Move the sun", "2")
   wait(250ms)
@@ -73,7 +73,7 @@ test "tickling finds a rainbow that's on the nose for less than a degree of the 
 
 test "the slice and the list are of the chosen glass" {
   tab = open_still_room()
-  tab.click("3")
+  choose(tab, "3")
   expect has_corner_at(tab, (245.1, 167.2))
 
   // This puts glass 3 at the angle to the sun that glass 2 began at.

@@ -44,6 +44,7 @@ pub fn run(command: Command) {
 }
 
 fn aim_at_nose() {
+  if not play.is_hanging { return }
   match play.world.at(play.chosen).angle_for_nose(play.world.sun) {
     some(angle) => play.place(angle)
     none => toasts.show("This cut can't reach the nose. Try moving a corner, or the sun.")

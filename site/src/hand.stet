@@ -22,7 +22,7 @@ var drag: Drag? = none
 pub live held_corner: Size? = if @drag?.grip is some(:cutting(corner, _)) { corner } else { none }
 
 pub fn hook_under(event: PointerEvent) -> Hook? {
-  pendant.hook_under(play.world.pendants, in_room(event))
+  pendant.hook_under(play.world.hanging(), in_room(event))
 }
 
 pub fn corner_under(event: PointerEvent) -> Size? {
@@ -38,7 +38,7 @@ pub fn press_in_room(event: PointerEvent) {
 
 // Any press steadies the glass, since a whirling corner can't be caught.
 pub fn press_in_slice(event: PointerEvent) {
-  if not can_begin(event) { return }
+  if not can_begin(event) or not play.is_hanging { return }
   play.place(play.angle())
   grip: Grip = match corner_under(event) {
     some(corner) => :cutting(corner, play.glass.cut.outline(play.angle())[corner] - in_slice(event))

@@ -1,5 +1,5 @@
 import test_tabs { css, wait }
-import ./visitor { open_still_room, pull, twist_of }
+import ./visitor { chosen_in, open_still_room, pull, twist_of }
 
 with test_tabs
 
@@ -45,5 +45,5 @@ test "only the main button catches a glass" {
   tab = open_still_room()
   tab.point_at(css("#room"), 382.0, 230.0)
   tab.right_click(css("#room"))
-  expect tab.texts(css("[aria-selected=true]")) == ["2"]
+  expect chosen_in(tab) == "2"
 }

@@ -7,6 +7,9 @@ const all: List<shortcuts.Command<Command>> = [
   shortcut("1", "Choose glass 1", :choose(:one)),
   shortcut("2", "Choose glass 2", :choose(:two)),
   shortcut("3", "Choose glass 3", :choose(:three)),
+  shortcut("4", "Choose glass 4", :choose(:four)),
+  shortcut("5", "Choose glass 5", :choose(:five)),
+  shortcut("6", "Choose glass 6", :choose(:six)),
   shortcut("w", "Wind it up", :wind),
   shortcut("a", "Wind them all", :wind_all),
   shortcut("s", "Steady it", :steady),

@@ -4,7 +4,9 @@ import test_tabs { BrowserTab, css, wait }
 import ./rules/cut { Cut, Shape }
 import ./rules/pendant { Glass, Hook }
 import ./rules/spectrum { Material }
-import ./visitor { apex, choices_of, has_corner_at, open_still_room, pull, saved_glass }
+import ./visitor {
+  apex, choices_of, choose, chosen_in, has_corner_at, open_still_room, pull, saved_glass,
+}
 
 with test_tabs
 
@@ -34,7 +36,7 @@ test "a hand-made cut outlasts a ready-made one and a reload, on its own hook al
   tab.click("Undo")
   expect choices_of(tab) == "Gem Diamond"
   for name in ["1", "3"] {
-    tab.click(name)
+    choose(tab, name)
     expect tab.is_disabled("Mine")
   }
 }
@@ -45,9 +47,9 @@ test "a hand-made cut outlasts a change in another tab, and either tab can hang 
   recut_by_hand(first)
   first.click("Gem")
   second = open_still_room()
-  second.click("1")
+  choose(second, "1")
   second.click("Diamond")
-  second.click("2")
+  choose(second, "2")
   for tab in [first, second] {
     expect choices_of(tab) == "Gem Crystal" and tab.is_enabled("Mine")
   }
@@ -160,7 +162,7 @@ test "whatever is pressed or reloaded in two tabs, each hook has its last hand-m
   tabs[1].hide()
   for _ in 0..80 {
     (tab, held) = (tabs[who], copy model.now[Int(hook)])
-    if tab.texts(css("[aria-selected=true]")) != [hook.label] { tab.click(hook.label) }
+    if chosen_in(tab) != hook.label { choose(tab, hook.label) }
     expect tab.is_enabled("Mine") == (held.mine is not none)
     expect choices_of(tab).starts_with("Mine") == (held.mine == held.glass.cut)
 
@@ -213,7 +215,8 @@ test "whatever is pressed or reloaded in two tabs, each hook has its last hand-m
   tabs[who].reload()
   for checked in Hook.all {
     mine = model.now[Int(checked)].mine else continue
-    for name in [checked.label, "Prism", "Mine"] { tabs[who].click(name) }
+    choose(tabs[who], checked.label)
+    for name in ["Prism", "Mine"] { tabs[who].click(name) }
     expect saved_glass(tabs[who], checked).cut == mine
   }
 }

@@ -1,7 +1,8 @@
 // The scene that's on the page, and the things that a person can do to it.
+import ./rules/collection { Collection }
 import ./rules/cut { Corner }
 import ./rules/ledger { Ledger }
-import ./rules/pendant { Glass, Hook, Pendant }
+import ./rules/pendant { Hook, Pendant }
 import ./rules/scene { Scene }
 import ./rules/thread { Thread }
 import ./saved
@@ -12,20 +13,24 @@ const first_sun = -20
 
 pub var sun_place = first_sun
 
-pub var world = Scene(Hook.all.map(first_pendant), F64(-first_sun).to_radians())
+pub var world =
+  Scene(Hook.all.map(first_pendant), saved.pieces.arrangement, F64(-first_sun).to_radians())
 
 // The controls all act on this pendant.
 pub var chosen = Hook.two
 
 pub live stirs = @world.dog.stirs
 pub live glass = @world.at(@chosen).glass
+pub live is_hanging = @world.arrangement.is_hanging(@chosen)
+pub live position = @world.at(@chosen).position
 pub live light = Ledger(@world.at(@chosen).cast.traced)
 pub live motion = @world.at(@chosen).thread.motion()
 pub live turns = @world.at(@chosen).thread.turns().abs().round_to(1)
 
 // The glass is already turning when the page opens, unless the person prefers less motion.
 fn first_pendant(hook: Hook) -> Pendant {
-  (degrees, twist) = [(84.0, -0.6), (256.0, 0.45), (240.0, 0.8)][Int(hook)]
+  (degrees, twist) =
+    [(84.0, -0.6), (256.0, 0.45), (240.0, 0.8), (20.0, -0.5), (140.0, 0.7), (70.0, -0.4)][Int(hook)]
   is_calm = Window.matches_media("(prefers-reduced-motion: reduce)")
   Pendant(
     hook,
@@ -43,7 +48,7 @@ pub fn move_sun(degrees: Int) {
 
 pub fn choose(hook: Hook) { @chosen = hook }
 
-pub fn hang(hook: Hook, take piece: Glass) { @world.hang(hook, piece) }
+pub fn hang(kept: Collection) { @world.hang(kept) }
 
 pub fn move_corner(index: Size, target: Corner) { @world.move_corner(@chosen, index, target) }
 

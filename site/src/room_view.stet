@@ -10,7 +10,7 @@ pub view Room() {
   <canvas
     id="room"
     role="img"
-    aria-label="A dog asleep in a room, with three pieces of glass hanging in its sunny window"
+    aria-label="A dog asleep in a room, with a sunny window to hang pieces of glass in"
     class.grabbable={@is_over_glass}
     on.pointerdown={hand.press_in_room(event)}
     on.pointermove={

@@ -1,5 +1,8 @@
 import test_tabs { css, wait }
-import ./visitor { apex, choices_of, has_corner_at, open_still_room, pull }
+import ./visitor {
+  apex, choices_of, choose, drawer_of, first_places, has_corner_at, open_still_room, places_of,
+  pull,
+}
 
 with test_tabs
 
@@ -45,4 +48,29 @@ test "tickling with a cut that can't reach the nose says so" {
   tab.store(:local, "glass", collection_of(sliver, 3))
   tab.click("Tickle")
   expect tab.is_visible("This cut can't reach the nose. Try moving a corner, or the sun.")
+}
+
+// The page saved this when it had three glasses. The first was made of diamond, and the second had
+// its apex dragged to (190, 140) and was then made a gem.
+const three_glasses = `{"glasses":[`
+  + `{"cut":{"corners":[{"x":8,"y":-98},{"x":70,"y":34},{"x":-24,"y":80},{"x":-62,"y":34}]},`
+  + `"material":"diamond"},`
+  + `{"cut":{"corners":[{"x":-44,"y":-66},{"x":44,"y":-66},{"x":84,"y":-22},{"x":0,"y":96},`
+  + `{"x":-84,"y":-22}]},"material":"crystal"},`
+  + `{"cut":{"corners":[{"x":-24,"y":-96},{"x":76,"y":58},{"x":-52,"y":62}]},"material":"crown"}],`
+  + `"put_away":[null,{"corners":[{"x":-10,"y":-39},{"x":78,"y":45},{"x":-78,"y":45}]},null]}`
+
+test "what was saved for three glasses opens as 1 to 3, with its kept cut" {
+  tab = open_still_room()
+  tab.store(:local, "glass", three_glasses)
+  tab.reload()
+  expect choices_of(tab) == "Gem Crystal"
+  expect drawer_of(tab) == "4 5 6" and places_of(tab) == first_places
+  expect choices_of(tab) == "Prism Glass"
+  choose(tab, "1")
+  expect choices_of(tab) == "Kite Diamond"
+  choose(tab, "2")
+  tab.click("Mine")
+  tab.reload()
+  expect has_corner_at(tab, (190.0, 140.0)) and choices_of(tab) == "Mine Crystal"
 }

@@ -22,7 +22,10 @@ pub view Slice() {
     role="application"
     tabindex="0"
     aria-label="A slice through the glass. Space picks a corner, and the arrows move it."
-    class={if @hovered is none { "grabbable" } else { "movable" }}
+    aria-disabled={not play.is_hanging}
+    class={
+      if not play.is_hanging { "" } else if @hovered is none { "grabbable" } else { "movable" }
+    }
     on.pointerdown={hand.press_in_slice(event)}
     on.pointermove={
       hand.move(event)
@@ -35,7 +38,11 @@ pub view Slice() {
     on.blur={@picked = none}
     on.mount={await keep_painting(element)}
   ></canvas>
-  <p>"Seen from above. Drag a corner to recut the glass, or drag round it to turn it."</p>
+  if play.is_hanging {
+    <p>"Seen from above. Drag a corner to recut the glass, or drag round it to turn it."</p>
+  } else {
+    <p>"Seen from above, in the drawer. Hang the glass up to recut it, or to turn it."</p>
+  }
 }
 
 // The glass may have been swapped for one with fewer corners since either was marked.
@@ -45,7 +52,7 @@ fn marked_among(count: Size) -> Size? {
 }
 
 fn press(event: KeyEvent) {
-  if event.alt or event.ctrl or event.meta { return }
+  if event.alt or event.ctrl or event.meta or not play.is_hanging { return }
   match event.key {
     " " => pick(@lit.map(corner => corner + 1) else 0)
     "ArrowLeft" => nudge(point(-key_step, 0.0))
@@ -74,6 +81,10 @@ fn keep_painting(canvas: HTMLCanvasElement) {
   loop {
     _ = await Window.next_frame()
     match_screen(canvas)
-    slice.paint(pen_of(canvas), play.world.at(play.chosen), play.world.sun, @lit)
+    if play.is_hanging {
+      slice.paint(pen_of(canvas), play.world.at(play.chosen), play.world.sun, @lit)
+    } else {
+      slice.paint_in_drawer(pen_of(canvas), play.world.at(play.chosen))
+    }
   }
 }

@@ -32,6 +32,34 @@ pub fn pull(tab: BrowserTab, canvas: Str, from: (F64, F64), to: (F64, F64)) {
   tab.point_at(css(canvas), to.0, to.1)
 }
 
+pub fn choose(tab: BrowserTab, number: Str) { tab.click(css("[role=tab] b", text: number)) }
+
+pub fn chosen_in(tab: BrowserTab) -> Text { tab.texts(css("[aria-selected=true] b")).join("") }
+
+// The numbers of the glasses that the panel shows as being in the drawer.
+pub fn drawer_of(tab: BrowserTab) -> Text {
+  tab.texts(css("[role=tab]")).filter_map(it => it.strip_suffix(" drawer")).join(" ")
+}
+
+// The chosen glass's place, as the panel shows it.
+pub fn place_of(tab: BrowserTab) -> (Int, Int) {
+  [across, "cm", "across,", high, "cm", "high"] =
+    tab.texts(css(".place")).join("").words().list() else panic("the panel shows no place")
+  (across.to_int() else panic("it's no number"), high.to_int() else panic("it's no number"))
+}
+
+// This goes through the keys, and ends with glass 6 chosen.
+pub fn places_of(tab: BrowserTab) -> List<(Int, Int)> {
+  Hook.all.map(hook => {
+    tab.press(hook.label)
+    place_of(tab)
+  })
+}
+
+pub const first_places: List<(Int, Int)> = [
+  (-62, 160), (0, 138), (62, 168), (0, 195), (-35, 100), (35, 100),
+]
+
 pub fn twist_of(tab: BrowserTab) -> Text { tab.texts(css(".twist")).join("") }
 
 // Whether the slice has a corner's gold ring round this pixel.

@@ -52,7 +52,7 @@ pub fn step_forward() {
 pub fn load() {
   @finished = saved.pieces
   @history.clear()
-  for hook in Hook.all { play.hang(hook, @finished.at(hook)) }
+  play.hang(@finished)
 }
 
 fn record(make_change: pure fn(edit Collection, Hook)) {
@@ -72,8 +72,8 @@ fn keep_step(from: Collection) {
 // The pendant that changes is chosen too, so that the person sees what happened.
 fn hang_finished() {
   for hook in Hook.all {
-    if play.world.at(hook).glass == @finished.at(hook) { continue }
-    play.hang(hook, @finished.at(hook))
-    play.choose(hook)
+    if not play.world.matches(@finished, hook) { play.choose(hook) }
   }
+
+  play.hang(@finished)
 }

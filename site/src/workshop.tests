@@ -1,5 +1,7 @@
 import test_tabs { css, wait }
-import ./visitor { apex, choices_of, has_corner_at, open_still_room, pull, tint_at, twist_of }
+import ./visitor {
+  apex, choices_of, choose, chosen_in, has_corner_at, open_still_room, pull, tint_at, twist_of,
+}
 
 with test_tabs
 
@@ -23,7 +25,7 @@ test "a rainbow that a dragged corner carries across the nose stirs the dog, how
   set_time_limit(120s)
   moves = each(30, 6, 1)
   tab = open_still_room()
-  tab.click("3")
+  choose(tab, "3")
 
   // This takes the wedge's corner from (76, 58) to (16, 58).
   pull(tab, "#slice", (61.8, 176.8), (61.8, 176.8))
@@ -47,13 +49,13 @@ test "a change that changes nothing leaves nothing to undo" {
 
 test "undo shows the glass that it changes" {
   tab = open_still_room()
-  tab.click("1")
+  choose(tab, "1")
   tab.click("Gem")
   tab.click("Diamond")
-  tab.click("3")
+  choose(tab, "3")
   expect choices_of(tab) == "Wedge Glass"
   tab.click("Undo")
-  expect tab.texts(css("[aria-selected=true]")) == ["1"] and choices_of(tab) == "Gem Crystal"
+  expect chosen_in(tab) == "1" and choices_of(tab) == "Gem Crystal"
 }
 
 test "a new cut in the middle of a drag ends it, though its corner has gone" {

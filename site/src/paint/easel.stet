@@ -29,7 +29,7 @@ pub fn Easel.paint(edit self, shown: Scene, chosen: Hook, seconds: F64) {
   }
 
   sleeping_dog.darken_nose(@front, twitches)
-  for hanging in shown.pendants { hanging_glass.paint(@front, hanging, hanging.hook == chosen) }
+  hanging_glass.paint(@front, shown.hanging(), chosen)
   sleeping_dog.paint_words(@front, twitches, seconds)
 }
 

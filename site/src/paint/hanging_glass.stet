@@ -1,7 +1,7 @@
 // A pendant as it's seen from the room: a column with its cut's outline, pointed at both ends.
 import browser
 import math { tau }
-import ../rules/pendant { Pendant }
+import ../rules/pendant { Hook, Pendant }
 import ../rules/plane { Point, bearing_of, point, short_way }
 import ../rules/room { Place }
 import ./pen { Pen, circle, draw_at, draw_light, fill, glow, polygon, shade, stroke }
@@ -10,17 +10,27 @@ const top = point(0.0, -50.0)
 const tip = point(0.0, 66.0)
 const half_column = 28.0
 
-pub fn paint(pen: Pen, hanging: Pendant, is_chosen: Bool) {
-  place = hanging.position.place()
-  middle = place.in_picture()
-  hook = Place { ..place, height: room.ceiling }.in_picture()
-  paint_thread(pen, hook, middle + top, hanging.thread.turns())
-  draw_at(pen, middle, () => {
-    paint_facets(pen, hanging.glass.cut.outline(hanging.thread.angle()))
-    fill(pen, "#d9a84e", circle(top, 4.0))
-    paint_flash(pen, flash_of(hanging))
-    if is_chosen { paint_arrows(pen) }
-  })
+// The threads go first, so that none is drawn over another's glass.
+pub fn paint(pen: Pen, pendants: [Pendant], chosen: Hook) {
+  for hanging in pendants {
+    place = hanging.position.place()
+    hook = Place { ..place, height: room.ceiling }.in_picture()
+    paint_thread(pen, hook, place.in_picture() + top, hanging.thread.turns())
+  }
+
+  for hanging in pendants {
+    draw_at(pen, hanging.position.place().in_picture(), () => {
+      paint_facets(pen, hanging.glass.cut.outline(hanging.thread.angle()))
+      fill(pen, "#d9a84e", circle(top, 4.0))
+      paint_flash(pen, flash_of(hanging))
+    })
+  }
+
+  for hanging in pendants {
+    if hanging.hook == chosen {
+      draw_at(pen, hanging.position.place().in_picture(), () => paint_arrows(pen))
+    }
+  }
 }
 
 // The thread has two strands, which wrap round each other once for each turn of twist.

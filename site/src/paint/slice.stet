@@ -19,11 +19,7 @@ const far = 640.0
 const slits = [Slit { offset: -26.0, width: 4.0 }, Slit { offset: 26.0, width: 4.0 }]
 
 pub fn paint(pen: Pen, hanging: Pendant, sun: F64, marked_corner: Size?) {
-  pen.reset_transform()
-  pen.fill_style = night
-  pen.fill_rect(0, 0, pen.canvas.width, pen.canvas.height)
-  begin_picture(pen, picture_size)
-
+  clear(pen)
   outline = hanging.glass.cut.outline(hanging.thread.angle())
   (material, direction) = (hanging.glass.material, direction_at(sun))
   draw_at(pen, center, () => {
@@ -42,6 +38,23 @@ pub fn paint(pen: Pen, hanging: Pendant, sun: F64, marked_corner: Size?) {
     fill(pen, "#c8473f", circle(Point.zero(), 2.5))
     for index, corner in outline { paint_handle(pen, corner, marked_corner == index) }
   })
+}
+
+// A glass in the drawer has no light, and no corners to pick up.
+pub fn paint_in_drawer(pen: Pen, resting: Pendant) {
+  clear(pen)
+  outline = polygon(resting.glass.cut.outline(resting.thread.angle()))
+  draw_at(pen, center, () => {
+    fill(pen, "#161a30", outline)
+    stroke(pen, "#5d6488", 1.5, outline)
+  })
+}
+
+fn clear(pen: Pen) {
+  pen.reset_transform()
+  pen.fill_style = night
+  pen.fill_rect(0, 0, pen.canvas.width, pen.canvas.height)
+  begin_picture(pen, picture_size)
 }
 
 fn paint_handle(pen: Pen, corner: Point, is_marked: Bool) {

@@ -34,7 +34,7 @@ pub fn Cast.through(outline: [Point], material: Material, source: Place, at: Pos
   Cast { pose: at, traced, contacts: contacts_of(patches), patches }
 }
 
-// What a glass casts before it's put in the window.
+// What a glass casts while it isn't in the window.
 pub fn Cast.dark() -> Cast {
   Cast { pose: Pose {}, traced: Trace {}, patches: [], contacts: [] }
 }

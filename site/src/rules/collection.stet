@@ -1,22 +1,47 @@
-// The glass on each hook, and the last cut that was made there by hand.
+// The six glasses, the last cut that was made by hand on each, and where they hang.
 import json { Json }
+import ./arrangement { Arrangement }
 import ./cut { Cut, Shape }
 import ./pendant { Glass, Hook }
 import ./spectrum { Material }
 
-// `put_away` has what each hook falls back on while a ready-made cut is hanging there.
-pub type Collection { pub readonly glasses: List<Glass>, put_away: List<Cut?> = [none, none, none] }
+// `put_away` has what each hook falls back on while it has a ready-made cut.
+pub type Collection {
+  pub readonly glasses: List<Glass>,
+  put_away: List<Cut?>,
+  pub arrangement: Arrangement,
+} where glasses.size == 6 and put_away.size == 6
+
+pub Collection is Json {
+  is_saved = true
+  version = 2
+  fn upgrade(take old: CollectionV1) -> Collection {
+    first = Collection()
+    Collection {
+      glasses: old.glasses + first.glasses[3..],
+      put_away: old.put_away + first.put_away[3..],
+      arrangement: first.arrangement,
+    }
+  }
+}
+
+// This is what the page saved while it had only glasses 1 to 3.
+data CollectionV1 { glasses: List<Glass>, put_away: List<Cut?> = [none, none, none] }
   where glasses.size == 3 and put_away.size == 3
 
-pub Collection is Json
+pub CollectionV1 is Json
 
 pub fn Collection.new() -> Collection {
-  Collection { glasses: Hook.all.map(hook => hook.first_glass()) }
+  Collection {
+    glasses: Hook.all.map(hook => hook.first_glass()),
+    put_away: [none, none, none, none, none, none],
+    arrangement: Arrangement(),
+  }
 }
 
 pub fn Collection.at(self, hook: Hook) -> read Glass { @glasses[Int(hook)] }
 
-// The last hand-made cut that was finished on a hook, whether or not it's still hanging.
+// The last hand-made cut that was finished on a hook, whether or not it's still there.
 pub fn Collection.mine(self, hook: Hook) -> Cut? {
   if @at(hook).cut.is_hand_made() { @at(hook).cut } else { @put_away[Int(hook)] }
 }
@@ -64,7 +89,7 @@ pub fn Collection.retrace(edit self, from: Collection, to: Collection) {
 }
 
 spec fn spares_other_hooks(before: Collection, after: Collection, hook: Hook) -> Bool {
-  every other: Hook {
+  after.arrangement == before.arrangement and every other: Hook {
     other == hook or after.at(other) == before.at(other) and after.mine(other) == before.mine(other)
   }
 }

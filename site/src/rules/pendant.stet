@@ -16,6 +16,9 @@ pub table Hook | label: Str | across: Across | high: High | shape: Shape | mater
   one          | "1"        | -62            | 160        | :kite        | :crystal
   two          | "2"        | 0              | 138        | :prism       | :crystal
   three        | "3"        | 62             | 168        | :wedge       | :crown
+  four         | "4"        | 0              | 195        | :gem         | :diamond
+  five         | "5"        | -35            | 100        | :drop        | :crystal
+  six          | "6"        | 35             | 100        | :prism       | :crown
 }
 
 pub data Glass { cut: Cut, material: Material }

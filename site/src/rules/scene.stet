@@ -1,5 +1,7 @@
-// The sun, the three pendants and the dog, as time passes.
+// The sun, the six pendants and the dog, as time passes.
+import ./arrangement { Arrangement }
 import ./cast { Cast }
+import ./collection { Collection }
 import ./cut { Corner, Cut }
 import ./dog { Dog, PatchId, arrivals_add_up, has_missed_none }
 import ./patch { Contact }
@@ -13,15 +15,28 @@ import ./twitch { Twitches, has_caught_up }
 // `sun` is the bearing that the sunlight travels along.
 pub type Scene {
   pub readonly pendants: List<Pendant>,
+  pub readonly arrangement: Arrangement,
   pub readonly dog: Dog,
   pub readonly twitches: Twitches,
   pub readonly sun: F64,
   next_sun: F64,
 }
-  claim @pendants.size == 3
-  claim every hanging in @pendants { is_cast_by(hanging.cast, hanging.glass, hanging.position) }
+  claim @pendants.size == 6
+  claim every hook: Hook { is_in_place(@pendants[Int(hook)], hook, @arrangement) }
   claim is_up_to_date(@dog, @pendants)
   claim @twitches.begun <= @dog.stirs
+
+// A pendant is where the arrangement has it. It casts its own light from there if it's hanging, and
+// in the drawer it's dark and still.
+spec fn is_in_place(it: Pendant, hook: Hook, arranged: Arrangement) -> Bool {
+  it.hook == hook
+    and it.position == arranged.position(hook)
+    and if arranged.is_hanging(hook) {
+      is_cast_by(it.cast, it.glass, it.position)
+    } else {
+      it.cast.patches.is_empty() and it.thread.motion() == :still
+    }
+}
 
 // The dog has felt every patch that's on her nose, and has let go of every one that has left.
 spec fn is_up_to_date(sleeper: Dog, pendants: [Pendant]) -> Bool {
@@ -39,27 +54,29 @@ spec fn lies(pendants: [Pendant], id: PatchId, contact: Contact) -> Bool {
   0 <= id.glass < pendants.size and pendants[id.glass].cast.contacts.has((id.route, contact))
 }
 
-pub fn Scene.new(take pendants: List<Pendant>, sun: F64) -> Scene {
+pub fn Scene.new(take pendants: List<Pendant>, take arrangement: Arrangement, sun: F64) -> Scene {
   require pendants.map(it => it.hook) == Hook.all
   claim result.dog.stirs == result.dog.lingering.size
   claim every id: PatchId {
     result.dog.lingering.has(id) == lies(result.pendants, id, :on_nose)
   }
 
-  for edit hanging in pendants {
-    hanging.cast = hanging.cast_at(Pose.near(hanging.thread.angle(), sun))
-  }
+  for edit it in pendants { put_in_place(edit it, arrangement, sun) }
 
   var sleeper = Dog()
   tell(edit sleeper, pendants)
-  Scene { pendants, dog: sleeper, twitches: Twitches(), sun, next_sun: sun }
+  Scene { pendants, arrangement, dog: sleeper, twitches: Twitches(), sun, next_sun: sun }
 }
 
 pub fn Scene.at(self, hook: Hook) -> read Pendant { @pendants[Int(hook)] }
 
+pub fn Scene.hanging(self) -> List<Pendant> {
+  @pendants.filter(it => @arrangement.is_hanging(it.hook))
+}
+
 // The light catches up with any change to a thread at the next `advance`.
 pub fn Scene.change_thread(edit self, hook: Hook, change: fn(edit Thread)) {
-  change(edit @pendants[Int(hook)].thread)
+  if @arrangement.is_hanging(hook) { change(edit @pendants[Int(hook)].thread) }
 }
 
 // The sun sweeps to this bearing at the next `advance`.
@@ -69,23 +86,45 @@ pub fn Scene.move_sun(edit self, bearing: F64) {
   @next_sun = bearing
 }
 
-// Puts another glass in this one's place, all at once.
-pub fn Scene.hang(edit self, hook: Hook, take glass: Glass) {
-  claim @at(hook).glass == old glass
+// Takes on these glasses and their arrangement, all at once.
+pub fn Scene.hang(edit self, kept: Collection) {
+  claim @arrangement == kept.arrangement and every hook: Hook { @at(hook).glass == kept.at(hook) }
   claim has_felt(old @dog, @dog, @pendants)
 
-  edit hanging = @pendants[Int(hook)]
-  hanging.glass = glass
-  hanging.cast = hanging.cast_at(hanging.cast.pose)
+  for hook in Hook.all.filter(it => not @matches(kept, it)) {
+    @pendants[Int(hook)].glass = kept.at(hook)
+    put_in_place(edit @pendants[Int(hook)], kept.arrangement, @sun)
+  }
+
+  @arrangement = kept.arrangement
   tell(edit @dog, @pendants)
+}
+
+pub fn Scene.matches(self, kept: Collection, hook: Hook) -> Bool {
+  @at(hook).glass == kept.at(hook) and @arrangement.agrees_on(kept.arrangement, hook)
+}
+
+fn put_in_place(edit it: Pendant, arranged: Arrangement, sun: F64) {
+  it.position = arranged.position(it.hook)
+  if arranged.is_hanging(it.hook) {
+    it.cast = it.cast_at(Pose.near(it.thread.angle(), sun))
+  } else {
+    it.thread.stop()
+    it.cast = Cast.dark()
+  }
 }
 
 // Slides a corner toward `target`. The dog feels the patches that cross her nose on the way.
 pub fn Scene.move_corner(edit self, hook: Hook, index: Size, target: Corner) {
   claim has_missed_none(old @dog, @dog)
   claim @at(hook).glass.material == old @at(hook).glass.material
-  claim @at(hook).glass.cut == moved(old @at(hook).glass.cut, index, target)
+  claim if @arrangement.is_hanging(hook) {
+    @at(hook).glass.cut == moved(old @at(hook).glass.cut, index, target)
+  } else {
+    identical(self, old self)
+  }
 
+  if not @arrangement.is_hanging(hook) { return }
   var recut = @at(hook).glass.cut, passing = copy @pendants
   recut.move_corner(index, target)
   for light in take casts_while_sliding(@at(hook), index, recut.corners[index]) {
@@ -114,7 +153,9 @@ spec fn moved(shape: Cut, index: Size, target: Corner) -> Cut {
 pub fn Scene.advance(edit self, seconds: F64) {
   // The light ends up where the glass and the sun are.
   claim identical(@sun, old @next_sun)
-  claim every hanging in @pendants { hanging.cast.pose == Pose.near(hanging.thread.angle(), @sun) }
+  claim every it in @pendants {
+    if @arrangement.is_hanging(it.hook) { it.cast.pose == Pose.near(it.thread.angle(), @sun) }
+  }
 
   // A patch that has arrived has stirred her, and light that lies still never does.
   claim has_missed_none(old @dog, @dog)
@@ -128,13 +169,14 @@ pub fn Scene.advance(edit self, seconds: F64) {
   @sun = @next_sun
   for at, hook in Hook.all {
     invariant every i, hanging in @pendants {
-      if i < at {
+      if i < at and @arrangement.is_hanging(hanging.hook) {
         hanging.cast.pose == Pose.near(hanging.thread.angle(), @sun)
       } else {
         identical(hanging, (old @pendants)[i])
       }
     }
 
+    if not @arrangement.is_hanging(hook) { continue }
     spec before = @dog
     @pendants[Int(hook)].thread.advance(seconds)
     @sweep(hook, Pose.near(@at(hook).thread.angle(), @sun))
@@ -146,6 +188,8 @@ pub fn Scene.advance(edit self, seconds: F64) {
 
 // Takes one pendant's light through all that has happened to it since the last frame.
 fn Scene.sweep(edit self, hook: Hook, goal: Pose) {
+  proved require @arrangement.is_hanging(hook)
+  claim @arrangement == old @arrangement
   claim @at(hook).cast.pose == goal and is_only_recast(old @pendants, @pendants, hook)
   claim has_missed_none(old @dog, @dog)
   claim if old @at(hook).cast.pose == goal { identical(@dog, old @dog) }
@@ -175,6 +219,7 @@ spec fn is_only_recast(before: [Pendant], after: [Pendant], hook: Hook) -> Bool 
 
 // Moves one glass's light on, by no more than 1.2°.
 fn Scene.show(edit self, hook: Hook, take next: Cast) {
+  proved require @arrangement.is_hanging(hook)
   proved require is_cast_by(next, @at(hook).glass, @at(hook).position)
   proved require ticks_between(@at(hook).cast.pose, next.pose) <= 120
   claim identical(@at(hook).cast, next) and is_only_recast(old @pendants, @pendants, hook)

@@ -5,7 +5,14 @@ import ./cut { Corner, Cut, Shape }
 const start = 1.0
 
 fn still_scene() -> Scene {
-  Scene(Hook.all.map(hook => Pendant(hook, hook.first_glass(), Thread(start))), 0.35)
+  Scene(Hook.all.map(hook => Pendant(hook, hook.first_glass(), Thread(start))), Arrangement(), 0.35)
+}
+
+fn swap(edit scene: Scene, hook: Hook, glass: Glass) {
+  var kept = Collection()
+  kept.recut(hook, glass.cut)
+  kept.make_of(hook, glass.material)
+  scene.hang(kept)
 }
 
 // Counts the patches that ever touch the nose, by looking at the light 2,000 times on the way. With
@@ -37,7 +44,7 @@ test "each patch that crosses the nose is felt, even if a whole turn takes one f
 test "moving the sun sweeps patches across the nose too" {
   var scene = still_scene()
   before = scene.dog.stirs
-  expected = scene.pendants.sum(it => count_arrivals(it, 0.0, sun_turn: -0.8))
+  expected = scene.hanging().sum(it => count_arrivals(it, 0.0, sun_turn: -0.8))
   scene.move_sun(-0.45)
   scene.advance(0.01)
   expect expected > 0 and scene.dog.stirs - before == expected
@@ -45,13 +52,13 @@ test "moving the sun sweeps patches across the nose too" {
 
 test "a glass that's hung casts its own light at once" {
   var scene = still_scene()
-  scene.hang(:two, Hook.one.first_glass())
+  swap(edit scene, :two, Hook.one.first_glass())
   expect scene.at(:two).cast.traced == scene.at(:one).cast.traced
 }
 
 test "a rainbow that loses its colors one by one on the nose is still one patch" {
   var scene = still_scene()
-  scene.hang(:three, Glass { cut: Shape.prism.cut(), material: :crystal })
+  swap(edit scene, :three, Glass { cut: Shape.prism.cut(), material: :crystal })
   before = scene.dog.stirs
   expected = count_arrivals(scene.at(:three), tau)
   scene.change_thread(:three, (edit it) => it.hold(start + tau))
@@ -63,9 +70,9 @@ test "a recut that brings a patch to the nose stirs the dog, though nothing turn
   var scene = still_scene()
   scene.change_thread(:two, (edit it) => it.place((256.0).to_radians()))
   scene.advance(1.0)
-  scene.hang(:two, Glass { cut: Shape.prism.cut(), material: :diamond })
+  swap(edit scene, :two, Glass { cut: Shape.prism.cut(), material: :diamond })
   before = scene.dog.stirs
-  scene.hang(:two, Hook.two.first_glass())
+  swap(edit scene, :two, Hook.two.first_glass())
   expect scene.dog.stirs == before + 1
 }
 
@@ -74,6 +81,7 @@ fn scene_with(hook: Hook, glass: Glass, angle: F64, slider: Int) -> Scene {
     Hook.all.map(
       it => Pendant(it, if it == hook { glass } else { it.first_glass() }, Thread(angle))
     ),
+    Arrangement(),
     F64(-slider).to_radians(),
   )
 }
@@ -111,8 +119,11 @@ test "a flare is felt even if the patch loses another color in the same step" {
 
 // The stirs whose twitches have started, by the time that all three have unwound and slowed again.
 fn twitches_in_half_a_swing(frames_a_second: Int) -> List<Int> {
-  var scene =
-    Scene(Hook.all.map(hook => Pendant(hook, hook.first_glass(), Thread(start, turns: 1.5))), 0.35)
+  var scene = Scene(
+    Hook.all.map(hook => Pendant(hook, hook.first_glass(), Thread(start, turns: 1.5))),
+    Arrangement(),
+    0.35,
+  )
   var started = List<Int>()
   for _ in 0..12 * frames_a_second {
     scene.advance(1.0 / F64(frames_a_second))

@@ -87,6 +87,12 @@ pub fn Thread.turn(edit self, by: F64) {
   @hand = :placing(from + by)
 }
 
+// Stops the glass where it is, at once, with no twist and no hand on it.
+pub fn Thread.stop(edit self) {
+  @let_twist_out()
+  @hand = :off
+}
+
 pub fn Thread.advance(edit self, seconds: F64) {
   require 0.0 <= seconds
 
