@@ -47,6 +47,10 @@ body { margin: 0; background: var(--panel) }
 
 .pendant { display: grid; gap: 1rem; margin-top: 0.9rem }
 
+.whereabouts { display: flex; align-items: center; justify-content: space-between; gap: 0.5rem }
+.whereabouts button { flex: 0 0 6.5rem }
+.bench .place { color: var(--cream) }
+
 .buttons { display: flex; gap: 0.4rem }
 .buttons > :not(.icon) { flex: auto }
 

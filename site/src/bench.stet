@@ -42,13 +42,16 @@ pub view Bench() {
 view Whereabouts() {
   <div class="whereabouts">
     <p class="place">"{play.position.across} cm across, {play.position.high} cm high"</p>
+    <button class.primary={not play.is_hanging} on.click={run(if play.is_hanging { :take_down } else { :hang_up })}>
+      if play.is_hanging { "Take down" } else { "Hang up" }
+    </button>
   </div>
 }
 
 view Spin() {
   <section>
     <div class="buttons">
-      <button class="primary" disabled={not play.is_hanging} on.click={run(:wind)}>
+      <button class.primary={play.is_hanging} disabled={not play.is_hanging} on.click={run(:wind)}>
         <Icon name={icons.rotate_cw}/>"Wind it up"
       </button>
       <button data-tip="Stop it where it is" disabled={not play.is_hanging} on.click={run(:steady)}>

@@ -1,9 +1,7 @@
 import test_tabs { css, wait }
-import ./visitor { choose, has_corner_at, open_still_room, tint_at, twist_of }
+import ./visitor { choose, has_corner_at, open_still_room, still, tint_at, twist_of }
 
 with test_tabs
-
-const still = "Hanging still, with 0.0 turns of twist"
 
 test "winding twice stores twice the twist, in the chosen thread alone, until it's steadied" {
   tab = open_still_room()

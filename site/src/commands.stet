@@ -19,6 +19,8 @@ pub type Command =
   | hang_mine
   | make_of(Material)
   | nudge(corner: Size, by: Point)
+  | take_down
+  | hang_up
   | undo
   | redo
 
@@ -34,13 +36,20 @@ pub fn run(command: Command) {
     // An angle grows counterclockwise in the slice.
     :turn_clockwise(degrees) => play.turn(-degrees.to_radians())
     :tickle => aim_at_nose()
-    :cut_as(shape) => workshop.change((edit it, hook) => it.recut(hook, shape.cut()))
+    :cut_as(shape) => workshop.change((edit it, hook) => it.cut_as(hook, shape))
     :hang_mine => workshop.change((edit it, hook) => it.hang_mine(hook))
     :make_of(material) => workshop.change((edit it, hook) => it.make_of(hook, material))
     :nudge(corner, by) => workshop.nudge_corner(corner, by)
+    :take_down => workshop.change((edit it, hook) => it.arrangement.take_down(hook))
+    :hang_up => hang_up()
     :undo => workshop.step_back()
     :redo => workshop.step_forward()
   }
+}
+
+fn hang_up() {
+  workshop.change((edit it, hook) => it.arrangement.hang_up(hook))
+  if not play.is_hanging { toasts.show("There's no room. Move a glass first.") }
 }
 
 fn aim_at_nose() {

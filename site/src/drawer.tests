@@ -1,7 +1,10 @@
 // Glasses go into the drawer, and come back out.
-import test_tabs { css }
+import json
+import test_tabs { BrowserTab, css, wait }
+import ./rules/collection { Collection }
 import ./visitor {
-  choices_of, choose, drawer_of, first_places, open_still_room, places_of, twist_of,
+  apex, choices_of, choose, drawer_of, first_places, has_corner_at, open_still_room, place_of,
+  places_of, pull, stirs_in, still, take_down, tint_at, twist_of,
 }
 
 with test_tabs
@@ -14,4 +17,128 @@ test "there are six glasses, and the last three start in the drawer" {
     expect choices_of(tab) == choices and twist_of(tab) == "In the drawer"
     expect tab.is_visible("No light reaches it in the drawer.") and tab.count(css(".fates")) == 0
   }
+}
+
+test "a glass's light goes and comes back with it, and a patch that lands on the nose arrives" {
+  tab = open_still_room()
+  tab.click("Take down")
+  wait(250ms)
+  expect stirs_in(tab) == 1 and tint_at(tab, 260.0, 676.0) == "dim" and drawer_of(tab) == "2 4 5 6"
+  tab.click("Hang up")
+  wait(250ms)
+  expect stirs_in(tab) == 2 and tint_at(tab, 260.0, 676.0) == "green"
+  for _ in 0..2 { tab.click("Undo") }
+  expect stirs_in(tab) == 3 and drawer_of(tab) == "4 5 6" and tab.is_disabled("Undo")
+}
+
+test "an empty window has no rainbows, and nothing can be done to a glass in the drawer" {
+  set_time_limit(120s)
+  tab = open_still_room()
+  take_down(tab, ["1", "3", "2"])
+  saved = tab.stored(:local, "glass")
+  for key in ["w", "t", "e"] { tab.press(key) }
+  tab.click("Wind them all")
+  tab.press_in(css("#slice"), "left")
+  pull(tab, "#slice", apex, (190.0, 140.0))
+  tab.pointer_up()
+  pull(tab, "#room", (500.0, 270.0), (700.0, 270.0))
+  tab.pointer_up()
+  wait(1s)
+  expect ["Wind it up", "Steady", "Tickle", "Gem", "Mine", "Diamond"].all(it => tab.is_disabled(it))
+  expect tab.stored(:local, "glass") == saved
+    and stirs_in(tab) == 1
+    and tab.count(css(".toast")) == 0
+
+  // The brightest rainbows were here.
+  for (x, y) in [(260.0, 676.0), (828.0, 577.0)] { expect tint_at(tab, x, y) == "dim" }
+  tab.click("Hang up")
+  expect has_corner_at(tab, apex) and twist_of(tab) == still
+}
+
+test "a whirling glass comes back still, at the angle that it was taken down at" {
+  tab = open_still_room()
+
+  // A pull of 200 twists it by 9 radians, which takes the apex to this pixel.
+  pull(tab, "#room", (500.0, 270.0), (700.0, 270.0))
+  wait(1s)
+  tab.press_in("Take down", "enter")
+  tab.pointer_up()
+  wait(2s)
+  tab.click(each("Hang up", "Undo"))
+  wait(1s)
+  expect twist_of(tab) == still and has_corner_at(tab, (79.4, 84.2))
+}
+
+test "the drawer outlasts a reload, and another tab can hang a glass up with its cuts" {
+  set_time_limit(120s)
+  first = open_still_room()
+  pull(first, "#slice", apex, (190.0, 140.0))
+  first.pointer_up()
+  first.click("Gem")
+  first.click("Take down")
+  first.reload()
+  expect drawer_of(first) == "2 4 5 6"
+  second = open_still_room()
+  second.click("Hang up")
+  for tab in [first, second] {
+    expect drawer_of(tab) == "4 5 6"
+      and choices_of(tab) == "Gem Crystal"
+      and place_of(tab) == (0, 138)
+  }
+
+  first.click("Mine")
+  expect has_corner_at(first, (190.0, 140.0))
+}
+
+// Saves glasses at these places, as another tab would. The rest are in the drawer.
+fn store_places(tab: BrowserTab, places: [(Int, Int)], is_heard: Bool = true) {
+  stations = List.filled_by(6, i => {
+    (across, high) = places.get(i) else first_places[i]
+    json.fill(`{"position":{"across":?,"high":?},"is_hanging":?}`, across, high, i < places.size)
+  })
+
+  (before, _) = json.encode(Collection()).cut_text(`"stations"`)
+  tab.store(:local, "glass", "{before}\"stations\":[{stations.join(",")}]}}", is_heard: is_heard)
+}
+
+const crowded: List<(Int, Int)> = [(-38, 175), (-38, 125), (38, 175), (38, 125)]
+
+test "with no room a glass stays in the drawer, and the page says so" {
+  tab = open_still_room()
+  store_places(tab, crowded)
+  choose(tab, "5")
+  tab.click("Hang up")
+  expect tab.is_visible("There's no room. Move a glass first.")
+  expect drawer_of(tab) == "5 6" and tab.is_disabled("Undo")
+  take_down(tab, ["2"])
+  choose(tab, "5")
+  tab.click("Hang up")
+  expect drawer_of(tab) == "2 6" and place_of(tab) == (-35, 100)
+}
+
+test "a saved arrangement that breaks the rules is left out" {
+  (across, high, is_sound) =
+    each((50, 150, true), (49, 150, false), (76, 150, false), (60, 99, false))
+  tab = open_still_room()
+  store_places(tab, [(0, 150), (across, high)])
+  tab.reload()
+  expect place_of(tab) == if is_sound { (across, high) } else { (0, 138) }
+}
+
+// A tab that's frozen in the background isn't told what the others save.
+test "a tab that missed a move hangs a glass clear of it" {
+  tab = open_still_room()
+  store_places(tab, [(-62, 160), (0, 160), (62, 168)], is_heard: false)
+  choose(tab, "4")
+  tab.click("Hang up")
+  expect places_of(tab)[..4] == [(-62, 160), (0, 160), (62, 168), (-30, 200)]
+}
+
+test "a tab that missed a Take down can't change that glass, but keeps a cut made by hand" {
+  tab = open_still_room()
+  store_places(tab, [(-62, 160)], is_heard: false)
+  (pressed, choices) =
+    each(("Gem", "Prism Crystal"), ("Diamond", "Prism Crystal"), ("", "Mine Crystal"))
+  if pressed == "" { tab.press_in(css("#slice"), "up") } else { tab.click(pressed) }
+  expect twist_of(tab) == "In the drawer" and choices_of(tab) == choices
 }

@@ -16,8 +16,8 @@ const all: List<shortcuts.Command<Command>> = [
   shortcut("e", "Turn it 1° clockwise", :turn_clockwise(1.0)),
   shortcut("q", "Turn it 1° counterclockwise", :turn_clockwise(-1.0)),
   shortcut("t", "Tickle the dog's nose", :tickle),
-  shortcut("mod+z", "Undo a cut", :undo),
-  shortcut("mod+shift+z", "Redo a cut", :redo),
+  shortcut("mod+z", "Undo a change", :undo),
+  shortcut("mod+shift+z", "Redo a change", :redo),
 ]
 
 var listener = shortcuts.Listener()

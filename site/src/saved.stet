@@ -1,4 +1,4 @@
-// The glass and its hand-made cuts are kept in the browser, so that a good cut outlasts the visit.
+// The glass, its hand-made cuts and its arrangement are kept in the browser, to outlast the visit.
 import storage
 import ./rules/collection { Collection }
 

@@ -60,6 +60,21 @@ pub const first_places: List<(Int, Int)> = [
   (-62, 160), (0, 138), (62, 168), (0, 195), (-35, 100), (35, 100),
 ]
 
+pub fn take_down(tab: BrowserTab, numbers: [Str]) {
+  for number in numbers {
+    choose(tab, number)
+    tab.click("Take down")
+  }
+}
+
+pub fn stirs_in(tab: BrowserTab) -> Int { number_in(tab, ".stirs") }
+
+fn number_in(tab: BrowserTab, selector: Str) -> Int {
+  tab.texts(css(selector)).join("").words().list().filter_map(it => it.to_int()).first() else panic("it has no number")
+}
+
+pub const still = "Hanging still, with 0.0 turns of twist"
+
 pub fn twist_of(tab: BrowserTab) -> Text { tab.texts(css(".twist")).join("") }
 
 // Whether the slice has a corner's gold ring round this pixel.

@@ -1,4 +1,4 @@
-// Recutting the glass, and undoing that.
+// Recutting and arranging the glass, and undoing that.
 import extra/undo
 import ./play
 import ./rules/collection { Collection }

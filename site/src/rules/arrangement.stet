@@ -36,3 +36,16 @@ pub fn Arrangement.is_hanging(self, hook: Hook) -> Bool { @stations[Int(hook)].i
 pub fn Arrangement.agrees_on(self, other: Arrangement, hook: Hook) -> Bool {
   @position(hook) == other.position(hook) and @is_hanging(hook) == other.is_hanging(hook)
 }
+
+// Where every glass but this one is hanging.
+pub fn Arrangement.others(self, hook: Hook) -> List<Position> {
+  Hook.all.filter(other => other != hook and @is_hanging(other)).map(other => @position(other))
+}
+
+pub fn Arrangement.take_down(edit self, hook: Hook) { @stations[Int(hook)].is_hanging = false }
+
+// If there's no room, it stays in the drawer.
+pub fn Arrangement.hang_up(edit self, hook: Hook) {
+  position = @position(hook).nearest_free(@others(hook)) else return
+  @stations[Int(hook)] = Station { position, is_hanging: true }
+}

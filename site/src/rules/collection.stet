@@ -46,6 +46,8 @@ pub fn Collection.mine(self, hook: Hook) -> Cut? {
   if @at(hook).cut.is_hand_made() { @at(hook).cut } else { @put_away[Int(hook)] }
 }
 
+// This keeps a cut even if the glass is in the drawer. A tab that hasn't heard of that may just have
+// finished one by hand, which mustn't be lost.
 pub fn Collection.recut(edit self, hook: Hook, outline: Cut) {
   claim @at(hook) == Glass { cut: outline, material: old @at(hook).material }
   claim if any shape: Shape { outline == shape.cut() } {
@@ -61,19 +63,41 @@ pub fn Collection.recut(edit self, hook: Hook, outline: Cut) {
   @glasses[Int(hook)].cut = outline
 }
 
+pub fn Collection.cut_as(edit self, hook: Hook, shape: Shape) {
+  claim if @arrangement.is_hanging(hook) {
+    @at(hook) == Glass { cut: shape.cut(), material: old @at(hook).material }
+  } else {
+    self == old self
+  }
+
+  claim @mine(hook) == old @mine(hook) and spares_other_hooks(old self, self, hook)
+
+  if @arrangement.is_hanging(hook) { @recut(hook, shape.cut()) }
+}
+
 pub fn Collection.hang_mine(edit self, hook: Hook) {
-  claim @at(hook).cut == ((old self).mine(hook) else old @at(hook).cut)
+  claim if @arrangement.is_hanging(hook) {
+    @at(hook).cut == ((old self).mine(hook) else old @at(hook).cut)
+  } else {
+    self == old self
+  }
+
   claim @at(hook).material == old @at(hook).material
   claim @mine(hook) == old @mine(hook) and spares_other_hooks(old self, self, hook)
 
-  if @mine(hook) is some(outline) { @recut(hook, outline) }
+  if @arrangement.is_hanging(hook) and @mine(hook) is some(outline) { @recut(hook, outline) }
 }
 
 pub fn Collection.make_of(edit self, hook: Hook, material: Material) {
-  claim @at(hook) == Glass { cut: old @at(hook).cut, material }
+  claim if @arrangement.is_hanging(hook) {
+    @at(hook) == Glass { cut: old @at(hook).cut, material }
+  } else {
+    self == old self
+  }
+
   claim @mine(hook) == old @mine(hook) and spares_other_hooks(old self, self, hook)
 
-  @glasses[Int(hook)].material = material
+  if @arrangement.is_hanging(hook) { @glasses[Int(hook)].material = material }
 }
 
 // Undoes or redoes a step, unless another tab has changed something since, which that would erase.
