@@ -41,7 +41,10 @@ pub view Bench() {
 
 view Whereabouts() {
   <div class="whereabouts">
-    <p class="place">"{play.position.across} cm across, {play.position.high} cm high"</p>
+    <div>
+      <p class="place">"{play.position.across} cm across, {play.position.high} cm high"</p>
+      <p class="own-stirs">"It has stirred her {play.stirs_by_chosen.with_noun("time", "times")}"</p>
+    </div>
     <button class.primary={not play.is_hanging} on.click={run(if play.is_hanging { :take_down } else { :hang_up })}>
       if play.is_hanging { "Take down" } else { "Hang up" }
     </button>

@@ -2,9 +2,10 @@
 import json
 import test_tabs { BrowserTab, css, wait }
 import ./rules/collection { Collection }
+import ./rules/pendant { Hook }
 import ./visitor {
   apex, choices_of, choose, drawer_of, first_places, has_corner_at, open_still_room, place_of,
-  places_of, pull, stirs_in, still, take_down, tint_at, twist_of,
+  places_of, pull, stirs_by_glass, stirs_in, still, take_down, tint_at, twist_of,
 }
 
 with test_tabs
@@ -21,14 +22,42 @@ test "there are six glasses, and the last three start in the drawer" {
 
 test "a glass's light goes and comes back with it, and a patch that lands on the nose arrives" {
   tab = open_still_room()
-  tab.click("Take down")
+  expect stirs_by_glass(tab) == [0, 1, 0, 0, 0, 0]
+  take_down(tab, ["2"])
   wait(250ms)
+  expect tab.texts(css(".own-stirs")) == ["It has stirred her 1 time"]
   expect stirs_in(tab) == 1 and tint_at(tab, 260.0, 676.0) == "dim" and drawer_of(tab) == "2 4 5 6"
   tab.click("Hang up")
   wait(250ms)
   expect stirs_in(tab) == 2 and tint_at(tab, 260.0, 676.0) == "green"
   for _ in 0..2 { tab.click("Undo") }
   expect stirs_in(tab) == 3 and drawer_of(tab) == "4 5 6" and tab.is_disabled("Undo")
+  expect stirs_by_glass(tab) == [0, 3, 0, 0, 0, 0]
+}
+
+test "all six can be hung and wound, their stirs add up, and they hang there in every tab" {
+  set_time_limit(240s)
+  tab = open_still_room()
+  for number in ["4", "5", "6"] {
+    choose(tab, number)
+    tab.click("Hang up")
+  }
+
+  expect drawer_of(tab) == "" and places_of(tab) == first_places
+  tab.click("Wind them all")
+  wait(1250ms)
+  for hook in Hook.all {
+    tab.press(hook.label)
+    expect twist_of(tab) == "Unwinding, with 1.5 turns of twist"
+  }
+
+  wait(29s)
+  stirs = stirs_by_glass(tab)
+  expect stirs.all(it => it > 5) and stirs.sum() == stirs_in(tab)
+  tab.reload()
+  for checked in [tab, open_still_room()] {
+    expect drawer_of(checked) == "" and places_of(checked) == first_places
+  }
 }
 
 test "an empty window has no rainbows, and nothing can be done to a glass in the drawer" {

@@ -20,6 +20,7 @@ pub var world =
 pub var chosen = Hook.two
 
 pub live stirs = @world.dog.stirs
+pub live stirs_by_chosen = @world.dog.stirs_by(@chosen)
 pub live glass = @world.at(@chosen).glass
 pub live is_hanging = @world.arrangement.is_hanging(@chosen)
 pub live position = @world.at(@chosen).position

@@ -69,6 +69,14 @@ pub fn take_down(tab: BrowserTab, numbers: [Str]) {
 
 pub fn stirs_in(tab: BrowserTab) -> Int { number_in(tab, ".stirs") }
 
+// How often each glass has stirred her. This goes through the keys, and ends with glass 6 chosen.
+pub fn stirs_by_glass(tab: BrowserTab) -> List<Int> {
+  Hook.all.map(hook => {
+    tab.press(hook.label)
+    number_in(tab, ".own-stirs")
+  })
+}
+
 fn number_in(tab: BrowserTab, selector: Str) -> Int {
   tab.texts(css(selector)).join("").words().list().filter_map(it => it.to_int()).first() else panic("it has no number")
 }

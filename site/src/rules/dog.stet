@@ -1,13 +1,19 @@
 // When the dog stirs.
+import ./pendant { Hook }
 import ./route { Route }
 
 // A patch is the same patch for as long as its light takes the same route through the same glass.
-pub data PatchId { glass: Int, route: Route }
+pub data PatchId { glass: Hook, route: Route }
 
 // `lingering` has the patches that have arrived on the nose, and haven't yet left it.
-pub type Dog { pub readonly stirs: Int, pub readonly lingering: Set<PatchId> }
+pub type Dog { pub readonly stirs: Int, by_glass: List<Int>, pub readonly lingering: Set<PatchId> }
+  claim @by_glass.size == 6 and @by_glass.sum() == @stirs
 
-pub fn Dog.new() -> Dog { Dog { stirs: 0, lingering: Set() } }
+pub fn Dog.new() -> Dog {
+  Dog { stirs: 0, by_glass: [0, 0, 0, 0, 0, 0], lingering: Set() }
+}
+
+pub fn Dog.stirs_by(self, glass: Hook) -> Int { @by_glass[Int(glass)] }
 
 // Tells the dog which patches are on its nose now, and which are just beside it. A patch hasn't
 // left until it's neither, so one that trembles at the nose's edge arrives only once.
@@ -24,7 +30,12 @@ pub fn Dog.feel(edit self, on_nose: Set<PatchId>, beside: Set<PatchId>) {
     if @lingering.has(patch) { staying.add(patch) }
   }
 
-  @stirs += on_nose.count(patch => not @lingering.has(patch))
+  for patch in on_nose {
+    if @lingering.has(patch) { continue }
+    @stirs += 1
+    @by_glass[Int(patch.glass)] += 1
+  }
+
   @lingering = staying
 }
 

@@ -1,7 +1,7 @@
 type Place = on_nose | beside | away
 
 fn patch(number: Int) -> PatchId {
-  PatchId { glass: number % 2, route: Route {}.then(number / 2) }
+  PatchId { glass: Hook.all[number % 2], route: Route {}.then(number / 2) }
 }
 
 // Each text is one patch's story, with a letter for each moment: on the Nose, beside it, or away.
@@ -39,4 +39,11 @@ test "the dog stirs once for each unbroken stay that touches its nose" (moments:
 
   visits = stories.sum(story => story.split('.').list().count(stay => stay.has('N')))
   expect stirs_for([stories[0], stories[1], stories[2]]) == visits
+}
+
+test "each stir is put down to the glass whose patch arrived" {
+  var dog = Dog()
+  dog.feel(Set.of([patch(0), patch(1), patch(2)]), Set())
+  dog.feel(Set.of([patch(1), patch(4), PatchId { ..patch(0), glass: :six }]), Set.of([patch(3)]))
+  expect Hook.all.map(hook => dog.stirs_by(hook)) == [3, 1, 0, 0, 0, 1] and dog.stirs == 5
 }

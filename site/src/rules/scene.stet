@@ -51,7 +51,7 @@ spec fn is_up_to_date(sleeper: Dog, pendants: [Pendant]) -> Bool {
 
 // Whether a patch is being cast, and has this contact with the nose.
 spec fn lies(pendants: [Pendant], id: PatchId, contact: Contact) -> Bool {
-  0 <= id.glass < pendants.size and pendants[id.glass].cast.contacts.has((id.route, contact))
+  Int(id.glass) < pendants.size and pendants[Int(id.glass)].cast.contacts.has((id.route, contact))
 }
 
 pub fn Scene.new(take pendants: List<Pendant>, take arrangement: Arrangement, sun: F64) -> Scene {
@@ -241,16 +241,17 @@ spec fn has_felt(before: Dog, after: Dog, pendants: [Pendant]) -> Bool {
 }
 
 fn tell(edit sleeper: Dog, pendants: [Pendant]) {
+  proved require pendants.size == 6
   claim has_felt(old sleeper, sleeper, pendants)
 
   var on_nose = Set<PatchId>(), beside = Set<PatchId>()
-  for glass, hanging in pendants {
+  for done, glass in Hook.all {
     invariant every id: PatchId {
-      on_nose.has(id) == (id.glass < glass and lies(pendants, id, :on_nose))
-        and beside.has(id) == (id.glass < glass and lies(pendants, id, :beside))
+      on_nose.has(id) == (Int(id.glass) < done and lies(pendants, id, :on_nose))
+        and beside.has(id) == (Int(id.glass) < done and lies(pendants, id, :beside))
     }
 
-    contacts = hanging.cast.contacts
+    contacts = pendants[Int(glass)].cast.contacts
     spec (on_nose_before, beside_before) = (on_nose, beside)
     for at, (route, contact) in contacts {
       invariant every id: PatchId {
