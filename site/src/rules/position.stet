@@ -19,6 +19,32 @@ pub type High = Int where lowest <= it <= highest
 pub data Position { across: Across, high: High }
 pub Position is Json
 
+const row_size = 2 * half_width + 1
+pub const position_count = row_size * (highest - lowest + 1)
+
+// Each place has its own number, below `position_count`.
+pub fn Position.index(self) -> Int { (Int(@high) - lowest) * row_size + @across + half_width }
+
+// The place that's nearest to a point, which is in centimeters and may be outside the window.
+pub fn Position.near(target: Point) -> Position {
+  Position {
+    across: target.x.round().to_int_clamped(-half_width, half_width),
+    high: target.y.round().to_int_clamped(lowest, highest),
+  }
+}
+
+// This is none outside the window.
+pub fn Position.moved(self, right: Int, up: Int) -> Position? {
+  Position { across: try Across.of(@across + right), high: try High.of(@high + up) }
+}
+
+pub fn Position.step_toward(self, goal: Position) -> Position {
+  Position {
+    across: @across + (Int(goal.across) - @across).sign(),
+    high: @high + (Int(goal.high) - @high).sign(),
+  }
+}
+
 pub fn Position.point(self) -> Point { point(F64(@across), F64(@high)) }
 
 // Where the middle of a glass that hangs here is, in the room.
