@@ -43,9 +43,14 @@ view Whereabouts() {
   <div class="whereabouts">
     <div>
       <p class="place">"{play.position.across} cm across, {play.position.high} cm high"</p>
-      <p class="own-stirs">"It has stirred her {play.stirs_by_chosen.with_noun("time", "times")}"</p>
+      <p class="own-stirs">
+        "It has stirred her {play.stirs_by_chosen.with_noun("time", "times")}"
+      </p>
     </div>
-    <button class.primary={not play.is_hanging} on.click={run(if play.is_hanging { :take_down } else { :hang_up })}>
+    <button
+      class.primary={not play.is_hanging}
+      on.click={run(if play.is_hanging { :take_down } else { :hang_up })}
+    >
       if play.is_hanging { "Take down" } else { "Hang up" }
     </button>
   </div>

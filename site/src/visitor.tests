@@ -78,7 +78,8 @@ pub fn stirs_by_glass(tab: BrowserTab) -> List<Int> {
 }
 
 fn number_in(tab: BrowserTab, selector: Str) -> Int {
-  tab.texts(css(selector)).join("").words().list().filter_map(it => it.to_int()).first() else panic("it has no number")
+  tab.texts(css(selector)).join("").words().list().filter_map(it => it.to_int()).first()
+    else panic("it has no number")
 }
 
 pub const still = "Hanging still, with 0.0 turns of twist"

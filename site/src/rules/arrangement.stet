@@ -49,3 +49,8 @@ pub fn Arrangement.hang_up(edit self, hook: Hook) {
   position = @position(hook).nearest_free(@others(hook)) else return
   @stations[Int(hook)] = Station { position, is_hanging: true }
 }
+
+// This does nothing if the glass is in the drawer, or the place isn't free.
+pub fn Arrangement.move(edit self, hook: Hook, to: Position) {
+  if @is_hanging(hook) and to.is_free(@others(hook)) { @stations[Int(hook)].position = to }
+}

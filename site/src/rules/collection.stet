@@ -46,8 +46,8 @@ pub fn Collection.mine(self, hook: Hook) -> Cut? {
   if @at(hook).cut.is_hand_made() { @at(hook).cut } else { @put_away[Int(hook)] }
 }
 
-// This keeps a cut even if the glass is in the drawer. A tab that hasn't heard of that may just have
-// finished one by hand, which mustn't be lost.
+// This keeps a cut even if the glass is in the drawer. A tab that hasn't heard of that may just
+// have finished one by hand, which mustn't be lost.
 pub fn Collection.recut(edit self, hook: Hook, outline: Cut) {
   claim @at(hook) == Glass { cut: outline, material: old @at(hook).material }
   claim if any shape: Shape { outline == shape.cut() } {

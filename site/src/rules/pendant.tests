@@ -31,6 +31,12 @@ test "where two glasses are as close as they can be, a press catches the nearer"
   expect presses.filter_map(it => hook_under(pendants, it)) == [:one, :two, :one, :three]
 }
 
+test "a glass can be aimed at the nose from wherever it hangs" (position: Position) {
+  hanging = hung_at(:two, position.across, position.high)
+  angle = hanging.angle_for_nose(0.35) else panic("it can't")
+  expect hanging.cast_at(Pose.near(angle, 0.35)).patches.any(it => it.contact() == :on_nose)
+}
+
 test "every ready-made glass can be aimed at the nose, from every hook" (
   hook: Hook,
   shape: Shape,

@@ -6,11 +6,14 @@ import ./cut { Corner, Cut }
 import ./dog { Dog, PatchId, arrivals_add_up, has_missed_none }
 import ./patch { Contact }
 import ./pendant { Glass, Hook, Pendant, is_cast_by }
+import ./plane { Point }
 import ./pose { Pose, ticks_between }
+import ./position { Position }
 import ./slide { casts_while_sliding }
 import ./sweep { casts_toward, end_of }
 import ./thread { Thread }
 import ./twitch { Twitches, has_caught_up }
+import ./way { straight_way, way_toward }
 
 // `sun` is the bearing that the sunlight travels along.
 pub type Scene {
@@ -148,6 +151,30 @@ spec fn moved(shape: Cut, index: Size, target: Corner) -> Cut {
   var recut = shape
   recut.move_corner(index, target)
   recut
+}
+
+// Carries a glass as near as it can get to `target`, which is in centimeters.
+pub fn Scene.carry_toward(edit self, hook: Hook, target: Point) {
+  @carry_along(hook, way_toward(@at(hook).position, target, @arrangement.others(hook)))
+}
+
+// Carries a glass straight to a place, or as far as is free.
+pub fn Scene.carry_straight(edit self, hook: Hook, to: Position) {
+  @carry_along(hook, straight_way(@at(hook).position, to, @arrangement.others(hook)))
+}
+
+// The dog feels the light from every place on the way.
+fn Scene.carry_along(edit self, hook: Hook, places: [Position]) {
+  if not @arrangement.is_hanging(hook) { return }
+  for next in places { @step_to(hook, next) }
+}
+
+fn Scene.step_to(edit self, hook: Hook, next: Position) {
+  @arrangement.move(hook, next)
+  edit carried = @pendants[Int(hook)]
+  carried.position = next
+  carried.cast = carried.cast_at(carried.cast.pose)
+  tell(edit @dog, @pendants)
 }
 
 pub fn Scene.advance(edit self, seconds: F64) {

@@ -140,3 +140,34 @@ test "with all three whirling, each arrival starts one twitch, at any frame rate
   expect arrivals > 20
   expect twitches_in_half_a_swing(each(4, 60, 144)) == List.filled_by(arrivals, stir => Int(stir))
 }
+
+test "a carried glass turns as it would have, and the others are left alone" {
+  var carried = Scene(
+    Hook.all.map(hook => Pendant(hook, hook.first_glass(), Thread(start, turns: 1.5))),
+    Arrangement(),
+    0.35,
+  )
+  var alone = copy carried
+  for frame in 0..20 {
+    carried.carry_toward(:two, plane.point(F64(frame * 37 % 150 - 75), F64(100 + frame * 53 % 100)))
+    carried.advance(0.25)
+    alone.advance(0.25)
+  }
+
+  expect carried.at(:two).position != alone.at(:two).position
+  expect carried.at(:two).thread == alone.at(:two).thread
+  for hook in Hook.all.filter(it => it != :two) {
+    expect carried.at(hook) == alone.at(hook)
+      and carried.dog.stirs_by(hook) == alone.dog.stirs_by(hook)
+  }
+}
+
+test "a glass in the drawer can't be carried, wound or recut" {
+  var scene = still_scene()
+  scene.carry_toward(:five, plane.point(-70.0, 100.0))
+  scene.carry_straight(:five, Position { across: -40, high: 100 })
+  scene.change_thread(:five, (edit it) => it.wind())
+  scene.move_corner(:five, 0, Corner { x: 0, y: -80 })
+  scene.advance(1.0)
+  expect scene.at(:five) == still_scene().at(:five)
+}
