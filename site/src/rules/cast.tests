@@ -1,10 +1,10 @@
 import ./cut { Corner, Shape }
-import ./pendant { Hook }
 import ./plane { Point, bearing_of, short_way }
+import ./position { Position }
 
 type Slider = Int where -25 <= it <= 25
 
-data Setup { hook: Hook, shape: Shape, moved: Corner, material: Material, sun: Slider }
+data Setup { position: Position, shape: Shape, moved: Corner, material: Material, sun: Slider }
 
 fn Setup.cut(self) -> Cut {
   var recut = @shape.cut()
@@ -15,7 +15,7 @@ fn Setup.cut(self) -> Cut {
 // The light at every 7° of a turn.
 fn Setup.casts(self) -> List<Cast> {
   recut = @cut()
-  List.filled_by(52, i => Cast(recut, @material, @hook.first_position().place(), Pose {
+  List.filled_by(52, i => Cast(recut, @material, @position.place(), Pose {
     glass: 700 * i,
     sun: 100 * @sun,
   }))
@@ -42,6 +42,23 @@ fn nearest_landing(shown: Patch) -> F64 {
 }
 
 test "a patch is felt on the nose just when its light lands there" (setup: Setup) {
+  expect_felt_where_it_lands(setup)
+}
+
+test "that holds from places where a swooping patch only brushes the nose" {
+  (across, high) = each((15, 100), (25, 150), (55, 200), (65, 100))
+  (shape, moved) =
+    each((Shape.drop, Corner { x: 14, y: 0 }), (Shape.gem, Corner { x: -44, y: -66 }))
+  expect_felt_where_it_lands(Setup {
+    position: Position { across, high },
+    shape,
+    moved,
+    material: :crown,
+    sun: 0,
+  })
+}
+
+fn expect_felt_where_it_lands(setup: Setup) {
   for light in setup.casts() {
     for shown in light.visible_patches() {
       // The nose reaches 6 cm each way. A swooping patch's height is taken at the nose's middle, so
