@@ -7,10 +7,11 @@ import random
 import /site/src/rules/cut { Corner, Shape }
 import /site/src/rules/pendant { Glass, Hook, Pendant }
 import /site/src/rules/pose { Pose, angle_of, ticks_per_degree }
+import /site/src/rules/position { Position }
 import /site/src/rules/spectrum { Material }
 import /site/src/rules/thread { Thread }
 
-const usual_trials = 900
+const usual_trials = 1200
 
 data Trial { hanging: Pendant, sun: Int }
 
@@ -37,10 +38,13 @@ fn draw_trial(number: Int) -> Trial {
   }
 
   glass = Glass { cut, material: Material.all[number % 3] }
-  Trial {
-    hanging: Pendant(Hook.all[rng.below(3)], glass, Thread(0.0)),
-    sun: (rng.below(51) - 25) * ticks_per_degree,
+  var hanging = Pendant(Hook.all[rng.below(3)], glass, Thread(0.0))
+  sun = (rng.below(51) - 25) * ticks_per_degree
+  if number % 1200 >= 900 {
+    hanging.position = Position { across: rng.below(151) - 75, high: 100 + rng.below(101) }
   }
+
+  Trial { hanging, sun }
 }
 
 fn run_trial(trial: Trial) -> Outcome {
@@ -64,5 +68,5 @@ fn Trial.is_on_nose(self, tick: Int) -> Bool {
 
 fn Trial.title(self) -> Text {
   corners = @hanging.glass.cut.corners.map(it => "({it.x}, {it.y})").join(", ")
-  "{@hanging.hook.name} {@hanging.glass.material.name} [{corners}], sun at {@sun}"
+  "({@hanging.position.across}, {@hanging.position.high}) {@hanging.glass.material.name} [{corners}], sun at {@sun}"
 }

@@ -8,19 +8,21 @@ import /site/src/rules/arrangement { Arrangement }
 import /site/src/rules/cut { Corner, Shape }
 import /site/src/rules/pendant { Glass, Hook, Pendant }
 import /site/src/rules/pose { Pose, angle_of, ticks_per_degree }
+import /site/src/rules/position { Position }
 import /site/src/rules/scene { Scene }
 import /site/src/rules/spectrum { Material }
 import /site/src/rules/thread { Thread }
 
-const usual_trials = 30
+const usual_trials = 45
 const whole_turn = 360 * ticks_per_degree
 const frame_counts = [1, 7, 40, 315, 1000, 3600]
 
 // A patch that comes back this soon, while its glass turns one way, looks as if it never left.
 const soonest_return = 3 * ticks_per_degree
 
-// The glass at `hook` is turned by `turn`, and then the sun is by `sun_turn`.
-data Trial { hook: Hook, glass: Glass, start: Pose, turn: Int, sun_turn: Int }
+// The glass at `hook` is turned by `turn`, and then the sun is by `sun_turn`. If it has a `position`,
+// it hangs there alone.
+data Trial { hook: Hook, glass: Glass, start: Pose, turn: Int, sun_turn: Int, position: Position? }
 
 data Arrival { route: Int, is_too_soon: Bool }
 data Outcome { arrivals: Int, faults: List<Text> }
@@ -52,14 +54,15 @@ fn draw_trial(number: Int) -> Trial {
     start: Pose { glass: rng.below(whole_turn), sun: sun * ticks_per_degree },
     turn: if rng.below(2) == 0 { whole_turn } else { -whole_turn },
     sun_turn: (last_sun - sun) * ticks_per_degree,
+
+    // Swooping patches reach the nose only from the right half of the window.
+    position: if number % 45 < 30 { none } else { Position { across: rng.below(96) - 20, high: 100 + rng.below(101) } },
   }
 }
 
 fn run_trial(trial: Trial) -> Outcome {
   var faults = List<Text>()
-
-  // The other three are in the drawer.
-  arrivals = trial.pendants()[..3].flat_map(hanging => model_arrivals(trial, hanging))
+  arrivals = trial.scene().hanging().flat_map(hanging => model_arrivals(trial, hanging))
   for arrival in arrivals {
     if arrival.is_too_soon {
       faults.push("{trial.title()}: {arrival.route} came straight back")
@@ -77,7 +80,7 @@ fn run_trial(trial: Trial) -> Outcome {
 }
 
 fn stirs_in_scene(trial: Trial, frames: Int) -> Int {
-  var scene = Scene(trial.pendants(), Arrangement(), angle_of(trial.start.sun))
+  var scene = trial.scene()
   for frame in 1..=frames {
     angle = angle_of(trial.start.glass + trial.turn * frame / frames)
     scene.change_thread(trial.hook, (edit it) => it.hold(angle))
@@ -120,6 +123,16 @@ fn model_arrivals(trial: Trial, hanging: Pendant) -> List<Arrival> {
   arrivals
 }
 
+fn Trial.scene(self) -> Scene {
+  var arranged = Arrangement()
+  if @position is some(position) {
+    for other in Hook.all.filter(it => it != @hook) { arranged.take_down(other) }
+    arranged.move(@hook, position)
+  }
+
+  Scene(@pendants(), arranged, angle_of(@start.sun))
+}
+
 fn Trial.pendants(self) -> List<Pendant> {
   Hook.all.map(
     hook => Pendant(
@@ -132,6 +145,7 @@ fn Trial.pendants(self) -> List<Pendant> {
 
 fn Trial.title(self) -> Text {
   corners = @glass.cut.corners.map(it => "({it.x}, {it.y})").join(", ")
-  "{@hook.name} {@glass.material.name} [{corners}], from {@start.glass} by {@turn}, "
+  place = @position else @hook.first_position()
+  "({place.across}, {place.high}) {@glass.material.name} [{corners}], from {@start.glass} by {@turn}, "
     + "sun from {@start.sun} by {@sun_turn}"
 }

@@ -61,8 +61,8 @@ test "that holds from places where a swooping patch only brushes the nose" {
 fn expect_felt_where_it_lands(setup: Setup) {
   for light in setup.casts() {
     for shown in light.visible_patches() {
-      // The nose reaches 6 cm each way. A swooping patch's height is taken at the nose's middle, so
-      // its edge may be a centimeter further off.
+      // The nose reaches 6 cm each way. A swooping patch may touch just a corner of it, which can
+      // fall between the rays that are followed here.
       reach = if shown.track.ahead == shown.track.aside { 0.065 } else { 0.075 }
       gap = nearest_landing(shown)
       if shown.contact() == :on_nose { expect gap < reach } else { expect gap > 0.055 }

@@ -83,19 +83,19 @@ pub fn Patch.edges(self) -> (F64, F64) {
 }
 
 // How far the middle of the patch is from the nose, round the room.
-pub fn Patch.angle_from_nose(self) -> F64 { @angle_from_nose_to(@edges()) }
-
-fn Patch.angle_from_nose_to(self, edges: (F64, F64)) -> F64 {
-  short_way(bearing_of(room.nose.plan - @source.plan) - (edges.0 + edges.1) / 2.0).abs()
+pub fn Patch.angle_from_nose(self) -> F64 {
+  short_way(bearing_of(room.nose.plan - @source.plan) - middle_of(@edges())).abs()
 }
+
+fn middle_of(edges: (F64, F64)) -> F64 { (edges.0 + edges.1) / 2.0 }
 
 pub fn Patch.contact(self) -> Contact {
   // She never feels a patch arrive that's too faint to be drawn.
   claim if result == :on_nose { @is_visible() }
 
   if @light() < least_lingering_light { return :away }
-  if @is_visible() and @gap_to_nose() <= nose_radius { return :on_nose }
-  if @gap_from(@widest_edges()) <= whisker_radius { :beside } else { :away }
+  if @is_visible() and @reaches(@edges(), nose_radius) { return :on_nose }
+  if @reaches(@widest_edges(), whisker_radius) { :beside } else { :away }
 }
 
 // A patch's edge jumps as a color comes or goes at that end. These edges take in such a color, so
@@ -127,18 +127,18 @@ fn widen(edit edges: (F64, F64), bearing: F64) {
 
 // Whether the patch may visit the nose between its own pose and another, though it's on the nose in
 // neither. That pose is `ticks` away, and casts `others`. A patch can do that by flaring, by fading
-// just after it arrives, or by brightening just before it leaves. Ask this from both poses, since
-// only the brighter one may say so.
+// just after it arrives, by brightening just before it leaves, or by swooping over one corner of
+// the nose. Ask this from both poses, since only the brighter one may say so.
 pub fn Patch.may_slip_by(self, others: [Patch], ticks: Int) -> Bool {
   if @light() + fastest_brightening * ticks < least_light { return false }
 
   reach = flare_within(ticks)
   at = others.find_where(it => it.route == @route)
-    else return @gap_to_nose(flare: reach) <= nose_radius and @contact() != :on_nose
+    else return @reaches(flared(@edges(), reach), nose_radius) and @contact() != :on_nose
 
   other = others[at]
   flare = if @has_colors_of(other) { 0.0 } else { reach }
-  min(@gap_to_nose(flare: flare), other.gap_to_nose(flare: flare)) <= nose_radius
+  @reaches(flared(spanning(@edges(), other.edges()), flare), nose_radius)
     and @contact() != :on_nose
     and other.contact() != :on_nose
 }
@@ -152,20 +152,31 @@ fn Patch.has_colors_of(self, other: Patch) -> Bool {
   other.bands.size == @bands.size and every i, band in @bands { band.color == other.bands[i].color }
 }
 
-// How far the patch's edge is from the middle of the nose, in meters.
-fn Patch.gap_to_nose(self, flare: F64 = 0.0) -> F64 {
-  (low, high) = @edges()
-  @gap_from((low - flare, high + flare))
+fn flared(edges: (F64, F64), by: F64) -> (F64, F64) { (edges.0 - by, edges.1 + by) }
+
+// The bearings that a patch covers as it goes the short way round from one pair of edges to
+// another.
+fn spanning(from: (F64, F64), to: (F64, F64)) -> (F64, F64) {
+  middle = middle_of(from) + short_way(middle_of(to) - middle_of(from))
+  half_width = (to.1 - to.0) / 2.0
+  (min(from.0, middle - half_width), max(from.1, middle + half_width))
 }
 
-// The same, if the patch had these edges.
-fn Patch.gap_from(self, edges: (F64, F64)) -> F64 {
+// Whether any of the patch's light would land within `radius` of the nose's middle, both sideways
+// and along its way, if the patch had these edges.
+fn Patch.reaches(self, edges: (F64, F64), radius: F64) -> Bool {
   to_nose = room.nose.plan - @source.plan
-  distance = to_nose.length()
-  aside = (@angle_from_nose_to(edges) - (edges.1 - edges.0) / 2.0) * distance
-  drop = @track.fall(bearing_of(to_nose)) * distance
-  above = (@source.height - drop - room.nose.height).abs() - half_height
-  max(aside, above)
+  (distance, ahead) = (to_nose.length(), bearing_of(to_nose))
+  (aside, half_width) = (short_way(middle_of(edges) - ahead), (edges.1 - edges.0) / 2.0)
+  low = max(aside - half_width, -radius / distance)
+  high = min(aside + half_width, radius / distance)
+  if low > high { return false }
+
+  // A swooping patch can fall short at one side of the nose, and pass over it at the other.
+  (first, last) = (@track.fall(ahead + low), @track.fall(ahead + high))
+  height = @source.height - room.nose.height
+  max(first, last) * (distance + radius) >= height - half_height
+    and min(first, last) * (distance - radius) <= height + half_height
 }
 
 fn Patch.add(edit self, beam: Beam) {

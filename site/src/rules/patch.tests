@@ -111,3 +111,11 @@ test "a visit may hide between two poses only if a patch is near, and nearly bri
   expect near.may_slip_by([faint], 2)
   expect faint.may_slip_by([faint], 40) and not faint.may_slip_by([faint], 39)
 }
+
+test "a visit may hide where a patch swoops over one corner of the nose" {
+  // The rays from 0.02 to 0.03 land on the nose, and those that are nearer its middle fall short.
+  track = Track { ahead: 0.65, aside: -143.0 }
+  patches = [-0.005, 0.025, 0.045].map(it => Patch { ..patch_between(it, it), track })
+  expect patches.map(it => it.contact() == :on_nose) == [false, true, false]
+  expect patches[0].may_slip_by([patches[2]], 120)
+}
