@@ -87,6 +87,12 @@ pub fn Patch.angle_from_nose(self) -> F64 {
   short_way(bearing_of(room.nose.plan - @source.plan) - middle_of(@edges())).abs()
 }
 
+// Whether the patch's track leads over the very middle of the nose, and not just past its edge.
+pub fn Patch.heads_for_nose(self) -> Bool {
+  ahead = bearing_of(room.nose.plan - @source.plan)
+  @reaches((ahead, ahead), 0.001)
+}
+
 fn middle_of(edges: (F64, F64)) -> F64 { (edges.0 + edges.1) / 2.0 }
 
 pub fn Patch.contact(self) -> Contact {

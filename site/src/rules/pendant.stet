@@ -89,5 +89,6 @@ fn best_angle(trials: [Cast]) -> F64? {
 fn tickle_of(found: Patch) -> F64 {
   (low, high) = found.edges()
   centering = max(1.0 - 2.0 * found.angle_from_nose() / (high - low), 0.01)
-  F64(found.light()) * min(high - low, 0.2) * centering * centering
+  aim = if found.heads_for_nose() { 1.0 } else { 0.01 }
+  F64(found.light()) * min(high - low, 0.2) * centering * centering * aim
 }

@@ -31,10 +31,18 @@ test "where two glasses are as close as they can be, a press catches the nearer"
   expect presses.filter_map(it => hook_under(pendants, it)) == [:one, :two, :one, :three]
 }
 
-test "a glass can be aimed at the nose from wherever it hangs" (position: Position) {
-  hanging = hung_at(:two, position.across, position.high)
+test "a glass can be aimed at the middle of the nose from wherever it hangs" (position: Position) {
+  expect_good_aim(hung_at(:two, position.across, position.high))
+}
+
+test "Tickle passes over a brighter rainbow that only brushes the nose" {
+  expect_good_aim(hung_at(:two, 50, 100))
+}
+
+fn expect_good_aim(hanging: Pendant) {
   angle = hanging.angle_for_nose(0.35) else panic("it can't")
-  expect hanging.cast_at(Pose.near(angle, 0.35)).patches.any(it => it.contact() == :on_nose)
+  patches = hanging.cast_at(Pose.near(angle, 0.35)).patches
+  expect patches.any(it => it.contact() == :on_nose and it.heads_for_nose())
 }
 
 test "every ready-made glass can be aimed at the nose, from every hook" (
