@@ -22,7 +22,8 @@ body { margin: 0; background: var(--panel) }
 
 .stage { position: relative; aspect-ratio: 5 / 4 }
 
-#room { position: absolute; inset: 0; width: 100%; height: 100%; touch-action: pan-y }
+#room { position: absolute; inset: 0; width: 100%; height: 100%; touch-action: pan-y; outline-offset: -3px }
+#room.arranging { touch-action: none }
 
 .movable { cursor: move }
 .grabbable { cursor: grab }
@@ -30,14 +31,17 @@ body { margin: 0; background: var(--panel) }
 
 .room-bar { display: flex; flex-wrap: wrap; align-items: center; gap: 0.4rem 0.5rem; padding: 0.6rem 1.25rem }
 
-/* The count has a row to itself unless there is plenty of room, so nothing moves as it grows. */
-.stirs { flex: 1 0 100%; color: var(--dusk); font: italic 1.2rem var(--font-heading) }
+/* The count shares its row only with Arrange unless there is plenty of room, so nothing moves as it grows. */
+.stirs { flex: 1 0 calc(100% - 6.75rem); color: var(--dusk); font: italic 1.2rem var(--font-heading) }
 .stirs strong { color: var(--cream); font-variant-numeric: tabular-nums }
+
+.arrange { display: flex; flex: none; align-items: center; gap: 0.5rem; width: 6.25rem; min-height: 2rem; margin: 0 }
 
 .sun { display: flex; flex: auto; align-items: center; gap: 0.5rem; margin: 0; color: #f0b860 }
 .sun input { flex: auto; width: 3rem }
 
 .bench { padding: 0.5rem 20px 1rem }
+.bench [role="tablist"] { gap: 0 }
 .bench [role="tab"] { flex: 1 1 0; flex-direction: column; justify-content: center; gap: 0; min-width: 0; height: auto; padding: 0.3rem 0; line-height: 1.25 }
 .bench [role="tab"] b { font-size: 1rem }
 .bench [role="tab"] small { color: #f0b860; font-size: 0.6875rem }
@@ -75,6 +79,8 @@ body { margin: 0; background: var(--panel) }
 .fates b { margin-left: auto; color: var(--cream); font-weight: 500; font-variant-numeric: tabular-nums }
 
 .help[open] { display: grid; gap: 0.9rem; background: var(--panel) }
+/* This gets the focus, which would otherwise scroll a short screen to the end of the help. */
+.help > button { position: sticky; bottom: 0; margin: 0; box-shadow: 0 0.75rem 0 1.25rem var(--panel) }
 .help h2 { margin: 0; font-size: 1.5rem; font-style: italic; font-weight: 400 }
 
 /* A tall phone keeps the room in view while the glass is recut. */
@@ -94,7 +100,7 @@ body { margin: 0; background: var(--panel) }
   .bench { grid-area: 1 / 2 / 4 / 3; overflow-y: auto }
 }
 
-@media (min-width: 1060px) {
+@media (min-width: 1180px) {
   .stirs { flex: auto }
   .sun { flex: 0 0 9rem }
 }

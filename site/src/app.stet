@@ -5,6 +5,7 @@ import widgets/tooltips
 import ./bench { Bench }
 import ./chimes { ChimesButton }
 import ./commands { run }
+import ./hand
 import ./keys { Help }
 import ./play
 import ./room_view { Room }
@@ -13,7 +14,9 @@ view Page() {
   <main class="app dark" on.keydown={keys.press(event)}>
     <header class="title">
       <h1>"Rainbows on the Dog"</h1>
-      <p>"Drag a glass sideways to wind it up, then let go."</p>
+      <p>
+        if hand.is_arranging { "Drag a glass to carry it to a new place." } else { "Drag a glass sideways to wind it up, then let go." }
+      </p>
     </header>
     <div class="stage"><Room/></div>
     <RoomBar/>
@@ -30,6 +33,10 @@ view RoomBar() {
     <p class="stirs">
       "Biscuit has stirred " <strong>{play.stirs.with_noun("time", "times")}</strong>
     </p>
+    <label class="arrange">
+      <input type="checkbox" role="switch" checked={hand.is_arranging} on.change={hand.set_arranging(checked)}/>
+      "Arrange"
+    </label>
     <label class="sun" data-tip="Move the sun">
       <Icon name={icons.sun}/>
       <input

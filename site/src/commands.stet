@@ -19,6 +19,7 @@ pub type Command =
   | hang_mine
   | make_of(Material)
   | nudge(corner: Size, by: Point)
+  | carry(by: Point)
   | take_down
   | hang_up
   | undo
@@ -40,6 +41,10 @@ pub fn run(command: Command) {
     :hang_mine => workshop.change((edit it, hook) => it.hang_mine(hook))
     :make_of(material) => workshop.change((edit it, hook) => it.make_of(hook, material))
     :nudge(corner, by) => workshop.nudge_corner(corner, by)
+    :carry(by) => {
+      play.carry_by(by)
+      workshop.set_down()
+    }
     :take_down => workshop.change((edit it, hook) => it.arrangement.take_down(hook))
     :hang_up => hang_up()
     :undo => workshop.step_back()

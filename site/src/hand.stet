@@ -4,6 +4,7 @@ import ./play
 import ./rules/framing { Framing }
 import ./rules/pendant { Hook }
 import ./rules/plane { Point, bearing_of, point }
+import ./rules/position { in_centimeters }
 import ./rules/room
 import ./rules/thread { twist_for_pull }
 import ./saved
@@ -12,6 +13,7 @@ import ./workshop
 // Each `offset` is from the pointer to what it holds, so that nothing jumps when it's picked up.
 type Grip =
   | twisting(from_x: F64, from_angle: F64)
+  | carrying(offset: Point)
   | cutting(corner: Size, offset: Point)
   | turning(offset: F64)
 
@@ -19,7 +21,15 @@ data Drag { pointer: Int, grip: Grip }
 
 var drag: Drag? = none
 
+// While this is on, a drag in the room carries a glass instead of winding it.
+pub var is_arranging = false
+
 pub live held_corner: Size? = if @drag?.grip is some(:cutting(corner, _)) { corner } else { none }
+
+pub fn set_arranging(is_on: Bool) {
+  release()
+  @is_arranging = is_on
+}
 
 pub fn hook_under(event: PointerEvent) -> Hook? {
   pendant.hook_under(play.world.hanging(), in_room(event))
@@ -32,6 +42,11 @@ pub fn corner_under(event: PointerEvent) -> Size? {
 pub fn press_in_room(event: PointerEvent) {
   if not can_begin(event) { return }
   play.choose(hook_under(event) else return)
+  if @is_arranging {
+    @drag = Drag { pointer: event.id, grip: :carrying(play.position.point() - in_centimeters(in_room(event))) }
+    return
+  }
+
   play.hold(play.angle())
   @drag = Drag { pointer: event.id, grip: :twisting(in_room(event).x, play.angle()) }
 }
@@ -54,6 +69,7 @@ pub fn move(event: PointerEvent) {
   match held.grip {
     :twisting(from_x, from_angle) =>
       play.hold(from_angle + twist_for_pull(in_room(event).x - from_x))
+    :carrying(offset) => play.carry_toward(in_centimeters(in_room(event)) + offset)
     :cutting(corner, offset) => workshop.drag_corner(corner, in_slice(event) + offset)
     :turning(offset) => play.place(bearing_of(in_slice(event)) + offset)
   }
@@ -68,6 +84,7 @@ pub fn release() {
   held = @drag.take() else return
   match held.grip {
     :twisting(_, _) => play.let_go()
+    :carrying(_) => workshop.set_down()
     :cutting(_, _) => workshop.finish()
     :turning(_) => return
   }
@@ -81,7 +98,7 @@ task release_on_blur {
   }
 }
 
-// The drag ends after the other tab's glass is loaded, so that a half-made cut isn't saved over it.
+// The drag ends after the other tab's glass is loaded, so that a half-made change isn't saved over it.
 task give_way_to_other_tabs {
   restart on saved.outside_changes
 

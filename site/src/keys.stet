@@ -33,6 +33,11 @@ pub view Help(on.close) {
       "Seven colors of sunlight are traced through each glass. Violet bends the most, and is the "
       "first to be trapped inside. Biscuit stirs once for each patch that reaches her nose."
     </p>
+    <p>
+      "While Arrange is on, a drag carries a glass instead of winding it, and glasses stay 50 cm "
+      "apart. Or tab to the room, and the arrows carry the chosen glass 5 cm. Take down puts a "
+      "glass in the drawer, and Hang up brings it back."
+    </p>
     <shortcuts.Sheet commands={all}/>
     <p>"To recut by keyboard, tab to the slice. Space picks a corner, and the arrows move it."</p>
     <button class="primary" on.click={on.close()}>"Back to the room"</button>

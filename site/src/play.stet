@@ -3,6 +3,8 @@ import ./rules/collection { Collection }
 import ./rules/cut { Corner }
 import ./rules/ledger { Ledger }
 import ./rules/pendant { Hook, Pendant }
+import ./rules/plane { Point }
+import ./rules/position { Position }
 import ./rules/scene { Scene }
 import ./rules/thread { Thread }
 import ./saved
@@ -52,6 +54,11 @@ pub fn choose(hook: Hook) { @chosen = hook }
 pub fn hang(kept: Collection) { @world.hang(kept) }
 
 pub fn move_corner(index: Size, target: Corner) { @world.move_corner(@chosen, index, target) }
+
+pub fn carry_toward(target: Point) { @world.carry_toward(@chosen, target) }
+
+// `by` is in centimeters, to the right and up.
+pub fn carry_by(by: Point) { @world.carry_straight(@chosen, Position.near(@position.point() + by)) }
 
 pub fn angle() -> F64 { @world.at(@chosen).thread.angle() }
 

@@ -1,17 +1,26 @@
 // The canvas that shows the room.
 import browser
+import ./commands { run }
 import ./hand
 import ./paint/easel { Easel }
 import ./play
+import ./rules/plane { point }
+
+// This is in centimeters.
+const key_step = 5.0
 
 pub view Room() {
   var is_over_glass = false
 
   <canvas
     id="room"
-    role="img"
-    aria-label="A dog asleep in a room, with a sunny window to hang pieces of glass in"
-    class.grabbable={@is_over_glass}
+    role={if hand.is_arranging { "application" } else { "img" }}
+    tabindex={if hand.is_arranging { some(0) } else { none }}
+    aria-label={if hand.is_arranging { "The room. The arrows carry the chosen glass." } else { "A dog asleep in a room, with a sunny window to hang pieces of glass in" }}
+    class.arranging={hand.is_arranging}
+    class.grabbable={@is_over_glass and not hand.is_arranging}
+    class.movable={@is_over_glass and hand.is_arranging}
+    on.keydown={press(event)}
     on.pointerdown={hand.press_in_room(event)}
     on.pointermove={
       @is_over_glass = hand.hook_under(event) is not none
@@ -23,6 +32,19 @@ pub view Room() {
   ></canvas>
 }
 
+fn press(event: KeyEvent) {
+  if event.alt or event.ctrl or event.meta or not hand.is_arranging { return }
+  match event.key {
+    "ArrowLeft" => run(:carry(point(-key_step, 0.0)))
+    "ArrowRight" => run(:carry(point(key_step, 0.0)))
+    "ArrowUp" => run(:carry(point(0.0, key_step)))
+    "ArrowDown" => run(:carry(point(0.0, -key_step)))
+    else => return
+  }
+
+  event.prevent_default()
+}
+
 fn animate(canvas: HTMLCanvasElement) {
   var picture = Easel(canvas)
   var last_frame = await Window.next_frame()
@@ -32,6 +54,6 @@ fn animate(canvas: HTMLCanvasElement) {
     // A hidden tab gets no frames, so a long gap counts as a short one.
     play.advance((now - last_frame).clamp(0.0, 250.0) / 1000.0)
     last_frame = now
-    picture.paint(play.world, play.chosen, now / 1000.0)
+    picture.paint(play.world, play.chosen, hand.is_arranging, now / 1000.0)
   }
 }

@@ -38,6 +38,12 @@ pub fn finish() {
   record((edit it, hook) => it.recut(hook, outline))
 }
 
+// Makes one step of all the carrying that the chosen glass has had since the last one.
+pub fn set_down() {
+  position = play.position
+  record((edit it, hook) => it.arrangement.move(hook, position))
+}
+
 pub fn step_back() {
   from = copy @finished
   if @history.undo(edit @finished) { keep_step(from) }

@@ -16,7 +16,7 @@ pub fn Easel.new(canvas: HTMLCanvasElement) -> Easel {
   Easel { front: pen_of(canvas), back: spare_pen(1, 1), stamps: Stamps() }
 }
 
-pub fn Easel.paint(edit self, shown: Scene, chosen: Hook, seconds: F64) {
+pub fn Easel.paint(edit self, shown: Scene, chosen: Hook, is_arranging: Bool, seconds: F64) {
   twitches = shown.twitches.playing
   match_screen(@front.canvas)
   @refresh_backdrop(shown.sun)
@@ -29,7 +29,7 @@ pub fn Easel.paint(edit self, shown: Scene, chosen: Hook, seconds: F64) {
   }
 
   sleeping_dog.darken_nose(@front, twitches)
-  hanging_glass.paint(@front, shown.hanging(), chosen)
+  hanging_glass.paint(@front, shown.hanging(), chosen, is_arranging)
   sleeping_dog.paint_words(@front, twitches, seconds)
 }
 

@@ -11,7 +11,7 @@ const tip = point(0.0, 66.0)
 const half_column = 28.0
 
 // The threads go first, so that none is drawn over another's glass.
-pub fn paint(pen: Pen, pendants: [Pendant], chosen: Hook) {
+pub fn paint(pen: Pen, pendants: [Pendant], chosen: Hook, is_arranging: Bool) {
   for hanging in pendants {
     place = hanging.position.place()
     hook = Place { ..place, height: room.ceiling }.in_picture()
@@ -27,9 +27,13 @@ pub fn paint(pen: Pen, pendants: [Pendant], chosen: Hook) {
   }
 
   for hanging in pendants {
-    if hanging.hook == chosen {
-      draw_at(pen, hanging.position.place().in_picture(), () => paint_arrows(pen))
-    }
+    draw_at(pen, hanging.position.place().in_picture(), () => {
+      if is_arranging {
+        paint_number(pen, hanging.hook, hanging.hook == chosen)
+      } else if hanging.hook == chosen {
+        paint_arrows(pen)
+      }
+    })
   }
 }
 
@@ -48,6 +52,17 @@ fn paint_thread(pen: Pen, hook: Point, knot: Point, turns: F64) {
   }
 
   fill(pen, "#b98d45", circle(hook, 4.0))
+}
+
+// The chosen glass's number is on gold.
+fn paint_number(pen: Pen, hook: Hook, is_chosen: Bool) {
+  badge = circle(Point.zero(), 22.0)
+  fill(pen, if is_chosen { "#ffd98a" } else { "#3b2f55" }, badge)
+  stroke(pen, if is_chosen { "#3b2f55" } else { "#f7ecd8" }, 2.5, badge)
+  pen.font = "bold 32px system-ui, sans-serif"
+  pen.text_align = :center
+  pen.fill_style = if is_chosen { "#3b2f55" } else { "#f7ecd8" }
+  pen.fill_text(hook.label, 0, 11)
 }
 
 // These mark the chosen glass, and show which way to drag it.

@@ -52,6 +52,13 @@ pub fn Position.place(self) -> Place {
   room.place(F64(@across) / 100.0, from_window, F64(@high) / 100.0)
 }
 
+// Where a point of the room's picture is among these places, in centimeters.
+pub fn in_centimeters(in_picture: Point) -> Point {
+  origin = room.place(0.0, from_window, 0.0)
+  meters = (in_picture - origin.in_picture()) / origin.scale()
+  point(100.0 * meters.x, -100.0 * meters.y)
+}
+
 pub fn Position.gap_squared(self, other: Position) -> Int {
   (@across - other.across) * (@across - other.across) + (@high - other.high) * (@high - other.high)
 }
