@@ -16,7 +16,13 @@ pub view Room() {
     id="room"
     role={if hand.is_arranging { "application" } else { "img" }}
     tabindex={if hand.is_arranging { some(0) } else { none }}
-    aria-label={if hand.is_arranging { "The room. The arrows carry the chosen glass." } else { "A dog asleep in a room, with a sunny window to hang pieces of glass in" }}
+    aria-label={
+      if hand.is_arranging {
+        "The room. The arrows carry the chosen glass."
+      } else {
+        "A dog asleep in a room, with a sunny window to hang pieces of glass in"
+      }
+    }
     class.arranging={hand.is_arranging}
     class.grabbable={@is_over_glass and not hand.is_arranging}
     class.movable={@is_over_glass and hand.is_arranging}

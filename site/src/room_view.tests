@@ -112,3 +112,19 @@ const dog_parts: List<(Text, F64, F64)> = [
 fn colors_down_from(tab: BrowserTab, x: F64, y: F64) -> List<TestColor> {
   [0.0, 4.0, 8.0].map(down => tab.color_at(css("#room"), x, y + down))
 }
+
+test "a word floats up from the nose, and fades" {
+  tab = open_still_room()
+  wait(1s)
+  for pressed in ["Take down", "Hang up"] { tab.click(pressed) }
+
+  // It starts at the next frame. Half a second later its middle is at (258, 596).
+  wait(750ms)
+  expect has_word_at(tab, 258.0, 596.0)
+  wait(1s)
+  expect not has_word_at(tab, 258.0, 596.0)
+}
+
+fn has_word_at(tab: BrowserTab, x: F64, y: F64) -> Bool {
+  List.filled_by(20, i => tab.color_at(css("#room"), x - 10.0 + F64(i), y)).any(it => it.r > 180)
+}

@@ -1,6 +1,7 @@
 // The dog. It's drawn outward from its nose, so that's just where the rules think it is.
 import browser
 import math { pi, tau }
+import ../rules/lane { word_half_width }
 import ../rules/plane { Point, point }
 import ../rules/room
 import ../rules/twitch { Gesture, Twitch }
@@ -14,11 +15,6 @@ const crease = "#3d231870"
 
 const body = "M160-50C190-120 280-136 350-128C430-136 505-96 512-30C516 15 480 36 430 36H190C150 22 146-20 160-50z"
 const head = "M0-15C22-27 48-30 62-46C76-84 112-103 150-96C195-88 214-50 204-14C196 18 160 31 120 29C80 31 42 31 20 25C2 19-6 0 0-15z"
-
-// Words take turns to float off each way, so that they don't cover each other.
-const word_drifts = [
-  point(-30.0, -110.0), point(-140.0, -40.0), point(40.0, -150.0), point(-120.0, -125.0),
-]
 
 // `seconds` is a running clock, for the dog's breathing.
 pub fn paint(pen: Pen, twitches: [Twitch], seconds: F64) {
@@ -56,14 +52,13 @@ pub fn darken_nose(pen: Pen, twitches: [Twitch]) {
 pub fn paint_words(pen: Pen, twitches: [Twitch], seconds: F64) {
   pen.text_align = :center
   for it in twitches {
-    drift = word_drifts[it.stir % word_drifts.size]
-    float_word(pen, it.gesture().word, point(0.0, -24.0) + drift * it.progress.sqrt(), it.progress)
+    if it.lane is some(way) { float_word(pen, it.gesture().word, way.place_at(it.progress), it.progress) }
   }
 
   if not twitches.is_empty() { return }
   for snore in 0..3 {
     progress = (seconds / 4.2 + F64(snore) / 3.0).floor_mod(1.0)
-    float_word(pen, "z", point(120.0, -108.0) + point(40.0, -70.0) * progress, progress)
+    float_word(pen, "z", point(120.0, -114.0) + point(40.0, -70.0) * progress, progress)
   }
 }
 
@@ -71,7 +66,9 @@ fn float_word(pen: Pen, word: Str, from_nose: Point, progress: F64) {
   place = room.nose.in_picture() + from_nose
   pen.font = "italic 23px Georgia, 'Liberation Serif', serif"
   pen.fill_style = "rgb(255 240 214 / {(pi * progress).sin()})"
-  pen.fill_text(word, place.x, place.y)
+
+  // Its baseline is a little below its middle. A wide font is squeezed to fit its lane.
+  pen.fill_text(word, place.x, place.y + 6.0, 2 * word_half_width)
 }
 
 // A shake that dies away, from -1 to 1.

@@ -171,3 +171,34 @@ test "a glass in the drawer can't be carried, wound or recut" {
   scene.advance(1.0)
   expect scene.at(:five) == still_scene().at(:five)
 }
+
+test "with six glasses whirling, no two words overlap and the glasses' stirs add up" {
+  are_drops = each(false, true)
+  var arranged = Arrangement(), most_words = 0, left_out = 0
+  for hook in Hook.all { arranged.hang_up(hook) }
+  drop = Glass { cut: Shape.drop.cut(), material: :diamond }
+  var scene = Scene(
+    Hook.all.map(
+      hook => Pendant(
+        hook,
+        if are_drops { drop } else { hook.first_glass() },
+        Thread(start, turns: 1.5),
+      )
+    ),
+    arranged,
+    0.35,
+  )
+  for _ in 0..600 {
+    scene.advance(0.05)
+    expect Hook.all.sum(hook => scene.dog.stirs_by(hook)) == scene.dog.stirs
+    words = scene.twitches.playing.filter_map(it => it.lane.map(way => way.place_at(it.progress)))
+    for i, a in words {
+      expect words[..i].all(b => (a.x - b.x).abs() > 92.0 or (a.y - b.y).abs() > 32.0)
+    }
+
+    most_words = max(most_words, words.size)
+    left_out = max(left_out, scene.twitches.playing.size - words.size)
+  }
+
+  expect most_words == 4 and left_out > 0
+}

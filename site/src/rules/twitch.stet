@@ -1,4 +1,5 @@
 // How each stir shows on the dog.
+import ./lane { Lane }
 
 // Every stir wrinkles the nose, and moves one more part too. `word` floats up from the nose.
 pub table Gesture | word: Str  | seconds: F64 {
@@ -13,8 +14,8 @@ const routine: List<Gesture> = [
   :ear, :tail, :paw, :ear, :peek, :tail, :paw, :ear, :tail, :paw, :ear, :sneeze,
 ]
 
-// `stir` counts from 0, and `progress` runs from 0 to 1.
-pub data Twitch { stir: Int, progress: F64 = 0.0 }
+// `stir` counts from 0, and `progress` runs from 0 to 1. With no lane, its word is left out.
+pub data Twitch { stir: Int, lane: Lane?, progress: F64 = 0.0 }
 
 // `begun` counts the twitches that have ever started.
 pub type Twitches { pub readonly playing: List<Twitch>, pub readonly begun: Int }
@@ -23,6 +24,10 @@ pub type Twitches { pub readonly playing: List<Twitch>, pub readonly begun: Int 
     every earlier in 0..later { @playing[earlier].stir < @playing[later].stir }
   }
   claim every twitch in @playing { twitch.stir < @begun }
+  // No two words share a lane.
+  claim every later in 0..@playing.size {
+    every earlier in 0..later { @playing[later].lane is none or @playing[earlier].lane != @playing[later].lane }
+  }
 
 pub fn Twitches.new() -> Twitches { Twitches { playing: [], begun: 0 } }
 
@@ -39,7 +44,11 @@ pub fn Twitches.advance(edit self, seconds: F64, stirs: Int) {
   }
 
   @playing = @playing.map(twitch => twitch.after(seconds)).filter(twitch => twitch.progress < 1.0)
-  for stir in @begun..stirs { @playing.push(Twitch { stir }) }
+  for stir in @begun..stirs {
+    lane = Lane.all.first_where(it => @playing.all(twitch => twitch.lane != it))
+    @playing.push(Twitch { stir, lane })
+  }
+
   @begun = stirs
 }
 
@@ -75,7 +84,7 @@ test "a twitch runs evenly from its start to its end, in its gesture's time" {
   (stir, seconds) = each((0, 1.1), (1, 1.3), (2, 1.1), (4, 1.8), (11, 1.3), (16, 1.8))
   var twitches = Twitches { playing: [], begun: stir }
   twitches.advance(9.0, stir + 1)
-  expect twitches.playing == [Twitch { stir, progress: 0.0 }]
+  expect twitches.playing == [Twitch { stir, lane: :above, progress: 0.0 }]
   for third in 1..=3 {
     twitches.advance(0.33 * seconds, stir + 1)
     expect twitches.playing[0].progress.is_near(0.33 * F64(third), 1e-9)
@@ -83,4 +92,15 @@ test "a twitch runs evenly from its start to its end, in its gesture's time" {
 
   twitches.advance(0.02 * seconds, stir + 1)
   expect twitches.playing.is_empty()
+}
+
+test "a word that has no room is left out for good, though its twitch plays" {
+  var twitches = Twitches()
+  twitches.advance(0.0, 5)
+  expect twitches.playing.map(it => it.lane) == [:above, :ahead, :behind, :high_ahead, none]
+
+  // The first, third and fourth have ended.
+  twitches.advance(1.2, 7)
+  expect twitches.playing.map(it => it.stir) == [1, 4, 5, 6]
+  expect twitches.playing.map(it => it.lane) == [:ahead, none, :above, :behind]
 }
