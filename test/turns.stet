@@ -20,8 +20,8 @@ const frame_counts = [1, 7, 40, 315, 1000, 3600]
 // A patch that comes back this soon, while its glass turns one way, looks as if it never left.
 const soonest_return = 3 * ticks_per_degree
 
-// The glass at `hook` is turned by `turn`, and then the sun is by `sun_turn`. If it has a `position`,
-// it hangs there alone.
+// The glass at `hook` is turned by `turn`, and then the sun is by `sun_turn`. If it has a
+// `position`, it hangs there alone.
 data Trial { hook: Hook, glass: Glass, start: Pose, turn: Int, sun_turn: Int, position: Position? }
 
 data Arrival { route: Int, is_too_soon: Bool }
@@ -56,7 +56,11 @@ fn draw_trial(number: Int) -> Trial {
     sun_turn: (last_sun - sun) * ticks_per_degree,
 
     // Swooping patches reach the nose only from the right half of the window.
-    position: if number % 45 < 30 { none } else { Position { across: rng.below(96) - 20, high: 100 + rng.below(101) } },
+    position: if number % 45 < 30 {
+      none
+    } else {
+      Position { across: rng.below(96) - 20, high: 100 + rng.below(101) }
+    },
   }
 }
 

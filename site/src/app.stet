@@ -15,7 +15,11 @@ view Page() {
     <header class="title">
       <h1>"Rainbows on the Dog"</h1>
       <p>
-        if hand.is_arranging { "Drag a glass to carry it to a new place." } else { "Drag a glass sideways to wind it up, then let go." }
+        if hand.is_arranging {
+          "Drag a glass to carry it to a new place."
+        } else {
+          "Drag a glass sideways to wind it up, then let go."
+        }
       </p>
     </header>
     <div class="stage"><Room/></div>
@@ -34,7 +38,12 @@ view RoomBar() {
       "Biscuit has stirred " <strong>{play.stirs.with_noun("time", "times")}</strong>
     </p>
     <label class="arrange">
-      <input type="checkbox" role="switch" checked={hand.is_arranging} on.change={hand.set_arranging(checked)}/>
+      <input
+        type="checkbox"
+        role="switch"
+        checked={hand.is_arranging}
+        on.change={hand.set_arranging(checked)}
+      />
       "Arrange"
     </label>
     <label class="sun" data-tip="Move the sun">

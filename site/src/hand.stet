@@ -43,7 +43,11 @@ pub fn press_in_room(event: PointerEvent) {
   if not can_begin(event) { return }
   play.choose(hook_under(event) else return)
   if @is_arranging {
-    @drag = Drag { pointer: event.id, grip: :carrying(play.position.point() - in_centimeters(in_room(event))) }
+    @drag = Drag {
+      pointer: event.id,
+      grip: :carrying(play.position.point() - in_centimeters(in_room(event))),
+    }
+
     return
   }
 
@@ -98,7 +102,8 @@ task release_on_blur {
   }
 }
 
-// The drag ends after the other tab's glass is loaded, so that a half-made change isn't saved over it.
+// The drag ends after the other tab's glass is loaded, so that a half-made change isn't saved over
+// it.
 task give_way_to_other_tabs {
   restart on saved.outside_changes
 

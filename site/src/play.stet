@@ -58,7 +58,9 @@ pub fn move_corner(index: Size, target: Corner) { @world.move_corner(@chosen, in
 pub fn carry_toward(target: Point) { @world.carry_toward(@chosen, target) }
 
 // `by` is in centimeters, to the right and up.
-pub fn carry_by(by: Point) { @world.carry_straight(@chosen, Position.near(@position.point() + by)) }
+pub fn carry_by(by: Point) {
+  @world.carry_straight(@chosen, Position.near(@position.point() + by))
+}
 
 pub fn angle() -> F64 { @world.at(@chosen).thread.angle() }
 

@@ -52,7 +52,9 @@ pub fn darken_nose(pen: Pen, twitches: [Twitch]) {
 pub fn paint_words(pen: Pen, twitches: [Twitch], seconds: F64) {
   pen.text_align = :center
   for it in twitches {
-    if it.lane is some(way) { float_word(pen, it.gesture().word, way.place_at(it.progress), it.progress) }
+    if it.lane is some(way) {
+      float_word(pen, it.gesture().word, way.place_at(it.progress), it.progress)
+    }
   }
 
   if not twitches.is_empty() { return }

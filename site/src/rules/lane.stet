@@ -6,15 +6,17 @@ pub const word_half_width = 46
 const word_half_height = 16
 
 pub table Lane | from_x: Int | from_y: Int | to_x: Int | to_y: Int {
-  above | 0 | -42 | -20 | -110
-  ahead | -116 | -24 | -140 | -70
-  behind | 40 | -144 | 55 | -185
-  high_ahead | -116 | -104 | -130 | -155
+  above        | 0           | -42         | -20       | -110
+  ahead        | -116        | -24         | -140      | -70
+  behind       | 40          | -144        | 55        | -185
+  high_ahead   | -116        | -104        | -130      | -155
 }
 
 // No word in one lane can touch a word in another, wherever along them they are.
 claim every a: Lane {
-  every b: Lane { a == b or is_left_of(a, b) or is_left_of(b, a) or is_above(a, b) or is_above(b, a) }
+  every b: Lane {
+    a == b or is_left_of(a, b) or is_left_of(b, a) or is_above(a, b) or is_above(b, a)
+  }
 }
 
 spec fn is_left_of(a: Lane, b: Lane) -> Bool {

@@ -26,7 +26,9 @@ pub type Twitches { pub readonly playing: List<Twitch>, pub readonly begun: Int 
   claim every twitch in @playing { twitch.stir < @begun }
   // No two words share a lane.
   claim every later in 0..@playing.size {
-    every earlier in 0..later { @playing[later].lane is none or @playing[earlier].lane != @playing[later].lane }
+    every earlier in 0..later {
+      @playing[later].lane is none or @playing[earlier].lane != @playing[later].lane
+    }
   }
 
 pub fn Twitches.new() -> Twitches { Twitches { playing: [], begun: 0 } }
