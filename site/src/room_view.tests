@@ -128,3 +128,11 @@ test "a word floats up from the nose, and fades" {
 fn has_word_at(tab: BrowserTab, x: F64, y: F64) -> Bool {
   List.filled_by(20, i => tab.color_at(css("#room"), x - 10.0 + F64(i), y)).any(it => it.r > 180)
 }
+
+test "a glint is bright and warm, as sunlight is" {
+  tab = open_still_room()
+  for (x, y) in [(30.0, 321.0), (150.0, 288.0), (818.0, 138.0), (849.0, 133.0)] {
+    pixel = tab.color_at(css("#room"), x, y)
+    expect pixel.r > 240 and pixel.g > 220 and pixel.r - pixel.b > 25
+  }
+}

@@ -1,13 +1,13 @@
 // The patches of light, and the faint shafts that lead to them.
 //
-// Each color of a patch is a soft spot of its own. They add up as light does, so colors that
-// haven't been spread apart make white.
+// Each color of a patch is a soft spot of its own. They add up as light does. Colors that
+// haven't been spread apart would add up to a dull gray, so they're drawn as one spot of sunlight.
 import browser
 import ../rules/patch { Band, Patch, half_height }
 import ../rules/plane { Point, point }
 import ../rules/room { Place }
 import ../rules/spectrum { Color }
-import ./pen { Pen, draw_light, fill, polygon, shade, spare_pen }
+import ./pen { Pen, draw_light, fill, glow, polygon, shade, spare_pen }
 import ./sunny_window
 
 const stamp_size = 64
@@ -21,20 +21,25 @@ const taller = 1.3
 // This is an angle, like the half width of a band.
 const widest_spot = 0.035
 
-// A picture of one spot in each color, to be stretched into place.
-pub type Stamps { by_color: List<HTMLCanvasElement> }
+// A picture of one spot in each color and one of sunlight, to be stretched into place.
+pub type Stamps { by_color: List<HTMLCanvasElement>, sunlight: HTMLCanvasElement }
 
 // `across` and `up` go from the middle of a spot to its edges, in the picture.
 data Spot { middle: Point, across: Point, up: Point }
 
-pub fn Stamps.new() -> Stamps { Stamps { by_color: Color.all.map(make_stamp) } }
+pub fn Stamps.new() -> Stamps {
+  Stamps { by_color: Color.all.map(make_stamp), sunlight: make_sunlight_stamp() }
+}
 
 pub fn paint(pen: Pen, stamps: Stamps, patches: [Patch]) {
   draw_light(pen, () => {
     for shown in patches {
       crowding = crowding_of(shown)
+      whiteness = whiteness_of(crowding)
+      if whiteness > 0.0 { paint_sunlight(pen, stamps.sunlight, shown, whiteness) }
+      if whiteness == 1.0 { continue }
       for band in shown.bands {
-        strength = brightness(band) / crowding
+        strength = (1.0 - whiteness) * brightness(band) / crowding
         paint_shaft(pen, shown, band, strength)
         paint_band(pen, stamps.by_color[Int(band.color)], shown, band, strength)
       }
@@ -48,12 +53,24 @@ fn paint_band(pen: Pen, stamp: HTMLCanvasElement, shown: Patch, band: Band, stre
   half_width = band.half_width / F64(parts)
   for part in 1 - parts..parts {
     spot = spot_at(shown, band.bearing + 2.0 * half_width * F64(part), half_width) else continue
-    pen.save()
-    pen.global_alpha = strength * (1.0 - F64(part.abs()) / F64(parts))
-    pen.transform(spot.across.x, spot.across.y, spot.up.x, spot.up.y, spot.middle.x, spot.middle.y)
-    pen.draw_image(stamp, -wider, -taller, 2.0 * wider, 2.0 * taller)
-    pen.restore()
+    paint_spot(pen, stamp, spot, strength * (1.0 - F64(part.abs()) / F64(parts)))
   }
+}
+
+// Faint sunlight is drawn smaller rather than dimmer, since a dim spot looks like a smudge.
+fn paint_sunlight(pen: Pen, stamp: HTMLCanvasElement, shown: Patch, strength: F64) {
+  (low, high) = shown.edges()
+  spot = spot_at(shown, (low + high) / 2.0, (high - low) / 2.0) else return
+  size = 0.55 + 0.6 * brightness(shown.bands[0])
+  paint_spot(pen, stamp, Spot { ..spot, across: spot.across * size, up: spot.up * size }, strength)
+}
+
+fn paint_spot(pen: Pen, stamp: HTMLCanvasElement, spot: Spot, strength: F64) {
+  pen.save()
+  pen.global_alpha = strength
+  pen.transform(spot.across.x, spot.across.y, spot.up.x, spot.up.y, spot.middle.x, spot.middle.y)
+  pen.draw_image(stamp, -wider, -taller, 2.0 * wider, 2.0 * taller)
+  pen.restore()
 }
 
 fn paint_shaft(pen: Pen, shown: Patch, band: Band, strength: F64) {
@@ -78,6 +95,9 @@ fn crowding_of(shown: Patch) -> F64 {
   (low, high) = shown.edges()
   shown.bands.sum(band => 2.0 * band.half_width) / (high - low)
 }
+
+// This is 1 for a glint, whose seven colors lie together, and falls to 0 as they spread apart.
+fn whiteness_of(crowding: F64) -> F64 { ((crowding - 4.0) / 2.0).clamp(0.0, 1.0) }
 
 // This is none for light that goes out of the window, or past the viewer.
 fn spot_at(shown: Patch, bearing: F64, half_width: F64) -> Spot? {
@@ -109,5 +129,15 @@ fn make_stamp(color: Color) -> HTMLCanvasElement {
   pen.global_composite_operation = :destination_in
   shade(pen, Point.zero(), point(F64(stamp_size), 0.0), fade_across, whole)
   shade(pen, Point.zero(), point(0.0, F64(stamp_size)), fade_up, whole)
+  pen.canvas
+}
+
+// A bright core in a golden glow. It has little blue, since the walls have plenty.
+fn make_sunlight_stamp() -> HTMLCanvasElement {
+  pen = spare_pen(stamp_size, stamp_size)
+  radius = F64(stamp_size) / 2.0
+  glow(pen, point(radius, radius), radius, [
+    "#e6cc88", "#e6c878", "#e6bc54e8", "#e6b03480", "#e6a82020", "#e6a82000",
+  ])
   pen.canvas
 }
