@@ -163,6 +163,15 @@ test "a tab that missed a move hangs a glass clear of it" {
   expect places_of(tab)[..4] == [(-62, 160), (0, 160), (62, 168), (-30, 200)]
 }
 
+test "a tab that missed a move can't carry a glass, or undo one, to where another now hangs" {
+  tab = open_still_room()
+  tab.click("Arrange")
+  tab.press_in(css("#room"), "down")
+  store_places(tab, [(-62, 160), (0, 133), (0, 183)], is_heard: false)
+  tab.press(each("up", "ctrl+z"))
+  expect places_of(tab)[..3] == [(-62, 160), (0, 133), (0, 183)]
+}
+
 test "a tab that missed a Take down can't change that glass, but keeps a cut made by hand" {
   tab = open_still_room()
   store_places(tab, [(-62, 160)], is_heard: false)
