@@ -15,11 +15,21 @@ pub fn Dog.new() -> Dog {
 
 pub fn Dog.stirs_by(self, glass: Hook) -> Int { @by_glass[Int(glass)] }
 
+pub proof fn stirs_add_up(sleeper: Dog) {
+  claim Hook.all.sum(glass => sleeper.stirs_by(glass)) == sleeper.stirs
+}
+
 // Tells the dog which patches are on its nose now, and which are just beside it. A patch hasn't
 // left until it's neither, so one that trembles at the nose's edge arrives only once.
 pub fn Dog.feel(edit self, on_nose: Set<PatchId>, beside: Set<PatchId>) {
   claim @stirs == old @stirs + on_nose.count(patch => not (old @lingering).has(patch))
   claim @stirs == old @stirs + @lingering.count(patch => not (old @lingering).has(patch))
+  claim every glass: Hook {
+    @stirs_by(glass)
+      == old @stirs_by(glass)
+        + on_nose.count(patch => patch.glass == glass and not (old @lingering).has(patch))
+  }
+
   claim every patch: PatchId {
     @lingering.has(patch)
       == (on_nose.has(patch) or (old @lingering).has(patch) and beside.has(patch))
@@ -30,13 +40,27 @@ pub fn Dog.feel(edit self, on_nose: Set<PatchId>, beside: Set<PatchId>) {
     if @lingering.has(patch) { staying.add(patch) }
   }
 
-  for patch in on_nose {
-    if @lingering.has(patch) { continue }
-    @stirs += 1
-    @by_glass[Int(patch.glass)] += 1
+  @stirs += on_nose.count(patch => not @lingering.has(patch))
+  tally(edit @by_glass, on_nose.keys().filter(patch => not @lingering.has(patch)))
+  @lingering = staying
+}
+
+fn tally(edit by_glass: List<Int>, arrivals: [PatchId]) {
+  proved require by_glass.size == 6
+  claim by_glass.size == 6 and by_glass.sum() == (old by_glass).sum() + arrivals.size
+  claim every glass: Hook {
+    by_glass[Int(glass)] == (old by_glass)[Int(glass)] + arrivals.count(it => it.glass == glass)
   }
 
-  @lingering = staying
+  for at, patch in arrivals {
+    invariant by_glass.size == 6 and by_glass.sum() == (old by_glass).sum() + at
+    invariant every glass: Hook {
+      by_glass[Int(glass)]
+        == (old by_glass)[Int(glass)] + arrivals[..at].count(it => it.glass == glass)
+    }
+
+    by_glass[Int(patch.glass)] += 1
+  }
 }
 
 // She has stirred for each patch that's with her now and wasn't before. Others may have come and

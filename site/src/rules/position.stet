@@ -74,9 +74,29 @@ pub fn Position.is_free(self, others: [Position]) -> Bool {
 
 // On a tie this is the higher, and then the further left. It's none if the window has no room.
 pub fn Position.nearest_free(self, others: [Position]) -> Position? {
+  claim if result is some(found) { found.is_free(others) }
+  claim every place: Position {
+    if place.is_free(others) { is_no_worse(self, result, place) }
+  }
+
   var best: Position? = none
   for high in reverse lowest..=highest {
+    invariant if best is some(found) { found.is_free(others) and found.high > high }
+    invariant every place: Position {
+      if place.high > high and place.is_free(others) { is_no_worse(self, best, place) }
+    }
+
     for across in -half_width..=half_width {
+      invariant if best is some(found) {
+        found.is_free(others) and comes_before(found, across, high)
+      }
+
+      invariant every place: Position {
+        if comes_before(place, across, high) and place.is_free(others) {
+          is_no_worse(self, best, place)
+        }
+      }
+
       trial = Position { across, high }
       if best is some(found) and @gap_squared(found) <= @gap_squared(trial) { continue }
       if trial.is_free(others) { best = trial }
@@ -84,4 +104,15 @@ pub fn Position.nearest_free(self, others: [Position]) -> Position? {
   }
 
   best
+}
+
+spec fn comes_before(place: Position, across: Int, high: Int) -> Bool {
+  place.high > high or place.high == high and place.across < across
+}
+
+// Whether a place was found, and is at least as good as `other` for a glass that belongs at `home`.
+pub spec fn is_no_worse(home: Position, best: Position?, other: Position) -> Bool {
+  found = best else return false
+  (gap, other_gap) = (home.gap_squared(found), home.gap_squared(other))
+  gap < other_gap or gap == other_gap and not comes_before(other, found.across, found.high)
 }

@@ -1,5 +1,5 @@
 // The sun, the six pendants and the dog, as time passes.
-import ./arrangement { Arrangement }
+import ./arrangement { Arrangement, moves_no_other }
 import ./cast { Cast }
 import ./collection { Collection }
 import ./cut { Corner, Cut }
@@ -13,7 +13,7 @@ import ./slide { casts_while_sliding }
 import ./sweep { casts_toward, end_of }
 import ./thread { Thread }
 import ./twitch { Twitches, has_caught_up }
-import ./way { straight_way, way_toward }
+import ./way { are_neighbors, is_free_way, straight_way, way_toward }
 
 // `sun` is the bearing that the sunlight travels along.
 pub type Scene {
@@ -64,7 +64,14 @@ pub fn Scene.new(take pendants: List<Pendant>, take arrangement: Arrangement, su
     result.dog.lingering.has(id) == lies(result.pendants, id, :on_nose)
   }
 
-  for edit it in pendants { put_in_place(edit it, arrangement, sun) }
+  for at in 0..pendants.size {
+    invariant pendants.size == 6 and every hook: Hook {
+      pendants[Int(hook)].hook == hook
+        and if Int(hook) < at { is_in_place(pendants[Int(hook)], hook, arrangement) }
+    }
+
+    put_in_place(edit pendants[at], arrangement, sun)
+  }
 
   var sleeper = Dog()
   tell(edit sleeper, pendants)
@@ -94,11 +101,16 @@ pub fn Scene.hang(edit self, kept: Collection) {
   claim @arrangement == kept.arrangement and every hook: Hook { @at(hook).glass == kept.at(hook) }
   claim has_felt(old @dog, @dog, @pendants)
 
-  for hook in Hook.all.filter(it => not @matches(kept, it)) {
-    @pendants[Int(hook)].glass = kept.at(hook)
-    put_in_place(edit @pendants[Int(hook)], kept.arrangement, @sun)
+  // A glass that's the same in both is left alone, and one that stays up keeps its twist and speed.
+  claim every hook: Hook {
+    if (old self).matches(kept, hook) { identical(@at(hook), old @at(hook)) }
   }
 
+  claim every hook: Hook {
+    if @arrangement.is_hanging(hook) { identical(@at(hook).thread, old @at(hook).thread) }
+  }
+
+  @pendants = Hook.all.map(hook => @rehung(kept, hook))
   @arrangement = kept.arrangement
   tell(edit @dog, @pendants)
 }
@@ -107,7 +119,21 @@ pub fn Scene.matches(self, kept: Collection, hook: Hook) -> Bool {
   @at(hook).glass == kept.at(hook) and @arrangement.agrees_on(kept.arrangement, hook)
 }
 
+fn Scene.rehung(self, kept: Collection, hook: Hook) -> Pendant {
+  claim is_in_place(result, hook, kept.arrangement) and result.glass == kept.at(hook)
+  claim if @matches(kept, hook) { identical(result, @at(hook)) }
+  claim if kept.arrangement.is_hanging(hook) { identical(result.thread, @at(hook).thread) }
+
+  if @matches(kept, hook) { return @at(hook) }
+  var changed = Pendant { ..@at(hook), glass: kept.at(hook) }
+  put_in_place(edit changed, kept.arrangement, @sun)
+  changed
+}
+
 fn put_in_place(edit it: Pendant, arranged: Arrangement, sun: F64) {
+  claim is_in_place(it, old it.hook, arranged) and identical(it.glass, old it.glass)
+  claim if arranged.is_hanging(it.hook) { identical(it.thread, old it.thread) }
+
   it.position = arranged.position(it.hook)
   if arranged.is_hanging(it.hook) {
     it.cast = it.cast_at(Pose.near(it.thread.angle(), sun))
@@ -155,21 +181,56 @@ spec fn moved(shape: Cut, index: Size, target: Corner) -> Cut {
 
 // Carries a glass as near as it can get to `target`, which is in centimeters.
 pub fn Scene.carry_toward(edit self, hook: Hook, target: Point) {
+  claim is_only_carried(old self, self, hook) and has_missed_none(old @dog, @dog)
+
   @carry_along(hook, way_toward(@at(hook).position, target, @arrangement.others(hook)))
 }
 
 // Carries a glass straight to a place, or as far as is free.
 pub fn Scene.carry_straight(edit self, hook: Hook, to: Position) {
+  claim is_only_carried(old self, self, hook) and has_missed_none(old @dog, @dog)
+
   @carry_along(hook, straight_way(@at(hook).position, to, @arrangement.others(hook)))
 }
 
 // The dog feels the light from every place on the way.
 fn Scene.carry_along(edit self, hook: Hook, places: [Position]) {
+  proved require is_free_way(@at(hook).position, places, @arrangement.others(hook))
+  claim is_only_carried(old self, self, hook) and has_missed_none(old @dog, @dog)
+  claim if @arrangement.is_hanging(hook) {
+    @at(hook).position == (places.last() else old @at(hook).position)
+  } else {
+    identical(self, old self)
+  }
+
   if not @arrangement.is_hanging(hook) { return }
-  for next in places { @step_to(hook, next) }
+  for at, next in places {
+    invariant is_only_carried(old self, self, hook) and has_missed_none(old @dog, @dog)
+    invariant @at(hook).position == if at == 0 { old @at(hook).position } else { places[at - 1] }
+
+    spec before = @dog
+    @step_to(hook, next)
+    proof arrivals_add_up(old @dog, before, @dog)
+  }
+}
+
+// Whether nothing about the glasses differs but where one hangs, and its light.
+spec fn is_only_carried(before: Scene, after: Scene, hook: Hook) -> Bool {
+  moves_no_other(before.arrangement, after.arrangement, hook)
+    and after.arrangement.is_hanging(hook) == before.arrangement.is_hanging(hook)
+    and after.at(hook).glass == before.at(hook).glass
+    and identical(after.at(hook).thread, before.at(hook).thread)
+    and every other: Hook {
+      other == hook or identical(after.at(other), before.at(other))
+    }
 }
 
 fn Scene.step_to(edit self, hook: Hook, next: Position) {
+  proved require @arrangement.is_hanging(hook) and @arrangement.has_room_at(hook, next)
+  proved require are_neighbors(@at(hook).position, next)
+  claim @at(hook).position == next and is_only_carried(old self, self, hook)
+  claim has_felt(old @dog, @dog, @pendants)
+
   @arrangement.move(hook, next)
   edit carried = @pendants[Int(hook)]
   carried.position = next

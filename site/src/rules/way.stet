@@ -5,6 +5,8 @@ import ./position { Position, position_count }
 
 // Goes straight to `to`, or as far as is free.
 pub fn straight_way(from: Position, to: Position, others: [Position]) -> List<Position> {
+  claim is_free_way(from, result, others)
+
   steps = max((Int(to.across) - from.across).abs(), (Int(to.high) - from.high).abs())
   var way = List<Position>()
   for step in 1..=steps {
@@ -20,6 +22,8 @@ pub fn straight_way(from: Position, to: Position, others: [Position]) -> List<Po
 
 // Goes as near to `target` as a glass can get, round the others if they're in the way.
 pub fn way_toward(from: Position, target: Point, others: [Position]) -> List<Position> {
+  claim is_free_way(from, result, others)
+
   nearest = Position.near(target)
   if is_in_sight(from, nearest, others) { return straight_way(from, nearest, others) }
 
@@ -31,6 +35,17 @@ pub fn way_toward(from: Position, target: Point, others: [Position]) -> List<Pos
     way.append(straight_way(here, trail[furthest], others))
     trail.remove_range(0, furthest + 1)
   }
+}
+
+// Every place on it is free, and is next to the one before. So it can't go through another glass.
+pub spec fn is_free_way(from: Position, way: [Position], others: [Position]) -> Bool {
+  every i, place in way {
+    place.is_free(others) and are_neighbors(if i == 0 { from } else { way[i - 1] }, place)
+  }
+}
+
+pub spec fn are_neighbors(a: Position, b: Position) -> Bool {
+  -1 <= a.across - b.across <= 1 and -1 <= a.high - b.high <= 1
 }
 
 fn is_in_sight(from: Position, to: Position, others: [Position]) -> Bool {
