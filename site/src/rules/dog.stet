@@ -52,15 +52,7 @@ fn tally(edit by_glass: List<Int>, arrivals: [PatchId]) {
     by_glass[Int(glass)] == (old by_glass)[Int(glass)] + arrivals.count(it => it.glass == glass)
   }
 
-  for at, patch in arrivals {
-    invariant by_glass.size == 6 and by_glass.sum() == (old by_glass).sum() + at
-    invariant every glass: Hook {
-      by_glass[Int(glass)]
-        == (old by_glass)[Int(glass)] + arrivals[..at].count(it => it.glass == glass)
-    }
-
-    by_glass[Int(patch.glass)] += 1
-  }
+  for patch in arrivals { by_glass[Int(patch.glass)] += 1 }
 }
 
 // She has stirred for each patch that's with her now and wasn't before. Others may have come and

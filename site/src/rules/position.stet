@@ -81,11 +81,6 @@ pub fn Position.nearest_free(self, others: [Position]) -> Position? {
 
   var best: Position? = none
   for high in reverse lowest..=highest {
-    invariant if best is some(found) { found.is_free(others) and found.high > high }
-    invariant every place: Position {
-      if place.high > high and place.is_free(others) { is_no_worse(self, best, place) }
-    }
-
     for across in -half_width..=half_width {
       invariant if best is some(found) {
         found.is_free(others) and comes_before(found, across, high)
