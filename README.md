@@ -20,7 +20,7 @@ If you prefer reduced motion, the glass starts out still.
 
     stet run --watch    # serves the page, and prints its address
     stet test           # the page's tests need Chromium
-    stet test --scripts # also checks turns, recuts and Tickle against slow models
+    stet test --scripts # also checks turns, recuts, carries and Tickle against slow models
     stet prove
     stet release        # writes the site to site/dist
 
@@ -47,25 +47,39 @@ A patch is the light that takes one route through one glass. It arrives when it'
 
 What's known of this rule:
 
-- Proved, of the count: each time a glass is swapped or its light turns by a step, she stirs once for each patch that has arrived, and for nothing else. A visit of any length is one stir, and she never stirs while all the light lies still.
-- Proved, of the scene: she has felt every patch that's on her nose, whatever has been done to the scene, and each of those is among the patches to be drawn. The light is always that of the glass that's hanging there.
-- Proved, of a frame: however slow it is, each glass's light goes to where the glass and the sun now are, in steps of at most 1.2°, and never turns back. So a turn can miss only a visit or an absence that's shorter than that.
+- Proved, of the count: each time a glass is swapped, hung up or taken down, or its light turns by a step or is carried a centimeter, she stirs once for each patch that has arrived, and for nothing else. A visit of any length is one stir, and she never stirs while all the light lies still.
+- Proved, of the scene: she has felt every patch that's on her nose, whatever has been done to the scene, and each of those is among the patches to be drawn. Each hanging glass's light is always its own, from where it hangs. One in the drawer casts none, and is still.
+- Proved, of a frame: however slow it is, each hanging glass's light goes to where the glass and the sun now are, in steps of at most 1.2°, and never turns back. So a turn can miss only a visit or an absence that's shorter than that.
 - Proved, of the twitches: by the end of a frame every stir has started one twitch. None starts twice, or is dropped before its end.
 - Only tested: judging whether a patch is on the nose, beside it or gone, that nothing stirs her between the steps, and how long a twitch takes and how it looks.
-- Only tested: **that the count doesn't depend on the frames.** The light moves in ticks of 0.01°, so a turn has one right count. A step that may hide a short visit is halved until the visit is found, but which steps may is an estimate. test/turns.stet compares the count with a model that looks at every tick, for a whole turn and a sweep of the sun, each in 1 to 3,600 frames. It also checks that no patch arrives twice within 3° of a turn. It has 30 trials, with every cut and material and with hand-made cuts.
-- Only tested: **that she stirs just once for a patch that a moving corner carries across her nose,** however fast it's dragged. test/recuts.stet compares straight drags with a model that looks at every hundredth of a unit. A ready-made cut, a material, Undo and Redo swap the glass at once, so nothing crosses her nose on the way.
+- Only tested: **that the count doesn't depend on the frames.** The light moves in ticks of 0.01°, so a turn has one right count. A step that may hide a short visit is halved until the visit is found, but which steps may is an estimate. test/turns.stet compares the count with a model that looks at every tick, for a whole turn and a sweep of the sun, each in 1 to 3,600 frames. It also checks that no patch arrives twice within 3° of a turn. It has 45 trials, with every cut and material and with hand-made cuts, and 15 of them are from drawn places.
+- Only tested: **that she stirs just once for a patch that a moving corner carries across her nose,** however fast it's dragged. test/recuts.stet compares straight drags with a model that looks at every hundredth of a unit. A ready-made cut, a material, Hang up, Undo and Redo act at once, so nothing crosses her nose on the way.
+- Only tested: **that she stirs just once for a patch that's carried across her nose,** however fast. test/carries.stet compares straight carries, slow and all at once, with a model that looks at every centimeter. A glass is never between two centimeters, so a patch that would only have grazed her nose there isn't felt.
 
 The light only goes between the angles that the frames show. So if a swing turns round between two frames, its very tip isn't swept. That's less than a tick at 60 frames a second, and about half a degree at 4.
 
 **The six glasses' stirs always add up to Biscuit's count.**
 
+- Proved: they add up, and each stir is put down to the glass whose patch arrived. That the panel shows the chosen glass's is only tested.
+
 **No two of her words overlap.** One that has no room is left out, though its stir still counts and twitches.
+
+- Proved: no two words share one of the four lanes, and the lanes are more than a word apart. Only tested: that a word gets a lane if one is free, and floats along it. That its letters fit the lane has only been looked at.
 
 **Every hanging glass is within the window, and at least 50 cm from every other.**
 
-Places are whole centimeters, from -75 to 75 across and from 100 to 200 high. A dragged glass follows the pointer as closely as it can, along the edges and round other glasses, and never through one. A press catches a glass before another's thread.
+Places are whole centimeters, from -75 to 75 across and from 100 to 200 high. A dragged glass follows the pointer as closely as it can, along the edges and round other glasses, and never through one. So it goes to the nearest place that it can be slid to, even if that's the long way round. A press catches a glass before another's thread.
+
+- Proved, of every arrangement and every scene: the bounds and the 50 cm. They're checked on whatever is loaded, and a save that breaks them is left out, cuts and all.
+- Proved, of Hang up: it takes the nearest free place, with ties as above, and is refused only if there's none.
+- Proved, of carrying: the glass goes a centimeter at a time, across or up or both, and only through free places.
+- Only tested: that a drag gets as near as it can, against a model that tries every place. So are the arrows' 5 cm, what a press catches, and the angle that a glass comes back at.
+- Only tested: Undo, saving and the other tabs. Drawn sessions in two tabs, with reloads, are compared with a model. Another tab's change ends a drag here, and the glass goes back.
 
 **Carrying, hanging up or taking down one glass never moves, stops or changes another.**
+
+- Proved: each leaves every other glass's place alone, and whether it's hanging. In the scene, a carry changes nothing of another glass, and keeps the carried one's cut, twist and speed. Taking on a new arrangement changes nothing of a glass that's the same in it.
+- Only tested: that the page joins those two up, and that a glass in the drawer can't be wound or turned.
 
 **A thread keeps within its twist, and never gains swing when it's left alone.**
 
@@ -75,12 +89,14 @@ Places are whole centimeters, from -75 to 75 across and from 100 to 200 high. A 
 
 **Recutting.** That the glass is convex, with its thread inside, is checked on every change and when it's loaded. It's proved that moving a corner moves no other, and that it goes just where it's put if that check allows. Corners snap to whole units, about a pixel each. So a slow drag can make a patch hop off the nose and back, which stirs her again.
 
-**A cut that you finished by hand is hanging or is behind Mine, until you undo it or finish another on that hook.**
+**A cut that you finished by hand is on its glass or is behind Mine, until you undo it or finish another on that glass.**
 
-A cut is hand-made if it isn't exactly a ready-made one. Undo and Redo put the kept cut back as it was at that step. Kept cuts are saved and shared between tabs with the glass, and a hand-made cut that was saved before there was a Mine becomes its hook's Mine. A reload or a change in another tab empties Undo.
+A cut is hand-made if it isn't exactly a ready-made one. Undo and Redo put the kept cut back as it was at that step. Kept cuts are saved and shared between tabs with the glass, and a hand-made cut that was saved before there was a Mine becomes its glass's Mine. A reload or a change in another tab empties Undo.
 
-- Proved, of each change to the glass: a hand-made cut becomes its hook's Mine. A ready-made cut, a material and Mine itself leave the kept cut as it was, and none of these touches another hook. Mine hangs the kept cut in the same material. Undo and Redo never replace a kept cut that their tab hasn't heard of.
+- Proved, of each change to the glass: a hand-made cut becomes its glass's Mine. A ready-made cut, a material and Mine itself leave the kept cut as it was, and none of these touches another glass or the arrangement. Mine brings back the kept cut in the same material. In the drawer, those three change nothing. Undo and Redo never replace a kept cut that their tab hasn't heard of.
 - Only tested: saving and loading, what the other tabs show, and which step Undo and Redo go to. Drawn sessions in two tabs, with reloads, are compared with a model.
+
+A frozen tab may not have heard that a glass was taken down. A cut that's finished by hand there is still saved, though the glass is in the drawer, so that it isn't lost.
 
 A browser has no lock on its storage, so if two tabs save within a few milliseconds, one change may be lost. One that's killed can lose its last minute of saves.
 
@@ -94,10 +110,10 @@ Dragging, the keys, Tickle, undo and saving are otherwise only tested. No test h
 
 ## What's staged
 
-The slice is level, so it gives each patch's direction round the room, but not its height. Each route is given a height of its own, as if the faces were beveled. Colors spread much further than in real glass, brightness on the screen is adjusted by eye, and a very faint patch isn't drawn. The glass absorbs nothing: "Fades inside" is light that's no longer followed, because it's very faint or still inside after seven faces, and in diamond that can be a fifth of it. Light is painted over the dog and the furniture as if they were flat, and one glass doesn't shade another.
+The slice is level, so it gives each patch's direction round the room, but not its height. Each route is given a height of its own, as if the faces were beveled. Colors spread much further than in real glass, brightness on the screen is adjusted by eye, and a very faint patch isn't drawn. A glint, or any patch whose colors haven't spread, is drawn as a golden spot that's smaller the fainter it is. The glass absorbs nothing: "Fades inside" is light that's no longer followed, because it's very faint or still inside after seven faces, and in diamond that can be a fifth of it. Light is painted over the dog and the furniture as if they were flat, and one glass doesn't shade another.
 
 ## The code
 
-The page is in site/src. rules/ has the optics, the thread, the dog and the kept cuts, with no vars or views, and paint/ draws on the canvases. The rest is the page's state and its views, starting from app.stet.
+The page is in site/src. rules/ has the optics, the thread, the dog, the arrangement and the kept cuts, with no vars or views, and paint/ draws on the canvases. The rest is the page's state and its views, starting from app.stet.
 
-The page uses Stet's look, icons, tabs, dialog, toasts, tooltips, shortcuts and extra/undo. It leaves out extra/gestures and extra/zoomable, which pan and zoom a whole picture, since a drag here holds one glass or one corner. The four percentages are a legend for their bar, with nothing to sort or filter, so they don't use extra/data_table.
+The page uses Stet's look, icons, tabs, dialog, toasts, tooltips, shortcuts and extra/undo. It leaves out extra/gestures and extra/zoomable, which pan and zoom a whole picture, since a drag here holds one glass or one corner, and extra/sortable, which puts rows in order, since a glass can go anywhere in the window. The four percentages are a legend for their bar, with nothing to sort or filter, so they don't use extra/data_table.
