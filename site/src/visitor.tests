@@ -1,6 +1,7 @@
 // Helpers for the page tests.
-import json { Json }
+import json
 import test_tabs { BrowserTab, css, open_blank_tab, wait }
+import ./rules/collection { Collection }
 import ./rules/pendant { Glass, Hook }
 
 // Opens the page with the glass at rest, and at a size where the room's pixels are its own units.
@@ -100,12 +101,9 @@ pub fn choices_of(tab: BrowserTab) -> Text {
   tab.texts(css(".bench [aria-pressed=true]")).join(" ")
 }
 
-data Saved { glasses: List<Glass> }
-Saved is Json
-
 pub fn saved_glass(tab: BrowserTab, hook: Hook) -> Glass {
   text = tab.stored(:local, "glass") else return hook.first_glass()
-  json.decode<Saved>(text).glasses[Int(hook)]
+  json.decode_saved<Collection>(text).at(hook)
 }
 
 // The prism begins turned by 256°, which puts its corner (0, -90) at this pixel of the slice.
