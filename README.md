@@ -4,6 +4,10 @@ A sunny window for anyone who hasn't got one. Up to six pieces of glass hang in 
 
 It's written in Stet, whose pages are experimental. It has only been tried in Chromium.
 
+## Open question for the owner
+
+**Should a copied cut become the other glasses' Mine?** It doesn't. A glass keeps only one, so that would lose a cut that you had made by hand on it, which must never happen. A copied hand-made cut therefore shows no cut as pressed, and only becomes that glass's Mine once you move one of its corners.
+
 ## Using it
 
 - **Choose a glass** in the panel, or with the keys 1 to 6. The panel shows its place, and how often it has stirred Biscuit during this visit.
@@ -13,6 +17,8 @@ It's written in Stet, whose pages are experimental. It has only been tried in Ch
 - **Aim it** with E and Q, which turn it one degree clockwise and counterclockwise, as seen in the slice. Like dragging round the slice, they let the twist out, leave the glass still and leave nothing to undo. Every press counts, and so does a held key's repeating.
 - **Recut it** by dragging a corner in the slice, which shows its rays from above. Drag elsewhere in the slice to turn it. There are also five ready-made cuts, three materials, and Undo. The glass is kept in your browser.
 - **Mine** brings back the last cut that you made by hand on that glass, and leaves the material alone. Each glass keeps only one, so finishing another replaces it, and a single arrow press finishes one.
+- **Copy to all**, or C, gives every other hanging glass the chosen one's cut and material, at once and as one step to undo. Each keeps its place, angle, twist and Mine, and the same glass stays chosen. It does nothing if the chosen glass is in the drawer, hangs alone or already matches the others. In the middle of a drag, it first ends one that moves a corner or carries the glass, and lets one that winds or turns it go on.
+- Undo and Redo choose the glass that they change. If they change several, the same glass stays chosen.
 - Each finished drag, arrow press, Take down and Hang up that changed something is one step to undo. The arrangement is saved and shared between tabs with the cuts. What was saved when there were three glasses opens as 1 to 3.
 - Under the room you can move the sun, turn on chimes, and see the keys.
 
@@ -53,7 +59,7 @@ What's known of this rule:
 - Proved, of the twitches: by the end of a frame every stir has started one twitch. None starts twice, or is dropped before its end.
 - Only tested: judging whether a patch is on the nose, beside it or gone, that nothing stirs her between the steps, and how long a twitch takes and how it looks.
 - Only tested: **that the count doesn't depend on the frames.** The light moves in ticks of 0.01°, so a turn has one right count. A step that may hide a short visit is halved until the visit is found, but which steps may is an estimate. test/turns.stet compares the count with a model that looks at every tick, for a whole turn and a sweep of the sun, each in 1 to 3,600 frames. It also checks that no patch arrives twice within 3° of a turn. It has 45 trials, with every cut and material and with hand-made cuts, and 15 of them are from drawn places.
-- Only tested: **that she stirs just once for a patch that a moving corner carries across her nose,** however fast it's dragged. test/recuts.stet compares straight drags with a model that looks at every hundredth of a unit. A ready-made cut, a material, Hang up, Undo and Redo act at once, so nothing crosses her nose on the way.
+- Only tested: **that she stirs just once for a patch that a moving corner carries across her nose,** however fast it's dragged. test/recuts.stet compares straight drags with a model that looks at every hundredth of a unit. A ready-made cut, a material, a copy, Hang up, Undo and Redo act at once, so nothing crosses her nose on the way.
 - Only tested: **that she stirs just once for a patch that's carried across her nose,** however fast. test/carries.stet compares straight carries, slow and all at once, with a model that looks at every centimeter. A glass is never between two centimeters, so a patch that would only have grazed her nose there isn't felt.
 
 The light only goes between the angles that the frames show. So if a swing turns round between two frames, its very tip isn't swept. That's less than a tick at 60 frames a second, and about half a degree at 4.
@@ -80,6 +86,10 @@ Places are whole centimeters, from -75 to 75 across and from 100 to 200 high. A 
 
 - Proved: each leaves every other glass's place alone, and whether it's hanging. In the scene, a carry changes nothing of another glass, and keeps the carried one's cut, twist and speed. Taking on a new arrangement changes nothing of a glass that's the same in it.
 - Only tested: that the page joins those two up, and that a glass in the drawer can't be wound or turned.
+
+**Copying never moves, turns or stops a glass, and never changes the chosen one or one in the drawer.**
+
+**After a copy each glass is still its own, and one Undo puts back all that the copy changed.**
 
 **A thread keeps within its twist, and never gains swing when it's left alone.**
 
