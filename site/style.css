@@ -81,6 +81,7 @@ body { margin: 0; background: var(--panel) }
 .help[open] { display: grid; gap: 0.9rem; background: var(--panel) }
 /* This gets the focus, which would otherwise scroll a short screen to the end of the help. */
 .help > button { position: sticky; bottom: 0; margin: 0; box-shadow: 0 0.75rem 0 1.25rem var(--panel) }
+.help dl { margin: 0 }
 .help h2 { margin: 0; font-size: 1.5rem; font-style: italic; font-weight: 400 }
 
 /* A tall phone keeps the room in view while the glass is recut. */

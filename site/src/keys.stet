@@ -38,7 +38,16 @@ pub view Help(on.close) {
       "apart. Or tab to the room, and the arrows carry the chosen glass 5 cm. Take down puts a "
       "glass in the drawer, and Hang up brings it back."
     </p>
-    <shortcuts.Sheet commands={all}/>
+    <div>
+      // A Sheet has a row for each key, so the row that six of them share is written here.
+      <dl class="shortcuts">
+        <div>
+          <dt>"Choose a glass"</dt>
+          <dd><shortcuts.KeyCaps keys="1"/>" to "<shortcuts.KeyCaps keys="6"/></dd>
+        </div>
+      </dl>
+      <shortcuts.Sheet commands={all.filter(it => it.id is not :choose(_))}/>
+    </div>
     <p>"To recut by keyboard, tab to the slice. Space picks a corner, and the arrows move it."</p>
     <button class="primary" on.click={on.close()}>"Back to the room"</button>
   </dialog.Dialog>

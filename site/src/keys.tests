@@ -46,6 +46,20 @@ test "the help lists the keys" {
   expect tab.count(role(:dialog)) == 0
 }
 
+test "the help has one row for the keys 1 to 6, and all of it shows in a window of 1340 by 856" {
+  tab = open_still_room()
+  tab.click("Help")
+  wait(500ms)
+  expect tab.texts(css(".help dt")).filter(it => it.starts_with("Choose")) == ["Choose a glass"]
+  expect tab.texts(css(".help dd"))[..2] == ["1 to 6", "W"]
+
+  // The button stays in view over whatever doesn't fit, and its shadow reaches 8 pixels above it.
+  last = tab.bounding_boxes(css(".help > p")).last() else panic("the help has paragraphs")
+  button = tab.bounding_box("Back to the room")
+  expect tab.bounding_box(css(".help h2")).y >= tab.bounding_box(role(:dialog)).y
+  expect last.y + last.height <= button.y - 8.0 and button.y + button.height <= 856.0
+}
+
 test "W winds the glass, and S steadies it" {
   tab = open_still_room()
   tab.press("w")
