@@ -74,3 +74,39 @@ test "what was saved for three glasses opens as 1 to 3, with its kept cut" {
   tab.reload()
   expect has_corner_at(tab, (190.0, 140.0)) and choices_of(tab) == "Mine Crystal"
 }
+
+// The page saved this before it had Copy to all. Glass 2 had its apex dragged to (190, 140) and was
+// then made a gem. Glass 3 had a corner moved by two arrow presses, and was then taken down.
+const six_glasses = `{"stet_version":2,"glasses":[`
+  + `{"cut":{"corners":[{"x":8,"y":-98},{"x":70,"y":34},{"x":-24,"y":80},{"x":-62,"y":34}]},`
+  + `"material":"crystal"},`
+  + `{"cut":{"corners":[{"x":-44,"y":-66},{"x":44,"y":-66},{"x":84,"y":-22},{"x":0,"y":96},`
+  + `{"x":-84,"y":-22}]},"material":"crystal"},`
+  + `{"cut":{"corners":[{"x":-32,"y":-92},{"x":76,"y":58},{"x":-52,"y":62}]},"material":"crown"},`
+  + `{"cut":{"corners":[{"x":-44,"y":-66},{"x":44,"y":-66},{"x":84,"y":-22},{"x":0,"y":96},`
+  + `{"x":-84,"y":-22}]},"material":"diamond"},`
+  + `{"cut":{"corners":[{"x":0,"y":-100},{"x":68,"y":18},{"x":58,"y":62},{"x":0,"y":88},`
+  + `{"x":-58,"y":62},{"x":-68,"y":18}]},"material":"crystal"},`
+  + `{"cut":{"corners":[{"x":0,"y":-90},{"x":78,"y":45},{"x":-78,"y":45}]},"material":"crown"}],`
+  + `"put_away":[null,{"corners":[{"x":-10,"y":-39},{"x":78,"y":45},{"x":-78,"y":45}]},`
+  + `{"corners":[{"x":-28,"y":-94},{"x":76,"y":58},{"x":-52,"y":62}]},null,null,null],`
+  + `"arrangement":{"stations":[{"position":{"across":-62,"high":160},"is_hanging":true},`
+  + `{"position":{"across":0,"high":138},"is_hanging":true},`
+  + `{"position":{"across":62,"high":168},"is_hanging":false},`
+  + `{"position":{"across":0,"high":195},"is_hanging":false},`
+  + `{"position":{"across":-35,"high":100},"is_hanging":false},`
+  + `{"position":{"across":35,"high":100},"is_hanging":false}]}}`
+
+test "what was saved before Copy to all opens, and each glass has the Mine that it had" {
+  tab = open_still_room()
+  tab.store(:local, "glass", six_glasses)
+  tab.reload()
+  expect choices_of(tab) == "Gem Crystal" and drawer_of(tab) == "3 4 5 6"
+  tab.click("Mine")
+  tab.reload()
+  expect has_corner_at(tab, (190.0, 140.0)) and choices_of(tab) == "Mine Crystal"
+  choose(tab, "3")
+  expect choices_of(tab) == "Mine Glass"
+  choose(tab, "1")
+  expect choices_of(tab) == "Kite Crystal" and tab.is_disabled("Mine")
+}

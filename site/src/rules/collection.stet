@@ -5,21 +5,41 @@ import ./cut { Cut, Shape }
 import ./pendant { Glass, Hook }
 import ./spectrum { Material }
 
-// `put_away` has what each hook falls back on while it has a ready-made cut.
 pub type Collection {
   pub readonly glasses: List<Glass>,
-  put_away: List<Cut?>,
+  kept_cuts: List<Cut?>,
   pub arrangement: Arrangement,
-} where glasses.size == 6 and put_away.size == 6
+} where glasses.size == 6 and kept_cuts.size == 6
 
 pub Collection is Json {
   is_saved = true
-  version = 2
-  fn upgrade(take old: CollectionV1) -> Collection {
-    first = Collection()
+  version = 3
+  fn upgrade(take old: CollectionV2) -> Collection {
     Collection {
+      glasses: old.glasses,
+      kept_cuts: Hook.all.map(hook => old.mine(hook)),
+      arrangement: old.arrangement,
+    }
+  }
+}
+
+// This is what the page saved while a hand-made cut could only be on the glass that it was made on.
+// `put_away` has what each hook falls back on while it has a ready-made cut.
+data CollectionV2 { glasses: List<Glass>, put_away: List<Cut?>, arrangement: Arrangement }
+  where glasses.size == 6 and put_away.size == 6
+
+fn CollectionV2.mine(self, hook: Hook) -> Cut? {
+  outline = @glasses[Int(hook)].cut
+  if outline.is_hand_made() { outline } else { @put_away[Int(hook)] }
+}
+
+pub CollectionV2 is Json {
+  version = 2
+  fn upgrade(take old: CollectionV1) -> CollectionV2 {
+    first = Collection()
+    CollectionV2 {
       glasses: old.glasses + first.glasses[3..],
-      put_away: old.put_away + first.put_away[3..],
+      put_away: old.put_away + first.kept_cuts[3..],
       arrangement: first.arrangement,
     }
   }
@@ -34,7 +54,7 @@ pub CollectionV1 is Json
 pub fn Collection.new() -> Collection {
   Collection {
     glasses: Hook.all.map(hook => hook.first_glass()),
-    put_away: [none, none, none, none, none, none],
+    kept_cuts: [none, none, none, none, none, none],
     arrangement: Arrangement(),
   }
 }
@@ -42,9 +62,7 @@ pub fn Collection.new() -> Collection {
 pub fn Collection.at(self, hook: Hook) -> read Glass { @glasses[Int(hook)] }
 
 // The last hand-made cut that was finished on a hook, whether or not it's still there.
-pub fn Collection.mine(self, hook: Hook) -> Cut? {
-  if @at(hook).cut.is_hand_made() { @at(hook).cut } else { @put_away[Int(hook)] }
-}
+pub fn Collection.mine(self, hook: Hook) -> Cut? { @kept_cuts[Int(hook)] }
 
 // This keeps a cut even if the glass is in the drawer. A tab that hasn't heard of that may just
 // have finished one by hand, which mustn't be lost.
@@ -58,8 +76,7 @@ pub fn Collection.recut(edit self, hook: Hook, outline: Cut) {
 
   claim spares_other_hooks(old self, self, hook)
 
-  if outline == @at(hook).cut { return }
-  @put_away[Int(hook)] = @mine(hook)
+  if outline.is_hand_made() { @kept_cuts[Int(hook)] = outline }
   @glasses[Int(hook)].cut = outline
 }
 
