@@ -135,6 +135,13 @@ view Cuts() {
         <Icon name={icons.redo_2}/>
       </button>
     </div>
+    <button
+      data-tip="Give every other hanging glass this cut and material"
+      disabled={not play.can_copy}
+      on.click={run(:copy_to_all)}
+    >
+      "Copy to all"
+    </button>
   </section>
 }
 

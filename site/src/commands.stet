@@ -18,6 +18,7 @@ pub type Command =
   | cut_as(Shape)
   | hang_mine
   | make_of(Material)
+  | copy_to_all
   | nudge(corner: Size, by: Point)
   | carry(by: Point)
   | take_down
@@ -40,6 +41,7 @@ pub fn run(command: Command) {
     :cut_as(shape) => workshop.change((edit it, hook) => it.cut_as(hook, shape))
     :hang_mine => workshop.change((edit it, hook) => it.hang_mine(hook))
     :make_of(material) => workshop.change((edit it, hook) => it.make_of(hook, material))
+    :copy_to_all => workshop.change((edit it, hook) => it.copy_to_all(hook))
     :nudge(corner, by) => workshop.nudge_corner(corner, by)
     :carry(by) => {
       play.carry_by(by)

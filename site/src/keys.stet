@@ -16,6 +16,7 @@ const all: List<shortcuts.Command<Command>> = [
   shortcut("e", "Turn it 1° clockwise", :turn_clockwise(1.0)),
   shortcut("q", "Turn it 1° counterclockwise", :turn_clockwise(-1.0)),
   shortcut("t", "Tickle the dog's nose", :tickle),
+  shortcut("c", "Copy it to all the hanging glasses", :copy_to_all),
   shortcut("mod+z", "Undo a change", :undo),
   shortcut("mod+shift+z", "Redo a change", :redo),
 ]

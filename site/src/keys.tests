@@ -51,7 +51,8 @@ test "the help has one row for the keys 1 to 6, and all of it shows in a window 
   tab.click("Help")
   wait(500ms)
   expect tab.texts(css(".help dt")).filter(it => it.starts_with("Choose")) == ["Choose a glass"]
-  expect tab.texts(css(".help dd"))[..2] == ["1 to 6", "W"]
+  expect tab.texts(css(".help dd"))[..8] == ["1 to 6", "W", "A", "S", "E", "Q", "T", "C"]
+  expect tab.texts(css(".help dt"))[7] == "Copy it to all the hanging glasses"
 
   // The button stays in view over whatever doesn't fit, and its shadow reaches 8 pixels above it.
   last = tab.bounding_boxes(css(".help > p")).last() else panic("the help has paragraphs")

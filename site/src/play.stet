@@ -25,6 +25,7 @@ pub live stirs = @world.dog.stirs
 pub live stirs_by_chosen = @world.dog.stirs_by(@chosen)
 pub live glass = @world.at(@chosen).glass
 pub live is_hanging = @world.arrangement.is_hanging(@chosen)
+pub live can_copy = @world.can_copy(@chosen)
 pub live position = @world.at(@chosen).position
 pub live light = Ledger(@world.at(@chosen).cast.traced)
 pub live motion = @world.at(@chosen).thread.motion()

@@ -26,10 +26,10 @@ pub fn nudge_corner(index: Size, by: Point) {
   finish()
 }
 
-// Changes what's on the chosen hook, as one step.
+// Makes a change as one step. It's given the chosen hook.
 pub fn change(make_change: pure fn(edit Collection, Hook)) {
   record(make_change)
-  hang_finished()
+  play.hang(@finished)
 }
 
 // Makes one step of all that has been done to the chosen glass's corners since the last one.
@@ -72,14 +72,8 @@ fn record(make_change: pure fn(edit Collection, Hook)) {
 fn keep_step(from: Collection) {
   to = copy @finished
   saved.change((edit it) => it.retrace(from, to))
-  hang_finished()
-}
 
-// The pendant that changes is chosen too, so that the person sees what happened.
-fn hang_finished() {
-  for hook in Hook.all {
-    if not play.world.matches(@finished, hook) { play.choose(hook) }
-  }
-
-  play.hang(@finished)
+  // If just one pendant changes, it's chosen too, so that the person sees what happened.
+  if Hook.all.filter(hook => not play.world.matches(to, hook)) is [changed] { play.choose(changed) }
+  play.hang(to)
 }

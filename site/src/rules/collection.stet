@@ -117,6 +117,25 @@ pub fn Collection.make_of(edit self, hook: Hook, material: Material) {
   if @arrangement.is_hanging(hook) { @glasses[Int(hook)].material = material }
 }
 
+// Gives every other hanging glass this one's cut and material. The cut wasn't made by hand on them,
+// so it doesn't replace one that was.
+pub fn Collection.copy_to_all(edit self, source: Hook) {
+  claim every hook: Hook {
+    if @arrangement.is_hanging(source) and @arrangement.is_hanging(hook) {
+      @at(hook) == old @at(source)
+    } else {
+      @at(hook) == old @at(hook)
+    }
+  }
+
+  // It moves nothing, spares the glass that's copied, and loses no cut that was made by hand.
+  claim @arrangement == old @arrangement and @at(source) == old @at(source)
+  claim every hook: Hook { @mine(hook) == (old self).mine(hook) }
+
+  if not @arrangement.is_hanging(source) { return }
+  @glasses = Hook.all.map(hook => @at(if @arrangement.is_hanging(hook) { source } else { hook }))
+}
+
 // Undoes or redoes a step, unless another tab has changed something since, which that would erase.
 pub fn Collection.retrace(edit self, from: Collection, to: Collection) {
   claim if old self == from { self == to }

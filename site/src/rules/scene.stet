@@ -119,6 +119,12 @@ pub fn Scene.matches(self, kept: Collection, hook: Hook) -> Bool {
   @at(hook).glass == kept.at(hook) and @arrangement.agrees_on(kept.arrangement, hook)
 }
 
+// Whether this glass is hanging, and so is another that's unlike it.
+pub fn Scene.can_copy(self, source: Hook) -> Bool {
+  @arrangement.is_hanging(source)
+    and Hook.all.any(hook => @arrangement.is_hanging(hook) and @at(hook).glass != @at(source).glass)
+}
+
 fn Scene.rehung(self, kept: Collection, hook: Hook) -> Pendant {
   claim is_in_place(result, hook, kept.arrangement) and result.glass == kept.at(hook)
   claim if @matches(kept, hook) { identical(result, @at(hook)) }
