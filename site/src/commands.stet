@@ -27,8 +27,11 @@ pub type Command =
   | redo
 
 pub fn run(command: Command) {
-  // A drag that went on would undo the command, or carry over to another pendant.
-  hand.release()
+  if command is :copy_to_all and not play.can_copy { return }
+
+  // A drag that went on would undo the command, or carry over to another pendant. But a copy
+  // mustn't set a glass turning, so a hand that only winds or turns one keeps hold of it.
+  if command is not :copy_to_all or hand.has_unfinished_step { hand.release() }
 
   match command {
     :choose(hook) => play.choose(hook)

@@ -3,7 +3,7 @@ import test_tabs { BrowserTab, css, wait }
 import ./rules/pendant { Hook }
 import ./visitor {
   apex, choices_of, choose, chosen_in, drawer_of, first_places, has_corner_at, open_still_room,
-  places_of, pull, saved_glass, stirs_by_glass, stirs_in, take_down, twist_of,
+  place_of, places_of, pull, saved_glass, stirs_by_glass, stirs_in, take_down, twist_of,
 }
 
 with test_tabs
@@ -162,4 +162,53 @@ test "the button can be read and pressed, on a phone and beside the room" {
   expect tab.is_disabled("Copy to all") and 0.0 <= box.x and box.x + box.width <= F64(width)
   expect not tab.overflows_horizontally("Copy to all")
   for part in ["html", ".bench"] { expect not tab.overflows_horizontally(css(part)) }
+}
+
+test "C lets a hand that's winding the glass keep hold of it" {
+  tab = open_still_room()
+  pull(tab, "#room", (500.0, 270.0), (700.0, 270.0))
+  wait(1s)
+  tab.press("c")
+  wait(1s)
+  expect twist_of(tab) == "In your hand, with 1.4 turns of twist"
+  tab.pointer_up()
+  expect choices_by_glass(tab) == three_prisms
+}
+
+test "C sets a carried glass down where it is, and then copies it" {
+  tab = open_still_room()
+  tab.click("Arrange")
+  pull(tab, "#room", (500.0, 270.0), (500.0, 320.0))
+  place = place_of(tab)
+  tab.press("c")
+  tab.pointer_up()
+  expect place != first_places[1] and place_of(tab) == place
+  expect choices_by_glass(tab) == three_prisms
+  tab.click("Undo")
+  expect choices_by_glass(tab) == first_choices and places_of(tab)[1] == place
+}
+
+test "C finishes a corner's drag and copies that cut, though the glasses were alike before it" {
+  tab = open_still_room()
+  tab.click("Diamond")
+  tab.press("c")
+  pull(tab, "#slice", apex, dent)
+  expect tab.is_enabled("Copy to all")
+  tab.press("c")
+  tab.point_at(css("#slice"), 200.0, 100.0)
+  tab.pointer_up()
+  expect has_corner_at(tab, dent) and has_dented_diamonds(tab)
+  tab.click("Undo")
+  expect choices_by_glass(tab)[..3] == ["Prism Diamond", "Mine Diamond", "Prism Diamond"]
+}
+
+test "with nothing to copy, C doesn't even end a drag" {
+  tab = open_still_room()
+  take_down(tab, ["1", "3"])
+  choose(tab, "2")
+  pull(tab, "#slice", apex, (220.0, 150.0))
+  tab.press("c")
+  tab.point_at(css("#slice"), dent.0, dent.1)
+  tab.pointer_up()
+  expect has_corner_at(tab, dent)
 }

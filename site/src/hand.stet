@@ -26,6 +26,9 @@ pub var is_arranging = false
 
 pub live held_corner: Size? = if @drag?.grip is some(:cutting(corner, _)) { corner } else { none }
 
+// Whether the drag is making a change that will be saved when it ends.
+pub live has_unfinished_step = @drag?.grip is some(:carrying(_) | :cutting(_, _))
+
 pub fn set_arranging(is_on: Bool) {
   release()
   @is_arranging = is_on
