@@ -97,6 +97,7 @@ view Cuts() {
       }
       <button
         data-tip="The last cut that you made by hand on this glass"
+        data-tip-side="top"
         aria-pressed={workshop.mine == play.glass.cut}
         disabled={workshop.mine is none or not play.is_hanging}
         on.click={run(:hang_mine)}

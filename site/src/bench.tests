@@ -81,3 +81,13 @@ test "the slice and the list are of the chosen glass" {
   wait(250ms)
   expect tab.texts(css(".fates b")) == ["80%", "9%", "11%", "0%"]
 }
+
+test "Mine's tooltip covers none of the buttons below it" {
+  tab = open_still_room()
+  tab.press_in(css("#slice"), "up")
+  tab.hover("Mine")
+  wait(1s)
+  tip = tab.bounding_box(css("[role=tooltip]"))
+  expect tip.height > 0.0
+  for name in ["Crystal", "Undo", "Copy to all"] { expect not tip.overlaps(tab.bounding_box(name)) }
+}
