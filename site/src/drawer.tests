@@ -180,3 +180,15 @@ test "a tab that missed a Take down can't change that glass, but keeps a cut mad
   if pressed == "" { tab.press_in(css("#slice"), "up") } else { tab.click(pressed) }
   expect twist_of(tab) == "In the drawer" and choices_of(tab) == choices
 }
+
+test "a tab that missed a Take down copies neither to that glass nor from it" {
+  tab = open_still_room()
+  store_places(tab, [(-62, 160), (0, 138)], is_heard: false)
+  (source, first) = each(("2", "Prism Crystal"), ("3", "Kite Crystal"))
+  choose(tab, source)
+  tab.press("c")
+  for (number, choices) in [("1", first), ("2", "Prism Crystal"), ("3", "Wedge Glass")] {
+    choose(tab, number)
+    expect choices_of(tab) == choices and drawer_of(tab) == "3 4 5 6"
+  }
+}

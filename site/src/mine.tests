@@ -5,7 +5,8 @@ import ./rules/cut { Cut, Shape }
 import ./rules/pendant { Glass, Hook }
 import ./rules/spectrum { Material }
 import ./visitor {
-  apex, choices_of, choose, chosen_in, has_corner_at, open_still_room, pull, saved_glass,
+  apex, choices_of, choose, chosen_in, has_corner_at, open_still_room, pull, saved_collection,
+  saved_glass,
 }
 
 with test_tabs
@@ -99,6 +100,45 @@ test "a drag that ends on a ready-made cut leaves the kept one alone" {
   expect has_corner_at(tab, dent)
 }
 
+// Makes a cut by hand on glass 2, and then copies one that's made by hand on glass 3 over it.
+fn copy_over_hand_made_cut(tab: BrowserTab) {
+  recut_by_hand(tab)
+  choose(tab, "3")
+  tab.press_in(css("#slice"), "up")
+  tab.press("c")
+  choose(tab, "2")
+}
+
+test "a hand-made cut is still behind Mine once another has been copied over it" {
+  tab = open_still_room()
+  copy_over_hand_made_cut(tab)
+  reload(tab)
+  expect choices_of(tab) == "Glass" and saved_glass(tab, :two) == saved_glass(tab, :three)
+  tab.click(each("Diamond", "Gem"))
+  tab.click("Mine")
+  expect has_corner_at(tab, dent)
+  choose(tab, "1")
+  expect choices_of(tab) == "Glass" and tab.is_disabled("Mine")
+}
+
+test "a copied cut only becomes a glass's Mine once one of its corners has been moved" {
+  tab = open_still_room()
+  copy_over_hand_made_cut(tab)
+  reload(tab)
+
+  // This is the copied wedge's second corner, (76, 58).
+  corner = (75.3, 199.7)
+  expect has_corner_at(tab, corner)
+  pull(tab, "#slice", corner, corner)
+  tab.pointer_up()
+  expect choices_of(tab) == "Glass" and tab.is_disabled("Undo")
+  pull(tab, "#slice", corner, (90.0, 190.0))
+  tab.pointer_up()
+  expect choices_of(tab) == "Mine Glass"
+  for name in ["Undo", "Mine"] { tab.click(name) }
+  expect has_corner_at(tab, dent)
+}
+
 // The page saved this after `recut_by_hand`, before it had a Mine.
 const earlier_save = `{"glasses":[`
   + `{"cut":{"corners":[{"x":8,"y":-98},{"x":70,"y":34},{"x":-24,"y":80},{"x":-62,"y":34}]},`
@@ -143,17 +183,26 @@ data Model {
   owner: Int = 0,
 }
 
-fn Model.hang(edit self, who: Int, hook: Hook, glass: Glass) {
-  if glass == @now[Int(hook)].glass { return }
+fn Model.hang(edit self, who: Int, hooks: [Hook], glass: Glass) {
+  if hooks.all(hook => glass == @now[Int(hook)].glass) { return }
   if who != @owner { @past.clear() }
   @owner = who
   @past.push(@now)
   @future.clear()
-  @now[Int(hook)].glass = glass
-  if Shape.all.all(shape => shape.cut() != glass.cut) { @now[Int(hook)].mine = glass.cut }
+  for hook in hooks { @now[Int(hook)].glass = glass }
 }
 
-type Step = by_hand | ready_made | material | mine | undo | redo | reload | other_tab | other_hook
+type Step =
+  | by_hand
+  | ready_made
+  | material
+  | mine
+  | copy_to_all
+  | undo
+  | redo
+  | reload
+  | other_tab
+  | other_hook
 
 test "whatever is pressed or reloaded in two tabs, each hook has its last hand-made cut" {
   set_time_limit(240s)
@@ -165,25 +214,34 @@ test "whatever is pressed or reloaded in two tabs, each hook has its last hand-m
     if chosen_in(tab) != hook.label { choose(tab, hook.label) }
     expect tab.is_enabled("Mine") == (held.mine is not none)
     expect choices_of(tab).starts_with("Mine") == (held.mine == held.glass.cut)
+    expect tab.is_enabled("Copy to all") == model.now[..3].any(it => it.glass != held.glass)
 
     match Step.all[rng.below(Step.all.size)] {
       :by_hand => {
         tab.press_in(css("#slice"), ["left", "right", "up", "down"][rng.below(4)])
-        model.hang(who, hook, Glass { ..held.glass, cut: saved_glass(tab, hook).cut })
+        cut = saved_glass(tab, hook).cut
+        model.hang(who, [hook], Glass { ..held.glass, cut })
+        if cut != held.glass.cut and Shape.all.all(shape => shape.cut() != cut) {
+          model.now[Int(hook)].mine = cut
+        }
       }
       :ready_made => {
         shape = Shape.all[rng.below(5)]
         tab.click(shape.label)
-        model.hang(who, hook, Glass { ..held.glass, cut: shape.cut() })
+        model.hang(who, [hook], Glass { ..held.glass, cut: shape.cut() })
       }
       :material => {
         material = Material.all[rng.below(3)]
         tab.click(material.label)
-        model.hang(who, hook, Glass { ..held.glass, material })
+        model.hang(who, [hook], Glass { ..held.glass, material })
       }
       :mine => if held.mine is some(cut) {
         tab.click("Mine")
-        model.hang(who, hook, Glass { ..held.glass, cut })
+        model.hang(who, [hook], Glass { ..held.glass, cut })
+      }
+      :copy_to_all => {
+        tab.press("c")
+        model.hang(who, [:one, :two, :three], held.glass)
       }
       :undo => {
         tab.press("ctrl+z")
@@ -209,7 +267,8 @@ test "whatever is pressed or reloaded in two tabs, each hook has its last hand-m
       :other_hook => hook = Hook.all[rng.below(3)]
     }
 
-    expect Hook.all.map(it => saved_glass(tab, it)) == model.now.map(it => it.glass)
+    saved = saved_collection(tab)
+    expect Hook.all.map(it => Held { glass: saved.at(it), mine: saved.mine(it) }) == model.now
   }
 
   tabs[who].reload()
@@ -244,6 +303,26 @@ test "nothing that's pressed in a tab that missed a newer cut can lose it" {
 
   tab.click(pressed)
   reload(tab)
+  tab.click("Mine")
+  expect has_corner_at(tab, dent)
+}
+
+test "a copy in a tab that missed a newer cut leaves that cut behind Mine" {
+  tab = open_still_room()
+  choose(tab, "3")
+  tab.press_in(css("#slice"), "up")
+
+  other = open_still_room(browser: "other")
+  choose(other, "3")
+  other.press_in(css("#slice"), "up")
+  choose(other, "2")
+  recut_by_hand(other)
+  tab.store(:local, "glass", other.stored(:local, "glass"), is_heard: false)
+  other.close()
+
+  tab.press("c")
+  reload(tab)
+  expect saved_glass(tab, :two) == saved_glass(tab, :three)
   tab.click("Mine")
   expect has_corner_at(tab, dent)
 }

@@ -101,10 +101,12 @@ pub fn choices_of(tab: BrowserTab) -> Text {
   tab.texts(css(".bench [aria-pressed=true]")).join(" ")
 }
 
-pub fn saved_glass(tab: BrowserTab, hook: Hook) -> Glass {
-  text = tab.stored(:local, "glass") else return hook.first_glass()
-  json.decode_saved<Collection>(text).at(hook)
+pub fn saved_collection(tab: BrowserTab) -> Collection {
+  text = tab.stored(:local, "glass") else return Collection()
+  json.decode_saved<Collection>(text)
 }
+
+pub fn saved_glass(tab: BrowserTab, hook: Hook) -> Glass { saved_collection(tab).at(hook) }
 
 // The prism begins turned by 256°, which puts its corner (0, -90) at this pixel of the slice.
 pub const apex = (237.3, 161.8)

@@ -35,6 +35,9 @@ pub fn change(make_change: pure fn(edit Collection, Hook)) {
 // Makes one step of all that has been done to the chosen glass's corners since the last one.
 pub fn finish() {
   outline = copy play.glass.cut
+
+  // A copied cut that was only touched mustn't replace the glass's Mine.
+  if outline == @finished.at(play.chosen).cut { return }
   record((edit it, hook) => it.recut(hook, outline))
 }
 
