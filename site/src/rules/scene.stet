@@ -125,6 +125,29 @@ pub fn Scene.can_copy(self, source: Hook) -> Bool {
     and Hook.all.any(hook => @arrangement.is_hanging(hook) and @at(hook).glass != @at(source).glass)
 }
 
+// A copy and then `hang`, as the page does them, which is here only to be proved.
+pub fn Scene.hang_copies(edit self, take kept: Collection, source: Hook) {
+  proved require every hook: Hook { @matches(kept, hook) }
+
+  // It changes something just when it's offered, and leaves nothing more to copy.
+  claim (old self).can_copy(source) == any hook: Hook { @at(hook).glass != old @at(hook).glass }
+  claim not @can_copy(source)
+
+  // It moves, turns and stops no glass, and changes nothing of the source or of one in the drawer.
+  claim every hook: Hook {
+    @at(hook).position == old @at(hook).position
+      and @arrangement.is_hanging(hook) == old @arrangement.is_hanging(hook)
+      and identical(@at(hook).thread, old @at(hook).thread)
+  }
+
+  claim every hook: Hook {
+    if hook == source or not @arrangement.is_hanging(hook) { identical(@at(hook), old @at(hook)) }
+  }
+
+  kept.copy_to_all(source)
+  @hang(kept)
+}
+
 fn Scene.rehung(self, kept: Collection, hook: Hook) -> Pendant {
   claim is_in_place(result, hook, kept.arrangement) and result.glass == kept.at(hook)
   claim if @matches(kept, hook) { identical(result, @at(hook)) }
@@ -153,6 +176,7 @@ fn put_in_place(edit it: Pendant, arranged: Arrangement, sun: F64) {
 pub fn Scene.move_corner(edit self, hook: Hook, index: Size, target: Corner) {
   claim has_missed_none(old @dog, @dog)
   claim @at(hook).glass.material == old @at(hook).glass.material
+  claim every other: Hook { other == hook or identical(@at(other), old @at(other)) }
   claim if @arrangement.is_hanging(hook) {
     @at(hook).glass.cut == moved(old @at(hook).glass.cut, index, target)
   } else {
