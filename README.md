@@ -89,7 +89,15 @@ Places are whole centimeters, from -75 to 75 across and from 100 to 200 high. A 
 
 **Copying never moves, turns or stops a glass, and never changes the chosen one or one in the drawer.**
 
+- Proved: a copy gives every hanging glass exactly the chosen one's cut and material, and does nothing if that one is in the drawer. When the scene takes it on, every glass keeps its place, angle, twist and speed, and nothing at all changes of the chosen one or of one in the drawer. The rule that enables the button holds just when a copy would change a glass.
+- Only tested: that the page joins those up, that the same glass stays chosen, and what C does in the middle of a drag.
+
+A frozen tab copies what's saved now, even if it hasn't heard of it.
+
 **After a copy each glass is still its own, and one Undo puts back all that the copy changed.**
+
+- Proved: changing one glass's cut or material, or moving one of its corners, changes no other glass.
+- Only tested: Undo and Redo, saving and the other tabs. Copies are among the steps of the drawn two-tab sessions for Mine.
 
 **A thread keeps within its twist, and never gains swing when it's left alone.**
 
@@ -101,10 +109,10 @@ Places are whole centimeters, from -75 to 75 across and from 100 to 200 high. A 
 
 **A cut that you finished by hand is on its glass or is behind Mine, until you undo it or finish another on that glass.**
 
-A cut is hand-made if it isn't exactly a ready-made one. Undo and Redo put the kept cut back as it was at that step. Kept cuts are saved and shared between tabs with the glass, and a hand-made cut that was saved before there was a Mine becomes its glass's Mine. A reload or a change in another tab empties Undo.
+A cut is hand-made if it isn't exactly a ready-made one. A copy isn't finished by hand on the glasses that get it, so their own stay behind Mine. Undo and Redo put the kept cut back as it was at that step. Kept cuts are saved and shared between tabs with the glass, and a hand-made cut that was saved before there was a Mine becomes its glass's Mine. A reload or a change in another tab empties Undo.
 
-- Proved, of each change to the glass: a hand-made cut becomes its glass's Mine. A ready-made cut, a material and Mine itself leave the kept cut as it was, and none of these touches another glass or the arrangement. Mine brings back the kept cut in the same material. In the drawer, those three change nothing. Undo and Redo never replace a kept cut that their tab hasn't heard of.
-- Only tested: saving and loading, what the other tabs show, and which step Undo and Redo go to. Drawn sessions in two tabs, with reloads, are compared with a model.
+- Proved, of each change to the glass: a cut that's finished by hand becomes its glass's Mine. A ready-made cut, a material and Mine itself leave the kept cut as it was, and none of these touches another glass or the arrangement. Mine brings back the kept cut in the same material. In the drawer, those three change nothing. A copy leaves every glass's kept cut as it was. Undo and Redo never replace a kept cut that their tab hasn't heard of.
+- Only tested: saving and loading, what the other tabs show, which step Undo and Redo go to, and that a corner that's pressed but not moved finishes no cut. Drawn sessions in two tabs, with reloads, are compared with a model.
 
 A frozen tab may not have heard that a glass was taken down. A cut that's finished by hand there is still saved, though the glass is in the drawer, so that it isn't lost.
 
@@ -126,4 +134,4 @@ The slice is level, so it gives each patch's direction round the room, but not i
 
 The page is in site/src. rules/ has the optics, the thread, the dog, the arrangement and the kept cuts, with no vars or views, and paint/ draws on the canvases. The rest is the page's state and its views, starting from app.stet.
 
-The page uses Stet's look, icons, tabs, dialog, toasts, tooltips, shortcuts and extra/undo. It leaves out extra/gestures and extra/zoomable, which pan and zoom a whole picture, since a drag here holds one glass or one corner, and extra/sortable, which puts rows in order, since a glass can go anywhere in the window. The four percentages are a legend for their bar, with nothing to sort or filter, so they don't use extra/data_table.
+The page uses Stet's look, icons, tabs, dialog, toasts, tooltips, shortcuts and extra/undo. It leaves out extra/gestures and extra/zoomable, which pan and zoom a whole picture, since a drag here holds one glass or one corner, and extra/sortable, which puts rows in order, since a glass can go anywhere in the window. The four percentages are a legend for their bar, with nothing to sort or filter, so they don't use extra/data_table. The shortcuts' sheet gives each key a row, so Help's one row for 1 to 6 is made from its key caps.
