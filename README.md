@@ -32,103 +32,132 @@ If you prefer reduced motion, the glass starts out still.
 
 ## The rules that it keeps
 
-The proofs are about site/src/rules, and cover the calls that return. What the canvases draw, and what the controls pass to the rules, are only tested.
+The proofs are about the code in site/src/rules. They don't rule out an error or a hang. Unless a rule below says otherwise, these are only tested:
+
+- what's drawn, and what the panel shows
+- that each button, key and drag runs the right rules, on the right glass
+- where Tickle aims
+- Undo and Redo, saving and loading, and what other tabs show. Random sessions in two tabs, with reloads, are compared with a model.
+
+No test hears the chimes.
+
+### The light
 
 **A ray leaves the glass or reflects inside according to its angle and color.**
 
-- Proved, for one ray at one face: it has a way out, bent by Snell's law, exactly when it's short of its color's critical angle, and otherwise all of it reflects. An angle that traps one color traps every bluer one.
-- Only tested: how much light passes when some can, and finding which face a ray meets and at what angle. The tracer is compared with textbook figures, and with a separate model that follows single rays through generated cuts.
+- Proved, for one ray at one face: if it's short of its color's critical angle, it has a way out, bent by Snell's law. Otherwise all of it reflects. An angle that traps one color traps every bluer one.
+- Only tested: following a ray from face to face, the angle that it meets each at, and how much of it gets out. These are compared with textbook figures, and with a separate model that follows single rays.
 
 **Splitting a ray never adds light.**
 
-- Proved: the two parts of a split add up to exactly the light that arrived. After every split and bounce, no more light comes out of a glass than fell on it. Its patches have exactly the light that came out, so those that are drawn have no more than fell on it. The four percentages under "Where its light goes" add up to 100.
-- Only tested: how much light falls on a glass, which patch and color each part of it goes to, and each percentage's value. The proof stops at a patch's light, and says nothing of how bright its pixels are.
+- Proved: the two parts of a split add up to exactly the light that arrived. A glass's patches never have more light, in all, than fell on it. The four percentages under "Where its light goes" add up to 100.
+- Only tested: how much light falls on a glass, how it's shared among the patches and colors, and each percentage's value. Nothing is proved of how bright a patch looks.
+
+### The dog
 
 **The dog stirs exactly once for each patch that arrives on its nose, however long the patch lingers.**
 
-A patch is the light that takes one route through one glass. It arrives when it's on the nose and bright enough to draw. It has left once it's 5 cm clear of the nose, or has under half that light. A patch's edge jumps as a color comes or goes, so the place where a missing color would appear has to be clear too. So one that trembles at the edge, dims for a moment or loses its colors one by one counts once.
+A patch is the light that takes one route through one glass. It arrives when it's on the nose and bright enough to draw. It has left once it's 5 cm clear of the nose, or has under half the light that it needs to be drawn. If it's missing a color, the place where that color would appear has to be clear too. So one that trembles at the edge, dims for a moment or loses its colors one by one counts once.
 
-- A rainbow that flares onto the nose color by color is one arrival. Between flares it can be up to 80 cm away, and if it's turned back from there, she doesn't stir again.
+The page checks her nose at each step of a turn, at each centimeter of a carry, and along a moving corner's way. A ready-made cut, a material, a copy, Hang up, Undo and Redo act at once, so nothing crosses her nose on the way.
+
+- Proved: at each check she stirs once for each patch that has arrived, and for nothing else. For a moving corner, it's only proved that no patch ends up on her nose unfelt. Time passing never stirs her while all the light lies still.
+- Proved: she has felt every patch that's on her nose, and each of those is bright enough to draw. A hanging glass always casts its own light, from where it hangs. One in the drawer casts none, and is still.
+- Proved: however slow a frame is, the light follows the glass and the sun in steps of at most 1.2°, and never turns back. So a turn can miss only a visit or an absence that's shorter than that.
+- Proved: every stir starts one twitch, by the end of the frame. No twitch starts twice, or is dropped before its end.
+- Only tested: judging whether a patch is on the nose or has left, that nothing stirs her between the checks, and how long a twitch takes.
+- Only tested: that the count is the same at any speed or frame rate. Turns and sweeps of the sun are compared with a model that looks at every 0.01°, in which no patch may arrive twice within 3° of a turn. Straight drags of a corner, and straight carries, are compared with models too.
+
+Where the count may differ from what you see:
+
+- A rainbow that flares onto the nose color by color is one arrival, and a flare may be too quick to see. Between flares it can be up to 80 cm away, and if it's turned back from there, she doesn't stir again.
 - A patch's brightness is judged as a whole. So in about one visit in 200, she stirs though only a color that's too dim to see has reached her nose.
-
-What's known of this rule:
-
-- Proved, of the count: each time a glass is swapped, hung up or taken down, or its light turns by a step or is carried a centimeter, she stirs once for each patch that has arrived, and for nothing else. A visit of any length is one stir, and she never stirs while all the light lies still.
-- Proved, of the scene: she has felt every patch that's on her nose, whatever has been done to the scene, and each of those is among the patches to be drawn. Each hanging glass's light is always its own, from where it hangs. One in the drawer casts none, and is still.
-- Proved, of a frame: however slow it is, each hanging glass's light goes to where the glass and the sun now are, in steps of at most 1.2°, and never turns back. So a turn can miss only a visit or an absence that's shorter than that.
-- Proved, of the twitches: by the end of a frame every stir has started one twitch. None starts twice, or is dropped before its end.
-- Only tested: judging whether a patch is on the nose, beside it or gone, that nothing stirs her between the steps, and how long a twitch takes and how it looks.
-- Only tested: **that the count doesn't depend on the frames.** The light moves in ticks of 0.01°, so a turn has one right count. A step that may hide a short visit is halved until the visit is found, but which steps may is an estimate. test/turns.stet compares the count with a model that looks at every tick, for a whole turn and a sweep of the sun, each in 1 to 3,600 frames. It also checks that no patch arrives twice within 3° of a turn. It has 45 trials, with every cut and material and with hand-made cuts, and 15 of them are from drawn places.
-- Only tested: **that she stirs just once for a patch that a moving corner carries across her nose,** however fast it's dragged. test/recuts.stet compares straight drags with a model that looks at every hundredth of a unit. A ready-made cut, a material, a copy, Hang up, Undo and Redo act at once, so nothing crosses her nose on the way.
-- Only tested: **that she stirs just once for a patch that's carried across her nose,** however fast. test/carries.stet compares straight carries, slow and all at once, with a model that looks at every centimeter. A glass is never between two centimeters, so a patch that would only have grazed her nose there isn't felt.
-
-The light only goes between the angles that the frames show. So if a swing turns round between two frames, its very tip isn't swept. That's less than a tick at 60 frames a second, and about half a degree at 4.
+- Corners snap to whole units, about a pixel each. So a slow drag can make a patch hop off the nose and back, which stirs her again.
+- A glass is never between two centimeters, so a patch that would only have grazed her nose there isn't felt.
+- If a swing turns round between two frames, its very tip isn't checked. That's under 0.01° at 60 frames a second, and about half a degree at 4.
 
 **The six glasses' stirs always add up to Biscuit's count.**
 
-- Proved: they add up, and each stir is put down to the glass whose patch arrived. That the panel shows the chosen glass's is only tested.
+- Proved: they add up, and each stir is put down to the glass whose patch arrived.
 
 **No two of her words overlap.** One that has no room is left out, though its stir still counts and twitches.
 
-- Proved: no two words share one of the four lanes, and the lanes are more than a word apart. Only tested: that a word gets a lane if one is free, and floats along it. That its letters fit the lane has only been looked at.
+- Proved: no two words share one of the four lanes that they float along, and the lanes leave room for a word.
+- Only tested: that a word gets a lane if one is free, and keeps to it. That its letters fit the lane has only been looked at.
+
+### Arranging
 
 **Every hanging glass is within the window, and at least 50 cm from every other.**
 
-Places are whole centimeters, from -75 to 75 across and from 100 to 200 high. A dragged glass follows the pointer as closely as it can, along the edges and round other glasses, and never through one. So it goes to the nearest place that it can be slid to, even if that's the long way round. A press catches a glass before another's thread.
+That's measured at a glass's middle. Places are whole centimeters, from -75 to 75 across and from 100 to 200 high. A dragged glass follows the pointer as closely as it can, along the edges and round other glasses, and never through one. So it goes to the nearest place that it can be slid to, even if that's the long way round. A press catches a glass before another's thread.
 
-- Proved, of every arrangement and every scene: the bounds and the 50 cm. They're checked on whatever is loaded, and a save that breaks them is left out, cuts and all.
-- Proved, of Hang up: it takes the nearest free place, with ties as above, and is refused only if there's none.
-- Proved, of carrying: the glass goes a centimeter at a time, across or up or both, and only through free places.
-- Only tested: that a drag gets as near as it can, against a model that tries every place. So are the arrows' 5 cm, what a press catches, and the angle that a glass comes back at.
-- Only tested: Undo, saving and the other tabs. Drawn sessions in two tabs, with reloads, are compared with a model. Another tab's change ends a drag here, and the glass goes back.
+- Proved: the bounds and the 50 cm always hold. A save is checked for them as it's loaded.
+- Proved: Hang up takes the nearest free place, on a tie the higher and then the further left. It's refused only if there's none.
+- Proved: a carried glass goes a centimeter at a time, and only through free places.
+- Only tested: that a drag gets as near as it can, that an arrow goes 5 cm, what a press catches, and the angle that a glass comes back at.
 
 **Carrying, hanging up or taking down one glass never moves, stops or changes another.**
 
-- Proved: each leaves every other glass's place alone, and whether it's hanging. In the scene, a carry changes nothing of another glass, and keeps the carried one's cut, twist and speed. Taking on a new arrangement changes nothing of a glass that's the same in it.
-- Only tested: that the page joins those two up, and that a glass in the drawer can't be wound or turned.
+- Proved: every other glass stays just as it was. A carried glass keeps its own cut, twist and speed.
+- Only tested: that a glass in the drawer can't be wound or turned.
+
+### Copying
 
 **Copying never moves, turns or stops a glass, and never changes the chosen one or one in the drawer.**
 
-- Proved: a copy gives every hanging glass exactly the chosen one's cut and material, and does nothing if that one is in the drawer. When the scene takes it on, every glass keeps its place, angle, twist and speed, and nothing at all changes of the chosen one or of one in the drawer. The rule that enables the button holds just when a copy would change a glass.
-- Only tested: that the page joins those up, that the same glass stays chosen, and what C does in the middle of a drag.
-
-A frozen tab copies what's saved now, even if it hasn't heard of it.
+- Proved: a copy gives every hanging glass exactly the chosen one's cut and material, and does nothing if that one is in the drawer. Every glass keeps its place, angle, twist and speed. Nothing changes of the chosen one, or of one in the drawer. Copying is offered just when it would change a glass.
+- Only tested: that the same glass stays chosen, and what C does in the middle of a drag.
 
 **After a copy each glass is still its own, and one Undo puts back all that the copy changed.**
 
 - Proved: changing one glass's cut or material, or moving one of its corners, changes no other glass.
-- Only tested: Undo and Redo, saving and the other tabs. Copies are among the steps of the drawn two-tab sessions for Mine.
+- Only tested: the Undo.
 
-**A thread keeps within its twist, and never gains swing when it's left alone.**
+### Winding
+
+**A thread keeps within its twist, and never gains swing when it's left alone.** Its swing counts both its twist and its speed.
 
 - Proved: whatever is done to it, it has at most four turns of twist. The code holds it to that limit, and it's only tested that this never cuts a free swing short.
-- Proved: with no hand on it, no frame adds to its swing, beyond a billionth in the swing's square for rounding. The prover can't follow `sin`, `cos` or `exp`, so the bounds that this needs on them, and on the thread's speed, are checked on every call.
+- Proved: with no hand on it, no frame adds to its swing, apart from rounding. The proof relies on bounds on `sin`, `cos`, `exp` and the thread's speed, which are checked on every call.
 - Only tested: that it moves as a damped spring does, loses energy, never jumps, and comes to rest.
 
-**Recutting.** That the glass is convex, with its thread inside, is checked on every change and when it's loaded. It's proved that moving a corner moves no other, and that it goes just where it's put if that check allows. Corners snap to whole units, about a pixel each. So a slow drag can make a patch hop off the nose and back, which stirs her again.
+### Recutting
+
+**A glass is always convex, with its thread inside.** Its corners also stay at least 24 units apart, and within about 100 of the thread. All of that is checked on every change, and as a save is loaded.
+
+- Proved: moving a corner moves no other, and it goes just where it's put if those limits allow.
 
 **A cut that you finished by hand is on its glass or is behind Mine, until you undo it or finish another on that glass.**
 
-A cut is hand-made if it isn't exactly a ready-made one. A copy isn't finished by hand on the glasses that get it, so their own stay behind Mine. Undo and Redo put the kept cut back as it was at that step. Kept cuts are saved and shared between tabs with the glass, and a hand-made cut that was saved before there was a Mine becomes its glass's Mine. A reload or a change in another tab empties Undo.
+A cut is hand-made if it isn't exactly a ready-made one. Undo and Redo put Mine back as it was at that step. Mine is saved and shared between tabs with the glass, and a hand-made cut that was saved before there was a Mine becomes its glass's Mine.
 
-- Proved, of each change to the glass: a cut that's finished by hand becomes its glass's Mine. A ready-made cut, a material and Mine itself leave the kept cut as it was, and none of these touches another glass or the arrangement. Mine brings back the kept cut in the same material. In the drawer, those three change nothing. A copy leaves every glass's kept cut as it was. Undo and Redo never replace a kept cut that their tab hasn't heard of.
-- Only tested: saving and loading, what the other tabs show, which step Undo and Redo go to, and that a corner that's pressed but not moved finishes no cut. Drawn sessions in two tabs, with reloads, are compared with a model.
-
-A frozen tab may not have heard that a glass was taken down. A cut that's finished by hand there is still saved, though the glass is in the drawer, so that it isn't lost.
-
-A browser has no lock on its storage, so if two tabs save within a few milliseconds, one change may be lost. One that's killed can lose its last minute of saves.
+- Proved: finishing a cut by hand makes it that glass's Mine, and changes no other glass's. A ready-made cut, a material and a copy change no Mine.
+- Proved: pressing Mine brings the cut back, in the material that the glass has now. For a glass in the drawer, Mine, the ready-made cuts and the materials do nothing.
+- Proved: Undo and Redo never replace a Mine that their tab hasn't heard of.
+- Only tested: that a corner that's pressed but not moved finishes no cut.
 
 **An arrow key never moves a corner while a different one is lit.**
 
 While the slice has the focus, the arrows move the corner that's lit, whether it's held, pointed at or picked by Space. With none lit they move the first. It stays lit afterward, even once it's out from under a resting pointer. Space picks the corner after the lit one.
 
-- Only tested: drawn uses of the pointer and the keys are compared with the corner that the canvas shows as lit.
+- Only tested: random uses of the pointer and the keys are compared with the corner that the canvas shows as lit.
 
-Dragging, the keys, Tickle, undo and saving are otherwise only tested. No test hears the chimes.
+### Saving, and other tabs
+
+A reload empties Undo. So does a change in another tab, which also ends any drag here and puts back what was being carried or recut.
+
+A tab that the browser has frozen may not have heard of the latest changes. It copies what's saved now, and not what it shows. A cut that's finished by hand there is saved even if the glass has since been taken down, so that it isn't lost.
+
+Saved work, including Mine, can be lost without a warning in these ways:
+
+- A save that can't be read, or that breaks a rule above, is left out whole, and the page opens with the first glasses.
+- A tab that's still running an older version of the page can't read a newer save, and a change there replaces it.
+- If two tabs save within a few milliseconds, one change may be lost.
+- A browser that's killed can lose its last minute of saves.
 
 ## What's staged
 
-The slice is level, so it gives each patch's direction round the room, but not its height. Each route is given a height of its own, as if the faces were beveled. Colors spread much further than in real glass, brightness on the screen is adjusted by eye, and a very faint patch isn't drawn. A glint, or any patch whose colors haven't spread, is drawn as a golden spot that's smaller the fainter it is. The glass absorbs nothing: "Fades inside" is light that's no longer followed, because it's very faint or still inside after seven faces, and in diamond that can be a fifth of it. Light is painted over the dog and the furniture as if they were flat, and one glass doesn't shade another.
+The slice is level, so it gives each patch's direction round the room, but not its height. Each route is given a height of its own, as if the faces were beveled. Colors spread much further than in real glass, brightness on the screen is adjusted by eye, and a very faint patch isn't drawn. A glint, or any patch whose colors haven't spread, is drawn as a golden spot that's smaller the fainter it is. The glass absorbs nothing: "Fades inside" is light that's no longer followed, because it's very faint or still inside after seven faces, and in diamond that can be a fifth of it with a ready-made cut, or four-fifths with a thin hand-made one. Light is painted over the dog and the furniture as if they were flat, and one glass doesn't shade another.
 
 ## The code
 
