@@ -1,5 +1,44 @@
 # Reviews
 
+## 2027-01-08, of 4ca8486
+
+This second review looked where the first, below, didn't. I found two more bugs, and neither loses saved work. The code hasn't changed, so the first review's findings still stand.
+
+Each case starts from a first visit to the built page in Chromium, with reduced motion, at 1340 by 856 unless it says otherwise. The phones were emulated.
+
+### Bugs
+
+**1. On a small phone held sideways, Arrange can leave no way to scroll, or to turn it off.**
+
+- Input: use a touch screen of 667 by 375. Scroll down to Arrange and turn it on. The glasses are now off the top of the screen, so flick back to them, starting on "Biscuit has stirred". A flick of 600 to 1,000 pixels a second stops with the room filling the screen.
+- Right: there's still a way back to Arrange, Undo and the panel. Only carrying a glass is meant not to scroll the page.
+- Seen: no swipe or flick moves the page, up or down, even on a bare wall or at the screen's edge. No control is in view. The ways out are to turn the phone upright, or to reload, which empties Undo. It's the same at 740 by 360.
+
+**2. After the browser resets its graphics, there are no rainbows until a reload.**
+
+- Input: open the page with an accelerated canvas, and have the graphics process restart, as it can after a driver's fault. I started Chromium with `--enable-gpu --use-angle=swiftshader --enable-unsafe-swiftshader --ignore-gpu-blocklist --enable-gpu-rasterization`, and sent the DevTools command `Browser.crashGpuProcess`. Then press W.
+- Right: the picture comes back, as the slice's does. The browser restores the room's canvas, and the page goes on running.
+- Seen: the walls, the window and every patch of light are gone. The dog and the glasses are drawn on a blank, where the shafts smear and her words pile into a scribble. Moving the sun or resizing brings the room back, but still with no rainbow or glint. She goes on stirring at a bare nose, and the page says nothing.
+
+### Gaps for the owner to decide
+
+- **On a phone, a swipe that's meant to scroll can replace Mine.** At 390 by 664, the slice can fill most of the screen below the room. I made a cut by hand, pressed Prism, and swiped up from (88, 220) of the slice, 15 pixels from a corner. That recut the glass, and after a reload my cut was gone. It's the first review's stray arrow press, but easier to do.
+- **A killed browser loses a fresh cut,** as README.md warns. One made half a second before the kill was gone, and one made 10 seconds before was kept.
+- **Holding T freezes the page.** Press Drop and Diamond, and hold T for two seconds, at 30 repeats a second. No frame was drawn for over six seconds.
+- **Turning the chimes on plays a note, though she hasn't stirred.** It may be meant as a sample, but the tooltip says "Chime when the dog stirs".
+- **Between flares, a patch can be further off than README.md's 80 cm.** With a diamond Kite at (49, 157) and the sun's slider at 25, a faint one is about 95 cm from her nose at 107.55°, and is back at 109.2° in the same visit. I measured that with the rules alone, and not on the page.
+
+### What I tried, and found right
+
+- The picture against the count, with my own model of how brightly a patch is painted on the nose, over whole turns of 1,500 setups. No bright patch lay on the nose unfelt. In 60 of 9,383 visits next to nothing was painted there, which is near README.md's one in 200.
+- About 5,000 random steps of mouse and keys on whirling glass, with keys pressed in the middle of drags. Nothing panicked or stopped drawing. Every 150 steps, a new tab showed the same places, ready-made cuts and materials, and offered Mine on the same glasses.
+- Drags that end outside their canvas, Help opened in the middle of a drag, keys after the pressed button is disabled, Caps Lock, and 243 Undos in a row.
+- Back, with and without the browser's page cache. Storage that's blocked, which shows a notice, and storage that another tab clears.
+- That notes are started as she stirs, and stop when the chimes are turned off. I didn't hear them.
+- The page and Help in tablet, laptop, tall and very wide windows.
+
+I didn't try another browser, a real phone or a screen reader.
+
 ## 2027-01-08, of c9602e8
 
 I found two small bugs. Neither loses saved work or breaks a rule in SPEC.md.
