@@ -4,10 +4,6 @@ A sunny window for anyone who hasn't got one. Up to six pieces of glass hang in 
 
 It's written in Stet, whose pages are experimental. It has only been tried in Chromium.
 
-## Open question for the owner
-
-**Should a copied cut become the other glasses' Mine?** It doesn't. A glass keeps only one, so that would lose a cut that you had made by hand on it, which must never happen. A copied hand-made cut therefore shows no cut as pressed, and only becomes that glass's Mine once you move one of its corners.
-
 ## Using it
 
 - **Choose a glass** in the panel, or with the keys 1 to 6. The panel shows its place, and how often it has stirred Biscuit during this visit.
@@ -17,7 +13,7 @@ It's written in Stet, whose pages are experimental. It has only been tried in Ch
 - **Aim it** with E and Q, which turn it one degree clockwise and counterclockwise, as seen in the slice. Like dragging round the slice, they let the twist out, leave the glass still and leave nothing to undo. Every press counts, and so does a held key's repeating.
 - **Recut it** by dragging a corner in the slice, which shows its rays from above. Drag elsewhere in the slice to turn it. There are also five ready-made cuts, three materials, and Undo. The glass is kept in your browser.
 - **Mine** brings back the last cut that you made by hand on that glass, and leaves the material alone. Each glass keeps only one, so finishing another replaces it, and a single arrow press finishes one.
-- **Copy to all**, or C, gives every other hanging glass the chosen one's cut and material, at once and as one step to undo. Each keeps its place, angle, twist and Mine, and the same glass stays chosen. It does nothing if the chosen glass is in the drawer, hangs alone or already matches the others. In the middle of a drag, it first ends one that moves a corner or carries the glass, and lets one that winds or turns it go on.
+- **Copy to all**, or C, gives every other hanging glass the chosen one's cut and material, at once and as one step to undo. Each keeps its place, angle, twist and Mine, and the same glass stays chosen. So a copied hand-made cut shows no cut as pressed, and only becomes that glass's Mine once you move one of its corners. Copying does nothing if the chosen glass is in the drawer, hangs alone or already matches the others. In the middle of a drag, it first ends one that moves a corner or carries the glass, and lets one that winds or turns it go on.
 - Undo and Redo choose the glass that they change. If they change several, the same glass stays chosen.
 - Each finished drag, arrow press, Take down and Hang up that changed something is one step to undo. The arrangement is saved and shared between tabs with the cuts. What was saved when there were three glasses opens as 1 to 3.
 - Under the room you can move the sun, turn on chimes, and see the keys.
