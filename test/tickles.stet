@@ -1,10 +1,12 @@
-// Checks Tickle's answer for hand-made cuts. An angle has to put a patch on the nose, and a refusal
-// is compared with a slow model that looks at the light at every tick.
+// Checks Tickle's answer for hand-made cuts. An angle has to put a patch on the nose, which has to
+// be a rainbow if any whole degree gives one. A refusal is compared with a slow model that looks at
+// the light at every tick.
 //
 // For a longer search, say how many trials to run: stet run test/tickles.stet -- 5000
 import parallel
 import random
 import /site/src/rules/cut { Corner, Shape }
+import /site/src/rules/patch { Patch }
 import /site/src/rules/pendant { Glass, Hook, Pendant }
 import /site/src/rules/pose { Pose, angle_of, ticks_per_degree }
 import /site/src/rules/position { Position }
@@ -15,7 +17,7 @@ const usual_trials = 1200
 
 data Trial { hanging: Pendant, sun: Int }
 
-type Outcome = reached | out_of_reach | fault(Text)
+type Outcome = rainbow | sunlight | out_of_reach | fault(Text)
 
 fn main() -> u8 {
   trials = Env.args().first()?.to_int() else usual_trials
@@ -26,8 +28,11 @@ fn main() -> u8 {
 
   (refusals, faults) =
     (outcomes.count(it => it is :out_of_reach), outcomes.count(it => it is :fault(_)))
-  Console.print("{trials} trials had {refusals} true refusals, and {faults} faults.")
-  if faults == 0 and refusals > 0 { 0 } else { 1 }
+  golden = outcomes.count(it => it is :sunlight)
+  Console.print(
+    "{trials} trials had {golden} of sunlight, {refusals} true refusals, and {faults} faults."
+  )
+  if faults == 0 and golden > 0 and refusals > 0 { 0 } else { 1 }
 }
 
 fn draw_trial(number: Int) -> Trial {
@@ -49,12 +54,11 @@ fn draw_trial(number: Int) -> Trial {
 
 fn run_trial(trial: Trial) -> Outcome {
   if trial.hanging.angle_for_nose(angle_of(trial.sun)) is some(angle) {
-    if trial.is_on_nose(Pose.near(angle, 0.0).glass) { return :reached }
-    return :fault("{trial.title()}: nothing is on the nose at {angle.to_degrees()}°")
+    return trial.judge(Pose.near(angle, 0.0).glass)
   }
 
   for tick in 0..360 * ticks_per_degree {
-    if trial.is_on_nose(tick) {
+    if not trial.on_nose(tick).is_empty() {
       return :fault("{trial.title()}: refused, but tick {tick} would do")
     }
   }
@@ -62,8 +66,23 @@ fn run_trial(trial: Trial) -> Outcome {
   :out_of_reach
 }
 
-fn Trial.is_on_nose(self, tick: Int) -> Bool {
-  @hanging.cast_at(Pose { glass: tick, sun: @sun }).patches.any(it => it.contact() == :on_nose)
+fn Trial.judge(self, tick: Int) -> Outcome {
+  if @on_nose(tick).is_empty() {
+    return :fault("{@title()}: nothing is on the nose at tick {tick}")
+  }
+
+  if @on_nose(tick).any(it => it.is_rainbow()) { return :rainbow }
+  for degrees in 0..360 {
+    if @on_nose(degrees * ticks_per_degree).any(it => it.is_rainbow()) {
+      return :fault("{@title()}: only sunlight at tick {tick}, but {degrees}° gives a rainbow")
+    }
+  }
+
+  :sunlight
+}
+
+fn Trial.on_nose(self, tick: Int) -> List<Patch> {
+  @hanging.cast_at(Pose { glass: tick, sun: @sun }).patches.filter(it => it.contact() == :on_nose)
 }
 
 fn Trial.title(self) -> Text {

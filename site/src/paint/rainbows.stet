@@ -34,11 +34,11 @@ pub fn Stamps.new() -> Stamps {
 pub fn paint(pen: Pen, stamps: Stamps, patches: [Patch]) {
   draw_light(pen, () => {
     for shown in patches {
-      crowding = crowding_of(shown)
-      whiteness = whiteness_of(crowding)
+      (crowding, whiteness) = (shown.crowding(), shown.whiteness())
       if whiteness > 0.0 { paint_sunlight(pen, stamps.sunlight, shown, whiteness) }
       if whiteness == 1.0 { continue }
       for band in shown.bands {
+        // Unless crowded colors were dimmed, they would glare beside those that have spread.
         strength = (1.0 - whiteness) * brightness(band) / crowding
         paint_shaft(pen, shown, band, strength)
         paint_band(pen, stamps.by_color[Int(band.color)], shown, band, strength)
@@ -88,16 +88,6 @@ fn paint_shaft(pen: Pen, shown: Patch, band: Band, strength: F64) {
 fn brightness(band: Band) -> F64 {
   min((F64(band.light) / band.half_width / 1.3e7).sqrt(), 0.85)
 }
-
-// How many of a patch's colors lie on top of each other. Without dimming them by this much, a white
-// patch would glare beside the rainbows.
-fn crowding_of(shown: Patch) -> F64 {
-  (low, high) = shown.edges()
-  shown.bands.sum(band => 2.0 * band.half_width) / (high - low)
-}
-
-// This is 1 for a glint, whose seven colors lie together, and falls to 0 as they spread apart.
-fn whiteness_of(crowding: F64) -> F64 { ((crowding - 4.0) / 2.0).clamp(0.0, 1.0) }
 
 // This is none for light that goes out of the window, or past the viewer.
 fn spot_at(shown: Patch, bearing: F64, half_width: F64) -> Spot? {

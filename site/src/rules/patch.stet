@@ -82,6 +82,19 @@ pub fn Patch.edges(self) -> (F64, F64) {
   (low, high)
 }
 
+// How many of the patch's colors lie on top of each other, on average.
+pub fn Patch.crowding(self) -> F64 {
+  (low, high) = @edges()
+  @bands.sum(band => 2.0 * band.half_width) / (high - low)
+}
+
+// How much of the patch is drawn as golden sunlight. This is 1 for a glint, whose seven colors lie
+// together, and falls to 0 as they spread apart.
+pub fn Patch.whiteness(self) -> F64 { ((@crowding() - 4.0) / 2.0).clamp(0.0, 1.0) }
+
+// A rainbow is drawn in its colors alone, with no gold.
+pub fn Patch.is_rainbow(self) -> Bool { @whiteness() == 0.0 }
+
 // How far the middle of the patch is from the nose, round the room.
 pub fn Patch.angle_from_nose(self) -> F64 {
   short_way(bearing_of(room.nose.plan - @source.plan) - middle_of(@edges())).abs()
