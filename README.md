@@ -9,7 +9,7 @@ It's written in Stet, whose pages are experimental. It has only been tried in Ch
 - **Choose a glass** in the panel, or with the keys 1 to 6. The panel shows its place, and how often it has stirred Biscuit during this visit.
 - **Take down** puts it in the drawer, where it casts no light and can't be wound, turned, recut or changed. 4, 5 and 6 start there. **Hang up** brings it back still and untwisted, at the angle that it was taken down at. If its place isn't free it takes the nearest free one, on a tie the higher and then the further left, or the page says that there's no room.
 - **Arrange** is a switch under the room, and is off at each visit. While it's on, a drag carries a glass instead of winding it, and while the room has the focus an arrow carries the chosen one 5 cm, or as far as is free. A carried glass goes on turning.
-- **Wind a glass** by dragging it sideways and letting go, or press **Wind it up**. **Steady** stops it, and **Tickle** rests a rainbow on the nose.
+- **Wind a glass** by dragging it sideways and letting go, or press **Wind it up**. **Steady** stops it, and **Tickle** rests a rainbow on the nose, or says why it can't.
 - **Aim it** with E and Q, which turn it one degree clockwise and counterclockwise, as seen in the slice. Like dragging round the slice, they let the twist out, leave the glass still and leave nothing to undo. Every press counts, and so does a held key's repeating.
 - **Recut it** by dragging a corner in the slice, which shows its rays from above. Drag elsewhere in the slice to turn it. There are also five ready-made cuts, three materials, and Undo. The glass is kept in your browser.
 - **Mine** brings back the last cut that you made by hand on that glass, and leaves the material alone. Each glass keeps only one, so finishing another replaces it, and a single arrow press finishes one.
@@ -32,7 +32,6 @@ The proofs are about the code in site/src/rules. They don't rule out an error or
 
 - what's drawn, and what the panel shows
 - that each button, key and drag runs the right rules, on the right glass
-- where Tickle aims
 - Undo and Redo, saving and loading, and what other tabs show. Random sessions in two tabs, with reloads, are compared with a model.
 
 No test hears the chimes.
@@ -80,6 +79,15 @@ Where the count may differ from what you see:
 
 - Proved: no two words share one of the four lanes that they float along, and the lanes leave room for a word.
 - Only tested: that a word gets a lane if one is free, and keeps to it. That its letters fit the lane has only been looked at.
+
+### Tickle
+
+**When Tickle rests light on her nose, it's a rainbow, or the page says that it's only sunlight.**
+
+A rainbow is a patch that's drawn with no gold at all. Gold starts to show once more than four of a patch's colors lie on top of each other, on average, so a patch that's partly golden counts as sunlight. Tickle tries each whole degree, and looks between them before it settles for a rainbow's edge or for sunlight, or refuses. A refusal leaves the glass alone.
+
+- Proved: if any whole degree puts a rainbow on her nose, Tickle picks an angle that does. If any puts light there, it doesn't refuse. The angle that it picks always puts that glass's light on her nose.
+- Only tested: telling a rainbow from sunlight, which rainbow is best, the search between degrees, turning the glass to the angle, and the notices. Between degrees, it can miss a golden patch that only just loses its gold.
 
 ### Arranging
 

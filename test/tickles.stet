@@ -53,8 +53,8 @@ fn draw_trial(number: Int) -> Trial {
 }
 
 fn run_trial(trial: Trial) -> Outcome {
-  if trial.hanging.angle_for_nose(angle_of(trial.sun)) is some(angle) {
-    return trial.judge(Pose.near(angle, 0.0).glass)
+  if trial.hanging.cast_for_nose(angle_of(trial.sun)) is some(light) {
+    return trial.judge(light.pose.glass)
   }
 
   for tick in 0..360 * ticks_per_degree {

@@ -5,6 +5,7 @@ import ./play
 import ./rules/cut { Shape }
 import ./rules/pendant { Hook }
 import ./rules/plane { Point }
+import ./rules/pose { angle_of }
 import ./rules/spectrum { Material }
 import ./workshop
 
@@ -64,8 +65,13 @@ fn hang_up() {
 
 fn aim_at_nose() {
   if not play.is_hanging { return }
-  match play.world.at(play.chosen).angle_for_nose(play.world.sun) {
-    some(angle) => play.place(angle)
-    none => toasts.show("This cut can't reach the nose. Try moving a corner, or the sun.")
+  light = play.world.at(play.chosen).cast_for_nose(play.world.sun) else {
+    toasts.show("This cut can't reach the nose. Try moving a corner, or the sun.")
+    return
+  }
+
+  play.place(angle_of(light.pose.glass))
+  if not light.has_rainbow_on_nose() {
+    toasts.show("Only plain sunlight reaches her nose. Try another cut, or move the sun.")
   }
 }

@@ -46,6 +46,12 @@ fn contacts_of(patches: [Patch]) -> List<(Route, Contact)> {
   patches.map(it => (it.route, it.contact()))
 }
 
+pub fn Cast.has_light_on_nose(self) -> Bool { @patches.any(it => it.contact() == :on_nose) }
+
+pub fn Cast.has_rainbow_on_nose(self) -> Bool {
+  @patches.any(it => it.contact() == :on_nose and it.is_rainbow())
+}
+
 // The patches that are drawn.
 pub fn Cast.visible_patches(self) -> List<Patch> {
   claim light_in(result) <= @traced.caught

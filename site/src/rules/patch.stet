@@ -106,6 +106,19 @@ pub fn Patch.heads_for_nose(self) -> Bool {
   @reaches((ahead, ahead), 0.001)
 }
 
+pub fn Patch.shows_on_nose(self) -> Bool { @shows_within(nose_radius) }
+
+pub fn Patch.shows_on_middle_of_nose(self) -> Bool { @shows_within(0.001) }
+
+// Whether a color that lands this near the nose's middle has its share of the light that a patch
+// needs to be drawn. A flare can get there with next to none, however bright its patch is.
+fn Patch.shows_within(self, radius: F64) -> Bool {
+  @bands.any(band => {
+    band.light >= least_light / Color.all.size
+      and @reaches((band.bearing - band.half_width, band.bearing + band.half_width), radius)
+  })
+}
+
 fn middle_of(edges: (F64, F64)) -> F64 { (edges.0 + edges.1) / 2.0 }
 
 pub fn Patch.contact(self) -> Contact {

@@ -1,11 +1,10 @@
 // A piece of glass on its thread, with the light that it's casting.
 import json { Json }
-import math { tau }
 import ./cast { Cast }
 import ./cut { Cut, Shape }
 import ./patch { Patch }
 import ./plane { Point }
-import ./pose { Pose, angle_of }
+import ./pose { Pose, ticks_in, ticks_per_degree }
 import ./position { Across, High, Position }
 import ./spectrum { Material }
 import ./sweep { casts_toward }
@@ -65,24 +64,58 @@ pub spec fn is_cast_by(light: Cast, glass: Glass, from: Position) -> Bool {
   identical(light, Cast(glass.cut, glass.material, from.place(), light.pose))
 }
 
-// The angle at which the glass puts its best rainbow on the nose, or none if it never puts one
-// there.
-pub fn Pendant.angle_for_nose(self, sun: F64) -> F64? {
-  by_degrees = List.filled_by(360, degrees => @cast_at(Pose.near(F64(degrees).to_radians(), sun)))
-  if best_angle(by_degrees) is some(angle) { return angle }
-
-  // A visit may last less than a degree, so it looks as closely as a turn does before it gives up.
-  best_angle(casts_toward(Pendant { ..self, cast: by_degrees[0] }, Pose.near(tau, sun)))
-}
-
-fn best_angle(trials: [Cast]) -> F64? {
-  var best: F64? = none, best_score = 0.0
-  for trial in trials {
-    score = trial.patches.filter(it => it.contact() == :on_nose).sum(tickle_of)
-    if score > best_score { (best, best_score) = (angle_of(trial.pose.glass), score) }
+// The light that Tickle rests on the nose. That's the glass's best rainbow, or else its best plain
+// sunlight. It's none if no light gets there.
+pub fn Pendant.cast_for_nose(self, sun: F64) -> Cast? {
+  claim if result is some(light) {
+    light.has_light_on_nose()
+      and is_cast_by(light, @glass, @position)
+      and light.pose.sun == ticks_in(sun)
   }
 
-  best
+  claim every degrees in 0..360 {
+    is_no_worse(result, @cast_at(Pose { glass: degrees * ticks_per_degree, sun: ticks_in(sun) }))
+  }
+
+  start = Pose { sun: ticks_in(sun) }
+  by_degrees =
+    List.filled_by(360, degrees => @cast_at(Pose { ..start, glass: degrees * ticks_per_degree }))
+  best = best_of(by_degrees)
+  if best is some(light)
+      and light.patches.any(it => it.is_rainbow() and it.shows_on_middle_of_nose()) {
+    return best
+  }
+
+  // A visit may last less than a degree, so it looks as closely as a turn does before it settles
+  // for a rainbow's edge or for sunlight, or gives up.
+  whole_turn = Pose { ..start, glass: 360 * ticks_per_degree }
+  best_of(by_degrees + casts_toward(Pendant { ..self, cast: by_degrees[0] }, whole_turn))
+}
+
+// Whether `found` has light on the nose if `other` has, and a rainbow there if `other` has one.
+spec fn is_no_worse(found: Cast?, other: Cast) -> Bool {
+  if not other.has_light_on_nose() { return true }
+  light = found else return false
+  light.has_rainbow_on_nose() or not other.has_rainbow_on_nose()
+}
+
+fn best_of(trials: [Cast]) -> Cast? {
+  claim if result is some(light) {
+    light.has_light_on_nose() and any trial in trials { identical(trial, light) }
+  }
+
+  claim every trial in trials { is_no_worse(result, trial) }
+
+  arrivals = trials.filter(it => it.has_light_on_nose())
+  rainbows = arrivals.filter(it => it.has_rainbow_on_nose())
+  if rainbows.is_empty() { arrivals.max_by(rank_of) } else { rainbows.max_by(rank_of) }
+}
+
+// Sunlight that shares the nose with a rainbow counts for nothing.
+fn rank_of(trial: Cast) -> (Bool, F64) {
+  has_rainbow = trial.has_rainbow_on_nose()
+  found = trial.patches.filter(it => it.contact() == :on_nose and it.is_rainbow() == has_rainbow)
+  (found.any(it => it.shows_on_nose()), found.sum(tickle_of))
 }
 
 // The best rainbow is bright, centered on the nose, and wide enough to show its colors.

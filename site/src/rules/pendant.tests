@@ -1,4 +1,5 @@
 import ./plane { point }
+import ./pose { angle_of }
 
 fn under(x: F64, y: F64) -> Hook? {
   hook_under(Hook.all[..3].map(hook => Pendant(hook, hook.first_glass(), Thread(0.0))), point(x, y))
@@ -40,8 +41,8 @@ test "Tickle passes over a brighter rainbow that only brushes the nose" {
 }
 
 fn expect_good_aim(hanging: Pendant) {
-  angle = hanging.angle_for_nose(0.35) else panic("it can't")
-  patches = hanging.cast_at(Pose.near(angle, 0.35)).patches
+  light = hanging.cast_for_nose(0.35) else panic("it can't")
+  patches = hanging.cast_at(Pose.near(angle_of(light.pose.glass), 0.35)).patches
   expect patches.any(it => it.contact() == :on_nose and it.heads_for_nose())
 }
 
@@ -51,6 +52,25 @@ test "every ready-made glass can be aimed at the nose, from every hook" (
   material: Material,
 ) {
   hanging = Pendant(hook, Glass { cut: shape.cut(), material }, Thread(0.0))
-  angle = hanging.angle_for_nose(0.35) else panic("it can't")
+  light = hanging.cast_for_nose(0.35) else panic("it can't")
+  angle = angle_of(light.pose.glass)
   expect hanging.cast_at(Pose.near(angle, 0.35)).patches.any(it => it.contact() == :on_nose)
+}
+
+test "Tickle takes a rainbow that lasts under a degree, when whole degrees give only sunlight" {
+  glass = Glass { cut: Shape.prism.cut(), material: :crown }
+  light = Pendant(:three, glass, Thread(0.0)).cast_for_nose(angle_of(2500)) else panic("it can't")
+  expect light.has_rainbow_on_nose() and light.pose.glass % 100 != 0
+}
+
+test "a patch that's partly golden isn't a rainbow" {
+  glass = Glass { cut: Shape.prism.cut(), material: :crystal }
+  hanging = Pendant(:one, glass, Thread(0.0))
+  expect any degrees in 0..360 {
+    patches = hanging.cast_at(Pose { glass: 100 * degrees, sun: 2000 }).patches
+    patches.any(it => it.contact() == :on_nose and 0.0 < it.whiteness() < 0.5)
+  }
+
+  light = hanging.cast_for_nose(angle_of(2000)) else panic("it can't")
+  expect not light.has_rainbow_on_nose()
 }

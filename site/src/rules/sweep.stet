@@ -14,6 +14,7 @@ pub fn casts_toward(hanging: Pendant, goal: Pose) -> List<Cast> {
   claim has_short_steps(hanging.cast.pose, result)
   claim never_turns_back(hanging.cast.pose, result, goal)
   claim every light in result { is_cast_by(light, hanging.glass, hanging.position) }
+  claim every light in result { is_between(hanging.cast.pose, light.pose, goal) }
   claim result.is_empty() == (hanging.cast.pose == goal)
 
   var casts = List<Cast>()
