@@ -65,7 +65,7 @@ fn hang_up() {
 
 fn aim_at_nose() {
   if not play.is_hanging { return }
-  light = play.world.at(play.chosen).cast_for_nose(play.world.sun) else {
+  light = play.world.cast_for_nose(play.chosen) else {
     toasts.show("This cut can't reach the nose. Try moving a corner, or the sun.")
     return
   }

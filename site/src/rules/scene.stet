@@ -96,6 +96,9 @@ pub fn Scene.move_sun(edit self, bearing: F64) {
   @next_sun = bearing
 }
 
+// The light that Tickle rests on the nose. The sun may have been moved since the last frame.
+pub fn Scene.cast_for_nose(self, hook: Hook) -> Cast? { @at(hook).cast_for_nose(@sun) }
+
 // Takes on these glasses and their arrangement, all at once.
 pub fn Scene.hang(edit self, kept: Collection) {
   claim @arrangement == kept.arrangement and every hook: Hook { @at(hook).glass == kept.at(hook) }

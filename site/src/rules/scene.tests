@@ -202,3 +202,14 @@ test "with six glasses whirling, no two words overlap and the glasses' stirs add
 
   expect most_words == 4 and left_out > 0
 }
+
+test "the glass comes to rest with the light that Tickle picked, even if the sun has just moved" {
+  var scene = still_scene()
+  scene.move_sun(each(0.35, 0.1, -0.4))
+  light = scene.cast_for_nose(:three) else panic("it can't")
+  scene.change_thread(:three, (edit it) => it.place(pose.angle_of(light.pose.glass)))
+  scene.advance(1.0)
+  rested = scene.at(:three).cast
+  expect rested.has_rainbow_on_nose() and rested.pose.sun == light.pose.sun
+  expect rested.pose.glass.floor_mod(36000) == light.pose.glass
+}
