@@ -7,7 +7,7 @@ import ./dog { Dog, PatchId, arrivals_add_up, has_missed_none }
 import ./patch { Contact }
 import ./pendant { Glass, Hook, Pendant, is_cast_by }
 import ./plane { Point }
-import ./pose { Pose, ticks_between }
+import ./pose { Pose, ticks_between, ticks_in }
 import ./position { Position }
 import ./slide { casts_while_sliding }
 import ./sweep { casts_toward, end_of }
@@ -97,7 +97,11 @@ pub fn Scene.move_sun(edit self, bearing: F64) {
 }
 
 // The light that Tickle rests on the nose. The sun may have been moved since the last frame.
-pub fn Scene.cast_for_nose(self, hook: Hook) -> Cast? { @at(hook).cast_for_nose(@sun) }
+pub fn Scene.cast_for_nose(self, hook: Hook) -> Cast? {
+  claim if result is some(light) { light.pose.sun == ticks_in(@next_sun) }
+
+  @at(hook).cast_for_nose(@next_sun)
+}
 
 // Takes on these glasses and their arrangement, all at once.
 pub fn Scene.hang(edit self, kept: Collection) {
