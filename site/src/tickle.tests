@@ -1,6 +1,6 @@
 // Tickle rests a rainbow on the nose, or says why it can't.
-import test_tabs { BrowserTab, css, wait }
-import ./visitor { choose, has_corner_at, open_still_room, still, take_down, twist_of }
+import test_tabs { BrowserTab, TestColor, css, wait }
+import ./visitor { choose, has_corner_at, open_still_room, still, stirs_in, take_down, twist_of }
 
 with test_tabs
 
@@ -53,4 +53,33 @@ test "where no light can reach the nose, Tickle says so and leaves the glass alo
   wait(1s)
   expect has_corner_at(tab, (247.0, 164.2))
   expect notices_in(tab) == [out_of_reach]
+}
+
+test "a held T is one press, and a fresh one tickles again" {
+  set_time_limit(120s)
+  (held, pressed) = (open_still_room(), open_still_room(browser: "other"))
+  for tab in [held, pressed] {
+    for name in ["Drop", "Diamond"] { tab.click(name) }
+  }
+
+  pressed.press("t")
+  held.key_down("t")
+  for _ in 0..3 { held.key_repeat("t") }
+  wait(1s)
+  expect stirs_in(held) == stirs_in(pressed) and slice_of(held) == slice_of(pressed)
+
+  // A repeat that tickled would let this twist out.
+  held.click("Wind it up")
+  for _ in 0..3 { held.key_repeat("t") }
+  held.key_up("t")
+  wait(1250ms)
+  expect twist_of(held) == "Unwinding, with 1.5 turns of twist"
+  held.press("t")
+  wait(1s)
+  expect twist_of(held) == still and slice_of(held) == slice_of(pressed)
+}
+
+// Enough of the slice's pixels to tell one angle of a glass from another.
+fn slice_of(tab: BrowserTab) -> List<TestColor> {
+  List.filled_by(10, i => tab.color_at(css("#slice"), 60.0 + 20.0 * F64(i), 170.0))
 }
