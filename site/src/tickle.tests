@@ -79,6 +79,18 @@ test "a held T is one press, and a fresh one tickles again" {
   expect twist_of(held) == still and slice_of(held) == slice_of(pressed)
 }
 
+test "no key's repeats tickle, wherever the focus is" {
+  set_time_limit(120s)
+  tab = open_still_room()
+  (key, focused) = (each("t", "enter", "space"), each("Tickle", "Move the sun"))
+  tab.focus(focused)
+  tab.key_down(key)
+  tab.press("w")
+  for _ in 0..2 { tab.key_repeat(key) }
+  wait(1250ms)
+  expect twist_of(tab) == "Unwinding, with 1.5 turns of twist"
+}
+
 // Enough of the slice's pixels to tell one angle of a glass from another.
 fn slice_of(tab: BrowserTab) -> List<TestColor> {
   List.filled_by(10, i => tab.color_at(css("#slice"), 60.0 + 20.0 * F64(i), 170.0))
