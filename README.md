@@ -9,7 +9,7 @@ It's written in Stet, whose pages are experimental. It has only been tried in Ch
 - **Choose a glass** in the panel, or with the keys 1 to 6. The panel shows its place, and how often it has stirred Biscuit during this visit.
 - **Take down** puts it in the drawer, where it casts no light and can't be wound, turned, recut or changed. 4, 5 and 6 start there. **Hang up** brings it back still and untwisted, at the angle that it was taken down at. If its place isn't free it takes the nearest free one, on a tie the higher and then the further left, or the page says that there's no room.
 - **Arrange** is a switch under the room, and is off at each visit. While it's on, a drag carries a glass instead of winding it, and while the room has the focus an arrow carries the chosen one 5 cm, or as far as is free. A carried glass goes on turning.
-- **Wind a glass** by dragging it sideways and letting go, or press **Wind it up**. **Steady** stops it, and **Tickle** rests a rainbow on the nose, or says why it can't.
+- **Wind a glass** by dragging it sideways and letting go, or press **Wind it up**. **Steady** stops it, and **Tickle** rests a rainbow on the nose, or says why it can't. A held T is one press.
 - **Aim it** with E and Q, which turn it one degree clockwise and counterclockwise, as seen in the slice. Like dragging round the slice, they let the twist out, leave the glass still and leave nothing to undo. Every press counts, and so does a held key's repeating.
 - **Recut it** by dragging a corner in the slice, which shows its rays from above. Drag elsewhere in the slice to turn it. There are also five ready-made cuts, three materials, and Undo. The glass is kept in your browser.
 - **Mine** brings back the last cut that you made by hand on that glass, and leaves the material alone. Each glass keeps only one, so finishing another replaces it, and a single arrow press finishes one.

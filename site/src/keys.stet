@@ -24,7 +24,11 @@ const all: List<shortcuts.Command<Command>> = [
 var listener = shortcuts.Listener()
 
 pub fn press(event: KeyEvent) {
-  if @listener.press(event, all) is some(command) { run(command) }
+  command = @listener.press(event, all) else return
+
+  // Tickle's search takes longer than a key takes to repeat, so repeats would pile up behind it.
+  if event.repeat and command is :tickle { return }
+  run(command)
 }
 
 pub view Help(on.close) {

@@ -1,5 +1,5 @@
 import test_tabs { css, role, wait }
-import ./visitor { apex, choices_of, has_corner_at, open_still_room, pull, twist_of }
+import ./visitor { apex, choices_of, has_corner_at, open_still_room, place_of, pull, twist_of }
 
 with test_tabs
 
@@ -99,6 +99,26 @@ test "a held key's repeats turn the chosen glass alone, wherever the focus is" {
   expect has_corner_at(tab, (239.0, 183.3))
   tab.press("2")
   expect has_corner_at(tab, apex)
+}
+
+test "E held for 10 repeats turns the glass 11°" {
+  set_time_limit(120s)
+  tab = open_still_room()
+  tab.key_down("e")
+  for _ in 0..10 { tab.key_repeat("e") }
+  tab.key_up("e")
+  expect has_corner_at(tab, (231.6, 178.0))
+  for _ in 0..11 { tab.press("q") }
+  expect has_corner_at(tab, apex)
+}
+
+test "every repeat of a held arrow counts" {
+  tab = open_still_room()
+  tab.click("Arrange")
+  tab.focus(css("#room"))
+  tab.key_down("down")
+  for _ in 0..3 { tab.key_repeat("down") }
+  expect place_of(tab) == (0, 118)
 }
 
 test "Q lets the twist out of a whirling glass" {
