@@ -17,6 +17,7 @@ It's written in Stet, whose pages are experimental. It has only been tried in Ch
 - Undo and Redo choose the glass that they change. If they change several, the same glass stays chosen.
 - Each finished drag, arrow press, Take down and Hang up that changed something is one step to undo. The arrangement is saved and shared between tabs with the cuts. What was saved when there were three glasses opens as 1 to 3.
 - Under the room you can move the sun, turn on chimes, and see the keys.
+- A tooltip never takes a click. It goes when the pointer leaves its control.
 
 If you prefer reduced motion, the glass starts out still.
 

@@ -78,6 +78,9 @@ body { margin: 0; background: var(--panel) }
 .fates li::before { content: ""; width: 14px; height: 8px; border-radius: 4px; background: var(--swatch) }
 .fates b { margin-left: auto; color: var(--cream); font-weight: 500; font-variant-numeric: tabular-nums }
 
+/* A tooltip may lie over a control, and mustn't take its click. */
+.tip { pointer-events: none }
+
 .help[open] { display: grid; gap: 0.9rem; background: var(--panel) }
 /* This gets the focus, which would otherwise scroll a short screen to the end of the help. */
 .help > button { position: sticky; bottom: 0; margin: 0; box-shadow: 0 0.75rem 0 1.25rem var(--panel) }

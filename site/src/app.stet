@@ -26,7 +26,7 @@ view Page() {
     <RoomBar/>
     <Bench/>
     <toasts.ToastList/>
-    <tooltips.Tooltips/>
+    <tooltips.Tooltips popup_class="tip"/>
   </main>
 }
 
