@@ -25,13 +25,13 @@ fn swipe(tab: BrowserTab, x: F64, y: F64, down: F64) -> Bool {
 }
 
 // Swipes until a point that's `down` from an element's top is in the lower half of the screen, or
-// the page ends. A thumb can't count on the very edge of the screen, so it starts 60 pixels in.
+// the page ends. Each swipe starts on the room's left wall, or in the panel's margin.
 fn swipe_to(tab: BrowserTab, height: F64, target: Str, down: F64 = 10.0) {
   for _ in 0..20 {
     y = tab.bounding_box(target).y + down
     if 0.5 * height <= y <= 0.8 * height { return }
     way = if y < 0.5 * height { 80.0 } else { -80.0 }
-    if not [0.25, 0.5, 0.75].any(part => swipe(tab, 60.0, part * height, way)) { break }
+    if not swipe(tab, 10.0, 0.5 * height, way) { break }
   }
 
   expect 0.0 < tab.bounding_box(target).y + down < 0.8 * height
@@ -47,11 +47,9 @@ test "a finger alone brings a glass into view, carries it, and gets back to Arra
   // In the picture, glass 2's middle is at (500, 273), and 20 cm is 38.
   scale = F64(width) / 1000.0
   swipe_to(tab, F64(height), css("#room"), down: 273.0 * scale)
-  before = scroll_of(tab)
-  tab.finger_down(css("#room"), 500.0 * scale, 273.0 * scale)
-  tab.finger_move(css("#room"), 500.0 * scale, 311.0 * scale)
-  tab.finger_up()
-  expect place_of(tab) == (0, 118) and scroll_of(tab) == before
+  top = tab.bounding_box(css("#room")).y
+  expect not swipe(tab, 500.0 * scale, top + 273.0 * scale, 38.0 * scale)
+  expect place_of(tab) == (0, 118)
 
   for control in ["Arrange", "Undo"] {
     swipe_to(tab, F64(height), control)
@@ -59,4 +57,25 @@ test "a finger alone brings a glass into view, carries it, and gets back to Arra
   }
 
   expect place_of(tab) == (0, 138) and not tab.is_checked("Arrange")
+}
+
+// The shortest two are what a browser's own bars can leave of a phone that's held sideways.
+const phones = [(667, 375), (740, 360), (390, 664), (320, 568), (568, 320), (740, 270)]
+
+test "whichever part of the page fills the screen, a swipe can move it" {
+  set_time_limit(240s)
+  (width, height) = each(phones)
+  tab = open_phone(width, height)
+  parts = tab.bounding_boxes(css(".app, .bench, .pendant, section, canvas, .room-bar"))
+    .filter(it => it.height > F64(height) / 2.0)
+  end = tab.bounding_box(css("body")).height - F64(height)
+  centered = parts.map(it => (it.y + (it.height - F64(height)) / 2.0).clamp(50.0, end))
+  if each(true, false) { tab.tap("Arrange") }
+  for scroll in Set.of(centered.map(it => it.to_int_clamped())) {
+    tab.scroll_by(css(".room-bar"), 0.0, F64(scroll) - scroll_of(tab))
+    expect (scroll_of(tab) - F64(scroll)).abs() <= 1.0
+
+    // A thumb can't count on the very edge of the screen.
+    expect [30, height / 2, height - 30].any(y => swipe(tab, 60.0, F64(y), 25.0))
+  }
 }
