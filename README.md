@@ -106,6 +106,12 @@ That's measured at a glass's middle. Places are whole centimeters, from -75 to 7
 - Proved: every other glass stays just as it was. A carried glass keeps its own cut, twist and speed.
 - Only tested: that a glass in the drawer can't be wound or turned.
 
+**On a touch screen, you can always get back to every control.**
+
+While Arrange is on, a touch on a glass or its thread carries it, and never scrolls the page. A swipe up or down anywhere else in the room scrolls. A touch that catches the page while it's still gliding from a flick only scrolls, even on a glass. The slice never scrolls, so it's always at least 80 pixels shorter than the screen.
+
+- Only tested, on six emulated phones. The touch that catches a gliding page has only been tried by hand.
+
 ### Copying
 
 **Copying never moves, turns or stops a glass, and never changes the chosen one or one in the drawer.**

@@ -23,7 +23,6 @@ body { margin: 0; background: var(--panel) }
 .stage { position: relative; aspect-ratio: 5 / 4 }
 
 #room { position: absolute; inset: 0; width: 100%; height: 100%; touch-action: pan-y; outline-offset: -3px }
-#room.arranging { touch-action: none }
 
 .movable { cursor: move }
 .grabbable { cursor: grab }
@@ -61,7 +60,8 @@ body { margin: 0; background: var(--panel) }
 .segmented { display: flex; flex-wrap: nowrap; width: auto }
 .segmented > button { flex: auto; padding-inline: 0.2rem }
 
-#slice { width: 100%; height: 280px; border-radius: 12px; touch-action: none }
+/* A finger on the slice never scrolls, so it mustn't fill a short screen. */
+#slice { width: 100%; height: min(280px, 100svh - 80px); border-radius: 12px; touch-action: none }
 
 .bench h2 { margin: 0; color: var(--cream); font: italic 1.1rem var(--font-heading) }
 

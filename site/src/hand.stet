@@ -26,6 +26,8 @@ pub var is_arranging = false
 
 pub live held_corner: Size? = if @drag?.grip is some(:cutting(corner, _)) { corner } else { none }
 
+pub live is_carrying = @drag?.grip is some(:carrying(_))
+
 // Whether the drag is making a change that will be saved when it ends.
 pub live has_unfinished_step = @drag?.grip is some(:carrying(_) | :cutting(_, _))
 

@@ -23,7 +23,6 @@ pub view Room() {
         "A dog asleep in a room, with a sunny window to hang pieces of glass in"
       }
     }
-    class.arranging={hand.is_arranging}
     class.grabbable={@is_over_glass and not hand.is_arranging}
     class.movable={@is_over_glass and hand.is_arranging}
     on.keydown={press(event)}
@@ -36,6 +35,28 @@ pub view Room() {
     on.pointercancel={hand.lift(event)}
     on.mount={await animate(element)}
   ></canvas>
+}
+
+// A swipe on the room scrolls the page, since the room may fill the screen. But a touch that has
+// picked up a glass mustn't, and the browser asks about that just after its pointerdown.
+task keep_carries_from_scrolling {
+  run while hand.is_arranging
+
+  await next_draw()
+  canvas = document.element("canvas#room")
+  canvas.on_touchstart(touch => {
+    if not hand.is_carrying { return }
+
+    // While the page glides from a flick, the browser keeps the touch for scrolling.
+    if not touch.cancelable {
+      hand.release()
+      return
+    }
+
+    // This also stops a tap from giving the room the focus.
+    touch.prevent_default()
+    canvas.focus(prevent_scroll: true)
+  }, passive: false)
 }
 
 fn press(event: KeyEvent) {

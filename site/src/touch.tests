@@ -79,3 +79,24 @@ test "whichever part of the page fills the screen, a swipe can move it" {
     expect [30, height / 2, height - 30].any(y => swipe(tab, 60.0, F64(y), 25.0))
   }
 }
+
+test "a second finger doesn't scroll the page during a carry" {
+  tab = open_phone(667, 375)
+  tab.tap("Arrange")
+  tab.scroll_by(css(".room-bar"), 0.0, 120.0 - scroll_of(tab))
+  top = tab.bounding_box(css("#room")).y + 120.0
+  tab.finger_down(css("body"), 333.5, top + 182.0)
+  tab.finger_down(css("body"), 60.0, 300.0, finger: 2)
+  tab.finger_move(css("body"), 60.0, 200.0, finger: 2)
+  tab.finger_move(css("body"), 333.5, top + 207.5)
+  expect place_of(tab) == (0, 118) and scroll_of(tab) == 120.0
+}
+
+test "a tap on a glass still gives the room the focus, for the arrows" {
+  tab = open_phone(390, 800)
+  tab.tap("Arrange")
+  tab.finger_down(css("#room"), 195.0, 106.4)
+  tab.finger_up()
+  tab.press("down")
+  expect place_of(tab) == (0, 133)
+}
