@@ -34,6 +34,27 @@ const pixels = () => [...document.querySelectorAll('canvas')].map(canvas => {
   return new Uint32Array(pen.getImageData(0, 0, canvas.width, canvas.height).data.buffer)
 })
 
+// Every canvas that the picture is made from, whether it's on the page or off it.
+async function canvasesInUse() {
+  const used = new Set(document.querySelectorAll('canvas'))
+  const pens = CanvasRenderingContext2D.prototype, drawImage = pens.drawImage
+  pens.drawImage = function (source, ...rest) {
+    used.add(source)
+    drawImage.call(this, source, ...rest)
+  }
+  await pass(2)
+  pens.drawImage = drawImage
+  return [...used]
+}
+
+// This is what a reset does to one canvas. A hidden tab has no frames in between.
+async function wipe(canvas, framesBetween) {
+  canvas.dispatchEvent(new Event('contextlost'))
+  await pass(framesBetween)
+  canvas.getContext('2d').reset()
+  canvas.dispatchEvent(new Event('contextrestored'))
+}
+
 let before
 const remember = () => { before = { pixels: pixels(), text: document.body.innerText } }
 
@@ -56,6 +77,19 @@ def reset_graphics(tab):
     tab.run(f"restored.then(() => pass({FRAMES}))")
 
 
+def wipe_each_canvas(tab):
+    """A browser restores each canvas in its own time, and may lose only some of them."""
+    count = tab.run("canvasesInUse().then(all => all.length)")
+    for at in range(count):
+        tab.run(f"canvasesInUse().then(all => wipe(all[{at}], {at % 2})).then(() => pass({FRAMES}))")
+        expect_no_changes(tab, f"wiping canvas {at + 1} of {count}")
+
+
+def expect_no_changes(tab, cause):
+    changes = tab.run("changes()")
+    assert changes == NO_CHANGES, f"{cause} changed {changes}"
+
+
 def main():
     if not chromium.find():
         with open(os.environ["SKIP_FILE"], "w") as reason:
@@ -64,10 +98,10 @@ def main():
 
     with chromium.open_still_room(os.environ["SITE"], 1340, 856, FLAGS, HELPERS) as tab:
         tab.run("button('Kite').click(); pass(16, 250).then(remember)")
+        wipe_each_canvas(tab)
         for reset in ["first", "second"]:
             reset_graphics(tab)
-            changes = tab.run("changes()")
-            assert changes == NO_CHANGES, f"the {reset} reset changed {changes}"
+            expect_no_changes(tab, f"the {reset} reset")
 
         tab.run("button('Undo').click(); pass(1)")
         assert tab.run("button('Prism').ariaPressed") == "true", "Undo didn't bring back the Prism"
