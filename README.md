@@ -23,7 +23,8 @@ If you prefer reduced motion, the glass starts out still.
 
     stet run --watch    # serves the page, and prints its address
     stet test           # the page's tests need Chromium
-    stet test --scripts # also checks turns, recuts, carries and Tickle against slow models
+    stet test --scripts # also checks turns, recuts, carries and Tickle against slow models,
+                        # and resets Chromium's graphics, which needs Python 3
     stet prove
     stet release        # writes the site to site/dist
 
@@ -152,6 +153,12 @@ A cut is hand-made if it isn't exactly a ready-made one. Undo and Redo put Mine 
 While the slice has the focus, the arrows move the corner that's lit, whether it's held, pointed at or picked by Space. With none lit they move the first. It stays lit afterward, even once it's out from under a resting pointer. Space picks the corner after the lit one.
 
 - Only tested: random uses of the pointer and the keys are compared with the corner that the canvas shows as lit.
+
+### The picture
+
+**After the browser resets its graphics, the whole picture comes back by itself.** The glasses, the counts and Undo carry on as they were, and painting it again never stirs her.
+
+- Only tested: it's painted again within four frames of the browser restoring it, pixel for pixel, after each of two real resets and after each canvas is wiped alone. That's on a graphics card that's emulated, which then takes about two seconds to show it. No real one has been tried.
 
 ### Saving, and other tabs
 

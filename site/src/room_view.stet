@@ -3,6 +3,7 @@ import browser
 import ./commands { run }
 import ./hand
 import ./paint/easel { Easel }
+import ./paint/pen
 import ./play
 import ./rules/plane { point }
 
@@ -33,7 +34,6 @@ pub view Room() {
     }
     on.pointerup={hand.lift(event)}
     on.pointercancel={hand.lift(event)}
-    on.mount={await animate(element)}
   ></canvas>
 }
 
@@ -72,8 +72,12 @@ fn press(event: KeyEvent) {
   event.prevent_default()
 }
 
-fn animate(canvas: HTMLCanvasElement) {
-  var picture = Easel(canvas)
+// A reset of the browser's graphics wipes what the easel keeps, so it then starts with a new one.
+task animate {
+  restart on pen.wipes
+
+  await next_draw()
+  var picture = Easel(document.element("canvas#room"))
   var last_frame = await Window.next_frame()
   loop {
     now = await Window.next_frame()

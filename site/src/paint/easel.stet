@@ -5,7 +5,7 @@ import ../rules/room
 import ../rules/scene { Scene }
 import ./backdrop
 import ./hanging_glass
-import ./pen { Pen, begin_picture, match_screen, pen_of, spare_pen }
+import ./pen { Pen, begin_picture, count_wipes_of, match_screen, pen_of, spare_pen }
 import ./rainbows { Stamps }
 import ./sleeping_dog
 
@@ -13,6 +13,7 @@ import ./sleeping_dog
 pub type Easel { front: Pen, back: Pen, stamps: Stamps, painted_for: (Int, Int, F64)? = none }
 
 pub fn Easel.new(canvas: HTMLCanvasElement) -> Easel {
+  count_wipes_of(canvas)
   Easel { front: pen_of(canvas), back: spare_pen(1, 1), stamps: Stamps() }
 }
 

@@ -9,6 +9,13 @@ pub type Pen = CanvasRenderingContext2D
 // More pixels than this take longer to fill, and look no sharper.
 const most_pixel_ratio = 2.0
 
+// How often a canvas has come back blank from a reset of the browser's graphics. Whatever keeps a
+// picture from one frame to the next has to paint it again when this changes.
+pub var wipes = 0
+
+// A browser restores each canvas in its own time, and may lose only some of them.
+pub fn count_wipes_of(canvas: HTMLCanvasElement) { canvas.on_contextrestored(_ => @wipes += 1) }
+
 pub fn pen_of(canvas: HTMLCanvasElement) -> Pen {
   canvas.get_context("2d") else panic("every canvas here is a 2D one")
 }
@@ -18,6 +25,7 @@ pub fn spare_pen(width: Int, height: Int) -> Pen {
   canvas = document.create_element("canvas")
   canvas.width = width
   canvas.height = height
+  count_wipes_of(canvas)
   pen_of(canvas)
 }
 
