@@ -71,8 +71,8 @@ FRAMES = 4
 
 
 def reset_graphics(tab):
-    tab.run("""void (window.restored = new Promise(resolve =>
-      document.querySelector('#room').addEventListener('contextrestored', resolve)))""")
+    tab.run("""void (window.restored = Promise.all([...document.querySelectorAll('canvas')].map(it =>
+      new Promise(resolve => it.addEventListener('contextrestored', resolve)))))""")
     tab.send("Browser.crashGpuProcess")
     tab.run(f"restored.then(() => pass({FRAMES}))")
 
