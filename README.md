@@ -12,11 +12,11 @@ It's written in Stet, whose pages are experimental. It has only been tried in Ch
 - **Wind a glass** by dragging it sideways and letting go, or press **Wind it up**. **Steady** stops it, and **Tickle** rests a rainbow on the nose, or says why it can't. A held T is one press.
 - **Aim it** with E and Q, which turn it one degree clockwise and counterclockwise, as seen in the slice. Like dragging round the slice, they let the twist out, leave the glass still and leave nothing to undo. Every press counts, and so does a held key's repeating.
 - **Recut it** by dragging a corner in the slice, which shows its rays from above. Drag elsewhere in the slice to turn it. There are also five ready-made cuts, three materials, and Undo. The glass is kept in your browser.
-- **Mine** brings back the last cut that you made by hand on that glass, and leaves the material alone. Each glass keeps only one, so finishing another replaces it, and a single arrow press finishes one.
+- **Mine** brings back the last cut that you made by hand on that glass, and leaves the material alone. Each glass keeps only one, so finishing another replaces it, and a single arrow press finishes one. So does a swipe that starts near a corner of the slice, even if it was meant to scroll.
 - **Copy to all**, or C, gives every other hanging glass the chosen one's cut and material, at once and as one step to undo. Each keeps its place, angle, twist and Mine, and the same glass stays chosen. So a copied hand-made cut shows no cut as pressed, and only becomes that glass's Mine once you move one of its corners. Copying does nothing if the chosen glass is in the drawer, hangs alone or already matches the others. In the middle of a drag, it first ends one that moves a corner or carries the glass, and lets one that winds or turns it go on.
 - Undo and Redo choose the glass that they change. If they change several, the same glass stays chosen.
 - Each finished drag, arrow press, Take down and Hang up that changed something is one step to undo. The arrangement is saved and shared between tabs with the cuts. What was saved when there were three glasses opens as 1 to 3.
-- Under the room you can move the sun, turn on chimes, and see the keys.
+- Under the room you can move the sun, turn on chimes, and see the keys. Turning the chimes on plays one note.
 - A tooltip never takes a click. It goes when the pointer leaves its control.
 
 If you prefer reduced motion, the glass starts out still.
@@ -67,7 +67,7 @@ The page checks her nose at each step of a turn, at each centimeter of a carry, 
 
 Where the count may differ from what you see:
 
-- A rainbow that flares onto the nose color by color is one arrival, and a flare may be too quick to see. Between flares it can be up to 80 cm away, and if it's turned back from there, she doesn't stir again.
+- A rainbow that flares onto the nose color by color is one arrival, and a flare may be too quick to see. Between flares it can be far from her nose, and if it's turned back from there, she doesn't stir again. That distance has no set limit, and 95 cm has been measured.
 - A patch's brightness is judged as a whole. So in about one visit in 200, she stirs though only a color that's too dim to see has reached her nose.
 - Corners snap to whole units, about a pixel each. So a slow drag can make a patch hop off the nose and back, which stirs her again.
 - A glass is never between two centimeters, so a patch that would only have grazed her nose there isn't felt.
