@@ -113,6 +113,20 @@ test "a drag slides round another glass as one step, and one that ends where it 
   expect chosen_in(tab) == "2" and place_of(tab) == (0, 138) and tab.is_disabled("Undo")
 }
 
+test "turning Arrange off in the middle of a carry sets the glass down, as one step" {
+  tab = open_still_room()
+  tab.click("Arrange")
+  expect tab.texts(css(".title p")) == ["Drag a glass to carry it to a new place."]
+  pull(tab, "#room", (500.0, 273.0), (500.0, 311.0))
+  tab.press_in("Arrange", "space")
+  tab.point_at(css("#room"), 500.0, 400.0)
+  tab.pointer_up()
+  expect twist_of(tab) == still and place_of(tab) == (0, 118)
+  expect tab.texts(css(".title p")) == ["Drag a glass sideways to wind it up, then let go."]
+  tab.click("Undo")
+  expect place_of(tab) == (0, 138) and tab.is_disabled("Undo")
+}
+
 test "a glass's thread, number and light go with it, and Tickle aims from there" {
   tab = open_still_room()
   gold = TestColor { r: 255, g: 217, b: 138, a: 255 }

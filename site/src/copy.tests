@@ -175,6 +175,18 @@ test "C lets a hand that's winding the glass keep hold of it" {
   expect choices_by_glass(tab) == three_prisms
 }
 
+test "C lets a drag that's turning the glass go on" {
+  tab = open_still_room()
+  pull(tab, "#slice", (150.0, 270.0), (200.0, 250.0))
+  tab.press("c")
+  tab.point_at(css("#slice"), 280.0, 140.0)
+  tab.pointer_up()
+  wait(1s)
+  expect has_corner_at(tab, (171.8, 52.7))
+  choose(tab, "3")
+  expect choices_of(tab) == "Prism Crystal"
+}
+
 test "C sets a carried glass down where it is, and then copies it" {
   tab = open_still_room()
   tab.click("Arrange")

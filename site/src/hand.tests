@@ -1,5 +1,5 @@
 import test_tabs { css, wait }
-import ./visitor { chosen_in, open_still_room, pull, twist_of }
+import ./visitor { apex, choices_of, chosen_in, has_corner_at, open_still_room, pull, twist_of }
 
 with test_tabs
 
@@ -46,4 +46,26 @@ test "only the main button catches a glass" {
   tab.point_at(css("#room"), 382.0, 230.0)
   tab.right_click(css("#room"))
   expect chosen_in(tab) == "2"
+}
+
+test "S ends a drag that's turning the glass" {
+  tab = open_still_room()
+  tab.point_at(css("#slice"), 150.0, 270.0)
+  tab.pointer_down()
+  tab.press("s")
+  tab.point_at(css("#slice"), 280.0, 140.0)
+  wait(1s)
+  expect has_corner_at(tab, apex)
+}
+
+test "leaving the tab finishes a corner's drag where it is, as one step" {
+  tab = open_still_room()
+  pull(tab, "#slice", apex, (190.0, 140.0))
+  tab.hide()
+  tab.show()
+  tab.point_at(css("#slice"), 200.0, 100.0)
+  tab.pointer_up()
+  expect has_corner_at(tab, (190.0, 140.0)) and choices_of(tab) == "Mine Crystal"
+  tab.click("Undo")
+  expect choices_of(tab) == "Prism Crystal" and tab.is_disabled("Undo")
 }

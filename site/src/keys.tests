@@ -71,6 +71,34 @@ test "W winds the glass, and S steadies it" {
   expect twist_of(tab) == "Hanging still, with 0.0 turns of twist"
 }
 
+test "A winds every glass that's hanging" {
+  tab = open_still_room()
+  tab.press("a")
+  wait(1250ms)
+  for number in ["1", "2", "3"] {
+    tab.press(number)
+    expect twist_of(tab) == "Unwinding, with 1.5 turns of twist"
+  }
+
+  tab.press("4")
+  expect twist_of(tab) == "In the drawer"
+}
+
+test "an arrow does nothing with Alt, Ctrl or Meta, but works with Shift" {
+  tab = open_still_room()
+  tab.click("Arrange")
+  for canvas in ["#room", "#slice"] {
+    for held in ["alt", "ctrl", "meta"] { tab.press_in(css(canvas), "{held}+down") }
+  }
+
+  expect place_of(tab) == (0, 138) and choices_of(tab) == "Prism Crystal"
+  expect has_corner_at(tab, apex) and tab.is_disabled("Undo")
+  tab.press_in(css("#room"), "shift+down")
+  expect place_of(tab) == (0, 133)
+  tab.press_in(css("#slice"), "shift+left")
+  expect has_corner_at(tab, (232.0, 162.0)) and choices_of(tab) == "Mine Crystal"
+}
+
 test "E and Q turn the glass a degree a press, past the dog and back, with nothing to undo" {
   set_time_limit(240s)
   tab = open_still_room()

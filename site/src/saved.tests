@@ -1,7 +1,7 @@
 import test_tabs { css, wait }
 import ./visitor {
-  apex, choices_of, choose, drawer_of, first_places, has_corner_at, open_still_room, places_of,
-  pull,
+  apex, choices_of, choose, chosen_in, drawer_of, first_places, has_corner_at, open_still_room,
+  places_of, pull, stirs_in,
 }
 
 with test_tabs
@@ -22,6 +22,19 @@ test "a cut outlasts a reload, and one that was undone doesn't" {
   tab.reload()
   wait(500ms)
   expect has_corner_at(tab, (190.0, 140.0)) and choices_of(tab) == "Mine Crystal"
+}
+
+test "the sun, the chimes, the chosen glass and her count don't outlast a reload" {
+  tab = open_still_room()
+  tab.type("Move the sun", "0")
+  tab.click("Chimes")
+  choose(tab, "3")
+  wait(250ms)
+  expect tab.attribute("Chimes", "aria-pressed") == "true" and stirs_in(tab) == 2
+  tab.reload()
+  wait(500ms)
+  expect tab.value("Move the sun") == "-20" and tab.attribute("Chimes", "aria-pressed") == "false"
+  expect chosen_in(tab) == "2" and stirs_in(tab) == 1
 }
 
 test "saved glass that makes no sense is left out" {

@@ -103,3 +103,13 @@ test "once the corner under the pointer has been cut away, the arrows move the f
   tab.press("left")
   expect has_corner_at(tab, (232.0, 162.0)) and lit_corner(tab) == 0
 }
+
+test "once the slice has lost the focus, the arrows move the first corner again" {
+  tab = open_still_room()
+  for _ in 0..2 { tab.press_in(css("#slice"), "space") }
+  expect lit_corner(tab) == 1
+  tab.focus("Steady")
+  tab.press_in(css("#slice"), "left")
+  corners = saved_glass(tab, :two).cut.corners
+  expect corners.map(it => (Int(it.x), Int(it.y))) == [(1, -85), (78, 45), (-78, 45)]
+}

@@ -1,6 +1,8 @@
 // Tickle rests a rainbow on the nose, or says why it can't.
 import test_tabs { BrowserTab, TestColor, css, wait }
-import ./visitor { choose, has_corner_at, open_still_room, still, stirs_in, take_down, twist_of }
+import ./visitor {
+  apex, choose, has_corner_at, open_still_room, still, stirs_in, take_down, twist_of,
+}
 
 with test_tabs
 
@@ -16,6 +18,18 @@ fn notices_in(tab: BrowserTab) -> List<Text> {
 fn has_violet_on_muzzle(tab: BrowserTab) -> Bool {
   pixel = tab.color_at(css("#room"), 294.0, 688.0)
   pixel.b > pixel.g + 25
+}
+
+test "on a first visit T turns glass 2 by 8°, with no new stir and nothing to undo" {
+  tab = open_still_room()
+  tab.press("t")
+  wait(1s)
+
+  // This is the apex at 264°.
+  expect has_corner_at(tab, (239.5, 149.4)) and not has_corner_at(tab, apex)
+  expect stirs_in(tab) == 1 and tab.is_disabled("Undo")
+  for _ in 0..8 { tab.press("e") }
+  expect has_corner_at(tab, apex)
 }
 
 test "Tickle passes over brighter sunlight for a rainbow, and shows no notice" {

@@ -74,3 +74,16 @@ test "a patch that's partly golden isn't a rainbow" {
   light = hanging.cast_for_nose(angle_of(2000)) else panic("it can't")
   expect not light.has_rainbow_on_nose()
 }
+
+// The sun starts at 20°.
+fn first_pick(hook: Hook, glass: Glass) -> Int {
+  light = Pendant(hook, glass, Thread(0.0)).cast_for_nose(angle_of(2000)) else panic("it can't")
+  light.pose.glass
+}
+
+test "Tickle picks these angles, with the sun where it starts" {
+  expect Hook.all.map(hook => first_pick(hook, hook.first_glass()))
+    == [15_800, 26_400, 16_700, 17_100, 17_300, 28_300]
+  expect first_pick(:three, Glass { cut: Shape.prism.cut(), material: :crown }) == 28_530
+  expect first_pick(:two, Glass { cut: Shape.prism.cut(), material: :diamond }) == 20_500
+}
