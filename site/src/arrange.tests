@@ -1,19 +1,14 @@
 // While Arrange is on, glasses are carried about the window.
-import test_tabs { BrowserTab, TestColor, css, open_blank_tab, role, wait }
+import test_tabs { BrowserTab, TestColor, css, role, wait }
 import ./visitor {
-  choose, chosen_in, drawer_of, enter_room, first_places, open_still_room, place_of, places_of,
-  pull, still, stirs_by_glass, stirs_in, take_down, tint_at, twist_of,
+  choose, chosen_in, drag, drawer_of, first_places, hang_up, open_phone, open_still_room, place_of,
+  places_of, pull, still, stirs_by_glass, stirs_in, take_down, tint_at, twist_of,
 }
 
 with test_tabs
 
 fn press_times(tab: BrowserTab, key: Str, times: Int) {
   for _ in 0..times { tab.press_in(css("#room"), key) }
-}
-
-fn drag(tab: BrowserTab, from: (F64, F64), to: (F64, F64)) {
-  pull(tab, "#room", from, to)
-  tab.pointer_up()
 }
 
 test "an arrow carries the chosen glass 5 cm or as far as is free, and each move is a step" {
@@ -39,10 +34,10 @@ test "a rainbow that's carried across the nose stirs the dog once, however fast 
   tab = open_still_room()
   take_down(tab, ["1", "2"])
   tab.click("Arrange")
-  drag(tab, (618.0, 216.0), (340.0, 216.0))
+  drag(tab, "#room", (618.0, 216.0), (340.0, 216.0))
   expect place_of(tab) == (-75, 168) and stirs_in(tab) == 2
   expect stirs_by_glass(tab) == [0, 1, 1, 0, 0, 0]
-  drag(tab, (357.0, 216.0), (618.0, 216.0))
+  drag(tab, "#room", (357.0, 216.0), (618.0, 216.0))
   expect place_of(tab) == (62, 168) and stirs_in(tab) == 2
 
   pull(tab, "#room", (618.0, 216.0), (618.0, 216.0))
@@ -59,19 +54,16 @@ test "a glass whose place is taken hangs at the nearest free one, until that's u
   set_time_limit(120s)
   tab = open_still_room()
   take_down(tab, ["2"])
-  choose(tab, "4")
-  tab.click("Hang up")
+  hang_up(tab, ["4"])
   tab.click("Arrange")
   press_times(tab, "down", 10)
   expect place_of(tab) == (0, 145)
-  choose(tab, "2")
-  tab.click("Hang up")
+  hang_up(tab, ["2"])
   expect places_of(tab)[..4] == [(-62, 160), (-22, 100), (62, 168), (0, 145)]
   tab.click("Undo")
   expect drawer_of(tab) == "2 5 6"
   for _ in 0..10 { tab.click("Undo") }
-  choose(tab, "2")
-  tab.click("Hang up")
+  hang_up(tab, ["2"])
   expect places_of(tab) == first_places and drawer_of(tab) == "5 6"
 }
 
@@ -80,7 +72,7 @@ test "a carried glass goes on turning, and with Arrange off a drag winds it wher
   for key in ["w", "1", "w"] { tab.press(key) }
   wait(2s)
   tab.click("Arrange")
-  drag(tab, (500.0, 273.0), (500.0, 700.0))
+  drag(tab, "#room", (500.0, 273.0), (500.0, 700.0))
   expect chosen_in(tab) == "2" and place_of(tab) == (0, 100)
   for number in ["1", "2"] {
     choose(tab, number)
@@ -107,7 +99,7 @@ test "a drag slides round another glass as one step, and one that ends where it 
   expect tab.is_disabled("Undo")
 
   // This is to (73, 138), which is only 32 cm from glass 3.
-  drag(tab, (500.0, 273.0), (639.0, 273.0))
+  drag(tab, "#room", (500.0, 273.0), (639.0, 273.0))
   expect places_of(tab)[..3] == [(-62, 160), (73, 119), (62, 168)]
   tab.click("Undo")
   expect chosen_in(tab) == "2" and place_of(tab) == (0, 138) and tab.is_disabled("Undo")
@@ -137,7 +129,7 @@ test "a glass's thread, number and light go with it, and Tickle aims from there"
   expect tab.color_at(css("#room"), 602.0, 216.0) == TestColor { r: 59, g: 47, b: 85, a: 255 }
   expect tint_at(tab, 503.0, 45.0) == "red" and tint_at(tab, 408.0, 45.0) == "dim"
 
-  drag(tab, (500.0, 273.0), (405.0, 345.0))
+  drag(tab, "#room", (500.0, 273.0), (405.0, 345.0))
   wait(250ms)
   expect place_of(tab) == (-50, 100) and tab.color_at(css("#room"), 389.0, 345.0) == gold
   expect tint_at(tab, 503.0, 45.0) == "dim" and tint_at(tab, 408.0, 45.0) == "red"
@@ -167,7 +159,7 @@ test "another tab's change ends a drag, so two glasses can't be carried to one p
   for tab in [first, second] { tab.click("Arrange") }
   pull(first, "#room", (500.0, 273.0), (500.0, 164.0))
   expect place_of(first) == (0, 195)
-  drag(second, (618.0, 216.0), (500.0, 164.0))
+  drag(second, "#room", (618.0, 216.0), (500.0, 164.0))
   first.point_at(css("#room"), 502.0, 164.0)
   first.pointer_up()
   for tab in [first, second] {
@@ -176,11 +168,7 @@ test "another tab's change ends a drag, so two glasses can't be carried to one p
 }
 
 test "on a phone, carrying a glass up or down doesn't scroll the page" {
-  tab = open_blank_tab()
-  tab.set_reduced_motion(true)
-  tab.add_touch_screen()
-  enter_room(tab)
-  tab.resize(390, 800, pixel_ratio: 2.0)
+  tab = open_phone(390, 800, pixel_ratio: 2.0)
   tab.tap("Arrange")
   expect not tab.overflows_horizontally(css("html"))
     and not tab.overflows_horizontally(css("[role=tab]"))

@@ -1,5 +1,5 @@
 import test_tabs { css, wait }
-import ./visitor { choose, has_corner_at, open_still_room, still, tint_at, twist_of }
+import ./visitor { choose, has_corner_at, open_still_room, still, stirs_in, tint_at, twist_of }
 
 with test_tabs
 
@@ -49,10 +49,10 @@ test "tickling brings a rainbow to the nose and leaves it there, and asking agai
   wait(1s)
   expect tint_at(tab, 260.0, 676.0) != "dim" and twist_of(tab) == still
 
-  stirs = tab.texts(css(".stirs"))
+  stirs = stirs_in(tab)
   tab.click("Tickle")
   wait(1s)
-  expect tab.texts(css(".stirs")) == stirs
+  expect stirs_in(tab) == stirs
 }
 
 test "tickling finds a rainbow that's on the nose for less than a degree of the turn" {
@@ -62,11 +62,11 @@ test "tickling finds a rainbow that's on the nose for less than a degree of the 
   tab.click("Drop")
   tab.type("Move the sun", "2")
   wait(250ms)
-  before = tab.texts(css(".stirs"))
+  before = stirs_in(tab)
   tab.click("Tickle")
   expect not tab.is_visible("This cut can't reach the nose. Try moving a corner, or the sun.")
   wait(1s)
-  expect tab.texts(css(".stirs")) != before
+  expect stirs_in(tab) != before
 }
 
 test "the slice and the list are of the chosen glass" {

@@ -2,13 +2,12 @@
 import test_tabs { BrowserTab, css, wait }
 import ./rules/pendant { Hook }
 import ./visitor {
-  apex, choices_of, choose, chosen_in, drawer_of, first_places, has_corner_at, open_still_room,
-  place_of, places_of, pull, saved_glass, stirs_by_glass, stirs_in, take_down, twist_of,
+  apex, choices_of, choose, chosen_in, dent, drawer_of, first_places, hang_up, has_corner_at,
+  open_still_room, place_of, places_of, pull, recut_by_hand, saved_glass, stirs_by_glass, stirs_in,
+  take_down, twist_of,
 }
 
 with test_tabs
-
-const dent = (190.0, 140.0)
 
 const first_choices: List<Text> = [
   "Kite Crystal", "Prism Crystal", "Wedge Glass", "Gem Diamond", "Drop Crystal", "Prism Glass",
@@ -32,8 +31,7 @@ test "the hanging glasses take the chosen one's cut and material, and the drawer
   expect chosen_in(tab) == "2" and tab.is_disabled("Copy to all") and stirs_in(tab) == 2
   expect choices_by_glass(tab) == three_prisms and places_of(tab) == first_places
   expect stirs_by_glass(tab) == [0, 1, 1, 0, 0, 0]
-  choose(tab, "4")
-  tab.click("Hang up")
+  hang_up(tab, ["4"])
   expect choices_of(tab) == "Gem Diamond" and tab.is_enabled("Copy to all")
 }
 
@@ -61,11 +59,7 @@ test "a copy that changes only one glass leaves the same one chosen, and Undo sh
 test "the cut and the material change together, so only a patch that lands on the nose arrives" {
   set_time_limit(120s)
   tab = open_still_room()
-  for number in ["4", "5", "6"] {
-    choose(tab, number)
-    tab.click("Hang up")
-  }
-
+  hang_up(tab, ["4", "5", "6"])
   expect stirs_in(tab) == 1
   choose(tab, "4")
   tab.press("c")
@@ -84,8 +78,7 @@ fn has_dented_diamonds(tab: BrowserTab) -> Bool {
 test "a hand-made cut is copied corner for corner, is saved, and is then each glass's own" {
   set_time_limit(120s)
   tab = open_still_room()
-  pull(tab, "#slice", apex, dent)
-  tab.pointer_up()
+  recut_by_hand(tab)
   tab.click("Diamond")
   tab.press("c")
   expect has_dented_diamonds(tab)

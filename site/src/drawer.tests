@@ -4,8 +4,9 @@ import test_tabs { BrowserTab, css, wait }
 import ./rules/collection { Collection }
 import ./rules/pendant { Hook }
 import ./visitor {
-  apex, choices_of, choose, drawer_of, first_places, has_corner_at, open_still_room, place_of,
-  places_of, pull, stirs_by_glass, stirs_in, still, take_down, tint_at, twist_of,
+  apex, choices_of, choose, dent, drag, drawer_of, first_places, hang_up, has_corner_at,
+  open_still_room, place_of, places_of, pull, recut_by_hand, still, stirs_by_glass, stirs_in,
+  take_down, tint_at, twist_of,
 }
 
 with test_tabs
@@ -38,11 +39,7 @@ test "a glass's light goes and comes back with it, and a patch that lands on the
 test "all six can be hung and wound, their stirs add up, and they hang there in every tab" {
   set_time_limit(240s)
   tab = open_still_room()
-  for number in ["4", "5", "6"] {
-    choose(tab, number)
-    tab.click("Hang up")
-  }
-
+  hang_up(tab, ["4", "5", "6"])
   expect drawer_of(tab) == "" and places_of(tab) == first_places
   tab.click("Wind them all")
   wait(1250ms)
@@ -68,10 +65,8 @@ test "an empty window has no rainbows, and nothing can be done to a glass in the
   for key in ["w", "t", "e"] { tab.press(key) }
   tab.click("Wind them all")
   tab.press_in(css("#slice"), "left")
-  pull(tab, "#slice", apex, (190.0, 140.0))
-  tab.pointer_up()
-  pull(tab, "#room", (500.0, 270.0), (700.0, 270.0))
-  tab.pointer_up()
+  recut_by_hand(tab)
+  drag(tab, "#room", (500.0, 270.0), (700.0, 270.0))
   wait(1s)
   expect ["Wind it up", "Steady", "Tickle", "Gem", "Mine", "Diamond"].all(it => tab.is_disabled(it))
   expect tab.stored(:local, "glass") == saved
@@ -101,8 +96,7 @@ test "a whirling glass comes back still, at the angle that it was taken down at"
 test "the drawer outlasts a reload, and another tab can hang a glass up with its cuts" {
   set_time_limit(120s)
   first = open_still_room()
-  pull(first, "#slice", apex, (190.0, 140.0))
-  first.pointer_up()
+  recut_by_hand(first)
   first.click("Gem")
   first.click("Take down")
   first.reload()
@@ -116,7 +110,7 @@ test "the drawer outlasts a reload, and another tab can hang a glass up with its
   }
 
   first.click("Mine")
-  expect has_corner_at(first, (190.0, 140.0))
+  expect has_corner_at(first, dent)
 }
 
 // Saves glasses at these places, as another tab would. The rest are in the drawer.
@@ -135,13 +129,11 @@ const crowded: List<(Int, Int)> = [(-38, 175), (-38, 125), (38, 175), (38, 125)]
 test "with no room a glass stays in the drawer, and the page says so" {
   tab = open_still_room()
   store_places(tab, crowded)
-  choose(tab, "5")
-  tab.click("Hang up")
+  hang_up(tab, ["5"])
   expect tab.is_visible("There's no room. Move a glass first.")
   expect drawer_of(tab) == "5 6" and tab.is_disabled("Undo")
   take_down(tab, ["2"])
-  choose(tab, "5")
-  tab.click("Hang up")
+  hang_up(tab, ["5"])
   expect drawer_of(tab) == "2 6" and place_of(tab) == (-35, 100)
 }
 
@@ -158,8 +150,7 @@ test "a saved arrangement that breaks the rules is left out" {
 test "a tab that missed a move hangs a glass clear of it" {
   tab = open_still_room()
   store_places(tab, [(-62, 160), (0, 160), (62, 168)], is_heard: false)
-  choose(tab, "4")
-  tab.click("Hang up")
+  hang_up(tab, ["4"])
   expect places_of(tab)[..4] == [(-62, 160), (0, 160), (62, 168), (-30, 200)]
 }
 

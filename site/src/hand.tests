@@ -1,5 +1,7 @@
 import test_tabs { css, wait }
-import ./visitor { apex, choices_of, chosen_in, has_corner_at, open_still_room, pull, twist_of }
+import ./visitor {
+  apex, choices_of, chosen_in, dent, has_corner_at, open_still_room, pull, still, twist_of,
+}
 
 with test_tabs
 
@@ -24,7 +26,7 @@ test "a drag that starts away from the glass does nothing" {
   tab = open_still_room()
   pull(tab, "#room", (500.0, 450.0), (620.0, 220.0))
   wait(1s)
-  expect twist_of(tab) == "Hanging still, with 0.0 turns of twist"
+  expect twist_of(tab) == still
 }
 
 test "a second finger doesn't disturb a drag, and an interrupted touch lets go" {
@@ -60,12 +62,12 @@ test "S ends a drag that's turning the glass" {
 
 test "leaving the tab finishes a corner's drag where it is, as one step" {
   tab = open_still_room()
-  pull(tab, "#slice", apex, (190.0, 140.0))
+  pull(tab, "#slice", apex, dent)
   tab.hide()
   tab.show()
   tab.point_at(css("#slice"), 200.0, 100.0)
   tab.pointer_up()
-  expect has_corner_at(tab, (190.0, 140.0)) and choices_of(tab) == "Mine Crystal"
+  expect has_corner_at(tab, dent) and choices_of(tab) == "Mine Crystal"
   tab.click("Undo")
   expect choices_of(tab) == "Prism Crystal" and tab.is_disabled("Undo")
 }

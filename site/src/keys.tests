@@ -1,5 +1,7 @@
 import test_tabs { css, role, wait }
-import ./visitor { apex, choices_of, has_corner_at, open_still_room, place_of, pull, twist_of }
+import ./visitor {
+  apex, choices_of, has_corner_at, open_still_room, place_of, pull, still, stirs_in, twist_of,
+}
 
 with test_tabs
 
@@ -29,7 +31,7 @@ test "choosing another glass in the middle of a drag lets go of the first" {
   tab.press("3")
   tab.point_at(css("#room"), 900.0, 270.0)
   wait(1250ms)
-  expect twist_of(tab) == "Hanging still, with 0.0 turns of twist"
+  expect twist_of(tab) == still
   tab.press("2")
   expect twist_of(tab) == "Unwinding, with 1.4 turns of twist"
 }
@@ -68,7 +70,7 @@ test "W winds the glass, and S steadies it" {
   expect twist_of(tab) == "Unwinding, with 1.5 turns of twist"
   tab.press("s")
   wait(250ms)
-  expect twist_of(tab) == "Hanging still, with 0.0 turns of twist"
+  expect twist_of(tab) == still
 }
 
 test "A winds every glass that's hanging" {
@@ -102,16 +104,16 @@ test "an arrow does nothing with Alt, Ctrl or Meta, but works with Shift" {
 test "E and Q turn the glass a degree a press, past the dog and back, with nothing to undo" {
   set_time_limit(240s)
   tab = open_still_room()
-  expect tab.texts(css(".stirs")) == ["Biscuit has stirred 1 time"]
+  expect stirs_in(tab) == 1
   for _ in 0..90 { tab.press("e") }
   wait(1s)
   expect has_corner_at(tab, (128.2, 227.3))
-  expect tab.texts(css(".stirs")) == ["Biscuit has stirred 2 times"]
+  expect stirs_in(tab) == 2
 
   for _ in 0..90 { tab.press("q") }
   wait(1s)
   expect has_corner_at(tab, apex) and tab.is_disabled("Undo")
-  expect tab.texts(css(".stirs")) == ["Biscuit has stirred 4 times"]
+  expect stirs_in(tab) == 4
 }
 
 test "a held key's repeats turn the chosen glass alone, wherever the focus is" {
@@ -155,5 +157,5 @@ test "Q lets the twist out of a whirling glass" {
   wait(2s)
   tab.press("q")
   wait(500ms)
-  expect twist_of(tab) == "Hanging still, with 0.0 turns of twist"
+  expect twist_of(tab) == still
 }

@@ -1,27 +1,15 @@
 // A cut that was made by hand stays behind the button Mine.
 import random
-import test_tabs { BrowserTab, css, wait }
+import test_tabs { BrowserTab, css }
 import ./rules/cut { Cut, Shape }
 import ./rules/pendant { Glass, Hook }
 import ./rules/spectrum { Material }
 import ./visitor {
-  apex, choices_of, choose, chosen_in, has_corner_at, open_still_room, pull, saved_collection,
-  saved_glass,
+  apex, choices_of, choose, chosen_in, dent, drag, has_corner_at, open_still_room, pull,
+  recut_by_hand, reload, saved_collection, saved_glass,
 }
 
 with test_tabs
-
-const dent = (190.0, 140.0)
-
-fn recut_by_hand(tab: BrowserTab) {
-  pull(tab, "#slice", apex, dent)
-  tab.pointer_up()
-}
-
-fn reload(tab: BrowserTab) {
-  tab.reload()
-  wait(500ms)
-}
 
 test "a hand-made cut outlasts a ready-made one and a reload, on its own hook alone" {
   tab = open_still_room()
@@ -129,11 +117,9 @@ test "a copied cut only becomes a glass's Mine once one of its corners has been 
   // This is the copied wedge's second corner, (76, 58).
   corner = (75.3, 199.7)
   expect has_corner_at(tab, corner)
-  pull(tab, "#slice", corner, corner)
-  tab.pointer_up()
+  drag(tab, "#slice", corner, corner)
   expect choices_of(tab) == "Glass" and tab.is_disabled("Undo")
-  pull(tab, "#slice", corner, (90.0, 190.0))
-  tab.pointer_up()
+  drag(tab, "#slice", corner, (90.0, 190.0))
   expect choices_of(tab) == "Mine Glass"
   for name in ["Undo", "Mine"] { tab.click(name) }
   expect has_corner_at(tab, dent)

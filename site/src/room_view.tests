@@ -1,5 +1,5 @@
 import test_tabs { BrowserTab, TestColor, css, open_blank_tab, wait }
-import ./visitor { enter_room, open_still_room, tint_at }
+import ./visitor { enter_room, open_still_room, stirs_in, tint_at }
 
 with test_tabs
 
@@ -33,10 +33,10 @@ test "the prism's colors land where Snell's law puts them" {
 test "a rainbow that's drawn on the nose stirs the dog once, however long it stays" {
   tab = open_still_room()
   expect tint_at(tab, 260.0, 676.0) == "green"
-  expect tab.texts(css(".stirs")) == ["Biscuit has stirred 1 time"]
+  expect stirs_in(tab) == 1
   wait(10s)
   expect tint_at(tab, 260.0, 676.0) == "green"
-  expect tab.texts(css(".stirs")) == ["Biscuit has stirred 1 time"]
+  expect stirs_in(tab) == 1
 }
 
 test "moving the sun takes the rainbow off the nose, and its return is a new stir" {
@@ -49,11 +49,11 @@ test "moving the sun takes the rainbow off the nose, and its return is a new sti
 
   // A thin white patch, which has bounced once in the prism, has come to the nose's other side.
   expect tint_at(tab, 260.0, 676.0) == "dim"
-  expect tab.texts(css(".stirs")) == ["Biscuit has stirred 2 times"]
+  expect stirs_in(tab) == 2
   tab.type("Move the sun", "-20")
   wait(250ms)
   expect tint_at(tab, 260.0, 676.0) == "green"
-  expect tab.texts(css(".stirs")) == ["Biscuit has stirred 3 times"]
+  expect stirs_in(tab) == 3
 }
 
 test "a rainbow that loses some colors on its way off the nose stirs the dog when it comes back" {
@@ -66,7 +66,7 @@ test "a rainbow that loses some colors on its way off the nose stirs the dog whe
     tab.type("Move the sun", sun)
     wait(2s)
     expect tint_at(tab, 255.0, 668.0) == tint
-    expect tab.texts(css(".stirs")) == ["Biscuit has stirred {stirs} times"]
+    expect stirs_in(tab) == stirs
   }
 }
 

@@ -1,7 +1,7 @@
 import test_tabs { css, wait }
 import ./visitor {
-  apex, choices_of, choose, chosen_in, drawer_of, first_places, has_corner_at, open_still_room,
-  places_of, pull, stirs_in,
+  apex, choices_of, choose, chosen_in, dent, drawer_of, first_places, has_corner_at,
+  open_still_room, places_of, pull, recut_by_hand, reload, stirs_in,
 }
 
 with test_tabs
@@ -15,13 +15,11 @@ fn collection_of(glass: Str, count: Int) -> Text {
 
 test "a cut outlasts a reload, and one that was undone doesn't" {
   tab = open_still_room()
-  pull(tab, "#slice", apex, (190.0, 140.0))
-  tab.pointer_up()
+  recut_by_hand(tab)
   tab.click("Diamond")
   tab.click("Undo")
-  tab.reload()
-  wait(500ms)
-  expect has_corner_at(tab, (190.0, 140.0)) and choices_of(tab) == "Mine Crystal"
+  reload(tab)
+  expect has_corner_at(tab, dent) and choices_of(tab) == "Mine Crystal"
 }
 
 test "the sun, the chimes, the chosen glass and her count don't outlast a reload" {
@@ -31,8 +29,7 @@ test "the sun, the chimes, the chosen glass and her count don't outlast a reload
   choose(tab, "3")
   wait(250ms)
   expect tab.attribute("Chimes", "aria-pressed") == "true" and stirs_in(tab) == 2
-  tab.reload()
-  wait(500ms)
+  reload(tab)
   expect tab.value("Move the sun") == "-20" and tab.attribute("Chimes", "aria-pressed") == "false"
   expect chosen_in(tab) == "2" and stirs_in(tab) == 1
 }
@@ -48,7 +45,7 @@ test "saved glass that makes no sense is left out" {
 test "two tabs keep each other's cuts, even in the middle of a drag" {
   (first, second) = (open_still_room(), open_still_room())
   first.click("Diamond")
-  pull(first, "#slice", apex, (190.0, 140.0))
+  pull(first, "#slice", apex, dent)
   second.click("Gem")
   first.point_at(css("#slice"), 200.0, 100.0)
   first.pointer_up()
@@ -63,8 +60,8 @@ test "tickling with a cut that can't reach the nose says so" {
   expect tab.is_visible("This cut can't reach the nose. Try moving a corner, or the sun.")
 }
 
-// The page saved this when it had three glasses. The first was made of diamond, and the second had
-// its apex dragged to (190, 140) and was then made a gem.
+// The page saved this when it had three glasses. The first was made of diamond, and the second went
+// through `recut_by_hand` and was then made a gem.
 const three_glasses = `{"glasses":[`
   + `{"cut":{"corners":[{"x":8,"y":-98},{"x":70,"y":34},{"x":-24,"y":80},{"x":-62,"y":34}]},`
   + `"material":"diamond"},`
@@ -85,10 +82,10 @@ test "what was saved for three glasses opens as 1 to 3, with its kept cut" {
   choose(tab, "2")
   tab.click("Mine")
   tab.reload()
-  expect has_corner_at(tab, (190.0, 140.0)) and choices_of(tab) == "Mine Crystal"
+  expect has_corner_at(tab, dent) and choices_of(tab) == "Mine Crystal"
 }
 
-// The page saved this before it had Copy to all. Glass 2 had its apex dragged to (190, 140) and was
+// The page saved this before it had Copy to all. Glass 2 went through `recut_by_hand`, and was
 // then made a gem. Glass 3 had a corner moved by two arrow presses, and was then taken down.
 const six_glasses = `{"stet_version":2,"glasses":[`
   + `{"cut":{"corners":[{"x":8,"y":-98},{"x":70,"y":34},{"x":-24,"y":80},{"x":-62,"y":34}]},`
@@ -117,7 +114,7 @@ test "what was saved before Copy to all opens, and each glass has the Mine that 
   expect choices_of(tab) == "Gem Crystal" and drawer_of(tab) == "3 4 5 6"
   tab.click("Mine")
   tab.reload()
-  expect has_corner_at(tab, (190.0, 140.0)) and choices_of(tab) == "Mine Crystal"
+  expect has_corner_at(tab, dent) and choices_of(tab) == "Mine Crystal"
   choose(tab, "3")
   expect choices_of(tab) == "Mine Glass"
   choose(tab, "1")

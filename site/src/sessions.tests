@@ -1,7 +1,9 @@
 // Drawn sessions of arranging in two tabs, against the ticket's rules written plainly.
 import random
 import test_tabs { css }
-import ./visitor { chosen_in, drawer_of, first_places, open_still_room, place_of, places_of }
+import ./visitor {
+  chosen_in, drawer_of, first_places, open_still_room, place_of, places_of, reload,
+}
 
 with test_tabs
 

@@ -1,17 +1,8 @@
 // On a touch screen, a finger can always get back to every control.
-import test_tabs { BrowserTab, css, open_blank_tab, wait }
-import ./visitor { enter_room, place_of }
+import test_tabs { BrowserTab, css }
+import ./visitor { open_phone, place_of }
 
 with test_tabs
-
-fn open_phone(width: Int, height: Int) -> BrowserTab {
-  tab = open_blank_tab()
-  tab.set_reduced_motion(true)
-  tab.add_touch_screen()
-  enter_room(tab)
-  tab.resize(width, height)
-  tab
-}
 
 fn scroll_of(tab: BrowserTab) -> F64 { -tab.bounding_box(css("body")).y }
 

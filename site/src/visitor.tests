@@ -12,11 +12,26 @@ pub fn open_still_room(browser: Str = "tab") -> BrowserTab {
   tab
 }
 
+pub fn open_phone(width: Int, height: Int, pixel_ratio: F64 = 1.0) -> BrowserTab {
+  tab = open_blank_tab()
+  tab.set_reduced_motion(true)
+  tab.add_touch_screen()
+  enter_room(tab)
+  tab.resize(width, height, pixel_ratio: pixel_ratio)
+  tab
+}
+
 pub fn enter_room(tab: BrowserTab) {
   tab.resize(1340, 856)
   tab.visit("/")
   tab.set_frame_rate(4)
   wait(750ms)
+}
+
+// This waits until the page has been painted again.
+pub fn reload(tab: BrowserTab) {
+  tab.reload()
+  wait(500ms)
 }
 
 // Which of red, green and blue is strongest at one pixel of a canvas.
@@ -31,6 +46,12 @@ pub fn pull(tab: BrowserTab, canvas: Str, from: (F64, F64), to: (F64, F64)) {
   tab.point_at(css(canvas), from.0, from.1)
   tab.pointer_down()
   tab.point_at(css(canvas), to.0, to.1)
+}
+
+// The same, and then lets go.
+pub fn drag(tab: BrowserTab, canvas: Str, from: (F64, F64), to: (F64, F64)) {
+  pull(tab, canvas, from, to)
+  tab.pointer_up()
 }
 
 pub fn choose(tab: BrowserTab, number: Str) { tab.click(css("[role=tab] b", text: number)) }
@@ -68,7 +89,20 @@ pub fn take_down(tab: BrowserTab, numbers: [Str]) {
   }
 }
 
-pub fn stirs_in(tab: BrowserTab) -> Int { number_in(tab, ".stirs") }
+pub fn hang_up(tab: BrowserTab, numbers: [Str]) {
+  for number in numbers {
+    choose(tab, number)
+    tab.click("Hang up")
+  }
+}
+
+// Biscuit's count. This checks the words round it too.
+pub fn stirs_in(tab: BrowserTab) -> Int {
+  stirs = number_in(tab, ".stirs")
+  times = if stirs == 1 { "time" } else { "times" }
+  expect tab.texts(css(".stirs")) == ["Biscuit has stirred {stirs} {times}"]
+  stirs
+}
 
 // How often each glass has stirred her. This goes through the keys, and ends with glass 6 chosen.
 pub fn stirs_by_glass(tab: BrowserTab) -> List<Int> {
@@ -110,3 +144,8 @@ pub fn saved_glass(tab: BrowserTab, hook: Hook) -> Glass { saved_collection(tab)
 
 // The prism begins turned by 256°, which puts its corner (0, -90) at this pixel of the slice.
 pub const apex = (237.3, 161.8)
+
+// The tests make a cut by hand by dragging the apex in to this pixel.
+pub const dent = (190.0, 140.0)
+
+pub fn recut_by_hand(tab: BrowserTab) { drag(tab, "#slice", apex, dent) }

@@ -1,6 +1,7 @@
 import test_tabs { css, wait }
 import ./visitor {
-  apex, choices_of, choose, chosen_in, has_corner_at, open_still_room, pull, tint_at, twist_of,
+  apex, choices_of, choose, chosen_in, dent, drag, has_corner_at, open_still_room, pull, still,
+  stirs_in, tint_at, twist_of,
 }
 
 with test_tabs
@@ -9,16 +10,16 @@ test "dragging a corner recuts the glass and moves its rainbow, as one step to u
   tab = open_still_room()
   expect has_corner_at(tab, apex) and tab.is_disabled("Undo")
   pull(tab, "#slice", apex, (220.0, 150.0))
-  tab.point_at(css("#slice"), 190.0, 140.0)
+  tab.point_at(css("#slice"), dent.0, dent.1)
   tab.pointer_up()
-  expect has_corner_at(tab, (190.0, 140.0)) and not has_corner_at(tab, apex)
+  expect has_corner_at(tab, dent) and not has_corner_at(tab, apex)
   expect choices_of(tab) == "Mine Crystal" and tint_at(tab, 816.0, 550.0) == "dim"
 
   tab.click("Undo")
   expect has_corner_at(tab, apex) and tab.is_disabled("Undo")
   expect choices_of(tab) == "Prism Crystal" and tint_at(tab, 816.0, 550.0) == "blue"
   tab.click("Redo")
-  expect has_corner_at(tab, (190.0, 140.0)) and tab.is_disabled("Redo")
+  expect has_corner_at(tab, dent) and tab.is_disabled("Redo")
 }
 
 test "a rainbow that a dragged corner carries across the nose stirs the dog, however fast it goes" {
@@ -35,13 +36,12 @@ test "a rainbow that a dragged corner carries across the nose stirs the dog, how
   }
 
   tab.pointer_up()
-  expect tab.texts(css(".stirs")) == ["Biscuit has stirred 2 times"]
+  expect stirs_in(tab) == 2
 }
 
 test "a change that changes nothing leaves nothing to undo" {
   tab = open_still_room()
-  pull(tab, "#slice", (245.0, 170.0), (245.0, 170.0))
-  tab.pointer_up()
+  drag(tab, "#slice", (245.0, 170.0), (245.0, 170.0))
   tab.click("Prism")
   tab.click("Crystal")
   expect tab.is_disabled("Undo")
@@ -73,9 +73,8 @@ test "a new cut in the middle of a drag ends it, though its corner has gone" {
 
 test "dragging round the glass turns it, without twisting or recutting it" {
   tab = open_still_room()
-  pull(tab, "#slice", (150.0, 270.0), (280.0, 140.0))
-  tab.pointer_up()
+  drag(tab, "#slice", (150.0, 270.0), (280.0, 140.0))
   wait(1s)
   expect has_corner_at(tab, (171.8, 52.7)) and choices_of(tab) == "Prism Crystal"
-  expect twist_of(tab) == "Hanging still, with 0.0 turns of twist"
+  expect twist_of(tab) == still
 }
