@@ -1,9 +1,6 @@
 // While Arrange is on, glasses are carried about the window.
 import test_tabs { BrowserTab, TestColor, css, role, wait }
-import ./visitor {
-  choose, chosen_in, drag, drawer_of, first_places, hang_up, open_phone, open_still_room, place_of,
-  places_of, pull, still, stirs_by_glass, stirs_in, take_down, tint_at, twist_of,
-}
+import ./visitor { choose, chosen_in, drag, drawer_of, first_places, hang_up, open_phone, open_still_room, place_of, places_of, pull, still, stirs_by_glass, stirs_in, take_down, tint_at, twist_of }
 
 with test_tabs
 

@@ -3,11 +3,7 @@ import json
 import test_tabs { BrowserTab, css, wait }
 import ./rules/collection { Collection }
 import ./rules/pendant { Hook }
-import ./visitor {
-  apex, choices_of, choose, dent, drag, drawer_of, first_places, hang_up, has_corner_at,
-  open_still_room, place_of, places_of, pull, recut_by_hand, still, stirs_by_glass, stirs_in,
-  take_down, tint_at, twist_of,
-}
+import ./visitor { apex, choices_of, choose, dent, drag, drawer_of, first_places, hang_up, has_corner_at, open_still_room, place_of, places_of, pull, recut_by_hand, still, stirs_by_glass, stirs_in, take_down, tint_at, twist_of }
 
 with test_tabs
 

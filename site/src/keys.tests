@@ -1,7 +1,5 @@
 import test_tabs { css, role, wait }
-import ./visitor {
-  apex, choices_of, has_corner_at, open_still_room, place_of, pull, still, stirs_in, twist_of,
-}
+import ./visitor { apex, choices_of, has_corner_at, open_still_room, place_of, pull, still, stirs_in, twist_of }
 
 with test_tabs
 

@@ -1,13 +1,6 @@
 // A cut that was made by hand stays behind the button Mine.
-import random
 import test_tabs { BrowserTab, css }
-import ./rules/cut { Cut, Shape }
-import ./rules/pendant { Glass, Hook }
-import ./rules/spectrum { Material }
-import ./visitor {
-  apex, choices_of, choose, chosen_in, dent, drag, has_corner_at, open_still_room, pull,
-  recut_by_hand, reload, saved_collection, saved_glass,
-}
+import ./visitor { apex, choices_of, choose, dent, drag, has_corner_at, open_still_room, pull, recut_by_hand, reload, saved_glass }
 
 with test_tabs
 
@@ -156,113 +149,6 @@ test "all six cuts can be read and pressed, on a phone and beside the room" {
 
   for part in ["html", ".bench", "[aria-label=Cut]"] {
     expect not tab.overflows_horizontally(css(part))
-  }
-}
-
-// This is the ticket's rule, written plainly. Only the tab that made the last change has an Undo.
-data Held { glass: Glass, mine: Cut? = none }
-
-data Model {
-  now: List<Held> = Hook.all.map(hook => Held { glass: hook.first_glass() }),
-  past: List<List<Held>> = [],
-  future: List<List<Held>> = [],
-  owner: Int = 0,
-}
-
-fn Model.hang(edit self, who: Int, hooks: [Hook], glass: Glass) {
-  if hooks.all(hook => glass == @now[Int(hook)].glass) { return }
-  if who != @owner { @past.clear() }
-  @owner = who
-  @past.push(@now)
-  @future.clear()
-  for hook in hooks { @now[Int(hook)].glass = glass }
-}
-
-type Step =
-  | by_hand
-  | ready_made
-  | material
-  | mine
-  | copy_to_all
-  | undo
-  | redo
-  | reload
-  | other_tab
-  | other_hook
-
-test "whatever is pressed or reloaded in two tabs, each hook has its last hand-made cut" {
-  set_time_limit(240s)
-  var rng = random.new(each(1, 2, 3)), model = Model {}, who = 0, hook = Hook.two
-  tabs = [open_still_room(), open_still_room()]
-  tabs[1].hide()
-  for _ in 0..80 {
-    (tab, held) = (tabs[who], copy model.now[Int(hook)])
-    if chosen_in(tab) != hook.label { choose(tab, hook.label) }
-    expect tab.is_enabled("Mine") == (held.mine is not none)
-    expect choices_of(tab).starts_with("Mine") == (held.mine == held.glass.cut)
-    expect tab.is_enabled("Copy to all") == model.now[..3].any(it => it.glass != held.glass)
-
-    match Step.all[rng.below(Step.all.size)] {
-      :by_hand => {
-        tab.press_in(css("#slice"), ["left", "right", "up", "down"][rng.below(4)])
-        cut = saved_glass(tab, hook).cut
-        model.hang(who, [hook], Glass { ..held.glass, cut })
-        if cut != held.glass.cut and Shape.all.all(shape => shape.cut() != cut) {
-          model.now[Int(hook)].mine = cut
-        }
-      }
-      :ready_made => {
-        shape = Shape.all[rng.below(5)]
-        tab.click(shape.label)
-        model.hang(who, [hook], Glass { ..held.glass, cut: shape.cut() })
-      }
-      :material => {
-        material = Material.all[rng.below(3)]
-        tab.click(material.label)
-        model.hang(who, [hook], Glass { ..held.glass, material })
-      }
-      :mine => if held.mine is some(cut) {
-        tab.click("Mine")
-        model.hang(who, [hook], Glass { ..held.glass, cut })
-      }
-      :copy_to_all => {
-        tab.press("c")
-        model.hang(who, [:one, :two, :three], held.glass)
-      }
-      :undo => {
-        tab.press("ctrl+z")
-        if who == model.owner and model.past.pop() is some(before) {
-          model.future.push(replace(edit model.now, before))
-        }
-      }
-      :redo => {
-        tab.press("ctrl+shift+z")
-        if who == model.owner and model.future.pop() is some(after) {
-          model.past.push(replace(edit model.now, after))
-        }
-      }
-      :reload => {
-        tab.reload()
-        if who == model.owner { model = Model { now: model.now } }
-      }
-      :other_tab => {
-        tab.hide()
-        who = 1 - who
-        tabs[who].show()
-      }
-      :other_hook => hook = Hook.all[rng.below(3)]
-    }
-
-    saved = saved_collection(tab)
-    expect Hook.all.map(it => Held { glass: saved.at(it), mine: saved.mine(it) }) == model.now
-  }
-
-  tabs[who].reload()
-  for checked in Hook.all {
-    mine = model.now[Int(checked)].mine else continue
-    choose(tabs[who], checked.label)
-    for name in ["Prism", "Mine"] { tabs[who].click(name) }
-    expect saved_glass(tabs[who], checked).cut == mine
   }
 }
 

@@ -1,8 +1,5 @@
 import test_tabs { css, wait }
-import ./visitor {
-  apex, choices_of, choose, chosen_in, dent, drawer_of, first_places, has_corner_at,
-  open_still_room, places_of, pull, recut_by_hand, reload, stirs_in,
-}
+import ./visitor { apex, choices_of, choose, chosen_in, dent, drawer_of, first_places, has_corner_at, open_still_room, places_of, pull, recut_by_hand, reload, stirs_in }
 
 with test_tabs
 

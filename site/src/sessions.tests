@@ -1,12 +1,150 @@
-// Drawn sessions of arranging in two tabs, against the ticket's rules written plainly.
+// Random sessions in two tabs, compared with README.md's rules written plainly.
 import random
-import test_tabs { css }
+import test_tabs { BrowserTab, css }
+import ./rules/cut { Cut, Shape }
+import ./rules/pendant { Glass, Hook }
+import ./rules/spectrum { Material }
 import ./visitor {
-  chosen_in, drawer_of, first_places, open_still_room, place_of, places_of, reload,
+  choices_of, choose, chosen_in, drawer_of, first_places, open_still_room, place_of, places_of,
+  reload, saved_collection, saved_glass,
 }
 
 with test_tabs
 
+// Two tabs, and a model of the state that they share. `front` is the tab that's in use. Only
+// `owner`, which made the last change, has an Undo.
+data Session<State> {
+  tabs: List<BrowserTab>,
+  now: State,
+  past: List<State> = [],
+  future: List<State> = [],
+  front: Int = 0,
+  owner: Int = 0,
+}
+
+fn open_session<State>(take first: State) -> Session<State> {
+  tabs: List<BrowserTab> = [open_still_room(), open_still_room()]
+  tabs[1].hide()
+  Session { tabs, now: first }
+}
+
+fn Session.tab(self) -> BrowserTab { @tabs[@front] }
+
+fn Session.can_undo(self) -> Bool { @front == @owner and not @past.is_empty() }
+
+// Tells the model what has just been done in the front tab.
+fn Session.note<State: Equal + Copy>(edit self, make_change: fn(edit State)) {
+  before = copy @now
+  make_change(edit @now)
+  if @now == before { return }
+  if @front != @owner { @past.clear() }
+  @owner = @front
+  @past.push(before)
+  @future.clear()
+}
+
+// Each of these four acts on both the page and the model.
+fn Session.undo(edit self) {
+  @tab().press("ctrl+z")
+  if @front == @owner and @past.pop() is some(before) { @future.push(replace(edit @now, before)) }
+}
+
+fn Session.redo(edit self) {
+  @tab().press("ctrl+shift+z")
+  if @front == @owner and @future.pop() is some(after) { @past.push(replace(edit @now, after)) }
+}
+
+fn Session.reload(edit self) {
+  @tab().reload()
+  if @front != @owner { return }
+  @past.clear()
+  @future.clear()
+}
+
+fn Session.change_tabs(edit self) {
+  @tab().hide()
+  @front = 1 - @front
+  @tab().show()
+}
+
+// The sessions of recutting model each glass, and the cut that's behind its Mine.
+data Held { glass: Glass, mine: Cut? = none }
+
+type RecutStep =
+  | by_hand
+  | ready_made
+  | material
+  | mine
+  | copy_to_all
+  | undo
+  | redo
+  | reload
+  | other_tab
+  | other_hook
+
+test "whatever is pressed or reloaded in two tabs, each hook has its last hand-made cut" {
+  set_time_limit(240s)
+  var rng = random.new(each(1, 2, 3)), hook = Hook.two
+  var session = open_session(Hook.all.map(it => Held { glass: it.first_glass() }))
+  for _ in 0..80 {
+    (tab, at, held) = (session.tab(), Int(hook), copy session.now[Int(hook)])
+    if chosen_in(tab) != hook.label { choose(tab, hook.label) }
+    expect tab.is_enabled("Mine") == (held.mine is not none)
+    expect choices_of(tab).starts_with("Mine") == (held.mine == held.glass.cut)
+    expect tab.is_enabled("Copy to all") == session.now[..3].any(it => it.glass != held.glass)
+
+    match RecutStep.all[rng.below(RecutStep.all.size)] {
+      :by_hand => {
+        tab.press_in(css("#slice"), ["left", "right", "up", "down"][rng.below(4)])
+        cut = saved_glass(tab, hook).cut
+        is_new = cut != held.glass.cut and Shape.all.all(shape => shape.cut() != cut)
+        session.note((edit it) => {
+          it[at].glass.cut = cut
+          if is_new { it[at].mine = cut }
+        })
+      }
+      :ready_made => {
+        shape = Shape.all[rng.below(5)]
+        tab.click(shape.label)
+        session.note((edit it) => it[at].glass.cut = shape.cut())
+      }
+      :material => {
+        material = Material.all[rng.below(3)]
+        tab.click(material.label)
+        session.note((edit it) => it[at].glass.material = material)
+      }
+      :mine => if held.mine is some(cut) {
+        tab.click("Mine")
+        session.note((edit it) => it[at].glass.cut = cut)
+      }
+      :copy_to_all => {
+        tab.press("c")
+        session.note((edit it) => {
+          for hanging in 0..3 { it[hanging].glass = held.glass }
+        })
+      }
+      :undo => session.undo()
+      :redo => session.redo()
+      :reload => session.reload()
+      :other_tab => session.change_tabs()
+      :other_hook => hook = Hook.all[rng.below(3)]
+    }
+
+    saved = saved_collection(tab)
+    expect Hook.all.map(it => Held { glass: saved.at(it), mine: saved.mine(it) }) == session.now
+  }
+
+  tab = session.tab()
+  tab.reload()
+  for checked in Hook.all {
+    mine = session.now[Int(checked)].mine else continue
+    choose(tab, checked.label)
+    for name in ["Prism", "Mine"] { tab.click(name) }
+    expect saved_glass(tab, checked).cut == mine
+  }
+}
+
+// The sessions of arranging model where each glass is.
 data Window {
   places: List<(Int, Int)> = first_places,
   hanging: [Bool; 6] = [true, true, true, false, false, false],
@@ -35,89 +173,52 @@ fn Window.hang_up(edit self, glass: Int) {
   @hanging[glass] = true
 }
 
-// Only the tab that made the last change has an Undo.
-data Model {
-  now: Window = Window {},
-  past: List<Window> = [],
-  future: List<Window> = [],
-  owner: Int = 0,
-}
-
-fn Model.change(edit self, who: Int, make_change: fn(edit Window)) {
-  before = copy @now
-  make_change(edit @now)
-  if @now == before { return }
-  if who != @owner { @past.clear() }
-  @owner = who
-  @past.push(before)
-  @future.clear()
-}
-
 const arrows = [("left", -1, 0), ("right", 1, 0), ("up", 0, 1), ("down", 0, -1)]
 
-type Step = arrows | in_or_out | undo | redo | reload | other_tab
+type ArrangeStep = arrows | in_or_out | undo | redo | reload | other_tab
 
-const drawn_steps: List<Step> = [
+const arrange_steps: List<ArrangeStep> = [
   :arrows, :arrows, :in_or_out, :in_or_out, :undo, :redo, :reload, :other_tab,
 ]
 
 test "whatever is carried, hung, undone or reloaded in two tabs, both show what the rules say" {
   set_time_limit(300s)
-  var rng = random.new(each(1, 2)), model = Model {}, who = 0
-  tabs = [open_still_room(), open_still_room()]
-  tabs[1].hide()
+  var rng = random.new(each(1, 2)), session = open_session(Window {})
   for _ in 0..50 {
-    (tab, glass) = (tabs[who], rng.below(6))
+    (tab, glass) = (session.tab(), rng.below(6))
     tab.press("{glass + 1}")
-    match drawn_steps[rng.below(drawn_steps.size)] {
+    match arrange_steps[rng.below(arrange_steps.size)] {
       :arrows => {
         if not tab.is_checked("Arrange") { tab.click("Arrange") }
         (key, right, up) = arrows[rng.below(4)]
         for _ in 0..4 {
           tab.press_in(css("#room"), key)
-          model.change(who, (edit it) => it.carry(glass, right, up))
+          session.note((edit it) => it.carry(glass, right, up))
         }
       }
-      :in_or_out => if model.now.hanging[glass] {
+      :in_or_out => if session.now.hanging[glass] {
         tab.press_in("Take down", "enter")
-        model.change(who, (edit it) => it.hanging[glass] = false)
+        session.note((edit it) => it.hanging[glass] = false)
       } else {
         tab.press_in("Hang up", "enter")
-        model.change(who, (edit it) => it.hang_up(glass))
+        session.note((edit it) => it.hang_up(glass))
       }
-      :undo => {
-        tab.press("ctrl+z")
-        if who == model.owner and model.past.pop() is some(before) {
-          model.future.push(replace(edit model.now, before))
-        }
-      }
-      :redo => {
-        tab.press("ctrl+shift+z")
-        if who == model.owner and model.future.pop() is some(after) {
-          model.past.push(replace(edit model.now, after))
-        }
-      }
-      :reload => {
-        tab.reload()
-        if who == model.owner { model = Model { now: model.now } }
-      }
-      :other_tab => {
-        tab.hide()
-        who = 1 - who
-        tabs[who].show()
-      }
+      :undo => session.undo()
+      :redo => session.redo()
+      :reload => session.reload()
+      :other_tab => session.change_tabs()
     }
 
-    shown = tabs[who]
+    (shown, model) = (session.tab(), session.now)
     chosen = chosen_in(shown).to_int() else panic("a glass has a number")
-    expect place_of(shown) == model.now.places[chosen - 1]
+    expect place_of(shown) == model.places[chosen - 1]
     expect drawer_of(shown)
-      == [1, 2, 3, 4, 5, 6].filter(it => not model.now.hanging[it - 1]).map(it => "{it}").join(" ")
-    expect shown.is_enabled("Undo") == (who == model.owner and not model.past.is_empty())
+      == [1, 2, 3, 4, 5, 6].filter(it => not model.hanging[it - 1]).map(it => "{it}").join(" ")
+    expect shown.is_enabled("Undo") == session.can_undo()
   }
 
-  for tab in tabs {
+  for tab in session.tabs {
     tab.show()
-    expect places_of(tab) == model.now.places
+    expect places_of(tab) == session.now.places
   }
 }

@@ -1,8 +1,6 @@
 // Tickle rests a rainbow on the nose, or says why it can't.
 import test_tabs { BrowserTab, TestColor, css, wait }
-import ./visitor {
-  apex, choose, has_corner_at, open_still_room, still, stirs_in, take_down, twist_of,
-}
+import ./visitor { apex, choose, has_corner_at, open_still_room, still, stirs_in, take_down, twist_of }
 
 with test_tabs
 
