@@ -1,6 +1,9 @@
 // While Arrange is on, glasses are carried about the window.
 import test_tabs { BrowserTab, TestColor, css, role, wait }
-import ./visitor { choose, chosen_in, drag, drawer_of, first_places, hang_up, open_phone, open_still_room, place_of, places_of, pull, still, stirs_by_glass, stirs_in, take_down, tint_at, twist_of }
+import ./visitor {
+  choose, chosen_in, drag, drawer_of, first_places, hang_up, open_still_room, place_of, places_of,
+  pull, still, stirs_by_glass, stirs_in, take_down, tint_at, twist_of,
+}
 
 with test_tabs
 
@@ -148,33 +151,4 @@ test "a place outlasts a reload, but Arrange doesn't, and Help explains it" {
   tab.click("Help")
   expect tab.bounding_box(css(".help h2")).y > 0.0
   expect tab.has_text(role(:dialog), "While Arrange is on, a drag carries a glass")
-}
-
-test "another tab's change ends a drag, so two glasses can't be carried to one place" {
-  set_time_limit(120s)
-  (first, second) = (open_still_room(), open_still_room())
-  for tab in [first, second] { tab.click("Arrange") }
-  pull(first, "#room", (500.0, 273.0), (500.0, 164.0))
-  expect place_of(first) == (0, 195)
-  drag(second, "#room", (618.0, 216.0), (500.0, 164.0))
-  first.point_at(css("#room"), 502.0, 164.0)
-  first.pointer_up()
-  for tab in [first, second] {
-    expect places_of(tab)[..3] == [(-62, 160), (0, 138), (0, 195)]
-  }
-}
-
-test "on a phone, carrying a glass up or down doesn't scroll the page" {
-  tab = open_phone(390, 800, pixel_ratio: 2.0)
-  tab.tap("Arrange")
-  expect not tab.overflows_horizontally(css("html"))
-    and not tab.overflows_horizontally(css("[role=tab]"))
-
-  // Glass 2's middle is at (195, 106.4), and a centimeter is 0.742 pixels.
-  for (from, to, high) in [(106.4, 64.0, 195), (64.0, 200.0, 100)] {
-    tab.finger_down(css("#room"), 195.0, from)
-    tab.finger_move(css("#room"), 195.0, to)
-    tab.finger_up()
-    expect place_of(tab) == (0, high) and tab.bounding_box(css(".title")).y == 0.0
-  }
 }

@@ -1,5 +1,5 @@
 import test_tabs { css, wait }
-import ./visitor { choose, has_corner_at, open_still_room, still, stirs_in, tint_at, twist_of }
+import ./visitor { choose, has_corner_at, open_still_room, still, twist_of }
 
 with test_tabs
 
@@ -39,36 +39,6 @@ test "the list says where the light goes" {
   expect tab.texts(css(".fates b")) == ["0%", "77%", "22%", "1%"]
 }
 
-test "tickling brings a rainbow to the nose and leaves it there, and asking again adds no stir" {
-  tab = open_still_room()
-  tab.type("Move the sun", "0")
-  choose(tab, "3")
-  wait(250ms)
-  expect tint_at(tab, 260.0, 676.0) == "dim"
-  tab.click("Tickle")
-  wait(1s)
-  expect tint_at(tab, 260.0, 676.0) != "dim" and twist_of(tab) == still
-
-  stirs = stirs_in(tab)
-  tab.click("Tickle")
-  wait(1s)
-  expect stirs_in(tab) == stirs
-}
-
-test "tickling finds a rainbow that's on the nose for less than a degree of the turn" {
-  // Only from 193.68° to 193.72° does this glass put a patch there.
-  tab = open_still_room()
-  choose(tab, "1")
-  tab.click("Drop")
-  tab.type("Move the sun", "2")
-  wait(250ms)
-  before = stirs_in(tab)
-  tab.click("Tickle")
-  expect not tab.is_visible("This cut can't reach the nose. Try moving a corner, or the sun.")
-  wait(1s)
-  expect stirs_in(tab) != before
-}
-
 test "the slice and the list are of the chosen glass" {
   tab = open_still_room()
   choose(tab, "3")
@@ -80,14 +50,4 @@ test "the slice and the list are of the chosen glass" {
   tab.type("Move the sun", "-4")
   wait(250ms)
   expect tab.texts(css(".fates b")) == ["80%", "9%", "11%", "0%"]
-}
-
-test "Mine's tooltip covers none of the buttons below it" {
-  tab = open_still_room()
-  tab.press_in(css("#slice"), "up")
-  tab.hover("Mine")
-  wait(1s)
-  tip = tab.bounding_box(css("[role=tooltip]"))
-  expect tip.height > 0.0
-  for name in ["Crystal", "Undo", "Copy to all"] { expect not tip.overlaps(tab.bounding_box(name)) }
 }

@@ -1,7 +1,11 @@
 // Copy to all makes the other hanging glasses like the chosen one.
 import test_tabs { BrowserTab, css, wait }
 import ./rules/pendant { Hook }
-import ./visitor { apex, choices_of, choose, chosen_in, dent, drawer_of, first_places, hang_up, has_corner_at, open_still_room, place_of, places_of, pull, recut_by_hand, saved_glass, stirs_by_glass, stirs_in, take_down, twist_of }
+import ./visitor {
+  apex, choices_of, choose, chosen_in, dent, drawer_of, first_places, hang_up, has_corner_at,
+  open_still_room, place_of, places_of, pull, recut_by_hand, saved_glass, stirs_by_glass, stirs_in,
+  take_down, twist_of,
+}
 
 with test_tabs
 

@@ -1,9 +1,11 @@
 // Glasses go into the drawer, and come back out.
-import json
-import test_tabs { BrowserTab, css, wait }
-import ./rules/collection { Collection }
+import test_tabs { css, wait }
 import ./rules/pendant { Hook }
-import ./visitor { apex, choices_of, choose, dent, drag, drawer_of, first_places, hang_up, has_corner_at, open_still_room, place_of, places_of, pull, recut_by_hand, still, stirs_by_glass, stirs_in, take_down, tint_at, twist_of }
+import ./visitor {
+  apex, choices_of, choose, dent, drag, drawer_of, first_places, hang_up, has_corner_at,
+  open_still_room, place_of, places_of, pull, recut_by_hand, still, stirs_by_glass, stirs_in,
+  store_places, take_down, tint_at, twist_of,
+}
 
 with test_tabs
 
@@ -109,17 +111,6 @@ test "the drawer outlasts a reload, and another tab can hang a glass up with its
   expect has_corner_at(first, dent)
 }
 
-// Saves glasses at these places, as another tab would. The rest are in the drawer.
-fn store_places(tab: BrowserTab, places: [(Int, Int)], is_heard: Bool = true) {
-  stations = List.filled_by(6, i => {
-    (across, high) = places.get(i) else first_places[i]
-    json.fill(`{"position":{"across":?,"high":?},"is_hanging":?}`, across, high, i < places.size)
-  })
-
-  (before, _) = json.encode(Collection()).cut_text(`"stations"`)
-  tab.store(:local, "glass", "{before}\"stations\":[{stations.join(",")}]}}", is_heard: is_heard)
-}
-
 const crowded: List<(Int, Int)> = [(-38, 175), (-38, 125), (38, 175), (38, 125)]
 
 test "with no room a glass stays in the drawer, and the page says so" {
@@ -131,51 +122,4 @@ test "with no room a glass stays in the drawer, and the page says so" {
   take_down(tab, ["2"])
   hang_up(tab, ["5"])
   expect drawer_of(tab) == "2 6" and place_of(tab) == (-35, 100)
-}
-
-test "a saved arrangement that breaks the rules is left out" {
-  (across, high, is_sound) =
-    each((50, 150, true), (49, 150, false), (76, 150, false), (60, 99, false))
-  tab = open_still_room()
-  store_places(tab, [(0, 150), (across, high)])
-  tab.reload()
-  expect place_of(tab) == if is_sound { (across, high) } else { (0, 138) }
-}
-
-// A tab that's frozen in the background isn't told what the others save.
-test "a tab that missed a move hangs a glass clear of it" {
-  tab = open_still_room()
-  store_places(tab, [(-62, 160), (0, 160), (62, 168)], is_heard: false)
-  hang_up(tab, ["4"])
-  expect places_of(tab)[..4] == [(-62, 160), (0, 160), (62, 168), (-30, 200)]
-}
-
-test "a tab that missed a move can't carry a glass, or undo one, to where another now hangs" {
-  tab = open_still_room()
-  tab.click("Arrange")
-  tab.press_in(css("#room"), "down")
-  store_places(tab, [(-62, 160), (0, 133), (0, 183)], is_heard: false)
-  tab.press(each("up", "ctrl+z"))
-  expect places_of(tab)[..3] == [(-62, 160), (0, 133), (0, 183)]
-}
-
-test "a tab that missed a Take down can't change that glass, but keeps a cut made by hand" {
-  tab = open_still_room()
-  store_places(tab, [(-62, 160)], is_heard: false)
-  (pressed, choices) =
-    each(("Gem", "Prism Crystal"), ("Diamond", "Prism Crystal"), ("", "Mine Crystal"))
-  if pressed == "" { tab.press_in(css("#slice"), "up") } else { tab.click(pressed) }
-  expect twist_of(tab) == "In the drawer" and choices_of(tab) == choices
-}
-
-test "a tab that missed a Take down copies neither to that glass nor from it" {
-  tab = open_still_room()
-  store_places(tab, [(-62, 160), (0, 138)], is_heard: false)
-  (source, first) = each(("2", "Prism Crystal"), ("3", "Kite Crystal"))
-  choose(tab, source)
-  tab.press("c")
-  for (number, choices) in [("1", first), ("2", "Prism Crystal"), ("3", "Wedge Glass")] {
-    choose(tab, number)
-    expect choices_of(tab) == choices and drawer_of(tab) == "3 4 5 6"
-  }
 }

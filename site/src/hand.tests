@@ -1,5 +1,7 @@
 import test_tabs { css, wait }
-import ./visitor { apex, choices_of, chosen_in, dent, has_corner_at, open_still_room, pull, still, twist_of }
+import ./visitor {
+  apex, choices_of, chosen_in, dent, has_corner_at, open_still_room, pull, still, twist_of,
+}
 
 with test_tabs
 

@@ -1,27 +1,9 @@
 import test_tabs { css, role, wait }
-import ./visitor { apex, choices_of, has_corner_at, open_still_room, place_of, pull, still, stirs_in, twist_of }
+import ./visitor {
+  apex, choices_of, has_corner_at, open_still_room, place_of, pull, still, stirs_in, twist_of,
+}
 
 with test_tabs
-
-test "the keys pick a corner and move it across the screen, whichever way the glass faces" {
-  tab = open_still_room()
-
-  // The fourth press comes back round to the first corner, which is at (237.3, 161.8).
-  for _ in 0..4 { tab.press_in(css("#slice"), "space") }
-  for key in ["left", "left", "left", "up", "up"] { tab.press(key) }
-  expect has_corner_at(tab, (222.3, 151.8))
-  for _ in 0..5 { tab.press("ctrl+z") }
-  expect choices_of(tab) == "Prism Crystal"
-}
-
-test "the arrows still work once the picked corner has been cut away" {
-  tab = open_still_room()
-  tab.click("Drop")
-  for _ in 0..6 { tab.press_in(css("#slice"), "space") }
-  tab.press("ctrl+z")
-  tab.press("down")
-  expect choices_of(tab) == "Mine Crystal"
-}
 
 test "choosing another glass in the middle of a drag lets go of the first" {
   tab = open_still_room()

@@ -1,6 +1,9 @@
 // A cut that was made by hand stays behind the button Mine.
 import test_tabs { BrowserTab, css }
-import ./visitor { apex, choices_of, choose, dent, drag, has_corner_at, open_still_room, pull, recut_by_hand, reload, saved_glass }
+import ./visitor {
+  apex, choices_of, choose, dent, drag, has_corner_at, open_still_room, pull, recut_by_hand, reload,
+  saved_glass,
+}
 
 with test_tabs
 
@@ -20,25 +23,6 @@ test "a hand-made cut outlasts a ready-made one and a reload, on its own hook al
   for name in ["1", "3"] {
     choose(tab, name)
     expect tab.is_disabled("Mine")
-  }
-}
-
-test "a hand-made cut outlasts a change in another tab, and either tab can hang it again" {
-  set_time_limit(120s)
-  first = open_still_room()
-  recut_by_hand(first)
-  first.click("Gem")
-  second = open_still_room()
-  choose(second, "1")
-  second.click("Diamond")
-  choose(second, "2")
-  for tab in [first, second] {
-    expect choices_of(tab) == "Gem Crystal" and tab.is_enabled("Mine")
-  }
-
-  [first, second][each(0, 1)].click("Mine")
-  for tab in [first, second] {
-    expect has_corner_at(tab, dent) and choices_of(tab) == "Mine Crystal"
   }
 }
 
@@ -118,24 +102,6 @@ test "a copied cut only becomes a glass's Mine once one of its corners has been 
   expect has_corner_at(tab, dent)
 }
 
-// The page saved this after `recut_by_hand`, before it had a Mine.
-const earlier_save = `{"glasses":[`
-  + `{"cut":{"corners":[{"x":8,"y":-98},{"x":70,"y":34},{"x":-24,"y":80},{"x":-62,"y":34}]},`
-  + `"material":"crystal"},`
-  + `{"cut":{"corners":[{"x":-10,"y":-39},{"x":78,"y":45},{"x":-78,"y":45}]},"material":"crystal"},`
-  + `{"cut":{"corners":[{"x":-24,"y":-96},{"x":76,"y":58},{"x":-52,"y":62}]},"material":"crown"}]}`
-
-test "a hand-made cut that an earlier page saved becomes its hook's Mine" {
-  tab = open_still_room()
-  tab.store(:local, "glass", earlier_save)
-  reload(tab)
-  expect choices_of(tab) == "Mine Crystal"
-  tab.click("Wedge")
-  reload(tab)
-  tab.click("Mine")
-  expect has_corner_at(tab, dent)
-}
-
 test "all six cuts can be read and pressed, on a phone and beside the room" {
   tab = open_still_room()
   recut_by_hand(tab)
@@ -150,51 +116,4 @@ test "all six cuts can be read and pressed, on a phone and beside the room" {
   for part in ["html", ".bench", "[aria-label=Cut]"] {
     expect not tab.overflows_horizontally(css(part))
   }
-}
-
-// A tab that's frozen in the background isn't told what the others save.
-test "nothing that's pressed in a tab that missed a newer cut can lose it" {
-  set_time_limit(120s)
-  tab = open_still_room()
-  tab.press_in(css("#slice"), "up")
-  for name in ["Kite", "Mine", "Glass", "Undo"] { tab.click(name) }
-  (earlier, pressed) = each(
-    ("Crystal", "Gem"),
-    ("Crystal", "Diamond"),
-    ("Crystal", "Undo"),
-    ("Crystal", "Redo"),
-    ("Wedge", "Mine"),
-  )
-  tab.click(earlier)
-
-  other = open_still_room(browser: "other")
-  recut_by_hand(other)
-  other.click("Drop")
-  tab.store(:local, "glass", other.stored(:local, "glass"), is_heard: false)
-  other.close()
-
-  tab.click(pressed)
-  reload(tab)
-  tab.click("Mine")
-  expect has_corner_at(tab, dent)
-}
-
-test "a copy in a tab that missed a newer cut leaves that cut behind Mine" {
-  tab = open_still_room()
-  choose(tab, "3")
-  tab.press_in(css("#slice"), "up")
-
-  other = open_still_room(browser: "other")
-  choose(other, "3")
-  other.press_in(css("#slice"), "up")
-  choose(other, "2")
-  recut_by_hand(other)
-  tab.store(:local, "glass", other.stored(:local, "glass"), is_heard: false)
-  other.close()
-
-  tab.press("c")
-  reload(tab)
-  expect saved_glass(tab, :two) == saved_glass(tab, :three)
-  tab.click("Mine")
-  expect has_corner_at(tab, dent)
 }

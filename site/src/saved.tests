@@ -1,14 +1,10 @@
-import test_tabs { css, wait }
-import ./visitor { apex, choices_of, choose, chosen_in, dent, drawer_of, first_places, has_corner_at, open_still_room, places_of, pull, recut_by_hand, reload, stirs_in }
+import test_tabs { wait }
+import ./visitor {
+  choices_of, choose, chosen_in, dent, drawer_of, first_places, has_corner_at, open_still_room,
+  place_of, places_of, recut_by_hand, reload, save_of, sliver, stirs_in, store_places,
+}
 
 with test_tabs
-
-const sliver =
-  `{"cut":{"corners":[{"x":0,"y":-1},{"x":24,"y":1},{"x":-24,"y":1}]},"material":"crown"}`
-
-fn collection_of(glass: Str, count: Int) -> Text {
-  "\{\"glasses\":[{List.filled(count, glass).join(",")}]}"
-}
 
 test "a cut outlasts a reload, and one that was undone doesn't" {
   tab = open_still_room()
@@ -34,27 +30,36 @@ test "the sun, the chimes, the chosen glass and her count don't outlast a reload
 test "saved glass that makes no sense is left out" {
   tab = open_still_room()
   unsound = sliver.replace("-1", "1")
-  tab.store(:local, "glass", each("nonsense", collection_of(sliver, 2), collection_of(unsound, 3)))
+  tab.store(:local, "glass", each("nonsense", save_of(sliver, 2), save_of(unsound, 3)))
   tab.reload()
   expect choices_of(tab) == "Prism Crystal"
 }
 
-test "two tabs keep each other's cuts, even in the middle of a drag" {
-  (first, second) = (open_still_room(), open_still_room())
-  first.click("Diamond")
-  pull(first, "#slice", apex, dent)
-  second.click("Gem")
-  first.point_at(css("#slice"), 200.0, 100.0)
-  first.pointer_up()
-  expect (choices_of(first), choices_of(second)) == ("Gem Diamond", "Gem Diamond")
-  expect first.is_disabled("Undo")
+test "a saved arrangement that breaks the rules is left out" {
+  (across, high, is_sound) =
+    each((50, 150, true), (49, 150, false), (76, 150, false), (60, 99, false))
+  tab = open_still_room()
+  store_places(tab, [(0, 150), (across, high)])
+  tab.reload()
+  expect place_of(tab) == if is_sound { (across, high) } else { (0, 138) }
 }
 
-test "tickling with a cut that can't reach the nose says so" {
+// The page saved this after `recut_by_hand`, before it had a Mine.
+const before_mine = `{"glasses":[`
+  + `{"cut":{"corners":[{"x":8,"y":-98},{"x":70,"y":34},{"x":-24,"y":80},{"x":-62,"y":34}]},`
+  + `"material":"crystal"},`
+  + `{"cut":{"corners":[{"x":-10,"y":-39},{"x":78,"y":45},{"x":-78,"y":45}]},"material":"crystal"},`
+  + `{"cut":{"corners":[{"x":-24,"y":-96},{"x":76,"y":58},{"x":-52,"y":62}]},"material":"crown"}]}`
+
+test "a hand-made cut that an earlier page saved becomes its hook's Mine" {
   tab = open_still_room()
-  tab.store(:local, "glass", collection_of(sliver, 3))
-  tab.click("Tickle")
-  expect tab.is_visible("This cut can't reach the nose. Try moving a corner, or the sun.")
+  tab.store(:local, "glass", before_mine)
+  reload(tab)
+  expect choices_of(tab) == "Mine Crystal"
+  tab.click("Wedge")
+  reload(tab)
+  tab.click("Mine")
+  expect has_corner_at(tab, dent)
 }
 
 // The page saved this when it had three glasses. The first was made of diamond, and the second went

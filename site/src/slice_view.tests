@@ -2,7 +2,7 @@ import random
 import test_tabs { BrowserTab, css, wait }
 import ./rules/cut { Corner }
 import ./rules/plane { turned }
-import ./visitor { apex, has_corner_at, open_still_room, pull, saved_glass, tint_at }
+import ./visitor { apex, choices_of, has_corner_at, open_still_room, pull, saved_glass, tint_at }
 
 with test_tabs
 
@@ -13,6 +13,26 @@ test "the slice shows the chosen glass's rays, where Snell's law puts them" {
   expect tint_at(tab, 276.0, 210.0, canvas: "#slice") == "green"
   expect tint_at(tab, 284.5, 189.0, canvas: "#slice") == "blue"
   expect tint_at(tab, 255.0, 240.0, canvas: "#slice") == "dim"
+}
+
+test "the keys pick a corner and move it across the screen, whichever way the glass faces" {
+  tab = open_still_room()
+
+  // The fourth press comes back round to the first corner, which is at (237.3, 161.8).
+  for _ in 0..4 { tab.press_in(css("#slice"), "space") }
+  for key in ["left", "left", "left", "up", "up"] { tab.press(key) }
+  expect has_corner_at(tab, (222.3, 151.8))
+  for _ in 0..5 { tab.press("ctrl+z") }
+  expect choices_of(tab) == "Prism Crystal"
+}
+
+test "the arrows still work once the picked corner has been cut away" {
+  tab = open_still_room()
+  tab.click("Drop")
+  for _ in 0..6 { tab.press_in(css("#slice"), "space") }
+  tab.press("ctrl+z")
+  tab.press("down")
+  expect choices_of(tab) == "Mine Crystal"
 }
 
 test "the arrows move the corner that the pointer lit, and Space goes on to the next" {

@@ -1,6 +1,9 @@
 // Tickle rests a rainbow on the nose, or says why it can't.
 import test_tabs { BrowserTab, TestColor, css, wait }
-import ./visitor { apex, choose, has_corner_at, open_still_room, still, stirs_in, take_down, twist_of }
+import ./visitor {
+  apex, choose, has_corner_at, open_still_room, save_of, sliver, still, stirs_in, take_down,
+  tint_at, twist_of,
+}
 
 with test_tabs
 
@@ -44,6 +47,36 @@ test "Tickle passes over brighter sunlight for a rainbow, and shows no notice" {
   expect notices_in(tab).is_empty()
 }
 
+test "tickling brings a rainbow to the nose and leaves it there, and asking again adds no stir" {
+  tab = open_still_room()
+  tab.type("Move the sun", "0")
+  choose(tab, "3")
+  wait(250ms)
+  expect tint_at(tab, 260.0, 676.0) == "dim"
+  tab.click("Tickle")
+  wait(1s)
+  expect tint_at(tab, 260.0, 676.0) != "dim" and twist_of(tab) == still
+
+  stirs = stirs_in(tab)
+  tab.click("Tickle")
+  wait(1s)
+  expect stirs_in(tab) == stirs
+}
+
+test "tickling finds a rainbow that's on the nose for less than a degree of the turn" {
+  // Only from 193.68° to 193.72° does this glass put a patch there.
+  tab = open_still_room()
+  choose(tab, "1")
+  tab.click("Drop")
+  tab.type("Move the sun", "2")
+  wait(250ms)
+  before = stirs_in(tab)
+  tab.click("Tickle")
+  expect not tab.is_visible(out_of_reach)
+  wait(1s)
+  expect stirs_in(tab) != before
+}
+
 test "where only sunlight can reach the nose, Tickle rests that there and says so" {
   tab = open_still_room()
   tab.click("Diamond")
@@ -65,6 +98,13 @@ test "where no light can reach the nose, Tickle says so and leaves the glass alo
   wait(1s)
   expect has_corner_at(tab, (247.0, 164.2))
   expect notices_in(tab) == [out_of_reach]
+}
+
+test "tickling with a cut that can't reach the nose says so" {
+  tab = open_still_room()
+  tab.store(:local, "glass", save_of(sliver, 3))
+  tab.click("Tickle")
+  expect tab.is_visible(out_of_reach)
 }
 
 test "a held T is one press, and a fresh one tickles again" {

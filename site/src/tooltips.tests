@@ -62,3 +62,13 @@ fn point_within(tab: BrowserTab, a: BoundingBox, b: BoundingBox) {
   y = (max(a.y, b.y) + min(a.y + a.height, b.y + b.height)) / 2.0
   tab.point_at(css("body"), x, y)
 }
+
+test "Mine's tooltip covers none of the buttons below it" {
+  tab = open_still_room()
+  tab.press_in(css("#slice"), "up")
+  tab.hover("Mine")
+  wait(1s)
+  tip = tab.bounding_box(css("[role=tooltip]"))
+  expect tip.height > 0.0
+  for name in ["Crystal", "Undo", "Copy to all"] { expect not tip.overlaps(tab.bounding_box(name)) }
+}

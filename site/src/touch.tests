@@ -71,6 +71,21 @@ test "whichever part of the page fills the screen, a swipe can move it" {
   }
 }
 
+test "on a phone, carrying a glass up or down doesn't scroll the page" {
+  tab = open_phone(390, 800, pixel_ratio: 2.0)
+  tab.tap("Arrange")
+  expect not tab.overflows_horizontally(css("html"))
+    and not tab.overflows_horizontally(css("[role=tab]"))
+
+  // Glass 2's middle is at (195, 106.4), and a centimeter is 0.742 pixels.
+  for (from, to, high) in [(106.4, 64.0, 195), (64.0, 200.0, 100)] {
+    tab.finger_down(css("#room"), 195.0, from)
+    tab.finger_move(css("#room"), 195.0, to)
+    tab.finger_up()
+    expect place_of(tab) == (0, high) and tab.bounding_box(css(".title")).y == 0.0
+  }
+}
+
 test "a second finger doesn't scroll the page during a carry" {
   tab = open_phone(667, 375)
   tab.tap("Arrange")

@@ -1,4 +1,4 @@
-// Helpers for the page tests.
+// The steps and questions that the page tests share.
 import json
 import test_tabs { BrowserTab, css, open_blank_tab, wait }
 import ./rules/collection { Collection }
@@ -149,3 +149,23 @@ pub const apex = (237.3, 161.8)
 pub const dent = (190.0, 140.0)
 
 pub fn recut_by_hand(tab: BrowserTab) { drag(tab, "#slice", apex, dent) }
+
+// A saved glass that's too thin for any of its light to reach the nose.
+pub const sliver =
+  `{"cut":{"corners":[{"x":0,"y":-1},{"x":24,"y":1},{"x":-24,"y":1}]},"material":"crown"}`
+
+// A save in the earliest form, with this many of one glass.
+pub fn save_of(glass: Str, count: Int) -> Text {
+  "\{\"glasses\":[{List.filled(count, glass).join(",")}]}"
+}
+
+// Saves glasses at these places, as another tab would. The rest are in the drawer.
+pub fn store_places(tab: BrowserTab, places: [(Int, Int)], is_heard: Bool = true) {
+  stations = List.filled_by(6, i => {
+    (across, high) = places.get(i) else first_places[i]
+    json.fill(`{"position":{"across":?,"high":?},"is_hanging":?}`, across, high, i < places.size)
+  })
+
+  (before, _) = json.encode(Collection()).cut_text(`"stations"`)
+  tab.store(:local, "glass", "{before}\"stations\":[{stations.join(",")}]}}", is_heard: is_heard)
+}

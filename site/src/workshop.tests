@@ -1,5 +1,8 @@
 import test_tabs { css, wait }
-import ./visitor { apex, choices_of, choose, chosen_in, dent, drag, has_corner_at, open_still_room, pull, still, stirs_in, tint_at, twist_of }
+import ./visitor {
+  apex, choices_of, choose, chosen_in, dent, drag, has_corner_at, open_still_room, pull, still,
+  stirs_in, tint_at, twist_of,
+}
 
 with test_tabs
 
