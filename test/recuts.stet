@@ -2,40 +2,34 @@
 // against a slow model that looks at the light at every hundredth of a unit on the way.
 //
 // For a longer search, say how many trials to run: stet run test/recuts.stet -- 2000
-import parallel
 import random
 import /site/src/rules/arrangement { Arrangement }
-import /site/src/rules/cut { Corner, Shape }
+import /site/src/rules/cut { Corner }
 import /site/src/rules/patch { patches_of }
 import /site/src/rules/pendant { Glass, Hook, Pendant }
 import /site/src/rules/plane { direction_at, turned }
 import /site/src/rules/scene { Scene }
-import /site/src/rules/spectrum { Material }
 import /site/src/rules/thread { Thread }
 import /site/src/rules/tracer { trace_sunlight }
+import ./arrivals { Arrival, arrivals_over, judge_drag }
+import ./draws
+import ./trials { Outcome }
 
 const usual_trials = 90
 
 // The corner `index` goes through `stops`, which are in a straight line from where it starts.
 data Trial { hook: Hook, glass: Glass, angle: F64, sun: F64, index: Size, stops: List<Corner> }
 
-data Outcome { arrivals: Int, fault: Text? }
-
 fn main() -> u8 {
-  trials = Env.args().first()?.to_int() else usual_trials
-  outcomes = parallel.map(List.filled_by(trials, draw_trial), run_trial)
-  faults = outcomes.filter_map(it => it.fault)
-  for fault in faults { Console.print(fault) }
-
-  arrivals = outcomes.sum(it => it.arrivals)
-  Console.print("{trials} trials had {arrivals} arrivals, and {faults.size} faults.")
-  if faults.is_empty() and 2 * arrivals >= trials { 0 } else { 1 }
+  outcomes = trials.run(usual_trials, draw_trial, run_trial)
+  arrivals = outcomes.sum(it => it.found)
+  trials.report(outcomes, "{arrivals} arrivals", 2 * arrivals >= outcomes.size)
 }
 
 // The corner goes in even strides for as long as it can.
 fn draw_trial(number: Int) -> Trial {
   var rng = random.new(u64(number)), stops = List<Corner>()
-  glass = Glass { cut: Shape.all[number % 5].cut(), material: Material.all[number % 3] }
+  glass = draws.ready_made_glass(number)
   index = rng.below(glass.cut.corners.size)
   while stops.size < 4 {
     stride = plane.point(F64(rng.below(13) - 6), F64(rng.below(13) - 6))
@@ -49,20 +43,13 @@ fn draw_trial(number: Int) -> Trial {
     }
   }
 
-  (angle, sun) = (F64(rng.below(360)).to_radians(), F64(rng.below(51) - 25).to_radians())
-  Trial { hook: Hook.all[rng.below(3)], glass, angle, sun, index, stops }
+  (angle, sun) = (F64(rng.below(360)).to_radians(), F64(draws.sun_degrees(edit rng)).to_radians())
+  Trial { hook: draws.hanging_hook(edit rng), glass, angle, sun, index, stops }
 }
 
-fn run_trial(trial: Trial) -> Outcome {
-  arrivals = model_arrivals(trial)
-  slowly = stirs_in_scene(trial, trial.stops)
-  at_once = stirs_in_scene(trial, [trial.end()])
-  if slowly == arrivals and at_once == arrivals { return Outcome { arrivals, fault: none } }
-
-  Outcome {
-    arrivals,
-    fault: "{trial.title()}: {slowly} stirs slowly and {at_once} at once, for {arrivals} arrivals",
-  }
+fn run_trial(trial: Trial) -> Outcome<Int> {
+  (slowly, at_once) = (stirs_in_scene(trial, trial.stops), stirs_in_scene(trial, [trial.end()]))
+  judge_drag(trial.title(), model_arrivals(trial), slowly, at_once)
 }
 
 fn stirs_in_scene(trial: Trial, stops: [Corner]) -> Int {
@@ -73,25 +60,16 @@ fn stirs_in_scene(trial: Trial, stops: [Corner]) -> Int {
   scene.dog.stirs - before
 }
 
-// This shares the optics with the page, but nothing of its scene, its sweep or its dog.
-fn model_arrivals(trial: Trial) -> Int {
-  var arrivals = 0, visiting = List<Int>(), outline = trial.glass.cut.outline(trial.angle)
+fn model_arrivals(trial: Trial) -> List<Arrival> {
+  var outline = trial.glass.cut.outline(trial.angle)
   (from, to) = (outline[trial.index], turned(trial.end().place(), trial.angle))
   way = trial.end().place() - trial.glass.cut.corners[trial.index].place()
   steps = (100.0 * max(way.x.abs(), way.y.abs())).to_int_clamped()
-  for step in 0..=steps {
+  arrivals_over(steps, step => {
     outline[trial.index] = from.mix(to, F64(step) / F64(steps))
     traced = trace_sunlight(outline, trial.glass.material, direction_at(trial.sun))
-    patches = patches_of(traced, trial.hook.first_position().place())
-    visiting.retain(route => patches.any(it => it.route.digits == route and it.contact() != :away))
-    for found in patches {
-      if found.contact() != :on_nose or visiting.has(found.route.digits) { continue }
-      visiting.push(found.route.digits)
-      if step > 0 { arrivals += 1 }
-    }
-  }
-
-  arrivals
+    patches_of(traced, trial.hook.first_position().place())
+  })
 }
 
 fn Trial.end(self) -> Corner { @stops[@stops.size - 1] }

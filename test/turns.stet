@@ -1,19 +1,19 @@
 // Checks the dog's count over whole turns and sweeps of the sun, against a slow model that looks at
-// the light at every tick. It's a script so that the trials can run on every core.
+// the light at every tick.
 //
 // For a longer search, say how many trials to run: stet run test/turns.stet -- 2000
-import parallel
 import random
 import /site/src/rules/arrangement { Arrangement }
-import /site/src/rules/cut { Corner, Shape }
 import /site/src/rules/pendant { Glass, Hook, Pendant }
 import /site/src/rules/pose { Pose, angle_of, ticks_per_degree }
 import /site/src/rules/position { Position }
 import /site/src/rules/scene { Scene }
-import /site/src/rules/spectrum { Material }
 import /site/src/rules/thread { Thread }
+import ./arrivals { Arrival, arrivals_over }
+import ./draws { Round }
+import ./trials { Outcome }
 
-const usual_trials = 45
+const round = Round { at_first_place: 30, somewhere_new: 15 }
 const whole_turn = 360 * ticks_per_degree
 const frame_counts = [1, 7, 40, 315, 1000, 3600]
 
@@ -24,63 +24,58 @@ const soonest_return = 3 * ticks_per_degree
 // `position`, it hangs there alone.
 data Trial { hook: Hook, glass: Glass, start: Pose, turn: Int, sun_turn: Int, position: Position? }
 
-data Arrival { route: Int, is_too_soon: Bool }
-data Outcome { arrivals: Int, faults: List<Text> }
-
 fn main() -> u8 {
-  trials = Env.args().first()?.to_int() else usual_trials
-  outcomes = parallel.map(List.filled_by(trials, draw_trial), run_trial)
-  faults = outcomes.flat_map(it => it.faults)
-  for fault in faults { Console.print(fault) }
-
-  arrivals = outcomes.sum(it => it.arrivals)
-  Console.print("{trials} trials had {arrivals} arrivals, and {faults.size} faults.")
-  if faults.is_empty() and arrivals >= 3 * trials { 0 } else { 1 }
+  outcomes = trials.run(round.size(), draw_trial, run_trial)
+  arrivals = outcomes.sum(it => it.found)
+  trials.report(outcomes, "{arrivals} arrivals", arrivals >= 3 * outcomes.size)
 }
 
 // Any thirty in a row have each cut in each material, both as it comes and recut by hand.
 fn draw_trial(number: Int) -> Trial {
-  var rng = random.new(u64(number)), cut = Shape.all[number % 5].cut()
-  recuts = if number % 2 == 0 { 0 } else { 1 + rng.below(5) }
-  for _ in 0..recuts {
-    target = Corner { x: rng.below(201) - 100, y: rng.below(201) - 100 }
-    cut.move_corner(rng.below(cut.corners.size), target)
-  }
-
-  (sun, last_sun) = (rng.below(51) - 25, rng.below(51) - 25)
+  var rng = random.new(u64(number))
+  moves = if number % 2 == 0 { 0 } else { 1 + rng.below(5) }
+  glass = draws.hand_made_glass(edit rng, number, moves, :target_first)
+  (sun, last_sun) = (draws.sun_degrees(edit rng), draws.sun_degrees(edit rng))
   Trial {
-    hook: Hook.all[rng.below(3)],
-    glass: Glass { cut, material: Material.all[number % 3] },
+    hook: draws.hanging_hook(edit rng),
+    glass,
     start: Pose { glass: rng.below(whole_turn), sun: sun * ticks_per_degree },
     turn: if rng.below(2) == 0 { whole_turn } else { -whole_turn },
     sun_turn: (last_sun - sun) * ticks_per_degree,
 
     // Swooping patches reach the nose only from the right half of the window.
-    position: if number % 45 < 30 {
-      none
+    position: if round.hangs_somewhere_new(number) {
+      draws.position(edit rng, leftmost: -20)
     } else {
-      Position { across: rng.below(96) - 20, high: 100 + rng.below(101) }
+      none
     },
   }
 }
 
-fn run_trial(trial: Trial) -> Outcome {
-  var faults = List<Text>()
-  arrivals = trial.scene().hanging().flat_map(hanging => model_arrivals(trial, hanging))
-  for arrival in arrivals {
-    if arrival.is_too_soon {
-      faults.push("{trial.title()}: {arrival.route} came straight back")
+fn run_trial(trial: Trial) -> Outcome<Int> {
+  var faults = List<Text>(), arrivals = 0
+  for hanging in trial.scene().hanging() {
+    turn = if hanging.hook == trial.hook { trial.turn } else { 0 }
+    for arrival in model_arrivals(trial, hanging, turn) {
+      arrivals += 1
+      if arrival.step <= turn.abs() and is_too_soon(arrival) {
+        faults.push("{trial.title()}: {arrival.route} came straight back")
+      }
     }
   }
 
   for frames in frame_counts {
     stirs = stirs_in_scene(trial, frames)
-    if stirs != arrivals.size {
-      faults.push("{trial.title()}: {stirs} stirs in {frames} frames, for {arrivals.size} arrivals")
+    if stirs != arrivals {
+      faults.push("{trial.title()}: {stirs} stirs in {frames} frames, for {arrivals} arrivals")
     }
   }
 
-  Outcome { arrivals: arrivals.size, faults }
+  Outcome { found: arrivals, faults }
+}
+
+fn is_too_soon(arrival: Arrival) -> Bool {
+  arrival.last_on_nose is some(last) and arrival.step - last <= soonest_return
 }
 
 fn stirs_in_scene(trial: Trial, frames: Int) -> Int {
@@ -99,32 +94,13 @@ fn stirs_in_scene(trial: Trial, frames: Int) -> Int {
   scene.dog.stirs
 }
 
-// This shares the optics with the page, but nothing of its scene, its sweep or its dog.
-fn model_arrivals(trial: Trial, hanging: Pendant) -> List<Arrival> {
-  var arrivals = List<Arrival>(), visiting = List<Int>(), last_on_nose = Map<Int, Int>()
-  turn = if hanging.hook == trial.hook { trial.turn } else { 0 }
-  var at = trial.start
-  for tick in 0..=turn.abs() + trial.sun_turn.abs() {
-    patches = hanging.cast_at(at).patches
-    visiting.retain(route => patches.any(it => it.route.digits == route and it.contact() != :away))
-    for found in patches {
-      route = found.route.digits
-      if found.contact() != :on_nose { continue }
-      if not visiting.has(route) {
-        is_too_soon = tick <= turn.abs()
-          and last_on_nose.get(route) is some(last)
-          and tick - last <= soonest_return
-        arrivals.push(Arrival { route, is_too_soon })
-        visiting.push(route)
-      }
-
-      last_on_nose[route] = tick
-    }
-
-    if tick < turn.abs() { at.glass += turn.sign() } else { at.sun += trial.sun_turn.sign() }
-  }
-
-  arrivals
+// Each step is a tick. The glass has its `turn` first, and then the sun moves.
+fn model_arrivals(trial: Trial, hanging: Pendant, turn: Int) -> List<Arrival> {
+  arrivals_over(turn.abs() + trial.sun_turn.abs(), tick => {
+    glass = trial.start.glass + turn.sign() * min(tick, turn.abs())
+    sun = trial.start.sun + trial.sun_turn.sign() * max(tick - turn.abs(), 0)
+    hanging.cast_at(Pose { glass, sun }).patches
+  })
 }
 
 fn Trial.scene(self) -> Scene {
