@@ -13,7 +13,7 @@ import ./trials { Outcome }
 
 const round = Round { at_first_place: 900, somewhere_new: 300 }
 
-data Trial { hanging: Pendant, sun: Int }
+data Trial { pendant: Pendant, sun: Int }
 
 type Answer = rainbow | sunlight | out_of_reach | wrong
 
@@ -29,14 +29,14 @@ fn draw_trial(number: Int) -> Trial {
   var rng = random.new(u64(number))
   moves = 1 + rng.below(5)
   glass = draws.hand_made_glass(edit rng, number, moves, :target_first)
-  var hanging = Pendant(draws.hanging_hook(edit rng), glass, Thread(0.0))
+  var pendant = Pendant(draws.hanging_hook(edit rng), glass, Thread(0.0))
   sun = draws.sun_degrees(edit rng) * ticks_per_degree
-  if round.hangs_somewhere_new(number) { hanging.position = draws.position(edit rng) }
-  Trial { hanging, sun }
+  if round.hangs_somewhere_new(number) { pendant.position = draws.position(edit rng) }
+  Trial { pendant, sun }
 }
 
 fn run_trial(trial: Trial) -> Outcome<Answer> {
-  if trial.hanging.cast_for_nose(angle_of(trial.sun)) is some(light) {
+  if trial.pendant.cast_for_nose(angle_of(trial.sun)) is some(light) {
     return trial.judge(light.pose.glass)
   }
 
@@ -67,10 +67,10 @@ fn Trial.fault(self, what: Str) -> Outcome<Answer> {
 }
 
 fn Trial.on_nose(self, tick: Int) -> List<Patch> {
-  @hanging.cast_at(Pose { glass: tick, sun: @sun }).patches.filter(it => it.contact() == :on_nose)
+  @pendant.cast_at(Pose { glass: tick, sun: @sun }).patches.filter(it => it.contact() == :on_nose)
 }
 
 fn Trial.title(self) -> Text {
-  corners = @hanging.glass.cut.corners.map(it => "({it.x}, {it.y})").join(", ")
-  "({@hanging.position.across}, {@hanging.position.high}) {@hanging.glass.material.name} [{corners}], sun at {@sun}"
+  corners = @pendant.glass.cut.corners.map(it => "({it.x}, {it.y})").join(", ")
+  "({@pendant.position.across}, {@pendant.position.high}) {@pendant.glass.material.name} [{corners}], sun at {@sun}"
 }

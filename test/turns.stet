@@ -54,9 +54,9 @@ fn draw_trial(number: Int) -> Trial {
 
 fn run_trial(trial: Trial) -> Outcome<Int> {
   var faults = List<Text>(), arrivals = 0
-  for hanging in trial.scene().hanging() {
-    turn = if hanging.hook == trial.hook { trial.turn } else { 0 }
-    for arrival in model_arrivals(trial, hanging, turn) {
+  for pendant in trial.scene().hanging() {
+    turn = if pendant.hook == trial.hook { trial.turn } else { 0 }
+    for arrival in model_arrivals(trial, pendant, turn) {
       arrivals += 1
       if arrival.step <= turn.abs() and is_too_soon(arrival) {
         faults.push("{trial.title()}: {arrival.route} came straight back")
@@ -95,11 +95,11 @@ fn stirs_in_scene(trial: Trial, frames: Int) -> Int {
 }
 
 // Each step is a tick. The glass has its `turn` first, and then the sun moves.
-fn model_arrivals(trial: Trial, hanging: Pendant, turn: Int) -> List<Arrival> {
+fn model_arrivals(trial: Trial, pendant: Pendant, turn: Int) -> List<Arrival> {
   arrivals_over(turn.abs() + trial.sun_turn.abs(), tick => {
     glass = trial.start.glass + turn.sign() * min(tick, turn.abs())
     sun = trial.start.sun + trial.sun_turn.sign() * max(tick - turn.abs(), 0)
-    hanging.cast_at(Pose { glass, sun }).patches
+    pendant.cast_at(Pose { glass, sun }).patches
   })
 }
 

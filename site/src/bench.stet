@@ -100,7 +100,7 @@ view Cuts() {
         data-tip-side="top"
         aria-pressed={workshop.mine == play.glass.cut}
         disabled={workshop.mine is none or not play.is_hanging}
-        on.click={run(:hang_mine)}
+        on.click={run(:cut_as_mine)}
       >
         "Mine"
       </button>

@@ -17,7 +17,7 @@ pub type Command =
   | turn_clockwise(degrees: F64)
   | tickle
   | cut_as(Shape)
-  | hang_mine
+  | cut_as_mine
   | make_of(Material)
   | copy_to_all
   | nudge(corner: Size, by: Point)
@@ -43,13 +43,13 @@ pub fn run(command: Command) {
     :turn_clockwise(degrees) => play.turn(-degrees.to_radians())
     :tickle => aim_at_nose()
     :cut_as(shape) => workshop.change((edit it, hook) => it.cut_as(hook, shape))
-    :hang_mine => workshop.change((edit it, hook) => it.hang_mine(hook))
+    :cut_as_mine => workshop.change((edit it, hook) => it.cut_as_mine(hook))
     :make_of(material) => workshop.change((edit it, hook) => it.make_of(hook, material))
     :copy_to_all => workshop.change((edit it, hook) => it.copy_to_all(hook))
     :nudge(corner, by) => workshop.nudge_corner(corner, by)
     :carry(by) => {
       play.carry_by(by)
-      workshop.set_down()
+      workshop.finish_carry()
     }
     :take_down => workshop.change((edit it, hook) => it.arrangement.take_down(hook))
     :hang_up => hang_up()

@@ -93,8 +93,8 @@ pub fn release() {
   held = @drag.take() else return
   match held.grip {
     :twisting(_, _) => play.let_go()
-    :carrying(_) => workshop.set_down()
-    :cutting(_, _) => workshop.finish()
+    :carrying(_) => workshop.finish_carry()
+    :cutting(_, _) => workshop.finish_cut()
     :turning(_) => return
   }
 }

@@ -16,7 +16,7 @@ const first_sun = -20
 pub var sun_place = first_sun
 
 pub var world =
-  Scene(Hook.all.map(first_pendant), saved.pieces.arrangement, F64(-first_sun).to_radians())
+  Scene(Hook.all.map(first_pendant), saved.collection.arrangement, F64(-first_sun).to_radians())
 
 // The controls all act on this pendant.
 pub var chosen = Hook.two
@@ -38,7 +38,7 @@ fn first_pendant(hook: Hook) -> Pendant {
   is_calm = Window.matches_media("(prefers-reduced-motion: reduce)")
   Pendant(
     hook,
-    saved.pieces.at(hook),
+    saved.collection.at(hook),
     Thread(degrees.to_radians(), turns: if is_calm { 0.0 } else { twist }),
   )
 }
@@ -52,7 +52,7 @@ pub fn move_sun(degrees: Int) {
 
 pub fn choose(hook: Hook) { @chosen = hook }
 
-pub fn hang(kept: Collection) { @world.hang(kept) }
+pub fn take_on(kept: Collection) { @world.take_on(kept) }
 
 pub fn move_corner(index: Size, target: Corner) { @world.move_corner(@chosen, index, target) }
 

@@ -7,7 +7,7 @@ pub var outside_changes = 0
 
 live slot = storage.slot("glass", Collection(), on.outside_change: @outside_changes += 1)
 
-pub live pieces = @slot.value
+pub live collection = @slot.value
 
 // The change is made to the newest that's saved, which this tab may not have heard of.
 pub fn change(make_change: pure fn(edit Collection)) { @slot.change(make_change) }

@@ -10,30 +10,30 @@ import ./saved
 var history = undo.History<Collection>.new()
 
 // The glass as it was after the last finished change. During a drag, the scene is ahead of this.
-var finished = saved.pieces
+var finished = saved.collection
 
 pub live mine = @finished.mine(play.chosen)
 pub live can_undo = @history.can_undo()
 pub live can_redo = @history.can_redo()
 
-// Moves a corner of the chosen glass to a place that's seen from above. Call `finish` afterward.
+// Moves a corner of the chosen glass to a point of the slice. Call `finish_cut` afterward.
 pub fn drag_corner(index: Size, place: Point) {
   play.move_corner(index, Corner.near(turned(place, -play.angle())))
 }
 
 pub fn nudge_corner(index: Size, by: Point) {
   drag_corner(index, play.glass.cut.outline(play.angle())[index] + by)
-  finish()
+  finish_cut()
 }
 
 // Makes a change as one step. It's given the chosen hook.
 pub fn change(make_change: pure fn(edit Collection, Hook)) {
   record(make_change)
-  play.hang(@finished)
+  play.take_on(@finished)
 }
 
 // Makes one step of all that has been done to the chosen glass's corners since the last one.
-pub fn finish() {
+pub fn finish_cut() {
   outline = copy play.glass.cut
 
   // A copied cut that was only touched mustn't replace the glass's Mine.
@@ -42,7 +42,7 @@ pub fn finish() {
 }
 
 // Makes one step of all the carrying that the chosen glass has had since the last one.
-pub fn set_down() {
+pub fn finish_carry() {
   position = play.position
   record((edit it, hook) => it.arrangement.move(hook, position))
 }
@@ -59,9 +59,9 @@ pub fn step_forward() {
 
 // Takes on what another tab has saved. Undo would erase that tab's work, so it starts afresh.
 pub fn load() {
-  @finished = saved.pieces
+  @finished = saved.collection
   @history.clear()
-  play.hang(@finished)
+  play.take_on(@finished)
 }
 
 fn record(make_change: pure fn(edit Collection, Hook)) {
@@ -78,5 +78,5 @@ fn keep_step(from: Collection) {
 
   // If just one pendant changes, it's chosen too, so that the person sees what happened.
   if Hook.all.filter(hook => not play.world.matches(to, hook)) is [changed] { play.choose(changed) }
-  play.hang(to)
+  play.take_on(to)
 }

@@ -25,8 +25,8 @@ pub fn Easel.paint(edit self, shown: Scene, chosen: Hook, is_arranging: Bool, se
   @front.draw_image(@back.canvas, 0, 0)
   begin_picture(@front, room.picture_size)
   sleeping_dog.paint(@front, twitches, seconds)
-  for hanging in shown.pendants {
-    rainbows.paint(@front, @stamps, hanging.cast.visible_patches())
+  for pendant in shown.pendants {
+    rainbows.paint(@front, @stamps, pendant.cast.visible_patches())
   }
 
   sleeping_dog.darken_nose(@front, twitches)

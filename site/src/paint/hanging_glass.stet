@@ -12,25 +12,25 @@ const half_column = 28.0
 
 // The threads go first, so that none is drawn over another's glass.
 pub fn paint(pen: Pen, pendants: [Pendant], chosen: Hook, is_arranging: Bool) {
-  for hanging in pendants {
-    place = hanging.position.place()
+  for pendant in pendants {
+    place = pendant.position.place()
     hook = Place { ..place, height: room.ceiling }.in_picture()
-    paint_thread(pen, hook, place.in_picture() + top, hanging.thread.turns())
+    paint_thread(pen, hook, place.in_picture() + top, pendant.thread.turns())
   }
 
-  for hanging in pendants {
-    draw_at(pen, hanging.position.place().in_picture(), () => {
-      paint_facets(pen, hanging.glass.cut.outline(hanging.thread.angle()))
+  for pendant in pendants {
+    draw_at(pen, pendant.position.place().in_picture(), () => {
+      paint_facets(pen, pendant.glass.cut.outline(pendant.thread.angle()))
       fill(pen, "#d9a84e", circle(top, 4.0))
-      paint_flash(pen, flash_of(hanging))
+      paint_flash(pen, flash_of(pendant))
     })
   }
 
-  for hanging in pendants {
-    draw_at(pen, hanging.position.place().in_picture(), () => {
+  for pendant in pendants {
+    draw_at(pen, pendant.position.place().in_picture(), () => {
       if is_arranging {
-        paint_number(pen, hanging.hook, hanging.hook == chosen)
-      } else if hanging.hook == chosen {
+        paint_number(pen, pendant.hook, pendant.hook == chosen)
+      } else if pendant.hook == chosen {
         paint_arrows(pen)
       }
     })
@@ -110,8 +110,8 @@ fn sheen(facing: F64, opacity: F64) -> Text {
 }
 
 // How much light is coming straight at the viewer, from 0 to 1.
-fn flash_of(hanging: Pendant) -> F64 {
-  toward_viewer = hanging.cast.visible_patches().sum(patch => {
+fn flash_of(pendant: Pendant) -> F64 {
+  toward_viewer = pendant.cast.visible_patches().sum(patch => {
     (low, high) = patch.edges()
     F64(patch.light()) * max(0.0, 1.0 - short_way((low + high) / 2.0).abs() / 0.2)
   })

@@ -18,10 +18,10 @@ const far = 640.0
 // The full beams overlap too much to follow, so two thin rays are picked out from them.
 const slits = [Slit { offset: -26.0, width: 4.0 }, Slit { offset: 26.0, width: 4.0 }]
 
-pub fn paint(pen: Pen, hanging: Pendant, sun: F64, marked_corner: Size?) {
+pub fn paint(pen: Pen, pendant: Pendant, sun: F64, marked_corner: Size?) {
   clear(pen)
-  outline = hanging.glass.cut.outline(hanging.thread.angle())
-  (material, direction) = (hanging.glass.material, direction_at(sun))
+  outline = pendant.glass.cut.outline(pendant.thread.angle())
+  (material, direction) = (pendant.glass.material, direction_at(sun))
   draw_at(pen, center, () => {
     paint_sunrays(pen, outline, direction)
     fill(pen, "#1b2140", polygon(outline))
@@ -41,9 +41,9 @@ pub fn paint(pen: Pen, hanging: Pendant, sun: F64, marked_corner: Size?) {
 }
 
 // A glass in the drawer has no light, and no corners to pick up.
-pub fn paint_in_drawer(pen: Pen, resting: Pendant) {
+pub fn paint_in_drawer(pen: Pen, pendant: Pendant) {
   clear(pen)
-  outline = polygon(resting.glass.cut.outline(resting.thread.angle()))
+  outline = polygon(pendant.glass.cut.outline(pendant.thread.angle()))
   draw_at(pen, center, () => {
     fill(pen, "#161a30", outline)
     stroke(pen, "#5d6488", 1.5, outline)

@@ -92,7 +92,7 @@ pub fn Collection.cut_as(edit self, hook: Hook, shape: Shape) {
   if @arrangement.is_hanging(hook) { @recut(hook, shape.cut()) }
 }
 
-pub fn Collection.hang_mine(edit self, hook: Hook) {
+pub fn Collection.cut_as_mine(edit self, hook: Hook) {
   claim if @arrangement.is_hanging(hook) {
     @at(hook).cut == ((old self).mine(hook) else old @at(hook).cut)
   } else {

@@ -34,15 +34,15 @@ pub fn Pendant.new(hook: Hook, take glass: Glass, thread: Thread) -> Pendant {
 // press comes before any thread, and otherwise it's the nearest glass or thread that's in reach.
 pub fn hook_under(pendants: [Pendant], press: Point) -> Hook? {
   var caught: Hook? = none, best = (true, F64.infinity(), 0.0)
-  for hanging in pendants {
-    offset = press - hanging.position.place().in_picture()
+  for pendant in pendants {
+    offset = press - pendant.position.place().in_picture()
     if offset.x.abs() > 59.0 or offset.y > 100.0 { continue }
 
     // A glass is drawn 42 to each side of its middle, 50 above it and 66 below.
     to_glass = max(offset.x.abs() - 42.0, max(-50.0 - offset.y, offset.y - 66.0))
     to_thread = if offset.y < 0.0 { offset.x.abs() } else { F64.infinity() }
     rank = (to_glass > 0.0, max(min(to_glass, to_thread), 0.0), offset.length())
-    if rank < best { (caught, best) = (hanging.hook, rank) }
+    if rank < best { (caught, best) = (pendant.hook, rank) }
   }
 
   caught

@@ -40,9 +40,9 @@ test "Tickle passes over a brighter rainbow that only brushes the nose" {
   expect_good_aim(hung_at(:two, 50, 100))
 }
 
-fn expect_good_aim(hanging: Pendant) {
-  light = hanging.cast_for_nose(0.35) else panic("it can't")
-  patches = hanging.cast_at(Pose.near(angle_of(light.pose.glass), 0.35)).patches
+fn expect_good_aim(pendant: Pendant) {
+  light = pendant.cast_for_nose(0.35) else panic("it can't")
+  patches = pendant.cast_at(Pose.near(angle_of(light.pose.glass), 0.35)).patches
   expect patches.any(it => it.contact() == :on_nose and it.heads_for_nose())
 }
 
@@ -51,10 +51,10 @@ test "every ready-made glass can be aimed at the nose, from every hook" (
   shape: Shape,
   material: Material,
 ) {
-  hanging = Pendant(hook, Glass { cut: shape.cut(), material }, Thread(0.0))
-  light = hanging.cast_for_nose(0.35) else panic("it can't")
+  pendant = Pendant(hook, Glass { cut: shape.cut(), material }, Thread(0.0))
+  light = pendant.cast_for_nose(0.35) else panic("it can't")
   angle = angle_of(light.pose.glass)
-  expect hanging.cast_at(Pose.near(angle, 0.35)).patches.any(it => it.contact() == :on_nose)
+  expect pendant.cast_at(Pose.near(angle, 0.35)).patches.any(it => it.contact() == :on_nose)
 }
 
 test "Tickle takes a rainbow that lasts under a degree, when whole degrees give only sunlight" {
@@ -65,13 +65,13 @@ test "Tickle takes a rainbow that lasts under a degree, when whole degrees give 
 
 test "a patch that's partly golden isn't a rainbow" {
   glass = Glass { cut: Shape.prism.cut(), material: :crystal }
-  hanging = Pendant(:one, glass, Thread(0.0))
+  pendant = Pendant(:one, glass, Thread(0.0))
   expect any degrees in 0..360 {
-    patches = hanging.cast_at(Pose { glass: 100 * degrees, sun: 2000 }).patches
+    patches = pendant.cast_at(Pose { glass: 100 * degrees, sun: 2000 }).patches
     patches.any(it => it.contact() == :on_nose and 0.0 < it.whiteness() < 0.5)
   }
 
-  light = hanging.cast_for_nose(angle_of(2000)) else panic("it can't")
+  light = pendant.cast_for_nose(angle_of(2000)) else panic("it can't")
   expect not light.has_rainbow_on_nose()
 }
 

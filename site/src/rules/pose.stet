@@ -1,4 +1,5 @@
-// Which way a glass and the sunlight are turned, which is all that a glass's light depends on.
+// Which way a glass and the sunlight are turned. A glass's light depends on that, and on its cut,
+// its material and its position.
 //
 // Angles are counted in whole ticks, which are too small to see. So a turn passes through the same
 // poses however it's divided into frames, and has one right number of stirs.

@@ -104,7 +104,7 @@ pub fn Scene.cast_for_nose(self, hook: Hook) -> Cast? {
 }
 
 // Takes on these glasses and their arrangement, all at once.
-pub fn Scene.hang(edit self, kept: Collection) {
+pub fn Scene.take_on(edit self, kept: Collection) {
   claim @arrangement == kept.arrangement and every hook: Hook { @at(hook).glass == kept.at(hook) }
   claim has_felt(old @dog, @dog, @pendants)
 
@@ -117,7 +117,7 @@ pub fn Scene.hang(edit self, kept: Collection) {
     if @arrangement.is_hanging(hook) { identical(@at(hook).thread, old @at(hook).thread) }
   }
 
-  @pendants = Hook.all.map(hook => @rehung(kept, hook))
+  @pendants = Hook.all.map(hook => @pendant_as_in(kept, hook))
   @arrangement = kept.arrangement
   tell(edit @dog, @pendants)
 }
@@ -132,7 +132,7 @@ pub fn Scene.can_copy(self, source: Hook) -> Bool {
     and Hook.all.any(hook => @arrangement.is_hanging(hook) and @at(hook).glass != @at(source).glass)
 }
 
-// A copy and then `hang`, as the page does them, which is here only to be proved.
+// A copy and then `take_on`, as the page does them, which is here only to be proved.
 pub fn Scene.hang_copies(edit self, take kept: Collection, source: Hook) {
   proved require every hook: Hook { @matches(kept, hook) }
 
@@ -152,10 +152,10 @@ pub fn Scene.hang_copies(edit self, take kept: Collection, source: Hook) {
   }
 
   kept.copy_to_all(source)
-  @hang(kept)
+  @take_on(kept)
 }
 
-fn Scene.rehung(self, kept: Collection, hook: Hook) -> Pendant {
+fn Scene.pendant_as_in(self, kept: Collection, hook: Hook) -> Pendant {
   claim is_in_place(result, hook, kept.arrangement) and result.glass == kept.at(hook)
   claim if @matches(kept, hook) { identical(result, @at(hook)) }
   claim if kept.arrangement.is_hanging(hook) { identical(result.thread, @at(hook).thread) }
@@ -203,9 +203,9 @@ pub fn Scene.move_corner(edit self, hook: Hook, index: Size, target: Corner) {
   }
 
   spec before = @dog
-  edit hanging = @pendants[Int(hook)]
-  hanging.glass.cut = recut
-  hanging.cast = hanging.cast_at(hanging.cast.pose)
+  edit pendant = @pendants[Int(hook)]
+  pendant.glass.cut = recut
+  pendant.cast = pendant.cast_at(pendant.cast.pose)
   tell(edit @dog, @pendants)
   proof arrivals_add_up(old @dog, before, @dog)
 }
@@ -284,7 +284,7 @@ pub fn Scene.advance(edit self, seconds: F64) {
 
   // A patch that has arrived has stirred her, and light that lies still never does.
   claim has_missed_none(old @dog, @dog)
-  claim if every i, hanging in @pendants { hanging.cast.pose == (old @pendants)[i].cast.pose } {
+  claim if every i, pendant in @pendants { pendant.cast.pose == (old @pendants)[i].cast.pose } {
     identical(@dog, old @dog)
   }
 
@@ -293,11 +293,11 @@ pub fn Scene.advance(edit self, seconds: F64) {
 
   @sun = @next_sun
   for at, hook in Hook.all {
-    invariant every i, hanging in @pendants {
-      if i < at and @arrangement.is_hanging(hanging.hook) {
-        hanging.cast.pose == Pose.near(hanging.thread.angle(), @sun)
+    invariant every i, pendant in @pendants {
+      if i < at and @arrangement.is_hanging(pendant.hook) {
+        pendant.cast.pose == Pose.near(pendant.thread.angle(), @sun)
       } else {
-        identical(hanging, (old @pendants)[i])
+        identical(pendant, (old @pendants)[i])
       }
     }
 
@@ -333,11 +333,11 @@ fn Scene.sweep(edit self, hook: Hook, goal: Pose) {
 
 // Whether nothing differs but one pendant's light.
 spec fn is_only_recast(before: [Pendant], after: [Pendant], hook: Hook) -> Bool {
-  after.size == before.size and every i, hanging in after {
+  after.size == before.size and every i, pendant in after {
     if i == Int(hook) {
-      identical(hanging, Pendant { ..before[i], cast: hanging.cast })
+      identical(pendant, Pendant { ..before[i], cast: pendant.cast })
     } else {
-      identical(hanging, before[i])
+      identical(pendant, before[i])
     }
   }
 }

@@ -12,16 +12,16 @@ fn swap(edit scene: Scene, hook: Hook, glass: Glass) {
   var kept = Collection()
   kept.recut(hook, glass.cut)
   kept.make_of(hook, glass.material)
-  scene.hang(kept)
+  scene.take_on(kept)
 }
 
 // Counts the patches that ever touch the nose, by looking at the light 2,000 times on the way. With
 // these cuts and this sun, none of them comes to it twice in one turn.
-fn count_arrivals(hanging: Pendant, turn: F64, sun_turn: F64 = 0.0) -> Int {
+fn count_arrivals(pendant: Pendant, turn: F64, sun_turn: F64 = 0.0) -> Int {
   var routes = Set<Int>(), at_start = 0
   for step in 0..=2000 {
     at = Pose.near(start + turn * F64(step) / 2000.0, 0.35 + sun_turn * F64(step) / 2000.0)
-    for found in hanging.cast_at(at).patches {
+    for found in pendant.cast_at(at).patches {
       if found.contact() == :on_nose { routes.add(found.route.digits) }
     }
 

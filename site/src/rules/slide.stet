@@ -17,18 +17,18 @@ const notches_per_unit = 100
 // as if the whole glass had turned.
 const face_leverage = 4.0
 
-data Slide { hanging: read Pendant, index: Size, to: Point, notches: Int }
+data Slide { pendant: read Pendant, index: Size, to: Point, notches: Int }
 
 // The glass partway through a slide. `shortest_face` is of the two that meet at the corner.
 data Stage { notch: Int, place: Point, shortest_face: F64, light: Cast }
 
 // The light along the way, in order, as a corner goes to `to`. That leaves out both ends.
-pub fn casts_while_sliding(hanging: Pendant, index: Size, to: Corner) -> List<Cast> {
-  from = hanging.glass.cut.corners[index]
+pub fn casts_while_sliding(pendant: Pendant, index: Size, to: Corner) -> List<Cast> {
+  from = pendant.glass.cut.corners[index]
   notches = notches_per_unit * max((Int(to.x) - from.x).abs(), (Int(to.y) - from.y).abs())
   if notches == 0 { return [] }
 
-  slide = Slide { hanging, index, to: to.place(), notches }
+  slide = Slide { pendant, index, to: to.place(), notches }
   slide.casts_between(slide.stage_at(0), slide.stage_at(notches))
 }
 
@@ -49,7 +49,7 @@ fn Slide.casts_between(self, from: Stage, to: Stage) -> List<Cast> {
 }
 
 fn Slide.stage_at(self, notch: Int) -> Stage {
-  (glass, at) = (@hanging.glass, @hanging.cast.pose)
+  (glass, at) = (@pendant.glass, @pendant.cast.pose)
   place = glass.cut.corners[@index].place().mix(@to, F64(notch) / F64(@notches))
   var outline = glass.cut.outline(angle_of(at.glass))
   outline[@index] = turned(place, angle_of(at.glass))
@@ -60,6 +60,6 @@ fn Slide.stage_at(self, notch: Int) -> Stage {
     notch,
     place,
     shortest_face: min((outline[@index] - before).length(), (outline[@index] - after).length()),
-    light: Cast.through(outline, glass.material, @hanging.position.place(), at),
+    light: Cast.through(outline, glass.material, @pendant.position.place(), at),
   }
 }

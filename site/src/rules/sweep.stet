@@ -9,21 +9,21 @@ import ./pose { Pose, ticks_between }
 pub const longest_step = 120
 
 // The light along the way from the pendant's pose to `goal`, in order.
-pub fn casts_toward(hanging: Pendant, goal: Pose) -> List<Cast> {
-  claim end_of(hanging.cast.pose, result) == goal
-  claim has_short_steps(hanging.cast.pose, result)
-  claim never_turns_back(hanging.cast.pose, result, goal)
-  claim every light in result { is_cast_by(light, hanging.glass, hanging.position) }
-  claim every light in result { is_between(hanging.cast.pose, light.pose, goal) }
-  claim result.is_empty() == (hanging.cast.pose == goal)
+pub fn casts_toward(pendant: Pendant, goal: Pose) -> List<Cast> {
+  claim end_of(pendant.cast.pose, result) == goal
+  claim has_short_steps(pendant.cast.pose, result)
+  claim never_turns_back(pendant.cast.pose, result, goal)
+  claim every light in result { is_cast_by(light, pendant.glass, pendant.position) }
+  claim every light in result { is_between(pendant.cast.pose, light.pose, goal) }
+  claim result.is_empty() == (pendant.cast.pose == goal)
 
   var casts = List<Cast>()
   loop {
-    from: read Cast = casts.last() else hanging.cast
+    from: read Cast = casts.last() else pendant.cast
     if from.pose == goal { return casts }
 
-    to = hanging.cast_at(from.pose.toward(goal, longest_step))
-    casts.append(casts_between(hanging, from, to))
+    to = pendant.cast_at(from.pose.toward(goal, longest_step))
+    casts.append(casts_between(pendant, from, to))
     casts.push(to)
   }
 }
@@ -50,17 +50,17 @@ spec fn is_between(from: Pose, middle: Pose, to: Pose) -> Bool {
 
 // Some visits to the nose are shorter than a step. So a step that may hide one is halved, until the
 // visit is found or no tick is left for it to hide in.
-fn casts_between(hanging: Pendant, from: Cast, to: Cast) -> List<Cast> {
-  claim every light in result { is_cast_by(light, hanging.glass, hanging.position) }
+fn casts_between(pendant: Pendant, from: Cast, to: Cast) -> List<Cast> {
+  claim every light in result { is_cast_by(light, pendant.glass, pendant.position) }
   claim every light in result { is_between(from.pose, light.pose, to.pose) }
   claim never_turns_back(from.pose, result, to.pose)
 
   ticks = from.pose.distance(to.pose)
   if ticks <= 1 or not may_hide_a_visit(from, to, ticks) { return [] }
 
-  middle = hanging.cast_at(from.pose.toward(to.pose, ticks / 2))
-  var casts = casts_between(hanging, from, middle)
-  later = casts_between(hanging, middle, to)
+  middle = pendant.cast_at(from.pose.toward(to.pose, ticks / 2))
+  var casts = casts_between(pendant, from, middle)
+  later = casts_between(pendant, middle, to)
   casts.push(middle)
   casts.append(later)
   casts
