@@ -71,7 +71,7 @@ fn model_arrivals(trial: Trial) -> List<Arrival> {
   steps = max(way.x.abs(), way.y.abs()).to_int_clamped()
   arrivals_over(steps, step => {
     here = trial.from.point() + way * F64(step) / F64(steps)
-    patches_of(traced, room.place(here.x.round() / 100.0, 0.7, here.y.round() / 100.0))
+    patches_of(traced, room.location(here.x.round() / 100.0, 0.7, here.y.round() / 100.0))
   })
 }
 

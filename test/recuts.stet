@@ -36,9 +36,9 @@ fn draw_trial(number: Int) -> Trial {
     var recut = copy glass.cut
     stops.clear()
     while stride.length() > 0.0 {
-      next = recut.corners[index].place() + stride
+      next = recut.corners[index].point() + stride
       recut.move_corner(index, Corner.near(next))
-      if recut.corners[index].place() != next { break }
+      if recut.corners[index].point() != next { break }
       stops.push(recut.corners[index])
     }
   }
@@ -62,13 +62,13 @@ fn stirs_in_scene(trial: Trial, stops: [Corner]) -> Int {
 
 fn model_arrivals(trial: Trial) -> List<Arrival> {
   var outline = trial.glass.cut.outline(trial.angle)
-  (from, to) = (outline[trial.index], turned(trial.end().place(), trial.angle))
-  way = trial.end().place() - trial.glass.cut.corners[trial.index].place()
+  (from, to) = (outline[trial.index], turned(trial.end().point(), trial.angle))
+  way = trial.end().point() - trial.glass.cut.corners[trial.index].point()
   steps = (100.0 * max(way.x.abs(), way.y.abs())).to_int_clamped()
   arrivals_over(steps, step => {
     outline[trial.index] = from.mix(to, F64(step) / F64(steps))
     traced = trace_sunlight(outline, trial.glass.material, direction_at(trial.sun))
-    patches_of(traced, trial.hook.first_position().place())
+    patches_of(traced, trial.hook.first_position().in_room())
   })
 }
 

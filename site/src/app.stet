@@ -53,7 +53,7 @@ view RoomBar() {
         aria-label="Move the sun"
         min="-25"
         max="25"
-        value={play.sun_place}
+        value={play.sun_degrees}
         on.input={play.move_sun(value)}
       />
     </label>

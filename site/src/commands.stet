@@ -38,9 +38,9 @@ pub fn run(command: Command) {
     :choose(hook) => play.choose(hook)
     :wind => play.wind(play.chosen)
     :wind_all => for hook in Hook.all { play.wind(hook) }
-    :steady => play.place(play.angle())
+    :steady => play.turn_to(play.angle())
     // An angle grows counterclockwise in the slice.
-    :turn_clockwise(degrees) => play.turn(-degrees.to_radians())
+    :turn_clockwise(degrees) => play.turn_by(-degrees.to_radians())
     :tickle => aim_at_nose()
     :cut_as(shape) => workshop.change((edit it, hook) => it.cut_as(hook, shape))
     :cut_as_mine => workshop.change((edit it, hook) => it.cut_as_mine(hook))
@@ -70,7 +70,7 @@ fn aim_at_nose() {
     return
   }
 
-  play.place(angle_of(light.pose.glass))
+  play.turn_to(angle_of(light.pose.glass))
   if not light.has_rainbow_on_nose() {
     toasts.show("Only plain sunlight reaches her nose. Try another cut, or move the sun.")
   }

@@ -63,7 +63,7 @@ pub fn press_in_room(event: PointerEvent) {
 // Any press steadies the glass, since a whirling corner can't be caught.
 pub fn press_in_slice(event: PointerEvent) {
   if not can_begin(event) or not play.is_hanging { return }
-  play.place(play.angle())
+  play.turn_to(play.angle())
   grip: Grip = match corner_under(event) {
     some(corner) => :cutting(corner, play.glass.cut.outline(play.angle())[corner] - in_slice(event))
     none => :turning(play.angle() - bearing_of(in_slice(event)))
@@ -80,7 +80,7 @@ pub fn move(event: PointerEvent) {
       play.hold(from_angle + twist_for_pull(in_room(event).x - from_x))
     :carrying(offset) => play.carry_toward(in_centimeters(in_room(event)) + offset)
     :cutting(corner, offset) => workshop.drag_corner(corner, in_slice(event) + offset)
-    :turning(offset) => play.place(bearing_of(in_slice(event)) + offset)
+    :turning(offset) => play.turn_to(bearing_of(in_slice(event)) + offset)
   }
 }
 
@@ -118,11 +118,11 @@ task give_way_to_other_tabs {
 
 fn can_begin(event: PointerEvent) -> Bool { @drag is none and event.button == 0 }
 
-fn in_room(event: PointerEvent) -> Point { place_in(room.picture_size, event) }
+fn in_room(event: PointerEvent) -> Point { in_picture(room.picture_size, event) }
 
 // This is measured from the thread.
-fn in_slice(event: PointerEvent) -> Point { place_in(slice.picture_size, event) - slice.center }
+fn in_slice(event: PointerEvent) -> Point { in_picture(slice.picture_size, event) - slice.center }
 
-fn place_in(picture: Point, event: PointerEvent) -> Point {
+fn in_picture(picture: Point, event: PointerEvent) -> Point {
   Framing(picture, point(event.width, event.height)).in_picture(point(event.x, event.y))
 }

@@ -16,7 +16,7 @@ test "a hand-made cut outlasts a ready-made one and a reload, on its own hook al
   tab.click("Diamond")
   reload(tab)
   tab.click("Mine")
-  expect [dent, (87.5, 204.8), (125.2, 53.4)].all(place => has_corner_at(tab, place))
+  expect [dent, (87.5, 204.8), (125.2, 53.4)].all(corner => has_corner_at(tab, corner))
   expect choices_of(tab) == "Mine Diamond"
   tab.click("Undo")
   expect choices_of(tab) == "Gem Diamond"

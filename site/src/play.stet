@@ -9,11 +9,10 @@ import ./rules/scene { Scene }
 import ./rules/thread { Thread }
 import ./saved
 
-// The sun's place is in degrees to the right of the window's middle, so its light goes the other
-// way.
+// The sun is set in degrees to the right of the window's middle, so its light goes the other way.
 const first_sun = -20
 
-pub var sun_place = first_sun
+pub var sun_degrees = first_sun
 
 pub var world =
   Scene(Hook.all.map(first_pendant), saved.collection.arrangement, F64(-first_sun).to_radians())
@@ -46,7 +45,7 @@ fn first_pendant(hook: Hook) -> Pendant {
 pub fn advance(seconds: F64) { @world.advance(seconds) }
 
 pub fn move_sun(degrees: Int) {
-  @sun_place = degrees
+  @sun_degrees = degrees
   @world.move_sun(F64(-degrees).to_radians())
 }
 
@@ -69,8 +68,8 @@ pub fn hold(goal: F64) { @world.change_thread(@chosen, (edit it) => it.hold(goal
 
 pub fn wind(hook: Hook) { @world.change_thread(hook, (edit it) => it.wind()) }
 
-pub fn place(goal: F64) { @world.change_thread(@chosen, (edit it) => it.place(goal)) }
+pub fn turn_to(goal: F64) { @world.change_thread(@chosen, (edit it) => it.turn_to(goal)) }
 
-pub fn turn(by: F64) { @world.change_thread(@chosen, (edit it) => it.turn(by)) }
+pub fn turn_by(by: F64) { @world.change_thread(@chosen, (edit it) => it.turn_by(by)) }
 
 pub fn let_go() { @world.change_thread(@chosen, (edit it) => it.let_go()) }

@@ -40,7 +40,7 @@ test "the arrows move the corner that the pointer lit, and Space goes on to the 
   tab.focus(css("#slice"))
   tab.point_at(css("#slice"), 125.0, 53.0)
   for _ in 0..3 { tab.press("left") }
-  expect [(110.0, 53.0), apex, (87.5, 204.8)].all(place => has_corner_at(tab, place))
+  expect [(110.0, 53.0), apex, (87.5, 204.8)].all(pixel => has_corner_at(tab, pixel))
 
   tab.press("space")
   tab.press("left")
@@ -58,14 +58,14 @@ test "an arrow in the middle of a drag moves the held corner, though the pointer
 
 const first_angle = 256.0.to_radians()
 
-fn corner_places(tab: BrowserTab) -> List<Point> {
-  saved_glass(tab, :two).cut.outline(first_angle).map(place => place + slice.center)
+fn corner_pixels(tab: BrowserTab) -> List<Point> {
+  saved_glass(tab, :two).cut.outline(first_angle).map(pixel => pixel + slice.center)
 }
 
 // The corner that's painted gold to its middle.
 fn lit_corner(tab: BrowserTab) -> Size? {
   wait(250ms)
-  corner_places(tab).find_where(place => tab.color_at(css("#slice"), place.x, place.y).r == 240)
+  corner_pixels(tab).find_where(pixel => tab.color_at(css("#slice"), pixel.x, pixel.y).r == 240)
 }
 
 const arrows = [("left", -5.0, 0.0), ("right", 5.0, 0.0), ("up", 0.0, -5.0), ("down", 0.0, 5.0)]
@@ -81,20 +81,20 @@ test "however a corner came to be lit, an arrow moves that one alone, and it sta
   for _ in 0..12 {
     var is_holding = false
     for _ in 0..rng.below(4) {
-      (places, before) = (corner_places(tab), lit_corner(tab))
-      place = places[rng.below(places.size)]
+      (pixels, before) = (corner_pixels(tab), lit_corner(tab))
+      pixel = pixels[rng.below(pixels.size)]
       match Step.all[rng.below(Step.all.size)] {
-        :point_at_corner => tab.point_at(css("#slice"), place.x, place.y)
+        :point_at_corner => tab.point_at(css("#slice"), pixel.x, pixel.y)
         :point_away => tab.point_at(css("#slice"), 10.0, 10.0)
         :leave => tab.hover(css(".twist"))
         :hold => {
-          pull(tab, "#slice", (place.x, place.y), (place.x, place.y))
+          pull(tab, "#slice", (pixel.x, pixel.y), (pixel.x, pixel.y))
           is_holding = true
           break
         }
         :space => {
           tab.press("space")
-          expect lit_corner(tab) == (before.map(corner => (corner + 1) % places.size) else 0)
+          expect lit_corner(tab) == (before.map(corner => (corner + 1) % pixels.size) else 0)
         }
         :undo => tab.press("ctrl+z")
         :redo => tab.press("ctrl+shift+z")

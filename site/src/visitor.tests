@@ -122,10 +122,10 @@ pub const still = "Hanging still, with 0.0 turns of twist"
 pub fn twist_of(tab: BrowserTab) -> Text { tab.texts(css(".twist")).join("") }
 
 // Whether the slice has a corner's gold ring round this pixel.
-pub fn has_corner_at(tab: BrowserTab, place: (F64, F64)) -> Bool {
+pub fn has_corner_at(tab: BrowserTab, middle: (F64, F64)) -> Bool {
   wait(250ms)
   [(-6.5, 0.0), (6.5, 0.0), (0.0, 6.5)].all(((dx, dy)) => {
-    pixel = tab.color_at(css("#slice"), place.0 + dx, place.1 + dy)
+    pixel = tab.color_at(css("#slice"), middle.0 + dx, middle.1 + dy)
     pixel.r > 170 and pixel.r > pixel.g > pixel.b
   })
 }

@@ -17,8 +17,8 @@ pub live can_undo = @history.can_undo()
 pub live can_redo = @history.can_redo()
 
 // Moves a corner of the chosen glass to a point of the slice. Call `finish_cut` afterward.
-pub fn drag_corner(index: Size, place: Point) {
-  play.move_corner(index, Corner.near(turned(place, -play.angle())))
+pub fn drag_corner(index: Size, target: Point) {
+  play.move_corner(index, Corner.near(turned(target, -play.angle())))
 }
 
 pub fn nudge_corner(index: Size, by: Point) {

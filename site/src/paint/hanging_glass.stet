@@ -3,7 +3,7 @@ import browser
 import math { tau }
 import ../rules/pendant { Hook, Pendant }
 import ../rules/plane { Point, bearing_of, point, short_way }
-import ../rules/room { Place }
+import ../rules/room { Location }
 import ./pen { Pen, circle, draw_at, draw_light, fill, glow, polygon, shade, stroke }
 
 const top = point(0.0, -50.0)
@@ -13,13 +13,13 @@ const half_column = 28.0
 // The threads go first, so that none is drawn over another's glass.
 pub fn paint(pen: Pen, pendants: [Pendant], chosen: Hook, is_arranging: Bool) {
   for pendant in pendants {
-    place = pendant.position.place()
-    hook = Place { ..place, height: room.ceiling }.in_picture()
-    paint_thread(pen, hook, place.in_picture() + top, pendant.thread.turns())
+    middle = pendant.position.in_room()
+    hook = Location { ..middle, height: room.ceiling }.in_picture()
+    paint_thread(pen, hook, middle.in_picture() + top, pendant.thread.turns())
   }
 
   for pendant in pendants {
-    draw_at(pen, pendant.position.place().in_picture(), () => {
+    draw_at(pen, pendant.position.in_room().in_picture(), () => {
       paint_facets(pen, pendant.glass.cut.outline(pendant.thread.angle()))
       fill(pen, "#d9a84e", circle(top, 4.0))
       paint_flash(pen, flash_of(pendant))
@@ -27,7 +27,7 @@ pub fn paint(pen: Pen, pendants: [Pendant], chosen: Hook, is_arranging: Bool) {
   }
 
   for pendant in pendants {
-    draw_at(pen, pendant.position.place().in_picture(), () => {
+    draw_at(pen, pendant.position.in_room().in_picture(), () => {
       if is_arranging {
         paint_number(pen, pendant.hook, pendant.hook == chosen)
       } else if pendant.hook == chosen {
@@ -44,8 +44,8 @@ fn paint_thread(pen: Pen, hook: Point, knot: Point, turns: F64) {
     for step in 0..=80 {
       along = F64(step) / 80.0
       gap = 3.2 * min(1.0, 12.0 * min(along, 1.0 - along))
-      place = hook.mix(knot, along)
-      strand.line_to(place.x + side * gap * (turns * tau * along).cos(), place.y)
+      core = hook.mix(knot, along)
+      strand.line_to(core.x + side * gap * (turns * tau * along).cos(), core.y)
     }
 
     stroke(pen, color, 1.5, strand)

@@ -5,7 +5,7 @@
 import browser
 import ../rules/patch { Band, Patch, half_height }
 import ../rules/plane { Point, point }
-import ../rules/room { Place }
+import ../rules/room { Location }
 import ../rules/spectrum { Color }
 import ./pen { Pen, draw_light, fill, glow, polygon, shade, spare_pen }
 import ./sunny_window
@@ -105,8 +105,8 @@ fn spot_at(shown: Patch, bearing: F64, half_width: F64) -> Spot? {
 }
 
 // Where one of a patch's rays lands, if it sets out `rise` above the middle of the glass.
-fn landing(shown: Patch, bearing: F64, rise: F64 = 0.0) -> Place {
-  start = Place { ..shown.source, height: shown.source.height + rise }
+fn landing(shown: Patch, bearing: F64, rise: F64 = 0.0) -> Location {
+  start = Location { ..shown.source, height: shown.source.height + rise }
   start.landing(bearing, shown.track.fall(bearing))
 }
 

@@ -53,7 +53,7 @@ pub fn paint_words(pen: Pen, twitches: [Twitch], seconds: F64) {
   pen.text_align = :center
   for it in twitches {
     if it.lane is some(way) {
-      float_word(pen, it.gesture().word, way.place_at(it.progress), it.progress)
+      float_word(pen, it.gesture().word, way.point_at(it.progress), it.progress)
     }
   }
 
@@ -65,12 +65,12 @@ pub fn paint_words(pen: Pen, twitches: [Twitch], seconds: F64) {
 }
 
 fn float_word(pen: Pen, word: Str, from_nose: Point, progress: F64) {
-  place = room.nose.in_picture() + from_nose
+  middle = room.nose.in_picture() + from_nose
   pen.font = "italic 23px Georgia, 'Liberation Serif', serif"
   pen.fill_style = "rgb(255 240 214 / {(pi * progress).sin()})"
 
   // Its baseline is a little below its middle. A wide font is squeezed to fit its lane.
-  pen.fill_text(word, place.x, place.y + 6.0, 2 * word_half_width)
+  pen.fill_text(word, middle.x, middle.y + 6.0, 2 * word_half_width)
 }
 
 // A shake that dies away, from -1 to 1.

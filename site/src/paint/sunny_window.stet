@@ -44,8 +44,8 @@ pub fn paint(pen: Pen, sun: F64) {
 }
 
 // Whether light that lands here goes back outside.
-pub fn lets_out(place: room.Place) -> Bool {
-  place.plan.y < 0.001 and place.plan.x.abs() < half_width and sill < place.height < top
+pub fn lets_out(landing: room.Location) -> Bool {
+  landing.plan.y < 0.001 and landing.plan.x.abs() < half_width and sill < landing.height < top
 }
 
 // The pools of sun that the two panes leave on the floor.
@@ -73,7 +73,7 @@ fn pool(corners: [(F64, F64)], sun: F64) -> List<Point> {
 }
 
 fn sunlit(x: F64, height: F64, sun: F64) -> Point {
-  room.place(x, 0.0, height).landing(sun, sun_fall).in_picture()
+  room.location(x, 0.0, height).landing(sun, sun_fall).in_picture()
 }
 
 // A rectangle that's centered on the window's wall.
@@ -85,8 +85,8 @@ fn paint_view(pen: Pen, sun: F64) {
   disk = seen(-2.0 * sun, 0.0, 2.18)
   glow(pen, disk, 150.0, ["#fff6d0e0", "#fff0c050", "#fff0c018", "#fff0c000"])
   fill(pen, "#fffdf0", circle(disk, 19.0))
-  for place in [point(566.0, 158.0), point(418.0, 226.0)] {
-    draw_at(pen, place, () => fill(pen, "#ffffff70", Path2D(cloud)))
+  for origin in [point(566.0, 158.0), point(418.0, 226.0)] {
+    draw_at(pen, origin, () => fill(pen, "#ffffff70", Path2D(cloud)))
   }
 
   fill(pen, "#93bcb2", Path2D("M310 330q60-34 140-6t130-8t110 4v60h-380z"))

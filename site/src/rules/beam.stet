@@ -73,8 +73,8 @@ pub fn Beam.strikes(self, faces: [Face], side: Side) -> List<Strike> {
   strikes
 }
 
-// How far across the beam a place is, from the ray that would pass through the origin.
-fn Beam.offset(self, place: Point) -> F64 { @direction.cross(place) }
+// How far across the beam a point is, from the ray that would pass through the origin.
+fn Beam.offset(self, at: Point) -> F64 { @direction.cross(at) }
 
 // The lowest and highest offsets of the rays that meet a segment.
 fn Beam.overlap(self, segment: Segment) -> (F64, F64)? {

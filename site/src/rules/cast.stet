@@ -3,7 +3,7 @@ import ./cut { Cut }
 import ./patch { Contact, Patch, light_in, patches_of }
 import ./plane { Point, direction_at }
 import ./pose { Pose, angle_of }
-import ./room { Place }
+import ./room { Location }
 import ./route { Route }
 import ./spectrum { Material }
 import ./tracer { Trace, trace_sunlight }
@@ -19,14 +19,14 @@ pub type Cast {
   claim light_in(@patches) == @traced.light_out() and @traced.light_out() <= @traced.caught
 
 // The glass hangs at `source`.
-pub fn Cast.new(shape: Cut, material: Material, source: Place, at: Pose) -> Cast {
+pub fn Cast.new(shape: Cut, material: Material, source: Location, at: Pose) -> Cast {
   claim result.pose == at
 
   Cast.through(shape.outline(angle_of(at.glass)), material, source, at)
 }
 
 // The same for any convex outline, which has already been turned to the pose's angle.
-pub fn Cast.through(outline: [Point], material: Material, source: Place, at: Pose) -> Cast {
+pub fn Cast.through(outline: [Point], material: Material, source: Location, at: Pose) -> Cast {
   claim result.pose == at
 
   traced = trace_sunlight(outline, material, direction_at(angle_of(at.sun)))

@@ -15,7 +15,7 @@ fn Setup.cut(self) -> Cut {
 // The light at every 7° of a turn.
 fn Setup.casts(self) -> List<Cast> {
   recut = @cut()
-  List.filled_by(52, i => Cast(recut, @material, @position.place(), Pose {
+  List.filled_by(52, i => Cast(recut, @material, @position.in_room(), Pose {
     glass: 700 * i,
     sun: 100 * @sun,
   }))
@@ -30,7 +30,7 @@ fn nearest_landing(shown: Patch) -> F64 {
     for across in -10..=10 {
       bearing = band.bearing + band.half_width * F64(across) / 10.0
       for up in -5..=5 {
-        start = Place { ..shown.source, height: shown.source.height + 0.03 * F64(up) }
+        start = Location { ..shown.source, height: shown.source.height + 0.03 * F64(up) }
         end = start.landing(bearing, shown.track.fall(bearing))
         miss = end.plan - room.nose.plan
         nearest = min(nearest, max(ahead.dot(miss).abs(), ahead.cross(miss).abs()) + end.height)

@@ -42,8 +42,8 @@ pub fn Shape.cut(self) -> Cut {
 
 pub fn Cut.is_hand_made(self) -> Bool { Shape.all.all(shape => shape.cut() != self) }
 
-fn cut_through(places: [(Offset, Offset)]) -> Cut {
-  Cut { corners: places.map(((x, y)) => Corner { x, y }) }
+fn cut_through(pairs: [(Offset, Offset)]) -> Cut {
+  Cut { corners: pairs.map(((x, y)) => Corner { x, y }) }
 }
 
 // Whether these corners go clockwise round a convex shape that has the thread inside it.
@@ -62,10 +62,10 @@ fn is_sound_at(corners: [Corner], index: Size) -> Bool {
     }
 }
 
-// Whether a place is strictly on the glass's side of a face.
-fn is_behind(corners: [Corner], face: Size, place: Corner) -> Bool {
+// Whether a point is strictly on the glass's side of a face.
+fn is_behind(corners: [Corner], face: Size, at: Corner) -> Bool {
   (a, b) = (corners[face], corners[(face + 1) % corners.size])
-  (b.x - a.x) * (place.y - a.y) > (b.y - a.y) * (place.x - a.x)
+  (b.x - a.x) * (at.y - a.y) > (b.y - a.y) * (at.x - a.x)
 }
 
 fn are_apart(a: Corner, b: Corner) -> Bool { gap_squared(a, b) >= least_gap * least_gap }
@@ -74,11 +74,11 @@ fn gap_squared(a: Corner, b: Corner) -> Int {
   (a.x - b.x) * (a.x - b.x) + (a.y - b.y) * (a.y - b.y)
 }
 
-pub fn Corner.place(self) -> Point { point(F64(@x), F64(@y)) }
+pub fn Corner.point(self) -> Point { point(F64(@x), F64(@y)) }
 
-// The corner that's nearest to a place, and within reach of the thread.
-pub fn Corner.near(place: Point) -> Corner {
-  kept = place * (F64(reach) / max(place.length(), F64(reach)))
+// The corner that's nearest to a point, and within reach of the thread.
+pub fn Corner.near(target: Point) -> Corner {
+  kept = target * (F64(reach) / max(target.length(), F64(reach)))
   Corner {
     x: kept.x.round().to_int_clamped(-reach, reach),
     y: kept.y.round().to_int_clamped(-reach, reach),
@@ -87,12 +87,12 @@ pub fn Corner.near(place: Point) -> Corner {
 
 // Where the corners are once the glass has turned by `angle`.
 pub fn Cut.outline(self, angle: F64) -> List<Point> {
-  @corners.map(corner => turned(corner.place(), angle))
+  @corners.map(corner => turned(corner.point(), angle))
 }
 
-// The corner that a press at this place would pick up, when the glass has turned by `angle`.
+// The corner that a press at this point would pick up, when the glass has turned by `angle`.
 pub fn Cut.corner_near(self, angle: F64, press: Point) -> Size? {
-  gaps = @outline(angle).map(place => (place - press).length())
+  gaps = @outline(angle).map(corner => (corner - press).length())
   gaps.find_where(gap => gap <= F64(least_gap) and gaps.all(other => gap <= other))
 }
 
@@ -125,7 +125,7 @@ fn Cut.step_toward(self, index: Size, target: Corner) -> Cut? {
 
 fn neighbors(corner: Corner) -> List<Corner> {
   steps = [-1.0, 0.0, 1.0]
-  steps.flat_map(x => steps.map(y => Corner.near(corner.place() + point(x, y))))
+  steps.flat_map(x => steps.map(y => Corner.near(corner.point() + point(x, y))))
 }
 
 fn Cut.with_corner(self, index: Size, corner: Corner) -> Cut? {

@@ -1,8 +1,6 @@
 import math { tau }
 
-fn corners_at(places: [(Offset, Offset)]) -> List<Corner> {
-  places.map(((x, y)) => Corner { x, y })
-}
+fn corners_at(pairs: [(Offset, Offset)]) -> List<Corner> { pairs.map(((x, y)) => Corner { x, y }) }
 
 expect Shape.all.map(shape => shape.cut().corners.size) == [3, 3, 4, 5, 6]
 
@@ -30,7 +28,7 @@ test "a corner that's pushed in stops just short of making a dent, and slides al
 test "a corner stops at the limit of its reach" {
   var cut = Shape.gem.cut()
   cut.move_corner(0, Corner { x: -99, y: -74 })
-  expect 99.0 < cut.corners[0].place().length() < 101.0
+  expect 99.0 < cut.corners[0].point().length() < 101.0
 }
 
 expect Corner.near(point(3000.0, -4000.0)) == Corner { x: 60, y: -80 }

@@ -1,4 +1,4 @@
-type Place = on_nose | beside | away
+type Contact = on_nose | beside | away
 
 fn patch(number: Int) -> PatchId {
   PatchId { glass: Hook.all[number % 2], route: Route {}.then(number / 2) }
@@ -31,10 +31,12 @@ expect stirs_for(["NNNNN", ".N.N."]) == 3
 expect stirs_for([".N.", ".N.", ".N."]) == 3
 expect stirs_for(["NN..", "..NN"]) == 2
 
-test "the dog stirs once for each unbroken stay that touches its nose" (moments: List<[Place; 3]>) {
+test "the dog stirs once for each unbroken stay that touches its nose" (
+  moments: List<[Contact; 3]>,
+) {
   var stories: List<Text> = ["", "", ""]
-  for places in moments {
-    for number, place in places { stories[number].add(["N", "b", "."][Int(place)]) }
+  for contacts in moments {
+    for number, contact in contacts { stories[number].add(["N", "b", "."][Int(contact)]) }
   }
 
   visits = stories.sum(story => story.split('.').list().count(stay => stay.has('N')))

@@ -1,7 +1,7 @@
 // The strips of the picture that the dog's words float along. They're measured from her nose.
 import ./plane { Point, point }
 
-// A word is centered on its place, and reaches no further from it than this.
+// A word reaches no further from its middle than this.
 pub const word_half_width = 46
 const word_half_height = 16
 
@@ -28,6 +28,6 @@ spec fn is_above(a: Lane, b: Lane) -> Bool {
 }
 
 // Where a word's middle is, as its progress runs from 0 to 1.
-pub fn Lane.place_at(self, progress: F64) -> Point {
+pub fn Lane.point_at(self, progress: F64) -> Point {
   point(F64(@from_x), F64(@from_y)).mix(point(F64(@to_x), F64(@to_y)), progress.sqrt())
 }

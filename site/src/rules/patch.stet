@@ -2,7 +2,7 @@
 import ./beam { Beam }
 import ./plane { bearing_of, short_way }
 import ./pose { angle_of }
-import ./room { Place }
+import ./room { Location }
 import ./route { Route }
 import ./spectrum { Color }
 import ./tracer { Trace }
@@ -37,12 +37,12 @@ pub data Band { color: Color, bearing: F64, half_width: F64, light: Size, to_fac
 pub data Track { ahead: F64, aside: F64 }
 
 // A patch's bearings never wrap round between one band and the next.
-pub data Patch { route: Route, source: Place, track: Track, bands: List<Band> }
+pub data Patch { route: Route, source: Location, track: Track, bands: List<Band> }
 
 pub type Contact = on_nose | beside | away
 
 // The patches that are cast by a glass that hangs at `source`, however faint they are.
-pub fn patches_of(traced: Trace, source: Place) -> List<Patch> {
+pub fn patches_of(traced: Trace, source: Location) -> List<Patch> {
   claim light_in(result) == traced.light_out()
 
   var by_route = Map<Int, Patch>()
@@ -246,7 +246,7 @@ const tracks = [
 // Glints keep to the walls.
 const glint_tracks = [Track { ahead: -0.45, aside: -0.45 }, Track { ahead: -0.1, aside: 0.2 }]
 
-fn track_of(route: Route, source: Place) -> Track {
+fn track_of(route: Route, source: Location) -> Track {
   choice = route.last_face() + 3 * route.bounces()
   track = if route.is_glint() {
     glint_tracks[choice % glint_tracks.size]

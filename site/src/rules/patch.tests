@@ -7,7 +7,7 @@ import ./tracer { trace_sunlight }
 type Degrees = Int where 0 <= it < 360
 
 // From here the nose is 2 m straight ahead, and 1 m down.
-const source = room.place(-0.8, 0.08, 1.0)
+const source = room.location(-0.8, 0.08, 1.0)
 
 fn patch_between(red: F64, violet: F64, fall: F64 = 0.5) -> Patch {
   bands = Color.all.map(color => Band {

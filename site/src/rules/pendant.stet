@@ -35,7 +35,7 @@ pub fn Pendant.new(hook: Hook, take glass: Glass, thread: Thread) -> Pendant {
 pub fn hook_under(pendants: [Pendant], press: Point) -> Hook? {
   var caught: Hook? = none, best = (true, F64.infinity(), 0.0)
   for pendant in pendants {
-    offset = press - pendant.position.place().in_picture()
+    offset = press - pendant.position.in_room().in_picture()
     if offset.x.abs() > 59.0 or offset.y > 100.0 { continue }
 
     // A glass is drawn 42 to each side of its middle, 50 above it and 66 below.
@@ -56,12 +56,12 @@ pub fn Hook.first_glass(self) -> Glass { Glass { cut: @shape.cut(), material: @m
 pub fn Pendant.cast_at(self, at: Pose) -> Cast {
   claim result.pose == at and is_cast_by(result, @glass, @position)
 
-  Cast(@glass.cut, @glass.material, @position.place(), at)
+  Cast(@glass.cut, @glass.material, @position.in_room(), at)
 }
 
 // Whether this is the very light that a glass casts from a place, in that pose.
 pub spec fn is_cast_by(light: Cast, glass: Glass, from: Position) -> Bool {
-  identical(light, Cast(glass.cut, glass.material, from.place(), light.pose))
+  identical(light, Cast(glass.cut, glass.material, from.in_room(), light.pose))
 }
 
 // The light that Tickle rests on the nose. That's the glass's best rainbow, or else its best plain

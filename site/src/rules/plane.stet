@@ -13,7 +13,7 @@ pub fn direction_at(bearing: F64) -> Point { point(bearing.sin(), bearing.cos())
 pub fn bearing_of(direction: Point) -> F64 { direction.x.atan2(direction.y) }
 
 // Turns a point about the origin, so that its bearing grows by `angle`.
-pub fn turned(place: Point, angle: F64) -> Point { place.rotate(point(angle.cos(), -angle.sin())) }
+pub fn turned(at: Point, angle: F64) -> Point { at.rotate(point(angle.cos(), -angle.sin())) }
 
 // The same turn as `angle`, taken the short way round.
 pub fn short_way(angle: F64) -> F64 { angle - tau * (angle / tau).round() }

@@ -1,7 +1,8 @@
-// The places in the window where a glass may hang, in whole centimeters.
+// The places in the window where a glass may hang, in whole centimeters. In this code, as on the
+// page, a "place" is always one of these.
 import json { Json }
 import ./plane { Point, point }
-import ./room { Place }
+import ./room { Location }
 
 const half_width = 75
 const lowest = 100
@@ -48,13 +49,13 @@ pub fn Position.step_toward(self, goal: Position) -> Position {
 pub fn Position.point(self) -> Point { point(F64(@across), F64(@high)) }
 
 // Where the middle of a glass that hangs here is, in the room.
-pub fn Position.place(self) -> Place {
-  room.place(F64(@across) / 100.0, from_window, F64(@high) / 100.0)
+pub fn Position.in_room(self) -> Location {
+  room.location(F64(@across) / 100.0, from_window, F64(@high) / 100.0)
 }
 
 // Where a point of the room's picture is among these places, in centimeters.
 pub fn in_centimeters(in_picture: Point) -> Point {
-  origin = room.place(0.0, from_window, 0.0)
+  origin = room.location(0.0, from_window, 0.0)
   meters = (in_picture - origin.in_picture()) / origin.scale()
   point(100.0 * meters.x, -100.0 * meters.y)
 }

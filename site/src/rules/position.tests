@@ -1,7 +1,7 @@
 pub fn at(across: Across, high: High) -> Position { Position { across, high } }
 
 expect at(22, 138).is_free([at(62, 168)]) and not at(23, 138).is_free([at(62, 168)])
-expect (at(62, 168).place().in_picture() - point(618.0, 216.0)).length() < 0.5
+expect (at(62, 168).in_room().in_picture() - point(618.0, 216.0)).length() < 0.5
 expect Position.near(in_centimeters(point(618.0, 216.0))) == at(62, 168)
 
 test "the nearest free place is the higher on a tie, and then the further left" {

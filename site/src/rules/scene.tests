@@ -68,7 +68,7 @@ test "a rainbow that loses its colors one by one on the nose is still one patch"
 
 test "a recut that brings a patch to the nose stirs the dog, though nothing turns" {
   var scene = still_scene()
-  scene.change_thread(:two, (edit it) => it.place((256.0).to_radians()))
+  scene.change_thread(:two, (edit it) => it.turn_to((256.0).to_radians()))
   scene.advance(1.0)
   swap(edit scene, :two, Glass { cut: Shape.prism.cut(), material: :diamond })
   before = scene.dog.stirs
@@ -111,8 +111,8 @@ test "a patch that's on the nose for less than a step is felt, whatever the fram
 
 test "a flare is felt even if the patch loses another color in the same step" {
   // Route 5124563 gains red, which is on the nose for 0.4°, and then loses its bluest color.
-  places: [(Int, Int)] = [(-3, -1), (68, 18), (58, 62), (36, 72), (-58, 62), (-68, 18)]
-  recut = Cut { corners: places.map(((x, y)) => Corner { x, y }) }
+  pairs: [(Int, Int)] = [(-3, -1), (68, 18), (58, 62), (36, 72), (-58, 62), (-68, 18)]
+  recut = Cut { corners: pairs.map(((x, y)) => Corner { x, y }) }
   scene = scene_with(:three, Glass { cut: recut, material: :crystal }, (229.35).to_radians(), 14)
   expect stirs_in_turn(scene, :three, (1.2).to_radians(), each(1, 120)) == 1
 }
@@ -191,7 +191,7 @@ test "with six glasses whirling, no two words overlap and the glasses' stirs add
   for _ in 0..600 {
     scene.advance(0.05)
     expect Hook.all.sum(hook => scene.dog.stirs_by(hook)) == scene.dog.stirs
-    words = scene.twitches.playing.filter_map(it => it.lane.map(way => way.place_at(it.progress)))
+    words = scene.twitches.playing.filter_map(it => it.lane.map(way => way.point_at(it.progress)))
     for i, a in words {
       expect words[..i].all(b => (a.x - b.x).abs() > 92.0 or (a.y - b.y).abs() > 32.0)
     }
@@ -207,7 +207,7 @@ test "the glass comes to rest with the light that Tickle picked, even if the sun
   var scene = still_scene()
   scene.move_sun(each(0.35, 0.1, -0.4))
   light = scene.cast_for_nose(:three) else panic("it can't")
-  scene.change_thread(:three, (edit it) => it.place(pose.angle_of(light.pose.glass)))
+  scene.change_thread(:three, (edit it) => it.turn_to(pose.angle_of(light.pose.glass)))
   scene.advance(1.0)
   rested = scene.at(:three).cast
   expect rested.has_rainbow_on_nose() and rested.pose.sun == light.pose.sun

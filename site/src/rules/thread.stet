@@ -17,9 +17,9 @@ const air_drag = 0.03
 const least_swing = 0.02
 
 // Each case has the twist or the angle that the hand is turning the glass to. When it gets there, a
-// hand that's `holding` stays on, and the others let go. `placing` turns the hook too, so it adds
+// hand that's `holding` stays on, and the others let go. `turning` turns the hook too, so it adds
 // no twist.
-type Hand = off | holding(twist: F64) | winding(twist: F64) | placing(angle: F64)
+type Hand = off | holding(twist: F64) | winding(twist: F64) | turning(angle: F64)
 
 // `rest` is the glass's angle when the thread has no twist.
 pub type Thread { rest: F64, twist: F64, speed: F64 = 0.0, hand: Hand = :off }
@@ -71,20 +71,20 @@ pub fn Thread.wind(edit self) {
 }
 
 // Lets the twist out, turns the glass the short way round to an angle, and leaves it still.
-pub fn Thread.place(edit self, goal: F64) {
+pub fn Thread.turn_to(edit self, goal: F64) {
   require goal.is_finite()
 
   @let_twist_out()
-  @hand = :placing(@rest + short_way(goal - @rest))
+  @hand = :turning(@rest + short_way(goal - @rest))
 }
 
 // The same, but by an angle. That's added to any turn that's under way, however far it has to go.
-pub fn Thread.turn(edit self, by: F64) {
+pub fn Thread.turn_by(edit self, by: F64) {
   require by.is_finite()
 
-  from = if @hand is :placing(goal) { goal } else { @angle() }
+  from = if @hand is :turning(goal) { goal } else { @angle() }
   @let_twist_out()
-  @hand = :placing(from + by)
+  @hand = :turning(from + by)
 }
 
 // Stops the glass where it is, at once, with no twist and no hand on it.
@@ -107,7 +107,7 @@ pub fn Thread.advance(edit self, seconds: F64) {
       (@twist, @speed) = (turned_by_hand(@twist, goal, seconds), 0.0)
       if @hand is :winding(_) and @twist == goal { @hand = :off }
     }
-    :placing(goal) => {
+    :turning(goal) => {
       @rest = turned_by_hand(@rest, goal, seconds)
       if @rest == goal { @hand = :off }
     }

@@ -52,9 +52,9 @@ test "winding adds to the twist that's there" {
   expect thread.turns().is_near(after, 1e-9)
 }
 
-test "a glass that's placed goes the short way, and stays there" {
+test "a glass that's turned to an angle goes the short way, and stays there" {
   var thread = Thread(3.0 * tau, turns: 2.0)
-  thread.place(-1.0)
+  thread.turn_to(-1.0)
   thread.run(10)
   expect thread.angle().is_near(3.0 * tau - 1.0, 1e-9) and thread.motion() == :still
 }
@@ -66,7 +66,7 @@ test "every turn counts, however the frames fall between them, and the glass is 
   thread.run(3)
   var expected = thread.angle()
   for (degrees, frame) in presses + [(1, none)] {
-    thread.turn(F64(degrees).to_radians())
+    thread.turn_by(F64(degrees).to_radians())
     expected += F64(degrees).to_radians()
     if frame is some(lasts) { thread.advance(F64(lasts) / 1000.0) }
   }
@@ -77,7 +77,7 @@ test "every turn counts, however the frames fall between them, and the glass is 
 
 test "turns that pile up past half a circle don't go the short way" {
   var thread = Thread(0.0)
-  for _ in 0..400 { thread.turn(1.0.to_radians()) }
+  for _ in 0..400 { thread.turn_by(1.0.to_radians()) }
   thread.run(1)
   expect thread.angle().to_degrees().is_near(400.0, 1e-9)
 }
@@ -103,7 +103,7 @@ const stiffness = (tau / 24.0).powi(2) + 0.03 * 0.03
 fn Thread.energy(self) -> F64 { stiffness * @twist * @twist + @speed * @speed }
 
 type Milliseconds = Int where 0 <= it <= 250
-type Move = hold(i8) | let_go | wind | place(i8) | turn(i8) | wait(frames: u8, Milliseconds)
+type Move = hold(i8) | let_go | wind | turn_to(i8) | turn_by(i8) | wait(frames: u8, Milliseconds)
 
 test "however it's handled, it only loses energy once it's left, and comes to rest" (
   moves: List<Move>,
@@ -115,8 +115,8 @@ test "however it's handled, it only loses energy once it's left, and comes to re
       :hold(goal) => thread.hold(F64(goal))
       :let_go => thread.let_go()
       :wind => thread.wind()
-      :place(goal) => thread.place(F64(goal))
-      :turn(degrees) => thread.turn(F64(degrees).to_radians())
+      :turn_to(goal) => thread.turn_to(F64(goal))
+      :turn_by(degrees) => thread.turn_by(F64(degrees).to_radians())
       :wait(frames, each_lasts) => for _ in 0..frames {
         thread.watch_frame(F64(each_lasts) / 1000.0)
       }

@@ -70,10 +70,10 @@ test "beams go where single rays do, and are as bright" (
 data Exit { digits: Int, direction: Point, share: F64 }
 
 fn trace_ray(outline: [Point], x: F64, index: F64) -> List<Exit> {
-  var exits = List<Exit>(), place = point(x, -300.0), heading = pi / 2.0, share = 1.0, digits = 0
+  var exits = List<Exit>(), at = point(x, -300.0), heading = pi / 2.0, share = 1.0, digits = 0
   for met in 0..7 {
-    (face, distance) = next_face(outline, place, unit(heading)) else break
-    place += unit(heading) * distance
+    (face, distance) = next_face(outline, at, unit(heading)) else break
+    at += unit(heading) * distance
     digits = digits * 10 + face + 1
 
     edge = outline[(face + 1) % outline.size] - outline[face]
