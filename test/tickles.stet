@@ -8,6 +8,7 @@ import /site/src/rules/patch { Patch }
 import /site/src/rules/pendant { Pendant }
 import /site/src/rules/pose { Pose, angle_of, ticks_per_degree }
 import /site/src/rules/thread { Thread }
+import /site/src/rules/tickle
 import ./draws { Round }
 import ./trials { Outcome }
 
@@ -36,7 +37,7 @@ fn draw_trial(number: Int) -> Trial {
 }
 
 fn run_trial(trial: Trial) -> Outcome<Answer> {
-  if trial.pendant.cast_for_nose(angle_of(trial.sun)) is some(light) {
+  if tickle.best_light(trial.pendant, angle_of(trial.sun)) is some(light) {
     return trial.judge(light.pose.glass)
   }
 

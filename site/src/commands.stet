@@ -41,7 +41,7 @@ pub fn run(command: Command) {
     :steady => play.turn_to(play.angle())
     // An angle grows counterclockwise in the slice.
     :turn_clockwise(degrees) => play.turn_by(-degrees.to_radians())
-    :tickle => aim_at_nose()
+    :tickle => tickle()
     :cut_as(shape) => workshop.change((edit it, hook) => it.cut_as(hook, shape))
     :cut_as_mine => workshop.change((edit it, hook) => it.cut_as_mine(hook))
     :make_of(material) => workshop.change((edit it, hook) => it.make_of(hook, material))
@@ -63,9 +63,9 @@ fn hang_up() {
   if not play.is_hanging { toasts.show("There's no room. Move a glass first.") }
 }
 
-fn aim_at_nose() {
+fn tickle() {
   if not play.is_hanging { return }
-  light = play.world.cast_for_nose(play.chosen) else {
+  light = play.world.light_for_tickle(play.chosen) else {
     toasts.show("This cut can't reach the nose. Try moving a corner, or the sun.")
     return
   }

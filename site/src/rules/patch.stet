@@ -16,7 +16,7 @@ const least_lingering_light = least_light / 2
 
 // These three are in meters. A patch has left the nose once it's clear of the whiskers.
 pub const half_height = 0.15
-const nose_radius = 0.06
+pub const nose_radius = 0.06
 const whisker_radius = 0.11
 
 // Near the critical angle, each color in turn flares out from the blue end of its patch until it
@@ -95,31 +95,7 @@ pub fn Patch.whiteness(self) -> F64 { ((@crowding() - 4.0) / 2.0).clamp(0.0, 1.0
 // A rainbow is drawn in its colors alone, with no gold.
 pub fn Patch.is_rainbow(self) -> Bool { @whiteness() == 0.0 }
 
-// How far the middle of the patch is from the nose, round the room.
-pub fn Patch.angle_from_nose(self) -> F64 {
-  short_way(bearing_of(room.nose.plan - @source.plan) - middle_of(@edges())).abs()
-}
-
-// Whether the patch's track leads over the very middle of the nose, and not just past its edge.
-pub fn Patch.heads_for_nose(self) -> Bool {
-  ahead = bearing_of(room.nose.plan - @source.plan)
-  @reaches((ahead, ahead), 0.001)
-}
-
-pub fn Patch.shows_on_nose(self) -> Bool { @shows_within(nose_radius) }
-
-pub fn Patch.shows_on_middle_of_nose(self) -> Bool { @shows_within(0.001) }
-
-// Whether a color that lands this near the nose's middle has its share of the light that a patch
-// needs to be drawn. A flare can get there with next to none, however bright its patch is.
-fn Patch.shows_within(self, radius: F64) -> Bool {
-  @bands.any(band => {
-    band.light >= least_light / Color.all.size
-      and @reaches((band.bearing - band.half_width, band.bearing + band.half_width), radius)
-  })
-}
-
-fn middle_of(edges: (F64, F64)) -> F64 { (edges.0 + edges.1) / 2.0 }
+pub fn middle_of(edges: (F64, F64)) -> F64 { (edges.0 + edges.1) / 2.0 }
 
 pub fn Patch.contact(self) -> Contact {
   // She never feels a patch arrive that's too faint to be drawn.
@@ -196,7 +172,7 @@ fn spanning(from: (F64, F64), to: (F64, F64)) -> (F64, F64) {
 
 // Whether any of the patch's light would land within `radius` of the nose's middle, both sideways
 // and along its way, if the patch had these edges.
-fn Patch.reaches(self, edges: (F64, F64), radius: F64) -> Bool {
+pub fn Patch.reaches(self, edges: (F64, F64), radius: F64) -> Bool {
   to_nose = room.nose.plan - @source.plan
   (distance, ahead) = (to_nose.length(), bearing_of(to_nose))
   (aside, half_width) = (short_way(middle_of(edges) - ahead), (edges.1 - edges.0) / 2.0)

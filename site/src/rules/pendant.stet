@@ -2,12 +2,10 @@
 import json { Json }
 import ./cast { Cast }
 import ./cut { Cut, Shape }
-import ./patch { Patch }
 import ./plane { Point }
-import ./pose { Pose, ticks_in, ticks_per_degree }
+import ./pose { Pose }
 import ./position { Across, High, Position }
 import ./spectrum { Material }
-import ./sweep { casts_toward }
 import ./thread { Thread }
 
 // Each glass has a hook of its own, which goes where it goes. The columns say how each begins.
@@ -62,66 +60,4 @@ pub fn Pendant.cast_at(self, at: Pose) -> Cast {
 // Whether this is the very light that a glass casts from a place, in that pose.
 pub spec fn is_cast_by(light: Cast, glass: Glass, from: Position) -> Bool {
   identical(light, Cast(glass.cut, glass.material, from.in_room(), light.pose))
-}
-
-// The light that Tickle rests on the nose. That's the glass's best rainbow, or else its best plain
-// sunlight. It's none if no light gets there.
-pub fn Pendant.cast_for_nose(self, sun: F64) -> Cast? {
-  claim if result is some(light) {
-    light.has_light_on_nose()
-      and is_cast_by(light, @glass, @position)
-      and light.pose.sun == ticks_in(sun)
-  }
-
-  claim every degrees in 0..360 {
-    is_no_worse(result, @cast_at(Pose { glass: degrees * ticks_per_degree, sun: ticks_in(sun) }))
-  }
-
-  start = Pose { sun: ticks_in(sun) }
-  by_degrees =
-    List.filled_by(360, degrees => @cast_at(Pose { ..start, glass: degrees * ticks_per_degree }))
-  best = best_of(by_degrees)
-  if best is some(light)
-      and light.patches.any(it => it.is_rainbow() and it.shows_on_middle_of_nose()) {
-    return best
-  }
-
-  // A visit may last less than a degree, so it looks as closely as a turn does before it settles
-  // for a rainbow's edge or for sunlight, or gives up.
-  whole_turn = Pose { ..start, glass: 360 * ticks_per_degree }
-  best_of(by_degrees + casts_toward(Pendant { ..self, cast: by_degrees[0] }, whole_turn))
-}
-
-// Whether `found` has light on the nose if `other` has, and a rainbow there if `other` has one.
-spec fn is_no_worse(found: Cast?, other: Cast) -> Bool {
-  if not other.has_light_on_nose() { return true }
-  light = found else return false
-  light.has_rainbow_on_nose() or not other.has_rainbow_on_nose()
-}
-
-fn best_of(trials: [Cast]) -> Cast? {
-  claim if result is some(light) {
-    light.has_light_on_nose() and any trial in trials { identical(trial, light) }
-  }
-
-  claim every trial in trials { is_no_worse(result, trial) }
-
-  arrivals = trials.filter(it => it.has_light_on_nose())
-  rainbows = arrivals.filter(it => it.has_rainbow_on_nose())
-  if rainbows.is_empty() { arrivals.max_by(rank_of) } else { rainbows.max_by(rank_of) }
-}
-
-// Sunlight that shares the nose with a rainbow counts for nothing.
-fn rank_of(trial: Cast) -> (Bool, F64) {
-  has_rainbow = trial.has_rainbow_on_nose()
-  found = trial.patches.filter(it => it.contact() == :on_nose and it.is_rainbow() == has_rainbow)
-  (found.any(it => it.shows_on_nose()), found.sum(tickle_of))
-}
-
-// The best rainbow is bright, centered on the nose, and wide enough to show its colors.
-fn tickle_of(found: Patch) -> F64 {
-  (low, high) = found.edges()
-  centering = max(1.0 - 2.0 * found.angle_from_nose() / (high - low), 0.01)
-  aim = if found.heads_for_nose() { 1.0 } else { 0.01 }
-  F64(found.light()) * min(high - low, 0.2) * centering * centering * aim
 }

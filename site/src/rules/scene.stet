@@ -12,6 +12,7 @@ import ./position { Position }
 import ./slide { casts_while_sliding }
 import ./sweep { casts_toward, end_of }
 import ./thread { Thread }
+import ./tickle
 import ./twitch { Twitches, has_caught_up }
 import ./way { are_neighbors, is_free_way, straight_way, way_toward }
 
@@ -97,10 +98,10 @@ pub fn Scene.move_sun(edit self, bearing: F64) {
 }
 
 // The light that Tickle rests on the nose. The sun may have been moved since the last frame.
-pub fn Scene.cast_for_nose(self, hook: Hook) -> Cast? {
+pub fn Scene.light_for_tickle(self, hook: Hook) -> Cast? {
   claim if result is some(light) { light.pose.sun == ticks_in(@next_sun) }
 
-  @at(hook).cast_for_nose(@next_sun)
+  tickle.best_light(@at(hook), @next_sun)
 }
 
 // Takes on these glasses and their arrangement, all at once.

@@ -206,7 +206,7 @@ test "with six glasses whirling, no two words overlap and the glasses' stirs add
 test "the glass comes to rest with the light that Tickle picked, even if the sun has just moved" {
   var scene = still_scene()
   scene.move_sun(each(0.35, 0.1, -0.4))
-  light = scene.cast_for_nose(:three) else panic("it can't")
+  light = scene.light_for_tickle(:three) else panic("it can't")
   scene.change_thread(:three, (edit it) => it.turn_to(pose.angle_of(light.pose.glass)))
   scene.advance(1.0)
   rested = scene.at(:three).cast
