@@ -1,5 +1,6 @@
 // The slow model of what stirs the dog. It shares the optics with the page, but nothing of its
 // scene, its dog, or its choice of when to look.
+import /site/src/rules/contact { contact_of }
 import /site/src/rules/patch { Patch }
 import ./trials { Outcome }
 
@@ -12,10 +13,12 @@ pub fn arrivals_over(steps: Int, patches_at: fn(Int) -> List<Patch>) -> List<Arr
   var arrivals = List<Arrival>(), visiting = List<Int>(), last_on_nose = Map<Int, Int>()
   for step in 0..=steps {
     patches = patches_at(step)
-    visiting.retain(route => patches.any(it => it.route.digits == route and it.contact() != :away))
+    visiting.retain(
+      route => patches.any(it => it.route.digits == route and contact_of(it) != :away)
+    )
     for found in patches {
       route = found.route.digits
-      if found.contact() != :on_nose { continue }
+      if contact_of(found) != :on_nose { continue }
       if not visiting.has(route) {
         arrivals.push(Arrival { route, step, last_on_nose: last_on_nose.get(route) })
         visiting.push(route)

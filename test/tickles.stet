@@ -4,6 +4,7 @@
 //
 // For a longer search, say how many trials to run: stet run test/tickles.stet -- 5000
 import random
+import /site/src/rules/contact { contact_of }
 import /site/src/rules/patch { Patch }
 import /site/src/rules/pendant { Pendant }
 import /site/src/rules/pose { Pose, angle_of, ticks_per_degree }
@@ -68,7 +69,7 @@ fn Trial.fault(self, what: Str) -> Outcome<Answer> {
 }
 
 fn Trial.on_nose(self, tick: Int) -> List<Patch> {
-  @pendant.cast_at(Pose { glass: tick, sun: @sun }).patches.filter(it => it.contact() == :on_nose)
+  @pendant.cast_at(Pose { glass: tick, sun: @sun }).patches.filter(it => contact_of(it) == :on_nose)
 }
 
 fn Trial.title(self) -> Text {

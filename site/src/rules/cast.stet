@@ -1,6 +1,7 @@
 // The light that one glass casts, in one pose.
+import ./contact { Contact, contact_of }
 import ./cut { Cut }
-import ./patch { Contact, Patch, light_in, patches_of }
+import ./patch { Patch, light_in, patches_of }
 import ./plane { Point, direction_at }
 import ./pose { Pose, angle_of }
 import ./room { Location }
@@ -41,22 +42,22 @@ pub fn Cast.dark() -> Cast {
 
 fn contacts_of(patches: [Patch]) -> List<(Route, Contact)> {
   claim result.size == patches.size
-  claim every i, found in patches { result[i] == (found.route, found.contact()) }
+  claim every i, found in patches { result[i] == (found.route, contact_of(found)) }
 
-  patches.map(it => (it.route, it.contact()))
+  patches.map(it => (it.route, contact_of(it)))
 }
 
-pub fn Cast.has_light_on_nose(self) -> Bool { @patches.any(it => it.contact() == :on_nose) }
+pub fn Cast.has_light_on_nose(self) -> Bool { @patches.any(it => contact_of(it) == :on_nose) }
 
 pub fn Cast.has_rainbow_on_nose(self) -> Bool {
-  @patches.any(it => it.contact() == :on_nose and it.is_rainbow())
+  @patches.any(it => contact_of(it) == :on_nose and it.is_rainbow())
 }
 
 // The patches that are drawn.
 pub fn Cast.visible_patches(self) -> List<Patch> {
   claim light_in(result) <= @traced.caught
   claim every found in @patches {
-    if found.contact() == :on_nose {
+    if contact_of(found) == :on_nose {
       any shown in result { identical(shown, found) }
     }
   }

@@ -65,7 +65,7 @@ fn expect_felt_where_it_lands(setup: Setup) {
       // fall between the rays that are followed here.
       reach = if shown.track.ahead == shown.track.aside { 0.065 } else { 0.075 }
       gap = nearest_landing(shown)
-      if shown.contact() == :on_nose { expect gap < reach } else { expect gap > 0.055 }
+      if contact_of(shown) == :on_nose { expect gap < reach } else { expect gap > 0.055 }
     }
   }
 }
@@ -109,7 +109,7 @@ test "a patch that's clear of the nose has left it, unless a missing color could
   recut = setup.cut()
   for light in setup.casts() {
     for shown in light.visible_patches() {
-      if shown.contact() == :away { continue }
+      if contact_of(shown) == :away { continue }
       if shown.bands.size == 7 {
         expect clearance(shown) < 0.111
       } else if not skims_toward_nose(shown, recut.outline(angle_of(light.pose.glass))) {

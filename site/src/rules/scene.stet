@@ -2,9 +2,9 @@
 import ./arrangement { Arrangement, moves_no_other }
 import ./cast { Cast }
 import ./collection { Collection }
+import ./contact { Contact }
 import ./cut { Corner, Cut }
 import ./dog { Dog, PatchId, arrivals_add_up, has_missed_none }
-import ./patch { Contact }
 import ./pendant { Glass, Hook, Pendant, is_cast_by }
 import ./plane { Point }
 import ./pose { Pose, ticks_between, ticks_in }

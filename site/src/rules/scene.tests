@@ -1,4 +1,5 @@
 import math { tau }
+import ./contact { contact_of }
 import ./cut { Corner, Cut, Shape }
 
 // At this angle there are patches close enough to the nose for the sun alone to bring them to it.
@@ -22,7 +23,7 @@ fn count_arrivals(pendant: Pendant, turn: F64, sun_turn: F64 = 0.0) -> Int {
   for step in 0..=2000 {
     at = Pose.near(start + turn * F64(step) / 2000.0, 0.35 + sun_turn * F64(step) / 2000.0)
     for found in pendant.cast_at(at).patches {
-      if found.contact() == :on_nose { routes.add(found.route.digits) }
+      if contact_of(found) == :on_nose { routes.add(found.route.digits) }
     }
 
     if step == 0 { at_start = routes.size }

@@ -4,10 +4,11 @@
 // It isn't rounded to whole units on the way, which would make the patches zigzag and arrive twice.
 import ./cast { Cast }
 import ./cut { Corner }
+import ./hidden_visit { may_hide_a_visit }
 import ./pendant { Pendant }
 import ./plane { Point, turned }
 import ./pose { angle_of, ticks_in }
-import ./sweep { longest_step, may_hide_a_visit }
+import ./sweep { longest_step }
 
 // A corner slides in notches, as a glass turns in ticks. So a straight drag passes through the same
 // outlines however it's divided into moves, and has one right number of stirs.

@@ -1,5 +1,6 @@
 // Chooses where to trace a glass's light, on its way from one frame to the next.
 import ./cast { Cast }
+import ./hidden_visit { may_hide_a_visit }
 import ./pendant { Pendant, is_cast_by }
 import ./pose { Pose, ticks_between }
 
@@ -64,9 +65,4 @@ fn casts_between(pendant: Pendant, from: Cast, to: Cast) -> List<Cast> {
   casts.push(middle)
   casts.append(later)
   casts
-}
-
-pub fn may_hide_a_visit(from: Cast, to: Cast, ticks: Int) -> Bool {
-  from.patches.any(it => it.may_slip_by(to.patches, ticks))
-    or to.patches.any(it => it.may_slip_by(from.patches, ticks))
 }

@@ -1,6 +1,7 @@
 // Tickle's search for the angle at which a glass puts its best rainbow on the nose.
 import ./cast { Cast }
-import ./patch { Patch, least_light, middle_of, nose_radius }
+import ./contact { contact_of, nose_radius, reaches }
+import ./patch { Patch, least_light, middle_of }
 import ./pendant { Pendant, is_cast_by }
 import ./plane { bearing_of, short_way }
 import ./pose { Pose, ticks_in, ticks_per_degree }
@@ -77,7 +78,7 @@ fn best_of(trials: [Cast]) -> Cast? {
 // the nose with a rainbow counts for nothing.
 fn rank_of(trial: Cast) -> (Bool, F64) {
   has_rainbow = trial.has_rainbow_on_nose()
-  found = trial.patches.filter(it => it.contact() == :on_nose and it.is_rainbow() == has_rainbow)
+  found = trial.patches.filter(it => contact_of(it) == :on_nose and it.is_rainbow() == has_rainbow)
   (found.any(it => has_bright_color_within(it, nose_radius)), found.sum(score_of))
 }
 
@@ -100,7 +101,7 @@ fn centering_of(found: Patch) -> F64 {
 // This is about its track, wherever along that its colors are now.
 fn is_on_track_for_bullseye(found: Patch) -> Bool {
   ahead = bearing_to_nose(found)
-  found.reaches((ahead, ahead), bullseye_radius)
+  reaches(found, (ahead, ahead), bullseye_radius)
 }
 
 // Whether a color that lands this near the nose's middle has its share of the light that a patch
@@ -108,7 +109,7 @@ fn is_on_track_for_bullseye(found: Patch) -> Bool {
 fn has_bright_color_within(found: Patch, radius: F64) -> Bool {
   found.bands.any(band => {
     band.light >= least_light / Color.all.size
-      and found.reaches((band.bearing - band.half_width, band.bearing + band.half_width), radius)
+      and reaches(found, (band.bearing - band.half_width, band.bearing + band.half_width), radius)
   })
 }
 

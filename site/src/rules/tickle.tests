@@ -16,7 +16,7 @@ test "Tickle passes over a brighter rainbow that only brushes the nose" {
 fn expect_good_aim(pendant: Pendant) {
   light = best_light(pendant, 0.35) else panic("it can't")
   patches = pendant.cast_at(Pose.near(angle_of(light.pose.glass), 0.35)).patches
-  expect patches.any(it => it.contact() == :on_nose and is_on_track_for_bullseye(it))
+  expect patches.any(it => contact_of(it) == :on_nose and is_on_track_for_bullseye(it))
 }
 
 test "every ready-made glass can be aimed at the nose, from every hook" (
@@ -27,7 +27,7 @@ test "every ready-made glass can be aimed at the nose, from every hook" (
   pendant = Pendant(hook, Glass { cut: shape.cut(), material }, Thread(0.0))
   light = best_light(pendant, 0.35) else panic("it can't")
   angle = angle_of(light.pose.glass)
-  expect pendant.cast_at(Pose.near(angle, 0.35)).patches.any(it => it.contact() == :on_nose)
+  expect pendant.cast_at(Pose.near(angle, 0.35)).patches.any(it => contact_of(it) == :on_nose)
 }
 
 test "Tickle takes a rainbow that lasts under a degree, when whole degrees give only sunlight" {
@@ -41,7 +41,7 @@ test "a patch that's partly golden isn't a rainbow" {
   pendant = Pendant(:one, glass, Thread(0.0))
   expect any degrees in 0..360 {
     patches = pendant.cast_at(Pose { glass: 100 * degrees, sun: 2000 }).patches
-    patches.any(it => it.contact() == :on_nose and 0.0 < it.whiteness() < 0.5)
+    patches.any(it => contact_of(it) == :on_nose and 0.0 < it.whiteness() < 0.5)
   }
 
   light = best_light(pendant, angle_of(2000)) else panic("it can't")
