@@ -6,6 +6,7 @@ import ./rules/pendant { Hook }
 import ./rules/plane { Point, bearing_of, point }
 import ./rules/position { in_centimeters }
 import ./rules/room
+import ./rules/silhouette
 import ./rules/thread { twist_for_pull }
 import ./saved
 import ./workshop
@@ -37,7 +38,7 @@ pub fn set_arranging(is_on: Bool) {
 }
 
 pub fn hook_under(event: PointerEvent) -> Hook? {
-  pendant.hook_under(play.world.hanging(), in_room(event))
+  silhouette.hook_under(play.world.hanging(), in_room(event))
 }
 
 pub fn corner_under(event: PointerEvent) -> Size? {

@@ -1,14 +1,19 @@
 // A pendant as it's seen from the room: a column with its cut's outline, pointed at both ends.
 import browser
 import math { tau }
+import ../rules/cut
 import ../rules/pendant { Hook, Pendant }
 import ../rules/plane { Point, bearing_of, point, short_way }
 import ../rules/room { Location }
+import ../rules/silhouette
 import ./pen { Pen, circle, draw_at, draw_light, fill, glow, polygon, shade, stroke }
 
-const top = point(0.0, -50.0)
-const tip = point(0.0, 66.0)
+const top = point(0.0, -silhouette.to_top)
+const tip = point(0.0, silhouette.to_tip)
 const half_column = 28.0
+
+// This takes a cut's units to the picture's, so that the widest cut fills the silhouette.
+const cut_scale = silhouette.to_side / F64(cut.reach)
 
 // The threads go first, so that none is drawn over another's glass.
 pub fn paint(pen: Pen, pendants: [Pendant], chosen: Hook, is_arranging: Bool) {
@@ -102,7 +107,7 @@ fn paint_facet(pen: Pen, a: Point, b: Point, opacity: F64) {
   }
 }
 
-fn on_ring(corner: Point, level: F64) -> Point { point(corner.x * 0.42, level + corner.y * 0.07) }
+fn on_ring(corner: Point, level: F64) -> Point { point(corner.x * cut_scale, level + corner.y * 0.07) }
 
 // A facet mirrors the dark room at some angles, and the bright sky at others.
 fn sheen(facing: F64, opacity: F64) -> Text {

@@ -2,7 +2,6 @@
 import json { Json }
 import ./cast { Cast }
 import ./cut { Cut, Shape }
-import ./plane { Point }
 import ./pose { Pose }
 import ./position { Across, High, Position }
 import ./spectrum { Material }
@@ -26,24 +25,6 @@ pub data Pendant { hook: Hook, glass: Glass, position: Position, thread: Thread,
 // It's at its hook's first place, and has no light yet.
 pub fn Pendant.new(hook: Hook, take glass: Glass, thread: Thread) -> Pendant {
   Pendant { hook, glass, position: hook.first_position(), thread, cast: Cast.dark() }
-}
-
-// The pendant that a press at this point of the picture would catch. One whose glass is under the
-// press comes before any thread, and otherwise it's the nearest glass or thread that's in reach.
-pub fn hook_under(pendants: [Pendant], press: Point) -> Hook? {
-  var caught: Hook? = none, best = (true, F64.infinity(), 0.0)
-  for pendant in pendants {
-    offset = press - pendant.position.in_room().in_picture()
-    if offset.x.abs() > 59.0 or offset.y > 100.0 { continue }
-
-    // A glass is drawn 42 to each side of its middle, 50 above it and 66 below.
-    to_glass = max(offset.x.abs() - 42.0, max(-50.0 - offset.y, offset.y - 66.0))
-    to_thread = if offset.y < 0.0 { offset.x.abs() } else { F64.infinity() }
-    rank = (to_glass > 0.0, max(min(to_glass, to_thread), 0.0), offset.length())
-    if rank < best { (caught, best) = (pendant.hook, rank) }
-  }
-
-  caught
 }
 
 pub fn Hook.first_position(self) -> Position { Position { across: @across, high: @high } }
