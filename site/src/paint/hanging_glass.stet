@@ -107,7 +107,9 @@ fn paint_facet(pen: Pen, a: Point, b: Point, opacity: F64) {
   }
 }
 
-fn on_ring(corner: Point, level: F64) -> Point { point(corner.x * cut_scale, level + corner.y * 0.07) }
+fn on_ring(corner: Point, level: F64) -> Point {
+  point(corner.x * cut_scale, level + corner.y * 0.07)
+}
 
 // A facet mirrors the dark room at some angles, and the bright sky at others.
 fn sheen(facing: F64, opacity: F64) -> Text {

@@ -1,10 +1,10 @@
-// The sun, the six pendants and the dog, as time passes.
+// The sun, the six pendants and the dog, and what a person or time can do to them.
 import ./arrangement { Arrangement, moves_no_other }
 import ./cast { Cast }
 import ./collection { Collection }
-import ./contact { Contact }
 import ./cut { Corner, Cut }
 import ./dog { Dog, PatchId, arrivals_add_up, has_missed_none }
+import ./feeling { has_felt, is_up_to_date, lies, tell }
 import ./pendant { Glass, Hook, Pendant, is_cast_by }
 import ./plane { Point }
 import ./pose { Pose, ticks_between, ticks_in }
@@ -15,6 +15,8 @@ import ./thread { Thread }
 import ./tickle
 import ./twitch { Twitches, has_caught_up }
 import ./way { are_neighbors, is_free_way, straight_way, way_toward }
+
+part scene_steps
 
 // `sun` is the bearing that the sunlight travels along.
 pub type Scene {
@@ -40,22 +42,6 @@ spec fn is_in_place(it: Pendant, hook: Hook, arranged: Arrangement) -> Bool {
     } else {
       it.cast.patches.is_empty() and it.thread.motion() == :still
     }
-}
-
-// The dog has felt every patch that's on her nose, and has let go of every one that has left.
-spec fn is_up_to_date(sleeper: Dog, pendants: [Pendant]) -> Bool {
-  every id: PatchId {
-    if sleeper.lingering.has(id) {
-      lies(pendants, id, :on_nose) or lies(pendants, id, :beside)
-    } else {
-      not lies(pendants, id, :on_nose)
-    }
-  }
-}
-
-// Whether a patch is being cast, and has this contact with the nose.
-spec fn lies(pendants: [Pendant], id: PatchId, contact: Contact) -> Bool {
-  Int(id.glass) < pendants.size and pendants[Int(id.glass)].cast.contacts.has((id.route, contact))
 }
 
 pub fn Scene.new(take pendants: List<Pendant>, take arrangement: Arrangement, sun: F64) -> Scene {
@@ -192,23 +178,9 @@ pub fn Scene.move_corner(edit self, hook: Hook, index: Size, target: Corner) {
   }
 
   if not @arrangement.is_hanging(hook) { return }
-  var recut = @at(hook).glass.cut, passing = copy @pendants
+  var recut = @at(hook).glass.cut
   recut.move_corner(index, target)
-  for light in take casts_while_sliding(@at(hook), index, recut.corners[index]) {
-    invariant has_missed_none(old @dog, @dog)
-
-    spec before = @dog
-    passing[Int(hook)].cast = light
-    tell(edit @dog, passing)
-    proof arrivals_add_up(old @dog, before, @dog)
-  }
-
-  spec before = @dog
-  edit pendant = @pendants[Int(hook)]
-  pendant.glass.cut = recut
-  pendant.cast = pendant.cast_at(pendant.cast.pose)
-  tell(edit @dog, @pendants)
-  proof arrivals_add_up(old @dog, before, @dog)
+  @slide_to(hook, index, recut)
 }
 
 spec fn moved(shape: Cut, index: Size, target: Corner) -> Cut {
@@ -231,27 +203,6 @@ pub fn Scene.carry_straight(edit self, hook: Hook, to: Position) {
   @carry_along(hook, straight_way(@at(hook).position, to, @arrangement.others(hook)))
 }
 
-// The dog feels the light from every place on the way.
-fn Scene.carry_along(edit self, hook: Hook, places: [Position]) {
-  proved require is_free_way(@at(hook).position, places, @arrangement.others(hook))
-  claim is_only_carried(old self, self, hook) and has_missed_none(old @dog, @dog)
-  claim if @arrangement.is_hanging(hook) {
-    @at(hook).position == (places.last() else old @at(hook).position)
-  } else {
-    identical(self, old self)
-  }
-
-  if not @arrangement.is_hanging(hook) { return }
-  for at, next in places {
-    invariant is_only_carried(old self, self, hook) and has_missed_none(old @dog, @dog)
-    invariant @at(hook).position == if at == 0 { old @at(hook).position } else { places[at - 1] }
-
-    spec before = @dog
-    @step_to(hook, next)
-    proof arrivals_add_up(old @dog, before, @dog)
-  }
-}
-
 // Whether nothing about the glasses differs but where one hangs, and its light.
 spec fn is_only_carried(before: Scene, after: Scene, hook: Hook) -> Bool {
   moves_no_other(before.arrangement, after.arrangement, hook)
@@ -261,19 +212,6 @@ spec fn is_only_carried(before: Scene, after: Scene, hook: Hook) -> Bool {
     and every other: Hook {
       other == hook or identical(after.at(other), before.at(other))
     }
-}
-
-fn Scene.step_to(edit self, hook: Hook, next: Position) {
-  proved require @arrangement.is_hanging(hook) and @arrangement.has_room_at(hook, next)
-  proved require are_neighbors(@at(hook).position, next)
-  claim @at(hook).position == next and is_only_carried(old self, self, hook)
-  claim has_felt(old @dog, @dog, @pendants)
-
-  @arrangement.move(hook, next)
-  edit carried = @pendants[Int(hook)]
-  carried.position = next
-  carried.cast = carried.cast_at(carried.cast.pose)
-  tell(edit @dog, @pendants)
 }
 
 pub fn Scene.advance(edit self, seconds: F64) {
@@ -310,92 +248,4 @@ pub fn Scene.advance(edit self, seconds: F64) {
   }
 
   @twitches.advance(seconds, @dog.stirs)
-}
-
-// Takes one pendant's light through all that has happened to it since the last frame.
-fn Scene.sweep(edit self, hook: Hook, goal: Pose) {
-  proved require @arrangement.is_hanging(hook)
-  claim @arrangement == old @arrangement
-  claim @at(hook).cast.pose == goal and is_only_recast(old @pendants, @pendants, hook)
-  claim has_missed_none(old @dog, @dog)
-  claim if old @at(hook).cast.pose == goal { identical(@dog, old @dog) }
-
-  casts = casts_toward(@at(hook), goal)
-  spec way = casts
-  for at, next in take casts {
-    invariant @at(hook).cast.pose == end_of(old @at(hook).cast.pose, way[..at])
-    invariant has_missed_none(old @dog, @dog)
-
-    spec before = @dog
-    @show(hook, next)
-    proof arrivals_add_up(old @dog, before, @dog)
-  }
-}
-
-// Whether nothing differs but one pendant's light.
-spec fn is_only_recast(before: [Pendant], after: [Pendant], hook: Hook) -> Bool {
-  after.size == before.size and every i, pendant in after {
-    if i == Int(hook) {
-      identical(pendant, Pendant { ..before[i], cast: pendant.cast })
-    } else {
-      identical(pendant, before[i])
-    }
-  }
-}
-
-// Moves one glass's light on, by no more than 1.2°.
-fn Scene.show(edit self, hook: Hook, take next: Cast) {
-  proved require @arrangement.is_hanging(hook)
-  proved require is_cast_by(next, @at(hook).glass, @at(hook).position)
-  proved require ticks_between(@at(hook).cast.pose, next.pose) <= 120
-  claim identical(@at(hook).cast, next) and is_only_recast(old @pendants, @pendants, hook)
-  claim has_felt(old @dog, @dog, @pendants)
-
-  @pendants[Int(hook)].cast = next
-  tell(edit @dog, @pendants)
-}
-
-// A patch is with the dog if it's on her nose, or was with her and is still beside it. She has
-// stirred once for each that wasn't with her before.
-spec fn has_felt(before: Dog, after: Dog, pendants: [Pendant]) -> Bool {
-  after.stirs == before.stirs + after.lingering.count(id => not before.lingering.has(id))
-    and every id: PatchId {
-      after.lingering.has(id)
-        == (lies(pendants, id, :on_nose)
-          or before.lingering.has(id) and lies(pendants, id, :beside))
-    }
-}
-
-fn tell(edit sleeper: Dog, pendants: [Pendant]) {
-  proved require pendants.size == 6
-  claim has_felt(old sleeper, sleeper, pendants)
-
-  var on_nose = Set<PatchId>(), beside = Set<PatchId>()
-  for done, glass in Hook.all {
-    invariant every id: PatchId {
-      on_nose.has(id) == (Int(id.glass) < done and lies(pendants, id, :on_nose))
-        and beside.has(id) == (Int(id.glass) < done and lies(pendants, id, :beside))
-    }
-
-    contacts = pendants[Int(glass)].cast.contacts
-    spec (on_nose_before, beside_before) = (on_nose, beside)
-    for at, (route, contact) in contacts {
-      invariant every id: PatchId {
-        if id.glass == glass {
-          on_nose.has(id) == contacts[..at].has((id.route, Contact.on_nose))
-            and beside.has(id) == contacts[..at].has((id.route, Contact.beside))
-        } else {
-          on_nose.has(id) == on_nose_before.has(id) and beside.has(id) == beside_before.has(id)
-        }
-      }
-
-      match contact {
-        :on_nose => on_nose.add(PatchId { glass, route })
-        :beside => beside.add(PatchId { glass, route })
-        :away => continue
-      }
-    }
-  }
-
-  sleeper.feel(on_nose, beside)
 }
