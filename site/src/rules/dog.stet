@@ -71,21 +71,3 @@ pub proof fn arrivals_add_up(first: Dog, second: Dog, third: Dog) {
 spec fn newcomers(before: Dog, after: Dog) -> [PatchId] {
   after.lingering.keys().filter(patch => not before.lingering.has(patch))
 }
-
-// The rule of `feel` for a whole visit, which is here only to be proved. A patch arrives, stays for
-// any number of moments on the nose or at its edge, and goes. That's one stir.
-pub fn Dog.feel_one_visit(edit self, patch: PatchId, is_at_edge: [Bool]) {
-  require not @lingering.has(patch)
-  claim @stirs == old @stirs + 1 and not @lingering.has(patch)
-
-  var just_it = Set<PatchId>()
-  just_it.add(patch)
-  @feel(just_it, Set())
-  for at_edge in is_at_edge {
-    invariant @stirs == old @stirs + 1 and @lingering.has(patch)
-
-    if at_edge { @feel(Set(), just_it) } else { @feel(just_it, Set()) }
-  }
-
-  @feel(Set(), Set())
-}

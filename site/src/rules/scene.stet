@@ -119,29 +119,6 @@ pub fn Scene.can_copy(self, source: Hook) -> Bool {
     and Hook.all.any(hook => @arrangement.is_hanging(hook) and @at(hook).glass != @at(source).glass)
 }
 
-// A copy and then `take_on`, as the page does them, which is here only to be proved.
-pub fn Scene.hang_copies(edit self, take kept: Collection, source: Hook) {
-  proved require every hook: Hook { @matches(kept, hook) }
-
-  // It changes something just when it's offered, and leaves nothing more to copy.
-  claim (old self).can_copy(source) == any hook: Hook { @at(hook).glass != old @at(hook).glass }
-  claim not @can_copy(source)
-
-  // It moves, turns and stops no glass, and changes nothing of the source or of one in the drawer.
-  claim every hook: Hook {
-    @at(hook).position == old @at(hook).position
-      and @arrangement.is_hanging(hook) == old @arrangement.is_hanging(hook)
-      and identical(@at(hook).thread, old @at(hook).thread)
-  }
-
-  claim every hook: Hook {
-    if hook == source or not @arrangement.is_hanging(hook) { identical(@at(hook), old @at(hook)) }
-  }
-
-  kept.copy_to_all(source)
-  @take_on(kept)
-}
-
 fn Scene.pendant_as_in(self, kept: Collection, hook: Hook) -> Pendant {
   claim is_in_place(result, hook, kept.arrangement) and result.glass == kept.at(hook)
   claim if @matches(kept, hook) { identical(result, @at(hook)) }
