@@ -1,10 +1,10 @@
 // Everything that a button or a key can do to the glass.
 import widgets/toasts
+import ./arrows { Arrow }
 import ./hand
 import ./play
 import ./rules/cut { Shape }
 import ./rules/pendant { Hook }
-import ./rules/plane { Point }
 import ./rules/pose { angle_of }
 import ./rules/spectrum { Material }
 import ./workshop
@@ -20,19 +20,30 @@ pub type Command =
   | cut_as_mine
   | make_of(Material)
   | copy_to_all
-  | nudge(corner: Size, by: Point)
-  | carry(by: Point)
+  | nudge_corner(corner: Size, arrow: Arrow)
+  | nudge_glass(Arrow)
   | take_down
   | hang_up
   | undo
   | redo
 
-pub fn run(command: Command) {
-  if command is :copy_to_all and not play.can_copy { return }
+// `unfinished_step` is a drag that moves a corner or carries the glass.
+type Drags = no_drag | unfinished_step | any_drag
 
-  // A drag that went on would undo the command, or carry over to another pendant. But a copy
-  // mustn't set a glass turning, so a hand that only winds or turns one keeps hold of it.
-  if command is not :copy_to_all or hand.has_unfinished_step { hand.release() }
+// A drag that went on would undo the command, or carry over to another pendant. But a copy mustn't
+// set a glass turning, so a hand that only winds or turns one keeps hold of it.
+table drags_ended_by(command: Command, can_copy: Bool) -> Drags {
+  :copy_to_all | false => :no_drag
+  :copy_to_all | true  => :unfinished_step
+  _            | _     => :any_drag
+}
+
+pub fn run(command: Command) {
+  match drags_ended_by(command, play.can_copy) {
+    :no_drag => {}
+    :unfinished_step => if hand.has_unfinished_step { hand.release() }
+    :any_drag => hand.release()
+  }
 
   match command {
     :choose(hook) => play.choose(hook)
@@ -45,17 +56,18 @@ pub fn run(command: Command) {
     :cut_as(shape) => workshop.change((edit it, hook) => it.cut_as(hook, shape))
     :cut_as_mine => workshop.change((edit it, hook) => it.cut_as_mine(hook))
     :make_of(material) => workshop.change((edit it, hook) => it.make_of(hook, material))
-    :copy_to_all => workshop.change((edit it, hook) => it.copy_to_all(hook))
-    :nudge(corner, by) => workshop.nudge_corner(corner, by)
-    :carry(by) => {
-      play.carry_by(by)
-      workshop.finish_carry()
-    }
+    :copy_to_all => copy_to_all()
+    :nudge_corner(corner, arrow) => workshop.nudge_corner(corner, arrow)
+    :nudge_glass(arrow) => workshop.nudge_glass(arrow)
     :take_down => workshop.change((edit it, hook) => it.arrangement.take_down(hook))
     :hang_up => hang_up()
     :undo => workshop.step_back()
     :redo => workshop.step_forward()
   }
+}
+
+fn copy_to_all() {
+  if play.can_copy { workshop.change((edit it, hook) => it.copy_to_all(hook)) }
 }
 
 fn hang_up() {

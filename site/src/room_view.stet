@@ -1,14 +1,11 @@
 // The canvas that shows the room.
 import browser
+import ./arrows { arrow_in }
 import ./commands { run }
 import ./hand
 import ./paint/easel { Easel }
 import ./paint/pen
 import ./play
-import ./rules/plane { point }
-
-// This is in centimeters.
-const key_step = 5.0
 
 pub view Room() {
   var is_over_glass = false
@@ -60,15 +57,8 @@ task keep_carries_from_scrolling {
 }
 
 fn press(event: KeyEvent) {
-  if event.alt or event.ctrl or event.meta or not hand.is_arranging { return }
-  match event.key {
-    "ArrowLeft" => run(:carry(point(-key_step, 0.0)))
-    "ArrowRight" => run(:carry(point(key_step, 0.0)))
-    "ArrowUp" => run(:carry(point(0.0, key_step)))
-    "ArrowDown" => run(:carry(point(0.0, -key_step)))
-    else => return
-  }
-
+  if not hand.is_arranging { return }
+  run(:nudge_glass(arrow_in(event) else return))
   event.prevent_default()
 }
 

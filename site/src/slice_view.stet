@@ -1,13 +1,11 @@
 // The canvas where the chosen glass is seen from above, and recut.
 import browser
+import ./arrows { Arrow, arrow_in, is_press_of }
 import ./commands { run }
 import ./hand
 import ./paint/pen { match_screen, pen_of }
 import ./paint/slice
 import ./play
-import ./rules/plane { Point, point }
-
-const key_step = 5.0
 
 // These are the corners that the pointer is over, and that the keyboard has picked.
 var hovered: Size? = none
@@ -52,14 +50,11 @@ fn marked_among(count: Size) -> Size? {
 }
 
 fn press(event: KeyEvent) {
-  if event.alt or event.ctrl or event.meta or not play.is_hanging { return }
-  match event.key {
-    " " => pick(@lit.map(corner => corner + 1) else 0)
-    "ArrowLeft" => nudge(point(-key_step, 0.0))
-    "ArrowRight" => nudge(point(key_step, 0.0))
-    "ArrowUp" => nudge(point(0.0, -key_step))
-    "ArrowDown" => nudge(point(0.0, key_step))
-    else => return
+  if not play.is_hanging { return }
+  if is_press_of(event, " ") {
+    pick(@lit.map(corner => corner + 1) else 0)
+  } else {
+    nudge(arrow_in(event) else return)
   }
 
   event.prevent_default()
@@ -71,10 +66,10 @@ fn pick(corner: Size) {
   run(:steady)
 }
 
-fn nudge(by: Point) {
+fn nudge(arrow: Arrow) {
   corner = @lit else 0
   pick(corner)
-  run(:nudge(corner, by))
+  run(:nudge_corner(corner, arrow))
 }
 
 fn keep_painting(canvas: HTMLCanvasElement) {

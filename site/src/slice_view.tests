@@ -1,7 +1,7 @@
 import random
 import test_tabs { BrowserTab, css, wait }
 import ./rules/cut { Corner }
-import ./rules/plane { turned }
+import ./rules/plane { Point, point, turned }
 import ./visitor { apex, choices_of, has_corner_at, open_still_room, pull, saved_glass, tint_at }
 
 with test_tabs
@@ -68,7 +68,7 @@ fn lit_corner(tab: BrowserTab) -> Size? {
   corner_pixels(tab).find_where(pixel => tab.color_at(css("#slice"), pixel.x, pixel.y).r == 240)
 }
 
-const arrows = [("left", -5.0, 0.0), ("right", 5.0, 0.0), ("up", 0.0, -5.0), ("down", 0.0, 5.0)]
+const nudges = [("left", -5.0, 0.0), ("right", 5.0, 0.0), ("up", 0.0, -5.0), ("down", 0.0, 5.0)]
 
 type Step = point_at_corner | point_away | leave | hold | space | undo | redo
 
@@ -102,7 +102,7 @@ test "however a corner came to be lit, an arrow moves that one alone, and it sta
     }
 
     corner = lit_corner(tab) else 0
-    (key, x, y) = arrows[rng.below(4)]
+    (key, x, y) = nudges[rng.below(4)]
     var expected = saved_glass(tab, :two).cut
     goal = expected.outline(first_angle)[corner] + point(x, y)
     expected.move_corner(corner, Corner.near(turned(goal, -first_angle)))

@@ -1,11 +1,16 @@
 // Recutting and arranging the glass, and undoing that.
 import extra/undo
+import ./arrows { Arrow }
 import ./play
 import ./rules/collection { Collection }
 import ./rules/cut { Corner }
 import ./rules/pendant { Hook }
-import ./rules/plane { Point, turned }
+import ./rules/plane { Point, point, turned }
 import ./saved
+
+// An arrow moves a corner by this many of the slice's units, and a glass by this many centimeters.
+const corner_nudge = 5.0
+const glass_nudge = 5.0
 
 var history = undo.History<Collection>.new()
 
@@ -21,9 +26,16 @@ pub fn drag_corner(index: Size, target: Point) {
   play.move_corner(index, Corner.near(turned(target, -play.angle())))
 }
 
-pub fn nudge_corner(index: Size, by: Point) {
+pub fn nudge_corner(index: Size, arrow: Arrow) {
+  // The slice's y runs down the screen.
+  by = point(arrow.rightward, -arrow.upward) * corner_nudge
   drag_corner(index, play.glass.cut.outline(play.angle())[index] + by)
   finish_cut()
+}
+
+pub fn nudge_glass(arrow: Arrow) {
+  play.carry_by(point(arrow.rightward, arrow.upward) * glass_nudge)
+  finish_carry()
 }
 
 // Makes a change as one step. It's given the chosen hook.
