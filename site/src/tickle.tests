@@ -1,8 +1,8 @@
 // Tickle rests a rainbow on the nose, or says why it can't.
-import test_tabs { BrowserTab, TestColor, css, wait }
+import test_tabs { BrowserTab, TestColor, css, open_blank_tab, wait }
 import ./visitor {
-  apex, choose, has_corner_at, open_still_room, save_of, sliver, still, stirs_in, take_down,
-  tint_at, twist_of,
+  apex, choose, enter_room, has_corner_at, open_still_room, save_of, sliver, still, stirs_by_glass,
+  stirs_in, take_down, tint_at, twist_of,
 }
 
 with test_tabs
@@ -19,6 +19,23 @@ fn notices_in(tab: BrowserTab) -> List<Text> {
 fn has_violet_on_muzzle(tab: BrowserTab) -> Bool {
   pixel = tab.color_at(css("#room"), 294.0, 688.0)
   pixel.b > pixel.g + 25
+}
+
+test "README.md's example rests a rainbow on the nose, and then sends more across it" {
+  set_time_limit(120s)
+  tab = open_blank_tab()
+  enter_room(tab)
+  tab.click("Tickle")
+  wait(1s)
+  expect twist_of(tab) == still and notices_in(tab).is_empty()
+
+  // The rainbow's ends are on either side of her nose, which is itself too dark to tell by.
+  expect tint_at(tab, 240.0, 665.0) == "blue" and tint_at(tab, 310.0, 700.0) == "red"
+  before = stirs_by_glass(tab)[1]
+  choose(tab, "2")
+  tab.click("Wind it up")
+  wait(2s)
+  expect stirs_by_glass(tab)[1] > before
 }
 
 test "on a first visit T turns glass 2 by 8°, with no new stir and nothing to undo" {
